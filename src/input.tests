@@ -1,0 +1,77 @@
+fn listing(text: Str) -> Text {
+  found = read_finds(text)
+  found.graves
+    .map(grave => {
+      finds = grave.finds.map(find => " {found.styles[find.style]}={find.count}")
+      "{grave.name}:{finds.join("")}"
+    })
+    .join("; ")
+}
+
+fn finds_mistake(text: Str) -> Text {
+  _ = read_finds(text) catch Mistake(mistake) {
+    return "{mistake.line}: {mistake.problem.message()}"
+  }
+
+  "accepted"
+}
+
+test "repeated rows add up, and graves and styles are sorted by name" {
+  expect listing("grave,style,count\nB,pot,2\nA,pot,1\nB,bit,1\nB,pot,3\n")
+    == "A: pot=1; B: bit=1 pot=5"
+}
+
+test "without counts, each row is one object" {
+  expect listing("grave,style\nA,pot\nA,pot\nB,\n") == "A: pot=2; B:"
+}
+
+test "a grave with no style or a count of 0 is kept, with no finds" {
+  expect listing("grave,style,count\nA,,\nB,pot,0\nC,,0\n") == "A:; B:; C:"
+}
+
+test "names match whatever their case, spacing or Unicode form" {
+  expect listing("grave,style\nАлтай 1,Дөрөө\n алтаи\u{306} 1 ,ДӨРӨӨ\n") == "Алтай 1: Дөрөө=2"
+}
+
+test "a spreadsheet's export is read" {
+  expect listing("\u{feff}Count;Note; Style;GRAVE\r\n2;worn;\"pot; grey\";A\r\n;;;\r\n")
+    == "A: pot; grey=2"
+}
+
+test "a mistake in the finds is refused, with its line" {
+  header = "grave,style,count\n"
+  expect finds_mistake("") == `1: the header has no column called "grave"`
+  expect finds_mistake("grave,style,quantity\n") == `1: the header has no column called "count"`
+  expect finds_mistake("{header}A,pot,1\n,pot,1\n") == "3: a grave's name is missing"
+  expect finds_mistake("{header}A,,2\n") == "2: there's a count but no style"
+  expect finds_mistake("{header}A,pot,{Int.max_value()}\nB,bit,1\n")
+    == "3: the counts are too large to add up"
+
+  cell = each("", "-1", "1.5", "many", "99999999999999999999")
+  expect finds_mistake("{header}A,pot,{cell}\n")
+    == "2: expected a count of 0 or more, but got \"{cell}\""
+}
+
+test "relations name graves from the finds" {
+  graves = read_finds("grave,style\nA,\nB,\n").graves
+  expect read_relations("later,earlier\n\na,B\n", graves)
+    == [Relation { earlier: 1, later: 0, line: 3 }]
+  expect read_relations("earlier,later\nA,C\n", graves) fails Mistake {
+    line: 2,
+    problem: :unknown_grave("C"),
+  }
+
+  expect read_relations("earlier,later\nA,\n", graves) fails Mistake { line: 2, problem: :no_grave }
+  expect read_relations("A,B\n", graves) fails Mistake {
+    line: 1,
+    problem: :missing_column("earlier"),
+  }
+}
+
+test "damaged finds are read or refused, with no panic" (position: u8, new_byte: u8?) {
+  var bytes = copy "grave,style,count\nA,\"pot\",12\r\nB,,\n".bytes
+  at = Int(position) % bytes.size
+  if new_byte is some(byte) { bytes[at] = byte } else { bytes.truncate(at) }
+  found = read_finds(bytes.utf8_lossy()) catch _ { return }
+  expect found.graves.all(grave => grave.finds.all(find => find.style < found.styles.size))
+}
