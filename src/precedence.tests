@@ -1,0 +1,20 @@
+// Grave 0 is earlier than 1, which is earlier than 3. Nothing is known of 2.
+fn chain() -> Precedence { Precedence { earlier: [[], [0], [], [1]] } }
+
+test "times are carried along chains of relations" {
+  expect chain().raised([7, 2, 1, 5]) == [7, 7, 1, 7]
+  expect chain().lowered([7, 9, 8, 5]) == [5, 5, 8, 5]
+}
+
+test "times that fit the relations decide the order" {
+  expect chain().sorted([2, 3, 1, 4], [0, 0, 9, 0]) == [2, 0, 1, 3]
+}
+
+test "a grave waits for those that are known to be earlier" {
+  expect chain().sorted([9, 1, 5, 0], [0, 0, 0, 0]) == [2, 0, 1, 3]
+}
+
+test "delays break ties" {
+  expect chain().sorted([1, 1, 1, 1], [9, 0, 0, 0]) == [2, 0, 1, 3]
+  expect chain().sorted([1, 1, 1, 1], [0, 0, 9, 0]) == [0, 1, 3, 2]
+}
