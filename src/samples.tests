@@ -1,0 +1,65 @@
+// Small surveys for the other tests, and a plain model of what their relations imply.
+import ./input
+import ./survey { Relation, Survey }
+
+// With so few graves and styles, generated surveys often have shared styles, ties and circles.
+pub type GraveNumber = Int where 0 <= it < 9
+pub type StyleNumber = Int where 0 <= it < 8
+
+pub data Sample {
+  finds: List<(GraveNumber, StyleNumber, u32)>,
+  relations: List<(GraveNumber, GraveNumber)>,
+}
+
+// Its graves are called G0 to G8.
+pub fn Sample.survey(self) -> Survey {
+  var finds = "grave,style,count\n", relations = "earlier,later\n"
+  for grave in 0..9 { finds.add("G{grave},,\n") }
+  for (grave, style, count) in @finds { finds.add("G{grave},s{style},{count}\n") }
+  for (earlier, later) in @relations { relations.add("G{earlier},G{later}\n") }
+  read_survey(finds, relations)
+}
+
+// In `finds`, "A:xxy B:" gives grave A two helpings of style x and one of y, and leaves B empty. In
+// `relations`, "A<B" says that A is earlier than B.
+pub fn sketch(finds: Str, relations: Str = "", helping: Int = 50) -> Survey {
+  var finds_file = "grave,style,count\n", relations_file = "earlier,later\n"
+  for word in finds.words() {
+    (grave, some(styles)) = word.cut(':') else panic("a grave's name ends with a colon")
+    finds_file.add("{grave},,\n")
+    for style in styles.chars { finds_file.add("{grave},{style},{helping}\n") }
+  }
+
+  for word in relations.words() { relations_file.add("{word.replace("<", ",")}\n") }
+  read_survey(finds_file, relations_file)
+}
+
+fn read_survey(finds: Str, relations: Str) -> Survey {
+  var found = input.read_finds(finds)
+  found.relations = input.read_relations(relations, found.graves)
+  found
+}
+
+// `result[a][b]` says whether one or more steps lead from a to b.
+pub fn closure(size: Size, is_step: fn(Int, Int) -> Bool) -> List<List<Bool>> {
+  var leads = List.filled_by(size, a => List.filled_by(size, b => is_step(a, b)))
+  for via in 0..size {
+    for a in 0..size {
+      for b in 0..size {
+        if leads[a][via] and leads[via][b] { leads[a][b] = true }
+      }
+    }
+  }
+
+  leads
+}
+
+pub fn says_earlier(relations: [Relation], a: Int, b: Int) -> Bool {
+  relations.any(relation => relation.earlier == a and relation.later == b)
+}
+
+// The relations whose opposite doesn't follow from the others.
+pub fn uncontradicted(found: Survey) -> List<Relation> {
+  implied = closure(found.graves.size, (a, b) => says_earlier(found.relations, a, b))
+  found.relations.filter(relation => not implied[relation.later][relation.earlier])
+}
