@@ -1,4 +1,5 @@
 // A sparse table of how much of each style each grave holds.
+import ./survey { Grave }
 
 // An amount is a count of finds or, in a resample, their weight. It's always above 0.
 pub data Cell { style: Size, amount: F64 }
@@ -14,6 +15,26 @@ pub type Table {
 }
 
 pub fn Table.new() -> Table { Table {} }
+
+// The table of one cluster. It leaves out a style that only one grave has, which says nothing of
+// order, and would push that grave out to an end.
+pub fn Table.of_cluster(graves: [Grave]) -> Table {
+  var holders = Map<Size, Int>(), columns = Map<Size, Size>(), table = Table()
+  for grave in graves {
+    for find in grave.finds { holders.increment(find.style) }
+  }
+
+  for grave in graves {
+    for find in grave.finds {
+      if holders.get(find.style) == 1 { continue }
+      table.add(columns.get_or_insert(find.style, table.style_count), F64(find.count))
+    }
+
+    table.end_grave()
+  }
+
+  table
+}
 
 // Adds a cell to the grave that's being built.
 pub fn Table.add(edit self, style: Size, amount: F64) {

@@ -1,0 +1,45 @@
+// The sequence that's proposed for one group, from its finds as they were recorded.
+import random
+import ./abundance { Table }
+import ./axis
+import ./chance { Chance }
+import ./groups { Group }
+import ./similarity { Matrix }
+import ./survey { Grave }
+import ./timeline
+
+// `members` gives the grave of each row of the table, and `chain` has them in style order.
+pub data Cluster { members: List<Size>, table: Table, chain: List<Size>, has_trend: Bool }
+
+// The first cluster *leads* if it has a trend. Its chain then runs the same way as `order`, and
+// `is_directed` says whether the relations chose that way.
+pub data Proposal { order: List<Size>, clusters: List<Cluster>, is_directed: Bool }
+
+pub fn Proposal.has_lead(self) -> Bool { @clusters.first()?.has_trend else false }
+
+pub fn propose(graves: [Grave], group: Group) -> Proposal {
+  var clusters = group.clusters.map(members => order_cluster(graves, group, members))
+  clusters.sort_by(cluster => not cluster.has_trend)
+
+  var chance = Chance.typical
+  chains = clusters.map(cluster => cluster.chain)
+  arranged = timeline.arrange(group.precedence, chains, holds_first: false, edit chance)
+  leaning = arranged.leanings.first() else :neither
+  if leaning is :backward { clusters[0].chain.reverse() }
+  Proposal { order: arranged.order, clusters, is_directed: leaning is not :neither }
+}
+
+fn order_cluster(graves: [Grave], group: Group, members: [Size]) -> Cluster {
+  table = Table.of_cluster(members.map(member => graves[group.graves[member]]))
+
+  // The seed is fixed, so that the user's seed changes only the resamples.
+  var matrix = Matrix(), rng = random.new(0)
+  found = axis.main_axis(table, edit matrix, edit rng)
+
+  // Unless a relation turns it, a chain starts at the end whose name sorts first.
+  var chain = found.order.map(row => members[row])
+  if group.graves[chain[0]] > group.graves[chain[chain.size - 1]] { chain.reverse() }
+
+  // Styles only say which graves lie between which, and that takes three.
+  Cluster { members, table, chain, has_trend: found.has_trend and members.size >= 3 }
+}

@@ -1,0 +1,61 @@
+import ./samples { Sample, sketch }
+
+// Each sequence's names, and then each unplaced grave with its reason.
+fn outline(finds: Str, relations: Str = "") -> Text {
+  found = sketch(finds, relations)
+  seriation = seriate(found)
+  sequences = seriation.sequences.map(sequence => {
+    sequence.entries.map(entry => found.graves[entry.grave].name).join("")
+  })
+
+  unplaced = seriation.unplaced.map(entry => "{found.graves[entry.grave].name}={entry.reason.name}")
+  (sequences + unplaced).join(" ")
+}
+
+const chain = "C:a A:ab E:bc B:cd D:d"
+
+test "graves are ordered by their styles" { expect outline(chain) == "CAEBD" }
+test "a relation says which end is earlier" { expect outline(chain, "B<E") == "DBEAC" }
+test "a relation overrules the styles" { expect outline(chain, "C<D B<E") == "CABED" }
+test "relations alone make a sequence" { expect outline("A: B: C:x", "C<A B<C") == "BCA" }
+test "an empty survey has nothing in it" { expect outline("") == "" }
+
+test "a hoard of a unique style doesn't move its grave" {
+  expect outline("{chain} E:zzzzzzzzzzzzzzzzzzzz") == "CAEBD"
+}
+
+test "unlinked groups get sequences of their own" {
+  expect outline("{chain} X:x Y:x Z:z W:") == "CAEBD XY W=no_finds Z=unshared"
+}
+
+test "graves in a contradiction are unplaced, and the rest are still ordered" {
+  expect outline(chain, "A<E E<A") == "CBD A=contradicted E=contradicted"
+  expect outline("A:x B:x", "A<A") == "A=contradicted B=cut_off"
+}
+
+test "sound relations hold through a disputed grave" {
+  expect outline(chain, "D<E E<E E<C") == "DBAC E=contradicted"
+}
+
+fn by_hand(sequences: [List<Size>], unplaced: [Size]) -> Seriation {
+  Seriation {
+    sequences: sequences.map(graves => Sequence { entries: graves.map(grave => Entry { grave }) }),
+    unplaced: unplaced.map(grave => Unplaced { grave, reason: :no_finds }),
+    contradictions: [],
+  }
+}
+
+test "the final check refuses a lost or repeated grave, and a broken relation" {
+  found = sketch("A: B: C:", "A<B")
+  expect is_sound(found, by_hand([[0, 1]], [2]))
+  expect not is_sound(found, by_hand([[0, 1]], []))
+  expect not is_sound(found, by_hand([[0, 1]], [1]))
+  expect not is_sound(found, by_hand([[0, 1, 2]], [2]))
+  expect not is_sound(found, by_hand([[1, 0]], [2]))
+  expect not is_sound(found, by_hand([[0], [2, 1]], []))
+}
+
+test "any survey gets a sound result" (sample: Sample) {
+  found = sample.survey()
+  expect is_sound(found, seriate(found))
+}
