@@ -4,6 +4,8 @@ import csv
 import io
 import system
 import ./input
+import ./report
+import ./seriation
 import ./survey { Survey }
 
 // Proposes a sequence for graves from the styles of their finds.
@@ -47,6 +49,12 @@ fn exit_with(code: u8, message: Str) -> u8 {
 fn main() -> u8 {
   options = cli.read<Options>("seriate") catch e { return cli.report(e) }
   found = read_survey(options) catch e { return exit_with(2, e.message) }
-  Console.print("{found.graves.size} graves, {found.find_count()} finds")
+  outcome = seriation.seriate(found)
+  text = report.render(found, outcome)
+  io.with_stdout(add => add(text)) catch e { return exit_with(3, "the output is incomplete: {e}") }
+  if outcome.contradictions.size > 0 {
+    return exit_with(1, "some known relations contradict each other, so their graves are unplaced")
+  }
+
   0
 }

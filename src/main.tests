@@ -10,9 +10,57 @@ fn refusal(message: Str) -> CommandResult {
   CommandResult { exit_code: 2, stderr: "seriate: {message}\n" }
 }
 
-test "a survey is read" with scenarios {
+test "a survey is ordered and charted" with scenarios {
+  expected = """
+    3 graves, 2 styles, 120 finds, 1 known relation
+
+    Sequence 1: 3 graves
+
+    #  grave   1  2
+    1  C      30  .
+    2  B      30 30
+    3  A       . 30
+
+    Styles in the chart
+      1  pot
+      2  bit
+
+    """
+
   with_tool(() => {
-    expect run_command("finds") == CommandResult { stdout: "3 graves, 120 finds\n" }
+    write_file("relations", "earlier,later\nC,B\n")
+    expect run_command("finds relations") == CommandResult { stdout: expected }
+  })
+}
+
+test "a contradiction is reported, with exit code 1" with scenarios {
+  stdout = """
+    3 graves, 2 styles, 120 finds, 3 known relations
+
+    Contradiction: these relations run in a circle
+      line 2  A is earlier than B
+      line 4  B is earlier than A
+
+    Unplaced: 3 graves
+      A  its known relations contradict each other
+      B  its known relations contradict each other
+      C  linked only to graves whose relations contradict each other
+
+    """
+
+  stderr = "seriate: some known relations contradict each other, so their graves are unplaced\n"
+  with_tool(() => {
+    write_file("relations", "earlier,later\nA,B\nB,C\nB,A\n")
+    expect run_command("finds relations") == CommandResult { exit_code: 1, stdout, stderr }
+  })
+}
+
+test "a name can't send control codes to the terminal" with scenarios {
+  with_tool(() => {
+    write_file("odd", "grave,style\nA\u{1b},x\u{1b}\nB,x\u{1b}\nC\u{1b},\n")
+    write_file("relations", "earlier,later\nC\u{1b},{each("C", "D")}\u{1b}\n")
+    run = run_command("odd relations")
+    expect run.stderr.size > 0 and not (run.stdout + run.stderr).contains("\u{1b}")
   })
 }
 

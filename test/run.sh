@@ -19,9 +19,8 @@ expect_text() {
 }
 
 printf 'grave,style\nA,pot\nB,pot\n' > in
-echo '2 graves, 2 finds' > expected
 expect_exit 0 "$PROGRAM" in
-diff expected out
+expect_text out 'Sequence 1: 2 graves'
 
 expect_exit 2 "$PROGRAM" missing
 expect_text err 'no such file or folder'

@@ -1,0 +1,71 @@
+// Writes a seriation out for a person to read. Every name goes through `unicode.format_table`,
+// which keeps control characters away from the terminal.
+import unicode
+import ./chart { Chart }
+import ./seriation { Sequence, Seriation, Unplaced }
+import ./survey { Relation, Survey }
+
+pub fn render(found: Survey, outcome: Seriation) -> Text {
+  var sections: List<Text> = [summary(found)]
+  for circle in outcome.contradictions { sections.push(contradiction_section(found, circle)) }
+  for at, sequence in outcome.sequences {
+    sections.append(sequence_sections(found, at + 1, sequence))
+  }
+
+  if outcome.unplaced.size > 0 { sections.push(unplaced_section(found, outcome.unplaced)) }
+  sections.join("\n")
+}
+
+fn summary(found: Survey) -> Text {
+  graves = found.graves.size.with_noun("grave", "graves")
+  styles = found.styles.size.with_noun("style", "styles")
+  finds = found.find_count().with_noun("find", "finds")
+  relations = found.relations.size.with_noun("known relation", "known relations")
+  "{graves}, {styles}, {finds}, {relations}\n"
+}
+
+fn contradiction_section(found: Survey, circle: [Relation]) -> Text {
+  rows = circle.map(relation => {
+    earlier = found.graves[relation.earlier].name
+    later = found.graves[relation.later].name
+    ("line {relation.line}", "{earlier} is earlier than {later}")
+  })
+
+  "Contradiction: these relations run in a circle\n{indented_pairs(rows)}"
+}
+
+fn unplaced_section(found: Survey, unplaced: [Unplaced]) -> Text {
+  rows = unplaced.map(entry => (found.graves[entry.grave].name, "{entry.reason.text}"))
+  "Unplaced: {unplaced.size.with_noun("grave", "graves")}\n{indented_pairs(rows)}"
+}
+
+fn sequence_sections(found: Survey, number: Int, sequence: Sequence) -> List<Text> {
+  finds = Chart.of(sequence.entries.map(entry => found.graves[entry.grave]))
+  var sections: List<Text> = [
+    "Sequence {number}: {sequence.entries.size} graves\n",
+    sequence_table(found, sequence, finds),
+  ]
+
+  if finds.styles.size > 0 { sections.push(style_key(found, finds)) }
+  sections
+}
+
+fn sequence_table(found: Survey, sequence: Sequence, finds: Chart) -> Text {
+  var rows: List<List<Text>> = [["#", "grave", finds.heading]]
+  for position, entry in sequence.entries {
+    rows.push(["{position + 1}", found.graves[entry.grave].name, finds.rows[position]])
+  }
+
+  unicode.format_table(rows, [:right])
+}
+
+fn style_key(found: Survey, finds: Chart) -> Text {
+  rows = List.filled_by(finds.styles.size, at => ("{at + 1}", found.styles[finds.styles[at]]))
+  "Styles in the chart\n{indented_pairs(rows)}"
+}
+
+fn indented_pairs(pairs: [(Text, Text)]) -> Text {
+  var rows = List<List<Text>>()
+  for (label, text) in pairs { rows.push(["", label, text]) }
+  unicode.format_table(rows, [])
+}
