@@ -7,11 +7,14 @@ import ./input
 import ./report
 import ./seriation
 import ./survey { Survey }
+import ./trials
 
 // Proposes a sequence for graves from the styles of their finds.
 data Options {
-  finds: cli.File,       // a CSV file with the columns grave, style and count
-  relations: cli.File?,  // a CSV file with the columns earlier and later
+  finds: cli.File,                     // a CSV file with the columns grave, style and count
+  relations: cli.File?,                // a CSV file with the columns earlier and later
+  resamples: trials.TrialCount = 500,  // how many times to resample the finds
+  seed: Int = 1,                       // the seed for resampling
 }
 
 Options is cli.Cli { finds as "FINDS", relations as "RELATIONS" }
@@ -49,7 +52,8 @@ fn exit_with(code: u8, message: Str) -> u8 {
 fn main() -> u8 {
   options = cli.read<Options>("seriate") catch e { return cli.report(e) }
   found = read_survey(options) catch e { return exit_with(2, e.message) }
-  outcome = seriation.seriate(found)
+  resampling = trials.Resampling { count: options.resamples, seed: options.seed }
+  outcome = seriation.seriate(found, resampling)
   text = report.render(found, outcome)
   io.with_stdout(add => add(text)) catch e { return exit_with(3, "the output is incomplete: {e}") }
   if outcome.contradictions.size > 0 {

@@ -16,10 +16,10 @@ test "a survey is ordered and charted" with scenarios {
 
     Sequence 1: 3 graves
 
-    #  grave   1  2
-    1  C      30  .
-    2  B      30 30
-    3  A       . 30
+    #  grave  range          1  2
+    1  C      1      |o  |  30  .
+    2  B      2      | o |  30 30
+    3  A      3      |  o|   . 30
 
     Styles in the chart
       1  pot

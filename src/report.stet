@@ -1,8 +1,10 @@
 // Writes a seriation out for a person to read. Every name goes through `unicode.format_table`,
 // which keeps control characters away from the terminal.
+import arrays
 import unicode
 import ./chart { Chart }
-import ./seriation { Sequence, Seriation, Unplaced }
+import ./seriation { Seriation, Unplaced }
+import ./support { Entry, Sequence }
 import ./survey { Relation, Survey }
 
 pub fn render(found: Survey, outcome: Seriation) -> Text {
@@ -51,12 +53,34 @@ fn sequence_sections(found: Survey, number: Int, sequence: Sequence) -> List<Tex
 }
 
 fn sequence_table(found: Survey, sequence: Sequence, finds: Chart) -> Text {
-  var rows: List<List<Text>> = [["#", "grave", finds.heading]]
+  var rows: List<List<Text>> = [["#", "grave", "range", "", finds.heading]]
   for position, entry in sequence.entries {
-    rows.push(["{position + 1}", found.graves[entry.grave].name, finds.rows[position]])
+    rows.push([
+      "{position + 1}",
+      found.graves[entry.grave].name,
+      span(entry.first, entry.last),
+      range_bar(entry, position, sequence.entries.size),
+      finds.rows[position],
+    ])
   }
 
   unicode.format_table(rows, [:right])
+}
+
+// Positions are printed counting from 1.
+fn span(first: Size, last: Size) -> Text {
+  if first == last { "{first + 1}" } else { "{first + 1}-{last + 1}" }
+}
+
+const widest_bar = 24
+
+// Draws a range, as in `| --o-  |`. In a long sequence, one character stands for several positions.
+fn range_bar(entry: Entry, position: Size, grave_count: Size) -> Text {
+  width = min(grave_count, widest_bar)
+  [first, mark, last] =
+    arrays.map([entry.first, position, entry.last], at => at * width / grave_count)
+  bar = " ".repeat(first) + "-".repeat(mark - first) + "o" + "-".repeat(last - mark)
+  "|{bar.pad_end(width)}|"
 }
 
 fn style_key(found: Survey, finds: Chart) -> Text {

@@ -1,11 +1,9 @@
 // Decides where each of a survey's graves goes: into one of the sequences, or among the unplaced.
 import ./contradictions
 import ./groups
-import ./proposal
+import ./support { Sequence }
 import ./survey { Relation, Survey }
-
-pub data Entry { grave: Size }
-pub data Sequence { entries: List<Entry> }
+import ./trials { Resampling }
 
 pub table Reason | text: Str {
   no_finds       | "no finds, and no known relation"
@@ -22,7 +20,7 @@ pub data Seriation {
   contradictions: List<List<Relation>>,
 }
 
-pub fn seriate(found: Survey) -> Seriation {
+pub fn seriate(found: Survey, resampling: Resampling) -> Seriation {
   claim is_sound(found, result)
 
   sifted = contradictions.sift(found.graves.size, found.relations)
@@ -35,9 +33,8 @@ pub fn seriate(found: Survey) -> Seriation {
       reason = lone_reason(group.graves.size > 1, found.graves[grave].finds.size > 0)
       unplaced.push(Unplaced { grave, reason })
     } else if placeable.size > 1 {
-      order = proposal.propose(found.graves, group).order.map(member => group.graves[member])
-      entries = order.filter(grave => not sifted.is_disputed[grave]).map(grave => Entry { grave })
-      sequences.push(Sequence { entries })
+      is_placed = group.graves.map(grave => not sifted.is_disputed[grave])
+      sequences.push(support.sequence_of(found.graves, group, is_placed, resampling))
     }
   }
 

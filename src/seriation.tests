@@ -1,9 +1,12 @@
 import ./samples { Sample, sketch }
+import ./support { Entry }
+
+const few_trials = Resampling { count: 5, seed: 1 }
 
 // Each sequence's names, and then each unplaced grave with its reason.
 fn outline(finds: Str, relations: Str = "") -> Text {
   found = sketch(finds, relations)
-  seriation = seriate(found)
+  seriation = seriate(found, few_trials)
   sequences = seriation.sequences.map(sequence => {
     sequence.entries.map(entry => found.graves[entry.grave].name).join("")
   })
@@ -39,7 +42,9 @@ test "sound relations hold through a disputed grave" {
 
 fn by_hand(sequences: [List<Size>], unplaced: [Size]) -> Seriation {
   Seriation {
-    sequences: sequences.map(graves => Sequence { entries: graves.map(grave => Entry { grave }) }),
+    sequences: sequences.map(graves => Sequence {
+      entries: graves.map(grave => Entry { grave, first: 0, last: 0 }),
+    }),
     unplaced: unplaced.map(grave => Unplaced { grave, reason: :no_finds }),
     contradictions: [],
   }
@@ -57,5 +62,5 @@ test "the final check refuses a lost or repeated grave, and a broken relation" {
 
 test "any survey gets a sound result" (sample: Sample) {
   found = sample.survey()
-  expect is_sound(found, seriate(found))
+  expect is_sound(found, seriate(found, few_trials))
 }

@@ -1,0 +1,67 @@
+import random
+import ./groups
+import ./input
+import ./samples { sketch }
+import ./survey { Survey }
+
+// The sequence of the survey's largest group.
+fn weigh(found: Survey, count: Int = 200) -> Sequence {
+  group = groups.split(found.graves, found.relations)[0]
+  sequence_of(found.graves, group, group.graves.map(_ => true), Resampling { count, seed: 1 })
+}
+
+fn ranges(found: Survey) -> List<(Size, Size)> {
+  weigh(found).entries.map(entry => (entry.first, entry.last))
+}
+
+test "a range holds the middle 90%, and the proposed position" {
+  positions = List.filled_by(100, at => Size(99 - at))
+  expect plausible_range(positions, 50) == (5, 94)
+  expect plausible_range(positions, 2) == (2, 94)
+  expect plausible_range([3], 4) == (3, 4)
+}
+
+test "plenty of finds pin each grave down" {
+  expect ranges(sketch("A:a B:ab C:bc D:c")) == [(0, 0), (1, 1), (2, 2), (3, 3)]
+}
+
+test "graves with the same finds share a range" {
+  expect ranges(sketch("A:a B:ab C:ab D:b")) == [(0, 0), (1, 2), (1, 2), (3, 3)]
+  expect ranges(sketch("A:a B:a C:a")) == [(0, 2), (0, 2), (0, 2)]
+}
+
+test "styles can't order two graves" { expect ranges(sketch("A:aab B:abb")) == [(0, 1), (0, 1)] }
+
+test "an empty grave ranges as far as its relations allow" {
+  expect ranges(sketch("A:a B:ab C:bc D:c E:", "A<E E<D"))
+    == [(0, 0), (1, 2), (1, 3), (2, 3), (4, 4)]
+}
+
+// Thirty graves, numbered by age, whose objects are drawn from twelve styles that rise and fade.
+fn simulated_survey(most_finds: Int, seed: Int) -> Survey {
+  var rng = random.new(seed), rows = "grave,style\n"
+  for age in 0..30 {
+    fashion = List.filled_by(12, style => (-((F64(age + 2 - 3 * style) / 5.0).powi(2))).exp())
+    for _ in 0..rng.between(1, most_finds) {
+      rows.add("{age.zero_pad(2)},{rng.weighted(fashion) else panic("a style is in fashion")}\n")
+    }
+  }
+
+  input.read_finds(rows)
+}
+
+test "about nine ranges in ten hold the grave's true position" {
+  (most_finds, widest) = each((5, 8), (10, 7), (40, 5))
+  var held = 0, total = 0, widths = 0
+  for seed in 0..8 {
+    entries = weigh(simulated_survey(most_finds, seed), count: 60).entries
+    var truth = entries.map(entry => entry.grave).sorted()
+    if entries[0].grave > entries[entries.size - 1].grave { truth.reverse() }
+    held += entries.count(entry => truth[entry.first..entry.last + 1].has(entry.grave))
+    widths += entries.sum(entry => entry.last - entry.first + 1)
+    total += entries.size
+  }
+
+  expect 85 <= held * 100 / total <= 98
+  expect widths <= widest * total
+}
