@@ -38,13 +38,17 @@ test "graves in a contradiction are unplaced, and the rest are still ordered" {
 
 test "sound relations hold through a disputed grave" {
   expect outline(chain, "D<E E<E E<C") == "DBAC E=contradicted"
+  expect seriate(sketch("A: B: C:", "C<B B<B B<A"), few_trials).sequences[0].gaps == [:known]
+}
+
+fn bare_sequence(graves: [Size]) -> Sequence {
+  entries = graves.map(grave => Entry { grave, first: 0, last: 0 })
+  Sequence { entries, gaps: [], direction: :unknown }
 }
 
 fn by_hand(sequences: [List<Size>], unplaced: [Size]) -> Seriation {
   Seriation {
-    sequences: sequences.map(graves => Sequence {
-      entries: graves.map(grave => Entry { grave, first: 0, last: 0 }),
-    }),
+    sequences: sequences.map(graves => bare_sequence(graves)),
     unplaced: unplaced.map(grave => Unplaced { grave, reason: :no_finds }),
     contradictions: [],
   }

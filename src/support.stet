@@ -1,6 +1,7 @@
 // Weighs a proposed sequence against its trials, to say how well the evidence supports each part.
+import ./gaps { Gap, Percent }
 import ./groups { Group }
-import ./proposal
+import ./proposal { Proposal }
 import ./survey { Grave }
 import ./trials { Resampling, Trial }
 
@@ -8,7 +9,15 @@ import ./trials { Resampling, Trial }
 // the position that's proposed.
 pub data Entry { grave: Size, first: Size, last: Size }
 
-pub data Sequence { entries: List<Entry> }
+// How it's known which end of a sequence is the earlier. Styles alone never say.
+pub type Direction =
+  | by_relations     // All the order that there is comes from known relations.
+  | backed(Percent)  // Relations turn the styles' order this way, in this part of the trials.
+  | unknown          // The styles give an order, which may be upside down.
+  | no_order         // The graves are linked, but nothing orders them.
+
+// `gaps[i]` lies between entries i and i + 1.
+pub data Sequence { entries: List<Entry>, gaps: List<Gap>, direction: Direction }
 
 // A range leaves out this part of the trials at each end.
 pub const tail_percent = 5
@@ -31,7 +40,19 @@ pub fn sequence_of(
     entries.push(Entry { grave: group.graves[member], first, last })
   }
 
-  Sequence { entries }
+  weighed = gaps.weigh(graves, group, proposed.clusters, order, positions)
+  Sequence { entries, gaps: weighed, direction: direction_of(group, proposed, weighed, tried) }
+}
+
+fn direction_of(group: Group, proposed: Proposal, weighed: [Gap], tried: [Trial]) -> Direction {
+  if weighed.all(gap => gap is :known) { return :by_relations }
+  if not proposed.has_lead() {
+    has_relations = group.precedence.earlier.any(others => others.size > 0)
+    return if has_relations { :by_relations } else { :no_order }
+  }
+
+  if not proposed.is_directed { return :unknown }
+  :backed(Percent(tried.count(trial => trial.backs_direction) * 100 / tried.size))
 }
 
 // For each grave that's placed, its position in each trial.

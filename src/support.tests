@@ -37,6 +37,35 @@ test "an empty grave ranges as far as its relations allow" {
     == [(0, 0), (1, 2), (1, 3), (2, 3), (4, 4)]
 }
 
+test "only the gap between twins is weak" {
+  expect weigh(sketch("A:a B:ab C:ab D:b")).gaps.map(gap => gap.is_weak()) == [false, true, false]
+}
+
+test "a relation settles the gap between twins, but not the direction" {
+  sequence = weigh(sketch("A:a B:ab C:ab D:b", "B<C"))
+  expect sequence.gaps[1] is :known
+  expect sequence.direction is :backed(percent) and 35 <= percent <= 65
+}
+
+test "neighbors that nothing orders have an open gap" {
+  expect weigh(sketch("A: B: C:", "A<B A<C")).gaps == [:known, :open]
+  expect weigh(sketch("A:aab B:abb")).gaps == [:open]
+}
+
+test "two halves that hang on one object have a thin gap" {
+  found = sketch("A:aaaa B:aaaabbbb C:bbbbx D:xxxxcccc E:cccc", helping: 1)
+  expect weigh(found).gaps.map(gap => gap.is_thin()) == [false, false, true, false]
+}
+
+test "only relations give a direction" {
+  expect weigh(sketch("A:a B:ab C:b")).direction == :unknown
+  expect weigh(sketch("A:a B:ab C:b D:", "C<D")).direction == :unknown
+  expect weigh(sketch("A:a B:ab C:b", "C<A")).direction == :backed(100)
+  expect weigh(sketch("A:a B:ab C:b", "A<C C<B")).direction == :by_relations
+  expect weigh(sketch("A:a B:a C:a", "A<B")).direction == :by_relations
+  expect weigh(sketch("A:a B:a C:a")).direction == :no_order
+}
+
 // Thirty graves, numbered by age, whose objects are drawn from twelve styles that rise and fade.
 fn simulated_survey(most_finds: Int, seed: Int) -> Survey {
   var rng = random.new(seed), rows = "grave,style\n"
