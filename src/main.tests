@@ -15,15 +15,20 @@ test "a survey is ordered and charted" with scenarios {
     3 graves, 2 styles, 120 finds, 1 known relation
 
     Sequence 1: 3 graves
+    Earliest first. Known relations favor this direction in 100% of resamples.
 
-    #  grave  range          1  2
-    1  C      1      |o  |  30  .
-    2  B      2      | o |  30 30
-    3  A      3      |  o|   . 30
+    #  grave  range          next   1  2
+    1  C          1  |o  |  known  30  .
+    2  B          2  | o |   100%  30 30
+    3  A          3  |  o|          . 30
 
     Styles in the chart
       1  pot
       2  bit
+
+    range  The positions that the grave takes in the middle 90% of resamples.
+    next   How often it stays before the next grave. 50% is a toss-up. "known" means
+           that relations order the two, and "open" that nothing does.
 
     """
 
@@ -66,6 +71,8 @@ test "a name can't send control codes to the terminal" with scenarios {
 
 test "bad input is refused with its file and line" with scenarios {
   with_tool(() => {
+    expect run_command("finds --resamples 0")
+      == refusal("--resamples must be at least 1 (see --help)")
     expect run_command("absent") == refusal("absent: no such file or folder")
 
     write_file("short", "grave,style,count\nA,bit,1\nB,bit\n")

@@ -3,8 +3,9 @@
 import arrays
 import unicode
 import ./chart { Chart }
+import ./gaps { Gap }
 import ./seriation { Seriation, Unplaced }
-import ./support { Entry, Sequence }
+import ./support { Direction, Entry, Sequence }
 import ./survey { Relation, Survey }
 
 pub fn render(found: Survey, outcome: Seriation) -> Text {
@@ -15,7 +16,22 @@ pub fn render(found: Survey, outcome: Seriation) -> Text {
   }
 
   if outcome.unplaced.size > 0 { sections.push(unplaced_section(found, outcome.unplaced)) }
+  if outcome.sequences.size > 0 { sections.push(legend(outcome.sequences.size)) }
   sections.join("\n")
+}
+
+fn legend(sequence_count: Size) -> Text {
+  var text = """
+    range  The positions that the grave takes in the middle {100 - 2 * support.tail_percent}% of resamples.
+    next   How often it stays before the next grave. 50% is a toss-up. "known" means
+           that relations order the two, and "open" that nothing does.
+
+    """
+  if sequence_count > 1 {
+    text.add("\nNothing links one sequence to another, so their numbers say nothing about age.\n")
+  }
+
+  text
 }
 
 fn summary(found: Survey) -> Text {
@@ -44,27 +60,77 @@ fn unplaced_section(found: Survey, unplaced: [Unplaced]) -> Text {
 fn sequence_sections(found: Survey, number: Int, sequence: Sequence) -> List<Text> {
   finds = Chart.of(sequence.entries.map(entry => found.graves[entry.grave]))
   var sections: List<Text> = [
-    "Sequence {number}: {sequence.entries.size} graves\n",
+    "Sequence {number}: {sequence.entries.size} graves\n{direction_text(sequence.direction)}\n",
     sequence_table(found, sequence, finds),
   ]
 
+  doubts = barely_supported(sequence)
+  if doubts.size > 0 { sections.push("Barely supported\n{indented_pairs(doubts)}") }
   if finds.styles.size > 0 { sections.push(style_key(found, finds)) }
   sections
 }
 
+fn direction_text(direction: Direction) -> Text {
+  match direction {
+    :by_relations => "Earliest first, by known relations alone."
+    :backed(percent) =>
+      "Earliest first. Known relations favor this direction in {percent}% of resamples."
+    :unknown => "Direction unknown: no known relation says which end of the styles is earlier."
+    :no_order => "In no order: these graves share styles, but their finds can't rank them."
+  }
+}
+
+fn gap_text(gap: Gap) -> Text {
+  match gap {
+    :known => "known"
+    :styles(kept, _) => "{kept}%"
+    :open => "open"
+  }
+}
+
+// Each doubtful span of positions, with what's wrong there.
+fn barely_supported(sequence: Sequence) -> List<(Text, Text)> {
+  var doubts = List<(Text, Text)>()
+  if sequence.direction is :backed(percent) and percent < gaps.firm_percent {
+    doubts.push((span(0, sequence.gaps.size), "the styles could run the other way"))
+  }
+
+  for run in spans_where(sequence.gaps, gap => gap.is_weak()) {
+    doubts.push((run, "neighbors could easily change places"))
+  }
+
+  for run in spans_where(sequence.gaps, gap => gap.is_thin()) {
+    doubts.push((run, "no more than one find ties the graves above to those below"))
+  }
+
+  doubts
+}
+
+// The positions that each unbroken run of such gaps lies between.
+fn spans_where(weighed: [Gap], is_wanted: fn(Gap) -> Bool) -> List<Text> {
+  var spans = List<Text>(), first = 0
+  for run in weighed.chunks_by(is_wanted) {
+    if is_wanted(run[0]) { spans.push(span(first, first + run.size)) }
+    first += run.size
+  }
+
+  spans
+}
+
 fn sequence_table(found: Survey, sequence: Sequence, finds: Chart) -> Text {
-  var rows: List<List<Text>> = [["#", "grave", "range", "", finds.heading]]
+  var rows: List<List<Text>> = [["#", "grave", "range", "", "next", finds.heading]]
   for position, entry in sequence.entries {
     rows.push([
       "{position + 1}",
       found.graves[entry.grave].name,
       span(entry.first, entry.last),
       range_bar(entry, position, sequence.entries.size),
+      sequence.gaps.get(position).map(gap => gap_text(gap)) else "",
       finds.rows[position],
     ])
   }
 
-  unicode.format_table(rows, [:right])
+  unicode.format_table(rows, [:right, :left, :right, :left, :right])
 }
 
 // Positions are printed counting from 1.
