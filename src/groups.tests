@@ -1,9 +1,5 @@
 import ./samples { Sample }
 
-fn share_style(a: Grave, b: Grave) -> Bool {
-  a.finds.any(find => b.finds.any(other => other.style == find.style))
-}
-
 test "a relation joins clusters into a group" {
   found = samples.sketch("A:x B:x C:y D:yz E:z F: G:w", "E<A F<B")
   groups = split(found.graves, found.relations)
@@ -16,8 +12,10 @@ test "groups and clusters hold just the graves that are linked" (sample: Sample)
   found = sample.survey()
   size = found.graves.size
   sound = samples.uncontradicted(found)
-  by_style =
-    samples.closure(size, (a, b) => a != b and share_style(found.graves[a], found.graves[b]))
+  by_style = samples.closure(
+    size,
+    (a, b) => a != b and samples.share_style(found.graves[a], found.graves[b]),
+  )
   linked = samples.closure(size, (a, b) => {
     a == b
       or by_style[a][b]

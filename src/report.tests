@@ -1,3 +1,6 @@
+import ./samples { Sample }
+import ./trials { Resampling }
+
 test "runs of weak gaps, thin gaps and a weak direction are listed" {
   weighed: List<Gap> = [:open, :styles(60, 5), :known, :styles(99, 1), :styles(99, 5), :open]
   expect barely_supported(Sequence { entries: [], gaps: weighed, direction: :backed(74) }) == [
@@ -11,4 +14,69 @@ test "runs of weak gaps, thin gaps and a weak direction are listed" {
 test "a long sequence's bars are scaled down" {
   expect range_bar(Entry { grave: 0, first: 200, last: 239 }, 215, 240)
     == "|                    -o--|"
+}
+
+fn report_of(found: Survey, seed: Int = 1) -> Text {
+  render(found, seriation.seriate(found, Resampling { count: 20, seed }))
+}
+
+// A grave's line in a report. An unplaced grave has no sequence.
+type Line { grave: Int, sequence: Int? }
+
+// Reads a Sample's report back, as a person would.
+fn grave_lines(report: Str) -> List<Line> {
+  var lines = List<Line>(), sequence = 0
+  for text in report.lines() {
+    [first, second, ..] = text.words().list() else continue
+    if first == "Sequence" { sequence += 1 }
+    if grave_number(first) is some(grave) { lines.push(Line { grave, sequence: none }) }
+    if grave_number(second) is some(grave) { lines.push(Line { grave, sequence }) }
+  }
+
+  lines
+}
+
+fn grave_number(word: Str) -> Int? { (try word.strip_prefix("G")).to_int() }
+
+// `is_consistent` turns every relation one way, since most generated sets of them have a circle.
+test "the printed report keeps the rules" (sample: Sample, is_consistent: Bool) {
+  one_way =
+    sample.relations.filter(((a, b)) => a != b).map(((a, b)) => if a > b { (a, b) } else { (b, a) })
+  relations = if is_consistent { one_way } else { sample.relations }
+  found = Sample { ..sample, relations }.survey()
+  report = report_of(found)
+  lines = grave_lines(report)
+  size = found.graves.size
+  expect lines.map(line => line.grave).sorted() == List.filled_by(size, grave => grave)
+
+  sound = samples.uncontradicted(found)
+  for relation in found.relations {
+    expect report.contains("line {relation.line} ") == not sound.has(relation)
+  }
+
+  implied = samples.closure(size, (a, b) => samples.says_earlier(found.relations, a, b))
+  earlier = samples.closure(size, (a, b) => samples.says_earlier(sound, a, b))
+  linked = samples.closure(size, (a, b) => {
+    samples.share_style(found.graves[a], found.graves[b]) or earlier[a][b] or earlier[b][a]
+  })
+
+  for at, below in lines {
+    for above in lines[..at] {
+      (a, b) = (above.grave, below.grave)
+      are_together = above.sequence is not none and above.sequence == below.sequence
+      expect are_together == (linked[a][b] and not implied[a][a] and not implied[b][b])
+      expect not (are_together and earlier[b][a])
+    }
+  }
+}
+
+test "the seed doesn't change the sequences" (sample: Sample, seed: Int) {
+  found = sample.survey()
+  expect grave_lines(report_of(found, seed)) == grave_lines(report_of(found))
+}
+
+test "the order of the files' rows changes only the line numbers" (sample: Sample) {
+  turned = Sample { finds: sample.finds.reversed(), relations: sample.relations.reversed() }
+  expect report_of(turned.survey()).lines().filter(line => not line.starts_with("  line "))
+    == report_of(sample.survey()).lines().filter(line => not line.starts_with("  line "))
 }

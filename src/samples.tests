@@ -1,6 +1,6 @@
 // Small surveys for the other tests, and a plain model of what their relations imply.
 import ./input
-import ./survey { Relation, Survey }
+import ./survey { Grave, Relation, Survey }
 
 // With so few graves and styles, generated surveys often have shared styles, ties and circles.
 pub type GraveNumber = Int where 0 <= it < 9
@@ -52,6 +52,10 @@ pub fn closure(size: Size, is_step: fn(Int, Int) -> Bool) -> List<List<Bool>> {
   }
 
   leads
+}
+
+pub fn share_style(a: Grave, b: Grave) -> Bool {
+  a.finds.any(find => b.finds.any(other => other.style == find.style))
 }
 
 pub fn says_earlier(relations: [Relation], a: Int, b: Int) -> Bool {
