@@ -1,0 +1,35 @@
+#!/bin/sh
+# Orders large surveys with the built program, $PROGRAM, which runs the real vector code and threads.
+set -eu
+
+# Prints the numbers of the graves in a report's sequence, in order.
+sequence() { awk '$2 ~ /^g[0-9]+$/ { print substr($2, 2) }' "$1"; }
+
+# A chain, where each style is in just two graves, is the hardest order to resolve.
+awk 'BEGIN {
+  print "grave,style,count"
+  for (i = 1; i <= 1000; i++) printf "g%d,s%d,9\ng%d,s%d,9\n", i, i, i, i + 1
+}' > chain.csv
+printf 'earlier,later\ng700,g300\n' > relations.csv
+"$PROGRAM" chain.csv relations.csv --resamples 4 > out
+seq 1000 -1 1 > expected
+sequence out | diff expected -
+
+# In a noisy survey of 5,000 graves, the average grave lands within 2% of its true position.
+awk 'BEGIN {
+  print "grave,style"
+  state = 1
+  for (i = 1; i <= 5000; i++) {
+    for (find = 0; find < 8; find++) {
+      state = state * 16807 % 2147483647
+      printf "g%d,s%d\n", i, i / 50 + state % 13
+    }
+  }
+}' > noisy.csv
+printf 'earlier,later\ng1000,g4000\n' > relations.csv
+"$PROGRAM" noisy.csv relations.csv --resamples 64 > out
+seq 5000 > expected
+sequence out | sort -n | diff expected -
+sequence out | awk '{ error += $1 > NR ? $1 - NR : NR - $1 } END { exit (error / NR > 100) }'
+
+"$PROGRAM" noisy.csv relations.csv --resamples 64 | cmp out -
