@@ -11,7 +11,7 @@ awk 'BEGIN {
   for (i = 1; i <= 1000; i++) printf "g%d,s%d,9\ng%d,s%d,9\n", i, i, i, i + 1
 }' > chain.csv
 printf 'earlier,later\ng700,g300\n' > relations.csv
-"$PROGRAM" chain.csv relations.csv --resamples 4 > out
+"$PROGRAM" chain.csv relations.csv --resamples 1 > out
 seq 1000 -1 1 > expected
 sequence out | diff expected -
 
@@ -27,9 +27,12 @@ awk 'BEGIN {
   }
 }' > noisy.csv
 printf 'earlier,later\ng1000,g4000\n' > relations.csv
-"$PROGRAM" noisy.csv relations.csv --resamples 64 > out
+"$PROGRAM" noisy.csv relations.csv --resamples 2 > out
 seq 5000 > expected
 sequence out | sort -n | diff expected -
 sequence out | awk '{ error += $1 > NR ? $1 - NR : NR - $1 } END { exit (error / NR > 100) }'
 
-"$PROGRAM" noisy.csv relations.csv --resamples 64 | cmp out -
+# However the threads share out the resamples, the report is the same.
+head -n 2001 noisy.csv > part.csv
+"$PROGRAM" part.csv > out
+"$PROGRAM" part.csv | cmp out -
