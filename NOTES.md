@@ -16,3 +16,24 @@
 4. Graves with no chain of shared styles or known relations between them are never in one sequence.
 5. An order that the evidence doesn't give is never shown as firm.
 6. The same survey and options always give the same report.
+
+## Other rules
+- Names match whatever their case, surrounding spaces or Unicode form. The first spelling is printed.
+- Rows for the same grave and style add up. A count of 0 records the grave, and no find.
+- A style with a blank count is refused, and so is a finds file with extra columns but no `count`.
+- A relation that names a grave which isn't in the finds is refused, as a likely typing mistake.
+- A grave that's said to be earlier than itself is a contradiction.
+- The relations on a circle link nothing. Its graves' finds and other relations still link and order
+  the rest.
+- A sequence has at least two graves.
+- A style that only one grave has is charted, but has no effect on the order.
+- Styles don't order two graves by themselves, or graves that all have the same mix. They're printed
+  as a sequence that's marked as being in no order.
+- Where the styles run against a relation, its graves meet halfway, and their ranges reach both ways.
+- A grave or a cluster that only relations tie in goes in the middle of the room that they leave it.
+  Each resample puts it somewhere in that room at random.
+- A sequence's stated direction is that of its largest cluster that styles give an order to.
+- A place where no more than one find is matched by style on the other side is listed as barely
+  supported, even if every resample agrees.
+- `--seed` and `--resamples` change the ranges and percentages, and never the proposed order. The order
+  of a file's rows changes neither.
