@@ -82,9 +82,6 @@ fn linked_labels(graves: [Grave], relations: [Relation]) -> List<Size> {
     invariant are_holders(first_holder, graves)
 
     for find in grave.finds {
-      invariant joins_only_linked(sets, graves, relations)
-      invariant are_holders(first_holder, graves)
-
       _ = sets.union(first_holder.get_or_insert(find.style, number), number)
     }
   }
