@@ -1,6 +1,5 @@
 // Writes a seriation out for a person to read. Every name goes through `unicode.format_table`,
 // which keeps control characters away from the terminal.
-import arrays
 import unicode
 import ./chart { Chart }
 import ./gaps { Gap }
@@ -143,8 +142,9 @@ const widest_bar = 24
 // Draws a range, as in `| --o-  |`. In a long sequence, one character stands for several positions.
 fn range_bar(entry: Entry, position: Size, grave_count: Size) -> Text {
   width = min(grave_count, widest_bar)
-  [first, mark, last] =
-    arrays.map([entry.first, position, entry.last], at => at * width / grave_count)
+  first = entry.first * width / grave_count
+  mark = position * width / grave_count
+  last = entry.last * width / grave_count
   bar = " ".repeat(first) + "-".repeat(mark - first) + "o" + "-".repeat(last - mark)
   "|{bar.pad_end(width)}|"
 }
