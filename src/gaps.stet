@@ -2,7 +2,6 @@
 import ./groups { Group }
 import ./precedence { Precedence }
 import ./proposal { Cluster }
-import ./survey { Grave }
 
 pub type Percent = Int where 0 <= it <= 100
 
@@ -10,26 +9,23 @@ pub type Percent = Int where 0 <= it <= 100
 pub const firm_percent = 75
 
 pub type Gap =
-  | known                             // A known relation orders the two.
-  | styles(kept: Percent, ties: Int)  // `ties` counts the finds that are matched across the gap.
-  | open                              // Nothing orders the two, so either could come first.
+  | known            // A known relation orders the two.
+  | styles(Percent)  // Styles order the two, and this part of the trials keeps that order.
+  | open             // Nothing orders the two, so either could come first.
 
 pub fn Gap.is_weak(self) -> Bool {
   match self {
     :known => false
-    :styles(kept, _) => kept < firm_percent
+    :styles(kept) => kept < firm_percent
     :open => true
   }
 }
 
-// Resampling never takes a find away, so it can't show that a sequence hangs on one object, which
-// may be an heirloom or have been misread. This does.
-pub fn Gap.is_thin(self) -> Bool { self is :styles(_, ties) and ties <= 1 }
+expect Gap.styles(74).is_weak() and not Gap.styles(75).is_weak()
 
 // The gap after each grave of `order` but the last. `positions` has each grave's position in each
 // trial.
 pub fn weigh(
-  graves: [Grave],
   group: Group,
   clusters: [Cluster],
   order: [Size],
@@ -42,12 +38,11 @@ pub fn weigh(
   }
 
   is_known = known_gaps(group.precedence, order)
-  ties = ties_across(order.map(member => graves[group.graves[member]]))
   List.filled_by(order.size - 1, at => {
     (before, after) = (order[at], order[at + 1])
     if is_known[at] { return Gap.known }
     if trend_of[before] is none or trend_of[before] != trend_of[after] { return Gap.open }
-    Gap.styles(percent_before(positions[before], positions[after]), ties[at])
+    Gap.styles(percent_before(positions[before], positions[after]))
   })
 }
 
@@ -60,26 +55,6 @@ fn known_gaps(precedence: Precedence, order: [Size]) -> List<Bool> {
     order.size - 1,
     at => precedence.earlier[order[at + 1]].any(other => latest[other] == at),
   )
-}
-
-// After each grave, how many finds so far can be paired with a later one of the same style.
-fn ties_across(graves: [Grave]) -> List<Int> {
-  var sides = Map<Size, (Int, Int)>(), ties = List<Int>(), total = 0
-  for grave in graves {
-    for find in grave.finds { sides.get_or_insert(find.style, (0, 0)).1 += find.count }
-  }
-
-  for grave in graves {
-    for find in grave.finds {
-      (before, after) = sides.get(find.style) else panic("every style was counted")
-      sides[find.style] = (before + find.count, after - find.count)
-      total += min(before + find.count, after - find.count) - min(before, after)
-    }
-
-    ties.push(total)
-  }
-
-  ties
 }
 
 fn percent_before(first: [Size], second: [Size]) -> Percent {

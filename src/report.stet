@@ -82,7 +82,7 @@ fn direction_text(direction: Direction) -> Text {
 fn gap_text(gap: Gap) -> Text {
   match gap {
     :known => "known"
-    :styles(kept, _) => "{kept}%"
+    :styles(kept) => "{kept}%"
     :open => "open"
   }
 }
@@ -94,26 +94,23 @@ fn barely_supported(sequence: Sequence) -> List<(Text, Text)> {
     doubts.push((span(0, sequence.gaps.size), "the styles could run the other way"))
   }
 
-  for run in spans_where(sequence.gaps, gap => gap.is_weak()) {
-    doubts.push((run, "neighbors could easily change places"))
+  var first = 0
+  for run in sequence.gaps.chunks_by(gap => gap.is_weak()) {
+    last = first + run.size
+    if run[0].is_weak() {
+      doubts.push((span(first, last), "neighbors could easily change places"))
+    }
+
+    first = last
   }
 
-  for run in spans_where(sequence.gaps, gap => gap.is_thin()) {
-    doubts.push((run, "no more than one find ties the graves above to those below"))
+  for thin in sequence.thin {
+    doubts.push(
+      (span(thin.first, thin.last), "no more than one find ties the graves above to those below")
+    )
   }
 
   doubts
-}
-
-// The positions that each unbroken run of such gaps lies between.
-fn spans_where(weighed: [Gap], is_wanted: fn(Gap) -> Bool) -> List<Text> {
-  var spans = List<Text>(), first = 0
-  for run in weighed.chunks_by(is_wanted) {
-    if is_wanted(run[0]) { spans.push(span(first, first + run.size)) }
-    first += run.size
-  }
-
-  spans
 }
 
 fn sequence_table(found: Survey, sequence: Sequence, finds: Chart) -> Text {

@@ -1,14 +1,17 @@
 import ./samples { Sample }
+import ./thin_links { Span }
 import ./trials { Resampling }
 
 test "runs of weak gaps, thin gaps and a weak direction are listed" {
-  weighed: List<Gap> = [:open, :styles(60, 5), :known, :styles(99, 1), :styles(99, 5), :open]
-  expect barely_supported(Sequence { entries: [], gaps: weighed, direction: :backed(74) }) == [
-    ("1-7", "the styles could run the other way"),
-    ("1-3", "neighbors could easily change places"),
-    ("6-7", "neighbors could easily change places"),
-    ("4-5", "no more than one find ties the graves above to those below"),
-  ]
+  weighed: List<Gap> = [:open, :styles(60), :known, :styles(99), :styles(99), :open]
+  thin: List<Span> = [Span { first: 3, last: 4 }]
+  expect barely_supported(Sequence { entries: [], gaps: weighed, thin, direction: :backed(74) })
+    == [
+      ("1-7", "the styles could run the other way"),
+      ("1-3", "neighbors could easily change places"),
+      ("6-7", "neighbors could easily change places"),
+      ("4-5", "no more than one find ties the graves above to those below"),
+    ]
 }
 
 test "a long sequence's bars are scaled down" {

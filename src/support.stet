@@ -3,6 +3,7 @@ import ./gaps { Gap, Percent }
 import ./groups { Group }
 import ./proposal { Proposal }
 import ./survey { Grave }
+import ./thin_links { Span }
 import ./trials { Resampling, Trial }
 
 // A grave's plausible positions run from `first` to `last`. They count from 0, and always include
@@ -17,7 +18,7 @@ pub type Direction =
   | no_order         // The graves are linked, but nothing orders them.
 
 // `gaps[i]` lies between entries i and i + 1.
-pub data Sequence { entries: List<Entry>, gaps: List<Gap>, direction: Direction }
+pub data Sequence { entries: List<Entry>, gaps: List<Gap>, thin: List<Span>, direction: Direction }
 
 // A range leaves out this part of the trials at each end.
 pub const tail_percent = 5
@@ -40,8 +41,35 @@ pub fn sequence_of(
     entries.push(Entry { grave: group.graves[member], first, last })
   }
 
-  weighed = gaps.weigh(graves, group, proposed.clusters, order, positions)
-  Sequence { entries, gaps: weighed, direction: direction_of(group, proposed, weighed, tried) }
+  weighed = gaps.weigh(group, proposed.clusters, order, positions)
+  thin = thin_spans(graves, group, proposed, order, weighed)
+  Sequence {
+    entries,
+    gaps: weighed,
+    thin,
+    direction: direction_of(group, proposed, weighed, tried),
+  }
+}
+
+fn thin_spans(
+  graves: [Grave],
+  group: Group,
+  proposed: Proposal,
+  order: [Size],
+  weighed: [Gap],
+) -> List<Span> {
+  var position_of: List<Size?> = List.filled(group.graves.size, none)
+  for position, member in order { position_of[member] = position }
+
+  sequence = order.map(member => graves[group.graves[member]])
+  var spans = List<Span>()
+  for cluster in proposed.clusters {
+    if not cluster.has_trend { continue }
+    positions = cluster.members.filter_map(member => position_of[member]).sorted()
+    spans.append(thin_links.thin_spans(sequence, weighed, positions))
+  }
+
+  spans
 }
 
 fn direction_of(group: Group, proposed: Proposal, weighed: [Gap], tried: [Trial]) -> Direction {

@@ -52,9 +52,23 @@ test "neighbors that nothing orders have an open gap" {
   expect weigh(sketch("A:aab B:abb")).gaps == [:open]
 }
 
-test "two halves that hang on one object have a thin gap" {
-  found = sketch("A:aaaa B:aaaabbbb C:bbbbx D:xxxxcccc E:cccc", helping: 1)
-  expect weigh(found).gaps.map(gap => gap.is_thin()) == [false, false, true, false]
+// One object of C's is all that ties A, B and C to D and E.
+const halves = "A:aaaa B:aaaabbbb C:bbbbx D:xxxxcccc E:cccc"
+
+test "a link is thin if it hangs on one object, and not if it has two or a relation" {
+  expect weigh(sketch(halves, helping: 1)).thin == [Span { first: 2, last: 3 }]
+  expect weigh(sketch("{halves} C:x", helping: 1)).thin == []
+  expect weigh(sketch(halves, "C<D", helping: 1)).thin == []
+  expect weigh(sketch("A:a B:ab C:bc D:c", helping: 1)).thin == [Span { first: 0, last: 3 }]
+}
+
+test "another cluster's finds don't hide a thin link" {
+  sequence = weigh(sketch("{halves} Y:zzzz Z:zzzz", "Y<A E<Z", helping: 1))
+  expect sequence.thin == [Span { first: 3, last: 4 }]
+}
+
+test "an empty grave between the halves doesn't hide a thin link" {
+  expect weigh(sketch("{halves} Z:", "B<Z Z<E", helping: 1)).thin == [Span { first: 2, last: 4 }]
 }
 
 test "only relations give a direction" {

@@ -14,8 +14,3 @@ test "the running count of ties matches a fresh count at each gap" (sample: Samp
     expect ties == pairs.sum()
   }
 }
-
-test "the thresholds for weak and thin gaps" {
-  expect Gap.styles(74, 9).is_weak() and not Gap.styles(75, 9).is_weak()
-  expect Gap.styles(100, 1).is_thin() and not Gap.styles(100, 2).is_thin()
-}
