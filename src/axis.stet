@@ -13,6 +13,17 @@ pub data Axis {
   // The table's graves from one end to the other. Either end may be the earlier.
   order: List<Size>,
   has_trend: Bool,  // If not, every grave has the same mix of styles, and the order is arbitrary.
+
+  // What the search had found when it stopped: its orthonormal vectors, and the matrix in their
+  // terms.
+  basis: List<List<F64>>,
+  reduced: Tridiagonal,
+}
+
+// The search's estimate of the axis that has `rank` stronger ones. The weaker it is, the rougher.
+pub fn Axis.estimate(self, rank: Size) -> Eigenpair {
+  found = @reduced.eigenpair(rank)
+  Eigenpair { value: found.value, vector: combination(@basis, found.vector) }
 }
 
 // An eigenvalue below this can't be told from the rounding of the matrix's F32s.
@@ -25,23 +36,9 @@ pub fn main_axis(table: Table, edit matrix: Matrix, edit rng: random.Rng) -> Axi
   matrix.rebuild(table)
   var richness = table.grave_totals().map(total => total.sqrt())
   _ = normalize(edit richness)
-  found = second_eigenpair(matrix, richness, edit rng)
 
-  scores = List.filled_by(matrix.size, grave => found.vector[grave] / richness[grave])
-  graves = List.filled_by(matrix.size, grave => Size(grave))
-  Axis { order: graves.sorted_by(grave => scores[grave]), has_trend: found.value > least_trend }
-}
-
-// A test for convergence costs more than a small product does.
-const steps_between_tests = 4
-const relative_tolerance = 1e-5
-const least_tolerance = 1e-11
-
-fn second_eigenpair(matrix: Matrix, first: [F64], edit rng: random.Rng) -> Eigenpair {
-  // Where the finds give no order, the start decides it. Scaling by `first` makes every grave's
-  // score equally random, whether it's rich or poor.
-  var basis: List<List<F64>> = [first], reduced = Tridiagonal {}, next = List<F64>()
-  for x in first { next.push(x * (rng.float() - 0.5)) }
+  var basis: List<List<F64>> = [richness], reduced = Tridiagonal {}
+  var next = random_start(richness, edit rng)
   _ = orthonormalize(edit next, basis)
 
   loop {
@@ -52,9 +49,12 @@ fn second_eigenpair(matrix: Matrix, first: [F64], edit rng: random.Rng) -> Eigen
 
     is_complete = basis.size == matrix.size
     if is_complete or remainder < relative_tolerance or basis.size % steps_between_tests == 0 {
-      found = reduced.largest()
-      if is_complete or has_converged(found, remainder) {
-        return Eigenpair { value: found.value, vector: combination(basis[1..], found.vector) }
+      found = reduced.eigenpair(0)
+      if is_complete or remainder * found.vector[found.vector.size - 1] <= tolerance(found.value) {
+        _ = basis.remove(0)
+        vector = combination(basis, found.vector)
+        order = rising_order(List.filled_by(matrix.size, grave => vector[grave] / richness[grave]))
+        return Axis { order, has_trend: found.value > least_trend, basis, reduced }
       }
     }
 
@@ -63,10 +63,28 @@ fn second_eigenpair(matrix: Matrix, first: [F64], edit rng: random.Rng) -> Eigen
   }
 }
 
-// In a long sequence the eigenvalues crowd toward 1, so the tolerance shrinks with that distance.
-fn has_converged(found: Eigenpair, remainder: F64) -> Bool {
-  residual = remainder * found.vector[found.vector.size - 1]
-  residual <= max(relative_tolerance * (1.0 - found.value), least_tolerance)
+// Where the finds give no order, the start decides it, and it always decides which end comes first.
+// Scaling by richness makes every grave's score equally random, whether it's rich or poor.
+fn random_start(richness: [F64], edit rng: random.Rng) -> List<F64> {
+  var start = List<F64>()
+  for x in richness { start.push(x * (rng.float() - 0.5)) }
+  start
+}
+
+// The graves in order of their scores.
+pub fn rising_order(scores: [F64]) -> List<Size> {
+  List.filled_by(scores.size, grave => Size(grave)).sorted_by(grave => scores[grave])
+}
+
+// A test for convergence costs more than a small product does.
+const steps_between_tests = 4
+const relative_tolerance = 1e-5
+const least_tolerance = 1e-11
+
+// The residual that an eigenvector may be left with. In a long sequence the eigenvalues crowd
+// toward 1, so it shrinks with that distance.
+pub fn tolerance(eigenvalue: F64) -> F64 {
+  max(relative_tolerance * (1.0 - eigenvalue), least_tolerance)
 }
 
 // Removes all of `vector` that lies along the basis, and scales the rest to length 1. Returns the
@@ -91,7 +109,7 @@ simd fn combination(vectors: [List<F64>], factors: [F64]) -> List<F64> {
   total
 }
 
-inline fn add_scaled(edit total: [F64], vector: [F64], factor: F64) {
+pub inline fn add_scaled(edit total: [F64], vector: [F64], factor: F64) {
   require total.size == vector.size
 
   for i in 0..total.size { total[i] = vector[i].mul_add(factor, total[i]) }

@@ -4,12 +4,20 @@ import ./abundance { Table }
 import ./axis
 import ./chance { Chance }
 import ./groups { Group }
+import ./guided { Guide }
 import ./similarity { Matrix }
 import ./survey { Grave }
 import ./timeline
 
-// `members` gives the grave of each row of the table, and `chain` has them in style order.
-pub data Cluster { members: List<Size>, table: Table, chain: List<Size>, has_trend: Bool }
+// `members` gives the grave of each row of the table, and `chain` has them in style order. A large
+// cluster has a `guide` for its resamples.
+pub data Cluster {
+  members: List<Size>,
+  table: Table,
+  chain: List<Size>,
+  has_trend: Bool,
+  guide: Guide?,
+}
 
 // The first cluster *leads* if it has a trend. Its chain then runs the same way as `order`, and
 // `is_directed` says whether the relations chose that way.
@@ -41,5 +49,7 @@ fn order_cluster(graves: [Grave], group: Group, members: [Size]) -> Cluster {
   if group.graves[chain[0]] > group.graves[chain[chain.size - 1]] { chain.reverse() }
 
   // Styles only say which graves lie between which, and that takes three.
-  Cluster { members, table, chain, has_trend: found.has_trend and members.size >= 3 }
+  has_trend = found.has_trend and members.size >= 3
+  guide = Guide.of(table, found)
+  Cluster { members, table, chain, has_trend, guide }
 }

@@ -1,4 +1,5 @@
 // Small surveys for the other tests, and a plain model of what their relations imply.
+import random
 import ./input
 import ./survey { Grave, Relation, Survey }
 
@@ -66,4 +67,19 @@ pub fn says_earlier(relations: [Relation], a: Int, b: Int) -> Bool {
 pub fn uncontradicted(found: Survey) -> List<Relation> {
   implied = closure(found.graves.size, (a, b) => says_earlier(found.relations, a, b))
   found.relations.filter(relation => not implied[relation.later][relation.earlier])
+}
+
+// Graves that are numbered at random, each with up to `most_finds` objects from the `span` styles
+// of its day. One object in a hundred is a stray.
+pub fn regional(graves: Int, styles: Int, span: Int, most_finds: Int, seed: Int) -> Survey {
+  var rng = random.new(seed), rows = "grave,style\n", names = List.filled_by(graves, age => age)
+  rng.shuffle(edit names)
+  for age, name in names {
+    for _ in 0..rng.between(1, most_finds) {
+      in_fashion = age * styles / graves + rng.below(span)
+      rows.add("G{name},s{if rng.chance(0.01) { rng.below(styles) } else { in_fashion }}\n")
+    }
+  }
+
+  input.read_finds(rows)
 }

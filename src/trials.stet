@@ -3,10 +3,12 @@ import random
 import ./axis
 import ./bootstrap { Bootstrap }
 import ./chance { Chance }
+import ./guided { Guide, Search }
 import ./precedence { Precedence }
 import ./proposal { Proposal }
 import ./similarity { Matrix }
 import ./timeline
+import ./abundance { Table }
 
 pub type TrialCount = Int where it >= 1
 
@@ -16,7 +18,14 @@ pub data Resampling { count: TrialCount, seed: Int }
 // its own mirror image. `backs_direction` says whether the relations favored that way.
 pub data Trial { order: List<Size> = [], backs_direction: Bool = false }
 
-// A batch's trials take turns with one matrix's memory.
+// The memory that one trial leaves for the next.
+type Scratch { matrix: Matrix = Matrix(), search: Search = Search() }
+
+fn Scratch.order(edit self, table: Table, guide: Guide?, edit rng: random.Rng) -> List<Size> {
+  if guide is some(known) and @search.order(table, known, edit rng) is some(order) { return order }
+  axis.main_axis(table, edit @matrix, edit rng).order
+}
+
 const batch_size = 16
 
 pub fn run(precedence: Precedence, proposed: Proposal, resampling: Resampling) -> List<Trial> {
@@ -25,10 +34,10 @@ pub fn run(precedence: Precedence, proposed: Proposal, resampling: Resampling) -
 
   var trials = List.filled(resampling.count, Trial {})
   trials.parallel_chunks(batch_size, (first, edit batch) => {
-    var matrix = Matrix()
+    var scratch = Scratch {}
     for at, edit trial in batch {
       rng = random.stream(resampling.seed, first + at)
-      trial = run_one(precedence, proposed, bootstraps, edit matrix, rng)
+      trial = run_one(precedence, proposed, bootstraps, edit scratch, rng)
     }
   })
 
@@ -39,13 +48,13 @@ fn run_one(
   precedence: Precedence,
   proposed: Proposal,
   bootstraps: [Bootstrap],
-  edit matrix: Matrix,
+  edit scratch: Scratch,
   take rng: random.Rng,
 ) -> Trial {
   var chains = List<List<Size>>()
   for at, cluster in proposed.clusters {
     table = bootstraps[at].resample(edit rng)
-    chains.push(axis.main_axis(table, edit matrix, edit rng).order.map(row => cluster.members[row]))
+    chains.push(scratch.order(table, cluster.guide, edit rng).map(row => cluster.members[row]))
   }
 
   if proposed.has_lead()

@@ -9,20 +9,21 @@ pub data Tridiagonal { diagonal: List<F64> = [], beside: List<F64> = [] }
 
 const bisections = 48
 const inverse_iterations = 3
+const least_pivot = 1e-30
 
-// The largest eigenvalue, which has to be between -1 and 2, and its vector.
-pub fn Tridiagonal.largest(self) -> Eigenpair {
-  require @diagonal.size == @beside.size + 1
+// The eigenvalue that has `rank` others above it, and its vector. It has to be between -1 and 2.
+pub fn Tridiagonal.eigenpair(self, rank: Size) -> Eigenpair {
+  require @diagonal.size == @beside.size + 1, rank < @diagonal.size
 
   var low = -1.0, high = 2.0, pivots = List.filled(@diagonal.size, 0.0)
   for _ in 0..bisections {
     middle = (low + high) / 2.0
-    if @factor(middle, edit pivots) { high = middle } else { low = middle }
+    if @factor(middle, rank, edit pivots) { high = middle } else { low = middle }
   }
 
-  if not @factor(high, edit pivots) { panic("the eigenvalues are below 2") }
+  if not @factor(high, rank, edit pivots) { panic("the eigenvalues are below 2") }
 
-  // With `beside` positive, so is all of the eigenvector, and this start can't be orthogonal to it.
+  // With `beside` positive, so is all of the first eigenvector, so this isn't orthogonal to it.
   var vector = List.filled(@diagonal.size, 1.0)
   for _ in 0..inverse_iterations {
     @solve(pivots, edit vector)
@@ -32,13 +33,17 @@ pub fn Tridiagonal.largest(self) -> Eigenpair {
   Eigenpair { value: high, vector }
 }
 
-// Factors `shift * I - self` as L D L', and puts D in `pivots`. Returns whether they're all
-// positive, which is so just when `shift` is above every eigenvalue.
-fn Tridiagonal.factor(self, shift: F64, edit pivots: [F64]) -> Bool {
+// Factors `shift * I - self` as L D L', and puts D in `pivots`. Returns whether `shift` is above
+// all but `rank` of the eigenvalues, each of which leaves a pivot that isn't positive.
+fn Tridiagonal.factor(self, shift: F64, rank: Size, edit pivots: [F64]) -> Bool {
+  var above = 0
   for i, entry in @diagonal {
     carried = if i == 0 { 0.0 } else { @beside[i - 1] * @beside[i - 1] / pivots[i - 1] }
     pivots[i] = shift - entry - carried
-    if pivots[i] <= 0.0 { return false }
+    if pivots[i] > 0.0 { continue }
+    if above == rank { return false }
+    above += 1
+    pivots[i] = min(pivots[i], -least_pivot)
   }
 
   true
@@ -61,13 +66,14 @@ pub simd fn normalize(edit vector: [F64]) -> F64 {
   length
 }
 
-test "a path's largest eigenvector is half a sine wave" {
-  size = each(1, 2, 3, 40)
+test "a path's eigenvectors are sine waves" {
+  (size, rank) = each((1, 0), (2, 0), (3, 0), (40, 0), (3, 2), (40, 2), (40, 14))
   path = Tridiagonal { diagonal: List.filled(size, 0.5), beside: List.filled(size - 1, 0.25) }
-  found = path.largest()
-  angle = math.pi / F64(size + 1)
+  found = path.eigenpair(rank)
+  angle = F64(rank + 1) * math.pi / F64(size + 1)
+  sign = if rank == 0 { 1.0 } else { found.vector[0].sign() }
   expect (found.value - (0.5 + 0.5 * angle.cos())).abs() < 1e-12
   for i, x in found.vector {
-    expect (x - (2.0 / F64(size + 1)).sqrt() * (F64(i + 1) * angle).sin()).abs() < 1e-10
+    expect (sign * x - (2.0 / F64(size + 1)).sqrt() * (F64(i + 1) * angle).sin()).abs() < 1e-10
   }
 }
