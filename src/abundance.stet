@@ -48,7 +48,19 @@ pub fn Table.end_grave(edit self) { @starts.push(@cells.size) }
 
 pub fn Table.grave_count(self) -> Size { @starts.size - 1 }
 
-pub fn Table.row(self, grave: Size) -> [Cell] { @cells[@starts[grave]..@starts[grave + 1]] }
+pub inline fn Table.row(self, grave: Size) -> edit [Cell] {
+  @cells[@starts[grave]..@starts[grave + 1]]
+}
+
+// Makes each row longer than `other`'s by `extra_cells`. The caller has to set all of the cells.
+pub fn Table.reshape_like(edit self, other: Table, extra_cells: Size) {
+  @style_count = other.style_count
+  @starts.clear()
+  for grave, start in other.starts { @starts.push(start + grave * extra_cells) }
+  size = @starts[other.grave_count()]
+  @cells.truncate(size)
+  @cells.grow_to(size, Cell { style: 0, amount: 1.0 })
+}
 
 pub fn Table.grave_totals(self) -> List<F64> {
   List.filled_by(@grave_count(), grave => @row(grave).sum(cell => cell.amount))

@@ -23,9 +23,9 @@ fn guide_of(recorded: Table) -> Guide? {
 // may only change places where the plain search has all but the same score for them.
 fn expect_plain_orders(recorded: Table, seed: Int) -> Int {
   guide = guide_of(recorded) else return 0
-  var search = Search(), rng = random.new(seed), helped = 0
+  var search = Search(), table = Table(), rng = random.new(seed), helped = 0
   for _ in 0..3 {
-    table = Bootstrap(recorded).resample(edit rng)
+    Bootstrap(recorded).resample(edit table, edit rng)
     var plain_rng = copy rng, unused_rng = copy rng
     plain = plain_axis(table, edit plain_rng)
     order = search.order(table, guide, edit rng) else {

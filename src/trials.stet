@@ -19,11 +19,18 @@ pub data Resampling { count: TrialCount, seed: Int }
 pub data Trial { order: List<Size> = [], backs_direction: Bool = false }
 
 // The memory that one trial leaves for the next.
-type Scratch { matrix: Matrix = Matrix(), search: Search = Search() }
+type Scratch { table: Table = Table(), matrix: Matrix = Matrix(), search: Search = Search() }
 
-fn Scratch.order(edit self, table: Table, guide: Guide?, edit rng: random.Rng) -> List<Size> {
-  if guide is some(known) and @search.order(table, known, edit rng) is some(order) { return order }
-  axis.main_axis(table, edit @matrix, edit rng).order
+// The style order of a new resample of one cluster.
+fn Scratch.order(
+  edit self,
+  bootstrap: Bootstrap,
+  guide: Guide?,
+  edit rng: random.Rng,
+) -> List<Size> {
+  bootstrap.resample(edit @table, edit rng)
+  if guide is some(known) and @search.order(@table, known, edit rng) is some(order) { return order }
+  axis.main_axis(@table, edit @matrix, edit rng).order
 }
 
 const batch_size = 16
@@ -53,8 +60,9 @@ fn run_one(
 ) -> Trial {
   var chains = List<List<Size>>()
   for at, cluster in proposed.clusters {
-    table = bootstraps[at].resample(edit rng)
-    chains.push(scratch.order(table, cluster.guide, edit rng).map(row => cluster.members[row]))
+    chains.push(
+      scratch.order(bootstraps[at], cluster.guide, edit rng).map(row => cluster.members[row])
+    )
   }
 
   if proposed.has_lead()
