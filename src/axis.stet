@@ -6,6 +6,7 @@
 import math
 import random
 import ./abundance { Table }
+import ./ranking
 import ./similarity { Matrix }
 import ./tridiagonal { Eigenpair, Tridiagonal, normalize }
 
@@ -53,7 +54,8 @@ pub fn main_axis(table: Table, edit matrix: Matrix, edit rng: random.Rng) -> Axi
       if is_complete or remainder * found.vector[found.vector.size - 1] <= tolerance(found.value) {
         _ = basis.remove(0)
         vector = combination(basis, found.vector)
-        order = rising_order(List.filled_by(matrix.size, grave => vector[grave] / richness[grave]))
+        order =
+          ranking.by_score(List.filled_by(matrix.size, grave => vector[grave] / richness[grave]))
         return Axis { order, has_trend: found.value > least_trend, basis, reduced }
       }
     }
@@ -69,11 +71,6 @@ fn random_start(richness: [F64], edit rng: random.Rng) -> List<F64> {
   var start = List<F64>()
   for x in richness { start.push(x * (rng.float() - 0.5)) }
   start
-}
-
-// The graves in order of their scores.
-pub fn rising_order(scores: [F64]) -> List<Size> {
-  List.filled_by(scores.size, grave => Size(grave)).sorted_by(grave => scores[grave])
 }
 
 // A test for convergence costs more than a small product does.

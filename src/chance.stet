@@ -13,22 +13,51 @@ pub fn Chance.least_of(edit self, count: Size) -> F64 {
 }
 
 // `count` uniform fractions, in rising order.
-pub fn Chance.rising(edit self, count: Size) -> List<F64> {
-  var fractions = List<F64>(), last = 0.0
-  for done in 0..count {
-    last += (1.0 - last) * @least_of(count - done)
-    fractions.push(last)
+pub simd fn Chance.rising(edit self, count: Size) -> List<F64> {
+  // Each is the least of those that are left, as a part of the way from the last one to 1.
+  var fractions = List.filled(count, 0.0)
+  if edit self is :drawn(shared_rng) {
+    var rng = shared_rng
+    for edit fraction in fractions { fraction = rng.float() }
+    shared_rng = rng
+    for done, edit fraction in fractions {
+      fraction = 1.0 - (fraction.ln() / F64(count - done)).exp()
+    }
+  } else {
+    for done, edit fraction in fractions { fraction = 1.0 / F64(count - done + 1) }
+  }
+
+  var last = 0.0
+  for edit fraction in fractions {
+    last += (1.0 - last) * fraction
+    fraction = last
   }
 
   fractions
+}
+
+// Makes the draws that `rising` would, where its answer isn't needed.
+pub fn Chance.skip(edit self, count: Size) {
+  if edit self is :drawn(shared_rng) {
+    var rng = shared_rng
+    for _ in 0..count { _ = rng.next() }
+    shared_rng = rng
+  }
 }
 
 pub fn Chance.flips(edit self) -> Bool {
   if edit self is :drawn(rng) { rng.chance(0.5) } else { false }
 }
 
-pub fn Chance.delay(edit self) -> u16 {
-  if edit self is :drawn(rng) { u16.wrap(rng.next()) } else { 0 }
+pub fn Chance.delays(edit self, count: Size) -> List<u16> {
+  var delays = List.filled(count, u16(0))
+  if edit self is :drawn(shared_rng) {
+    var rng = shared_rng
+    for edit delay in delays { delay = u16.wrap(rng.next()) }
+    shared_rng = rng
+  }
+
+  delays
 }
 
 test "drawn fractions rise, and average out to the typical ones" {

@@ -29,7 +29,7 @@ pub fn split(graves: [Grave], sound: [Relation]) -> List<Group> {
     for position, grave in group { clusters.get_or_insert(cluster_of[grave], []).push(position) }
     Group {
       graves: group,
-      precedence: Precedence { earlier: group.map(grave => earlier[grave]) },
+      precedence: Precedence(group.map(grave => earlier[grave])),
       clusters: largest_first(clusters.values().filter(cluster => cluster.size > 1)),
     }
   })

@@ -10,6 +10,7 @@ import random
 import ./abundance { Table }
 import ./axis { Axis, add_scaled }
 import ./band { Band, Outline }
+import ./ranking
 import ./tridiagonal { normalize }
 import ./weights { Weights, block_size, squad_size }
 
@@ -93,7 +94,7 @@ pub fn Search.order(edit self, table: Table, guide: Guide, edit rng: random.Rng)
     for edit score in scores { score = -score }
   }
 
-  axis.rising_order(scores)
+  ranking.by_score(scores)
 }
 
 // Returns the square of each guess's length.

@@ -1,5 +1,5 @@
 // Grave 0 is earlier than 1, which is earlier than 3. Nothing is known of 2.
-fn chain() -> Precedence { Precedence { earlier: [[], [0], [], [1]] } }
+fn chain() -> Precedence { Precedence([[], [0], [], [1]]) }
 
 test "times are carried along chains of relations" {
   expect chain().raised([7, 2, 1, 5]) == [7, 7, 1, 7]

@@ -19,30 +19,42 @@ pub fn arrange(
   holds_first: Bool,
   edit chance: Chance,
 ) -> Arrangement {
-  var timeline = Timeline { times: List.filled(precedence.grave_count(), none) }
+  var timeline = Timeline { times: List.filled(precedence.grave_count(), unplaced) }
   var leanings = List<Leaning>()
   for number, chain in chains {
     leanings.push(timeline.add_chain(precedence, chain, holds_first and number == 0, edit chance))
   }
 
   times = timeline.complete(precedence, edit chance)
-  delays = times.map(_ => chance.delay())
-  Arrangement { order: precedence.sorted(times, delays), leanings }
+  delays = chance.delays(times.size)
+  order = match chance {
+    :typical => precedence.sorted(times, delays)
+    :drawn(_) => precedence.sorted_quickly(times, delays, end_of_time)
+  }
+
+  Arrangement { order, leanings }
 }
 
 const end_of_time = 1 << 50
 
+// A grave's time until it has one. An optional would be twice the size, and not be vectorized.
+const unplaced = -1
+
 // A time from 0 to `end_of_time` for each grave that's been placed. Times may tie, but never run
 // against a chain of relations.
-type Timeline { times: List<Int?> }
+type Timeline { times: List<Int>, placed_count: Size = 0 }
 
 // The earliest and latest time that the placed graves leave open to each grave.
 type Windows { opens: List<Int>, closes: List<Int> }
 
-fn windows_of(times: [Int?], precedence: Precedence) -> Windows {
+simd fn windows_of(times: [Int], precedence: Precedence) -> Windows {
   Windows {
-    opens: precedence.raised(times.map(time => time else 0)),
-    closes: precedence.lowered(times.map(time => time else end_of_time)),
+    opens: precedence.raised(times.map(time => if time == unplaced { 0 } else { time })),
+    closes: precedence.lowered(times.map(time => if time == unplaced {
+      end_of_time
+    } else {
+      time
+    })),
   }
 }
 
@@ -53,9 +65,11 @@ fn between(from: Int, to: Int, fraction: F64) -> Int {
 // Spreads the times out, keeping their order and ties, so that the gaps between them never run out.
 // `margin` is the part of the timeline that's left empty at each end.
 fn Timeline.spread(edit self, margin: F64, edit chance: Chance) {
+  if @placed_count == 0 { return }
+
   var placed = List<(Int, Size)>()
-  for grave, entry in @times {
-    if entry is some(time) { placed.push((time, grave)) }
+  for grave, time in @times {
+    if time != unplaced { placed.push((time, grave)) }
   }
 
   placed.sort_by_int(entry => entry.0)
@@ -90,12 +104,23 @@ fn Timeline.add_chain(
   }
 
   windows = windows_of(@times, precedence)
-  forward = fit(chain, layout, windows, precedence)
-  backward = fit(chain.reversed(), layout, windows, precedence)
+  turned = chain.reversed()
+  forward_wanted = wanted_times(chain, layout.fractions, windows, @placed_count == 0)
+
+  // On an empty timeline, it makes no difference which grave asks for each time.
+  backward_wanted = if @placed_count == 0 {
+    copy forward_wanted
+  } else {
+    wanted_times(turned, layout.fractions, windows, false)
+  }
+
+  forward = fit(chain, forward_wanted, layout.meeting, windows, precedence)
+  backward = fit(turned, backward_wanted, layout.meeting, windows, precedence)
   leaning = leaning_of(forward.strain, backward.strain)
   turns = not is_held and (leaning is :backward or (leaning is :neither and chance.flips()))
   chosen = if turns { backward } else { forward }
   for grave in chain { @times[grave] = chosen.times[grave] }
+  @placed_count += chain.size
   leaning
 }
 
@@ -105,17 +130,32 @@ fn leaning_of(forward_strain: F64, backward_strain: F64) -> Leaning {
 }
 
 // `strain` is how far in all the relations moved graves from where their styles wanted them.
-type Fit { times: List<Int?>, strain: F64 }
+type Fit { times: List<Int>, strain: F64 }
 
-fn fit(chain: [Size], layout: Layout, windows: Windows, precedence: Precedence) -> Fit {
-  wanted = wanted_times(chain, layout.fractions, windows)
-  var times: List<Int?> = List.filled(precedence.grave_count(), none), strain = 0.0
-  for at, grave in chain { times[grave] = wanted[at] }
+fn fit(
+  chain: [Size],
+  wanted: [Int],
+  meeting: F64,
+  windows: Windows,
+  precedence: Precedence,
+) -> Fit {
+  require wanted.size == chain.size
+
+  var times = List.filled(precedence.grave_count(), unplaced), strain = 0.0
+
+  // A grave that's in no relation gets the time that it wants.
+  var related = List.filled(chain.size, 0), related_count = 0
+  for at, grave in chain {
+    times[grave] = wanted[at]
+    related[related_count] = at
+    related_count += Int(precedence.is_related[grave])
+  }
 
   // A grave's pulls are both its own time, unless the styles run against one of its relations.
   pulls = windows_of(times, precedence)
-  for at, grave in chain {
-    agreed = between(pulls.closes[grave], pulls.opens[grave], layout.meeting)
+  for at in related[..related_count] {
+    grave = chain[at]
+    agreed = between(pulls.closes[grave], pulls.opens[grave], meeting)
     time = agreed.clamp(windows.opens[grave], windows.closes[grave])
     times[grave] = time
     strain += F64((time - wanted[at]).abs())
@@ -126,7 +166,11 @@ fn fit(chain: [Size], layout: Layout, windows: Windows, precedence: Precedence) 
 
 // To keep the chain in order, a grave's window opens no sooner than those before it in the chain,
 // and closes no later than those after it.
-fn wanted_times(chain: [Size], fractions: [F64], windows: Windows) -> List<Int> {
+fn wanted_times(chain: [Size], fractions: [F64], windows: Windows, is_first: Bool) -> List<Int> {
+  if is_first {
+    return fractions.map(fraction => between(0, end_of_time, fraction))
+  }
+
   var opens = chain.map(grave => windows.opens[grave])
   var closes = chain.map(grave => windows.closes[grave])
   for at in 1..chain.size { opens[at] = max(opens[at], opens[at - 1]) }
@@ -136,24 +180,29 @@ fn wanted_times(chain: [Size], fractions: [F64], windows: Windows) -> List<Int> 
 
 // Places the graves that only relations say anything about, and returns every grave's time.
 fn Timeline.complete(edit self, precedence: Precedence, edit chance: Chance) -> List<Int> {
+  // With no grave to make room for, spreading would leave the order as it is.
+  if @placed_count == @times.size {
+    chance.skip(@placed_count)
+    return @times
+  }
+
   @spread(0.0, edit chance)
   closes = windows_of(@times, precedence).closes
 
   // A grave leaves room for the longest run of unplaced graves that has to follow it.
   var run_lengths: List<Size> = List.filled(@times.size, 1)
   for grave, others in reverse precedence.earlier {
-    if @times[grave] is not none { continue }
+    if @times[grave] != unplaced { continue }
     for other in others {
       run_lengths[other] = max(run_lengths[other], run_lengths[grave] + 1)
     }
   }
 
-  var times = List<Int>()
+  var times = @times
   for grave, others in precedence.earlier {
+    if times[grave] != unplaced { continue }
     opens = others.map(other => times[other]).max() else 0
-    times.push(
-      @times[grave] else between(opens, closes[grave], chance.least_of(run_lengths[grave]))
-    )
+    times[grave] = between(opens, closes[grave], chance.least_of(run_lengths[grave]))
   }
 
   times

@@ -1,12 +1,10 @@
 import random
+import ./plain_timeline
 
 fn relations(size: Size, pairs: [(Size, Size)]) -> Precedence {
-  Precedence {
-    earlier: List.filled_by(
-      size,
-      grave => pairs.filter(pair => pair.1 == grave).map(pair => pair.0),
-    ),
-  }
+  Precedence(
+    List.filled_by(size, grave => pairs.filter(pair => pair.1 == grave).map(pair => pair.0))
+  )
 }
 
 fn typical(precedence: Precedence, chains: [List<Size>], holds_first: Bool = false) -> Arrangement {
@@ -72,4 +70,35 @@ test "each of a long series of clusters keeps its style order" {
   }
 
   expect typical(relations(400, pairs), chains).order == chains.flat_map(chain => chain)
+}
+
+type Few = Int where 0 <= it <= 4
+
+test "any group is arranged as the plain version does it" (
+  extra_graves: u8,
+  relation_count: u8,
+  chain_count: Few,
+  loose_count: Few,
+  holds_first: Bool,
+  seed: u32,
+) {
+  size = 2 * chain_count + loose_count + 2 + extra_graves % 80
+  var rng = random.new(seed), pairs = List<(Size, Size)>()
+  for _ in 0..relation_count % 40 {
+    later = rng.between(1, size - 1)
+    pairs.push((rng.below(later), later))
+  }
+
+  var graves = List.filled_by(size, grave => Size(grave))
+  rng.shuffle(edit graves)
+  chained = graves[loose_count..]
+  chains = List.filled_by(chain_count, at => {
+    copy chained[chained.size * at / chain_count..chained.size * (at + 1) / chain_count]
+  })
+
+  precedence = relations(size, pairs)
+  var chance = if each(false, true) { Chance.drawn(rng) } else { Chance.typical }
+  var plain_chance = copy chance
+  expect arrange(precedence, chains, holds_first, edit chance)
+    == plain_timeline.arrange(precedence, chains, holds_first, edit plain_chance)
 }

@@ -1,0 +1,162 @@
+// The timeline as it was before it was tuned, for timeline.tests to compare it with.
+import ./chance { Chance }
+import ./precedence { Precedence }
+import ./timeline { Arrangement, Leaning }
+
+pub fn arrange(
+  precedence: Precedence,
+  chains: [List<Size>],
+  holds_first: Bool,
+  edit chance: Chance,
+) -> Arrangement {
+  var timeline = Timeline { times: List.filled(precedence.grave_count(), none) }
+  var leanings = List<Leaning>()
+  for number, chain in chains {
+    leanings.push(timeline.add_chain(precedence, chain, holds_first and number == 0, edit chance))
+  }
+
+  times = timeline.complete(precedence, edit chance)
+  delays = times.map(_ => if edit chance is :drawn(rng) { u16.wrap(rng.next()) } else { 0 })
+  Arrangement { order: precedence.sorted(times, delays), leanings }
+}
+
+const end_of_time = 1 << 50
+
+type Timeline { times: List<Int?> }
+
+type Windows { opens: List<Int>, closes: List<Int> }
+
+fn windows_of(times: [Int?], precedence: Precedence) -> Windows {
+  Windows {
+    opens: raised(precedence, times.map(time => time else 0)),
+    closes: lowered(precedence, times.map(time => time else end_of_time)),
+  }
+}
+
+fn between(from: Int, to: Int, fraction: F64) -> Int {
+  from + ((F64(to - from) * fraction).to_int() else panic("a fraction is from 0 to 1"))
+}
+
+fn Timeline.spread(edit self, margin: F64, edit chance: Chance) {
+  var placed = List<(Int, Size)>()
+  for grave, entry in @times {
+    if entry is some(time) { placed.push((time, grave)) }
+  }
+
+  placed.sort_by_int(entry => entry.0)
+  fractions = rising(edit chance, placed.size)
+  var new_time = 0
+  for at, (time, grave) in placed {
+    if at == 0 or time > placed[at - 1].0 {
+      new_time = between(0, end_of_time, margin + (1.0 - 2.0 * margin) * fractions[at])
+    }
+
+    @times[grave] = new_time
+  }
+}
+
+type Layout { fractions: List<F64>, meeting: F64 }
+
+fn Timeline.add_chain(
+  edit self,
+  precedence: Precedence,
+  chain: [Size],
+  is_held: Bool,
+  edit chance: Chance,
+) -> Leaning {
+  @spread(1.0 / 3.0, edit chance)
+  span = rising(edit chance, 2)
+  layout = Layout {
+    fractions: rising(edit chance, chain.size).map(part => span[0] + part * (span[1] - span[0])),
+    meeting: chance.least_of(1),
+  }
+
+  windows = windows_of(@times, precedence)
+  forward = fit(chain, layout, windows, precedence)
+  backward = fit(chain.reversed(), layout, windows, precedence)
+  leaning = leaning_of(forward.strain, backward.strain)
+  turns = not is_held and (leaning is :backward or (leaning is :neither and chance.flips()))
+  chosen = if turns { backward } else { forward }
+  for grave in chain { @times[grave] = chosen.times[grave] }
+  leaning
+}
+
+fn leaning_of(forward_strain: F64, backward_strain: F64) -> Leaning {
+  if forward_strain == backward_strain { return :neither }
+  if forward_strain < backward_strain { :forward } else { :backward }
+}
+
+type Fit { times: List<Int?>, strain: F64 }
+
+fn fit(chain: [Size], layout: Layout, windows: Windows, precedence: Precedence) -> Fit {
+  wanted = wanted_times(chain, layout.fractions, windows)
+  var times: List<Int?> = List.filled(precedence.grave_count(), none), strain = 0.0
+  for at, grave in chain { times[grave] = wanted[at] }
+
+  pulls = windows_of(times, precedence)
+  for at, grave in chain {
+    agreed = between(pulls.closes[grave], pulls.opens[grave], layout.meeting)
+    time = agreed.clamp(windows.opens[grave], windows.closes[grave])
+    times[grave] = time
+    strain += F64((time - wanted[at]).abs())
+  }
+
+  Fit { times, strain }
+}
+
+fn wanted_times(chain: [Size], fractions: [F64], windows: Windows) -> List<Int> {
+  var opens = chain.map(grave => windows.opens[grave])
+  var closes = chain.map(grave => windows.closes[grave])
+  for at in 1..chain.size { opens[at] = max(opens[at], opens[at - 1]) }
+  for at in reverse 1..chain.size { closes[at - 1] = min(closes[at - 1], closes[at]) }
+  List.filled_by(chain.size, at => between(opens[at], closes[at], fractions[at]))
+}
+
+fn Timeline.complete(edit self, precedence: Precedence, edit chance: Chance) -> List<Int> {
+  @spread(0.0, edit chance)
+  closes = windows_of(@times, precedence).closes
+
+  var run_lengths: List<Size> = List.filled(@times.size, 1)
+  for grave, others in reverse precedence.earlier {
+    if @times[grave] is not none { continue }
+    for other in others {
+      run_lengths[other] = max(run_lengths[other], run_lengths[grave] + 1)
+    }
+  }
+
+  var times = List<Int>()
+  for grave, others in precedence.earlier {
+    opens = others.map(other => times[other]).max() else 0
+    times.push(
+      @times[grave] else between(opens, closes[grave], chance.least_of(run_lengths[grave]))
+    )
+  }
+
+  times
+}
+
+fn rising(edit chance: Chance, count: Size) -> List<F64> {
+  var fractions = List<F64>(), last = 0.0
+  for done in 0..count {
+    last += (1.0 - last) * chance.least_of(count - done)
+    fractions.push(last)
+  }
+
+  fractions
+}
+
+fn raised(precedence: Precedence, take times: List<Int>) -> List<Int> {
+  for grave, others in precedence.earlier {
+    for other in others { times[grave] = max(times[grave], times[other]) }
+  }
+
+  times
+}
+
+fn lowered(precedence: Precedence, take times: List<Int>) -> List<Int> {
+  for grave, others in reverse precedence.earlier {
+    for other in others { times[other] = min(times[other], times[grave]) }
+  }
+
+  times
+}
