@@ -4,20 +4,19 @@
 // diagonal. The band's lower half is stored in square tiles, and the rest, which comes mostly from
 // stray finds, in runs of single entries. A product waits on memory, so a tile's entries are
 // half-precision floats, which are good to three digits.
+import ./wide { Lanes, lanes, sums_of, zero_lanes }
 import ./weights { Weights, block_size, squad_size, squads_in_block }
 
-const lanes = 16
 const parts = block_size / lanes
 
 // No entry is above 1, so this moves them all well up into the range of a half-precision float.
 const tile_scale = 32768.0
 
-type Lanes = [F32; lanes]
-type Row = [Lanes; parts]
+type Row = [F32; block_size]
 type PackedRow = [[u16; lanes]; parts]
 type Tile = [PackedRow; block_size]
 
-const zero_row: Row = [[F32(0); lanes]; parts]
+const zero_row: Row = [F32(0); block_size]
 
 // A tile's row costs about as much as this many single entries.
 const entries_worth_a_row = 3
@@ -32,7 +31,7 @@ pub fn Outline.of(weights: Weights) -> Outline {
   holders.refill(weights)
 
   // For each style, the blocks that hold it and how many times.
-  counts = List.filled_by(weights.style_count, style => {
+  counts = List.filled_by(weights.style_count(), style => {
     holders.positions[holders.starts[style]..holders.ends[style]]
       .chunks_by(position => position / block_size)
       .map(run => (Int(run[0]) / block_size, run.size))
@@ -79,7 +78,7 @@ type Holders {
 
 fn Holders.refill(edit self, weights: Weights) {
   @ends.clear()
-  @ends.grow_to(weights.style_count, 0)
+  @ends.grow_to(weights.style_count(), 0)
   for step in weights.steps {
     for style in step.styles { @ends[style] += 1 }
   }
@@ -126,7 +125,7 @@ pub fn Band.rebuild(edit self, weights: Weights, outline: Outline) {
   @holders.refill(weights)
   @runs.clear()
   @run_entries.clear()
-  for style in 0..weights.style_count { @add_runs(style, outline) }
+  for style in 0..weights.style_count() { @add_runs(style, outline) }
 
   var tile_count = 0
   for block, end in outline.ends { tile_count += end - block }
@@ -160,30 +159,31 @@ simd fn Band.add_run(edit self, holder: Size, first: Size, end: Size) {
   for value in @holders.values[first..end] { @run_entries.push(own * value) }
 }
 
-simd fn fill_tiles(weights: Weights, outline: Outline, edit tiles: [Tile]) {
+fn fill_tiles(weights: Weights, outline: Outline, edit tiles: [Tile]) {
   // For each style, its weight in each grave of the current block of columns.
-  var panel: List<Row> = List.filled(weights.style_count, zero_row), at = 0
+  var panel: List<Row> = List.filled(weights.style_count(), zero_row), at = 0
   for block, end in outline.ends {
     for squad in 0..squads_in_block {
       for step in weights.squad(block * squads_in_block + squad) {
         for lane in 0..squad_size {
-          column = squad * squad_size + lane
-          panel[step.styles[lane]][column / lanes][column % lanes] += step.values[lane] * tile_scale
+          panel[step.styles[lane]][squad * squad_size + lane] += step.values[lane] * tile_scale
         }
       }
     }
 
-    for below in block..end {
-      fill_tile(weights, below, panel, edit tiles[at])
-      at += 1
-    }
+    fill_strip(weights, block, panel, edit tiles[at..at + end - block])
+    at += end - block
 
     for squad in 0..squads_in_block {
       for step in weights.squad(block * squads_in_block + squad) {
-        for style in step.styles { panel[style] = zero_row }
+        for lane in 0..squad_size { panel[step.styles[lane]][squad * squad_size + lane] = 0.0 }
       }
     }
   }
+}
+
+simd fn fill_strip(weights: Weights, block: Int, panel: [Row], edit tiles: [Tile]) {
+  for depth, edit tile in tiles { fill_tile(weights, block + depth, panel, edit tile) }
 }
 
 inline fn fill_tile(weights: Weights, block: Int, panel: [Row], edit tile: Tile) {
@@ -193,19 +193,15 @@ inline fn fill_tile(weights: Weights, block: Int, panel: [Row], edit tile: Tile)
       for lane in 0..squad_size {
         others = panel[step.styles[lane]]
         value = step.values[lane]
-        for part in 0..parts {
-          for k in 0..lanes {
-            sums[lane][part][k] = others[part][k].mul_add(value, sums[lane][part][k])
-          }
-        }
+        for k in 0..block_size { sums[lane][k] = others[k].mul_add(value, sums[lane][k]) }
       }
     }
 
     for lane in 0..squad_size {
       for part in 0..parts {
-        var packed = [u16(0); lanes]
-        for k in 0..lanes { packed[k] = sums[lane][part][k].half_bits() }
-        tile[squad * squad_size + lane][part] = packed
+        for k in 0..lanes {
+          tile[squad * squad_size + lane][part][k] = sums[lane][part * lanes + k].half_bits()
+        }
       }
     }
   }
@@ -245,32 +241,35 @@ simd fn multiply_tiles(tiles: [Tile], outline: Outline, vector: [F32], edit prod
   for block, end in outline.ends {
     own = vector.chunk(block, block_size)
     var column_factors = zero_row, down = zero_row, slot = block % depth
-    for part in 0..parts {
-      for k in 0..lanes { column_factors[part][k] = own[part * lanes + k] }
-    }
+    for k in 0..block_size { column_factors[k] = own[k] }
 
     // The tile on the diagonal is stored whole, so it has no mirror image. Its rows' sums across
     // are taken before it adds to them.
     edit finished = product.chunk(block, block_size)
-    for row in 0..block_size { finished[row] = across[slot][row].sum() }
+    for part in 0..parts {
+      var rows = [zero_lanes; lanes]
+      for row in 0..lanes { rows[row] = across[slot][part * lanes + row] }
+      sums = sums_of(rows)
+      for k in 0..lanes { finished[part * lanes + k] = sums[k] }
+    }
+
+    diagonal = slot
     for below in block..end {
       factors = vector.chunk(below, block_size)
-      multiply_tile(tiles[at], factors, column_factors, edit down, edit across[slot])
+      upcoming = tiles[min(at + 2, tiles.size - 1)]
+      multiply_tile(tiles[at], upcoming, factors, column_factors, edit down, edit across[slot])
       at += 1
       slot = if slot + 1 == depth { 0 } else { slot + 1 }
     }
 
-    across[block % depth] = [[F32(0); lanes]; block_size]
-    for part in 0..parts {
-      for k in 0..lanes {
-        finished[part * lanes + k] = (finished[part * lanes + k] + down[part][k]) / tile_scale
-      }
-    }
+    across[diagonal].fill(zero_lanes)
+    for k in 0..block_size { finished[k] = (finished[k] + down[k]) / tile_scale }
   }
 }
 
 inline fn multiply_tile(
   tile: Tile,
+  upcoming: Tile,
   row_factors: [F32],
   column_factors: Row,
   edit down: Row,
@@ -279,14 +278,16 @@ inline fn multiply_tile(
   require row_factors.size == block_size
 
   for row in 0..block_size {
+    upcoming[row][0].prefetch(0)
     factor = row_factors[row]
     var sums = across[row]
     for part in 0..parts {
       var entries = [F32(0); lanes]
       for k in 0..lanes { entries[k] = F32.from_half_bits(tile[row][part][k]) }
-      for k in 0..lanes { down[part][k] = entries[k].mul_add(factor, down[part][k]) }
       for k in 0..lanes {
-        sums[k] = entries[k].mul_add(column_factors[part][k], sums[k])
+        column = part * lanes + k
+        down[column] = entries[k].mul_add(factor, down[column])
+        sums[k] = entries[k].mul_add(column_factors[column], sums[k])
       }
     }
 

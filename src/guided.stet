@@ -10,12 +10,13 @@ import random
 import ./abundance { Table }
 import ./axis { Axis, add_scaled }
 import ./band { Band, Outline }
+import ./wide { lanes, sums_of, zero_lanes }
 import ./ranking
 import ./tridiagonal { normalize }
 import ./weights { Weights, block_size, squad_size }
 
 // The main axis and the next strongest, one in each lane.
-const axis_count = 16
+const axis_count = lanes
 
 type Axes = [F32; axis_count]
 
@@ -52,7 +53,9 @@ pub fn Guide.of(recorded: Table, found: Axis) -> Guide? {
     strengths.push(estimate.value)
     var vector = graves.map(grave => estimate.vector[grave])
     vector.grow_to(weights.size(), 0.0)
-    for style, sum in weights.style_sums(vector) { style_scores[style][rank] = F32(sum) }
+    for style, sum in weights.style_sums(vector) {
+      style_scores[style][rank] = F32(sum / weights.abundance[style])
+    }
   }
 
   outline = Outline.of(weights)
@@ -99,13 +102,19 @@ pub fn Search.order(edit self, table: Table, guide: Guide, edit rng: random.Rng)
 
 // Returns the square of each guess's length.
 simd fn guess_axes(weights: Weights, style_scores: [Axes], edit guesses: List<Axes>) -> Axes {
+  var scaled = copy style_scores
+  for style, edit scores in scaled {
+    abundance = F32(weights.abundance[style])
+    for k in 0..axis_count { scores[k] *= abundance }
+  }
+
   guesses.clear()
   var squares = [F32(0); axis_count]
   for squad in 0..weights.squad_count() {
     var sums = [[F32(0); axis_count]; squad_size]
     for step in weights.squad(squad) {
       for lane in 0..squad_size {
-        scores = style_scores[step.styles[lane]]
+        scores = scaled[step.styles[lane]]
         value = step.values[lane]
         for k in 0..axis_count { sums[lane][k] = scores[k].mul_add(value, sums[lane][k]) }
       }
@@ -234,7 +243,7 @@ fn Corrector.of(
   first: [F64],
 ) -> Corrector {
   // The eigenvalues that have no guess lie between 0 and the last that has one.
-  rest = min(strengths[strengths.size - 1], value) / 3.0
+  rest = min(strengths[strengths.size - 1], value) / 2.5
   scale = 1.0 / (value - rest)
 
   // A resample's gaps differ from the recorded ones, so a tiny gap isn't to be relied on.
@@ -270,10 +279,17 @@ simd fn Corrector.correction(self, residual: [F64]) -> List<F64> {
   }
 
   var correction = List.filled(residual.size, 0.0)
-  for i in 0..residual.size {
-    var along = F32(0)
-    for k in 0..axis_count { along = @guesses[i][k].mul_add(amounts[k], along) }
-    correction[i] = residual[i].mul_add(@scale, F64(along))
+  for first in 0..residual.size by lanes {
+    guesses = @guesses[first..first + lanes]
+    own = residual[first..first + lanes]
+    edit part = correction[first..first + lanes]
+    var terms = [zero_lanes; lanes]
+    for i in 0..lanes {
+      for k in 0..lanes { terms[i][k] = guesses[i][k] * amounts[k] }
+    }
+
+    along = sums_of(terms)
+    for k in 0..lanes { part[k] = own[k].mul_add(@scale, F64(along[k])) }
   }
 
   add_scaled(edit correction, @first, -math.dot(correction, @first))

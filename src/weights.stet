@@ -14,7 +14,8 @@ pub const squads_in_block = block_size / squad_size
 pub data Step { styles: [u32; squad_size], values: [F32; squad_size] }
 
 pub type Weights {
-  pub readonly style_count: Size = 0,
+  // The square root of each style's total.
+  pub readonly abundance: List<F64> = [],
 
   // The square root of each grave's total, which is the matrix's first eigenvector.
   pub readonly richness: List<F64> = [],
@@ -29,15 +30,17 @@ pub fn Weights.new() -> Weights { Weights {} }
 // How many positions there are, including the empty ones at the end.
 pub fn Weights.size(self) -> Size { @richness.size }
 
+pub fn Weights.style_count(self) -> Size { @abundance.size }
+
 pub fn Weights.squad_count(self) -> Size { @starts.size - 1 }
 
 pub fn Weights.squad(self, number: Int) -> [Step] { @steps[@starts[number]..@starts[number + 1]] }
 
 // Replaces the weights with those of `table`. `graves` gives the grave at each position.
 pub fn Weights.refill(edit self, table: Table, graves: [Size]) {
-  style_scales = table.style_totals().map(total => 1.0 / total.sqrt())
+  @abundance = table.style_totals().map(total => total.sqrt())
+  style_scales = @abundance.map(root => 1.0 / root)
   size = graves.size.round_up(block_size)
-  @style_count = table.style_count
   @richness.clear()
   @steps.clear()
   @starts.truncate(1)
@@ -70,7 +73,7 @@ pub fn Weights.refill(edit self, table: Table, graves: [Size]) {
 pub fn Weights.style_sums(self, vector: [F64]) -> List<F64> {
   require vector.size == @size()
 
-  var sums = List.filled(@style_count, 0.0)
+  var sums = List.filled(@style_count(), 0.0)
   for squad in 0..@squad_count() {
     own = vector.chunk(squad, squad_size)
     for step in @squad(squad) {
