@@ -2,6 +2,7 @@
 import ./groups { Group }
 import ./precedence { Precedence }
 import ./proposal { Cluster }
+import ./tally { Tally }
 
 pub type Percent = Int where 0 <= it <= 100
 
@@ -23,14 +24,8 @@ pub fn Gap.is_weak(self) -> Bool {
 
 expect Gap.styles(74).is_weak() and not Gap.styles(75).is_weak()
 
-// The gap after each grave of `order` but the last. `positions` has each grave's position in each
-// trial.
-pub fn weigh(
-  group: Group,
-  clusters: [Cluster],
-  order: [Size],
-  positions: [List<Size>],
-) -> List<Gap> {
+// The gap after each grave of `order` but the last.
+pub fn weigh(group: Group, clusters: [Cluster], order: [Size], tally: Tally) -> List<Gap> {
   var trend_of: List<Size?> = List.filled(group.graves.size, none)
   for number, cluster in clusters {
     if not cluster.has_trend { continue }
@@ -42,7 +37,7 @@ pub fn weigh(
     (before, after) = (order[at], order[at + 1])
     if is_known[at] { return Gap.known }
     if trend_of[before] is none or trend_of[before] != trend_of[after] { return Gap.open }
-    Gap.styles(percent_before(positions[before], positions[after]))
+    Gap.styles(Percent(tally.kept[at] * 100 / tally.trial_count))
   })
 }
 
@@ -55,10 +50,4 @@ fn known_gaps(precedence: Precedence, order: [Size]) -> List<Bool> {
     order.size - 1,
     at => precedence.earlier[order[at + 1]].any(other => latest[other] == at),
   )
-}
-
-fn percent_before(first: [Size], second: [Size]) -> Percent {
-  var count = 0
-  for trial, position in first { count += Int(position < second[trial]) }
-  Percent(count * 100 / first.size)
 }

@@ -1,5 +1,6 @@
 // The command line, the files and the exit codes. No other module uses a port.
 import cli
+import cores
 import csv
 import io
 import system
@@ -52,7 +53,12 @@ fn exit_with(code: u8, message: Str) -> u8 {
 fn main() -> u8 {
   options = cli.read<Options>("seriate") catch e { return cli.report(e) }
   found = read_survey(options) catch e { return exit_with(2, e.message) }
-  resampling = trials.Resampling { count: options.resamples, seed: options.seed }
+  resampling = trials.Resampling {
+    count: options.resamples,
+    seed: options.seed,
+    cores: cores.count(),
+  }
+
   outcome = seriation.seriate(found, resampling)
   text = report.render(found, outcome)
   io.with_stdout(add => add(text)) catch e { return exit_with(3, "the output is incomplete: {e}") }

@@ -3,8 +3,9 @@ import ./gaps { Gap, Percent }
 import ./groups { Group }
 import ./proposal { Proposal }
 import ./survey { Grave }
+import ./tally { Tally }
 import ./thin_links { Span }
-import ./trials { Resampling, Trial }
+import ./trials { Outcome, Resampling }
 
 // A grave's plausible positions run from `first` to `last`. They count from 0, and always include
 // the position that's proposed.
@@ -31,17 +32,16 @@ pub fn sequence_of(
   resampling: Resampling,
 ) -> Sequence {
   proposed = proposal.propose(graves, group)
-  tried = trials.run(group.precedence, proposed, resampling)
   order = proposed.order.filter(member => is_placed[member])
-  positions = positions_in(tried, is_placed)
+  tried = trials.run(group.precedence, proposed, order, resampling)
 
   var entries = List<Entry>()
-  for position, member in order {
-    (first, last) = plausible_range(positions[member], position)
-    entries.push(Entry { grave: group.graves[member], first, last })
+  for position, middle in middle_positions(tried.tally) {
+    (first, last) = plausible_range(middle, position)
+    entries.push(Entry { grave: group.graves[order[position]], first, last })
   }
 
-  weighed = gaps.weigh(group, proposed.clusters, order, positions)
+  weighed = gaps.weigh(group, proposed.clusters, order, tried.tally)
   thin = thin_spans(graves, group, proposed, order, weighed)
   Sequence {
     entries,
@@ -72,7 +72,7 @@ fn thin_spans(
   spans
 }
 
-fn direction_of(group: Group, proposed: Proposal, weighed: [Gap], tried: [Trial]) -> Direction {
+fn direction_of(group: Group, proposed: Proposal, weighed: [Gap], tried: Outcome) -> Direction {
   if weighed.all(gap => gap is :known) { return :by_relations }
   if not proposed.has_lead() {
     has_relations = group.precedence.earlier.any(others => others.size > 0)
@@ -80,26 +80,16 @@ fn direction_of(group: Group, proposed: Proposal, weighed: [Gap], tried: [Trial]
   }
 
   if not proposed.is_directed { return :unknown }
-  :backed(Percent(tried.count(trial => trial.backs_direction) * 100 / tried.size))
+  :backed(Percent(tried.backing * 100 / tried.tally.trial_count))
 }
 
-// For each grave that's placed, its position in each trial.
-fn positions_in(tried: [Trial], is_placed: [Bool]) -> List<List<Size>> {
-  var positions = List.filled(is_placed.size, List<Size>())
-  for trial in tried {
-    for position, member in trial.order.filter(member => is_placed[member]) {
-      positions[member].push(position)
-    }
-  }
-
-  positions
+// For each grave, the first and last of its positions in all but the outermost trials.
+fn middle_positions(tally: Tally) -> List<(Size, Size)> {
+  tally.bounds(tally.trial_count * tail_percent / 100)
 }
 
-fn plausible_range(positions: [Size], proposed: Size) -> (Size, Size) {
-  require positions.size > 0
+fn plausible_range(middle: (Size, Size), proposed: Size) -> (Size, Size) {
   claim result.0 <= proposed <= result.1
 
-  sorted = positions.sorted()
-  tail = sorted.size * tail_percent / 100
-  (min(sorted[tail], proposed), max(sorted[sorted.size - 1 - tail], proposed))
+  (min(middle.0, proposed), max(middle.1, proposed))
 }

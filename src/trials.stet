@@ -1,4 +1,5 @@
 // Orders a group again and again from resampled finds, on all cores.
+import parallel
 import random
 import ./axis
 import ./bootstrap { Bootstrap }
@@ -7,16 +8,23 @@ import ./guided { Guide, Search }
 import ./precedence { Precedence }
 import ./proposal { Proposal }
 import ./similarity { Matrix }
+import ./tally { Tally }
 import ./timeline
 import ./abundance { Table }
 
 pub type TrialCount = Int where it >= 1
 
-pub data Resampling { count: TrialCount, seed: Int }
+// `cores` is how many trials may be under way at once, which has no effect on the outcome.
+pub data Resampling { count: TrialCount, seed: Int, cores: Int where it >= 1 = 1 }
 
+// `backing` is how many of the trials have relations that favor the lead cluster's direction.
+pub data Outcome { tally: Tally, backing: Size }
+
+// `positions` says where each of the shown graves went, among those graves.
+//
 // The lead cluster runs the same way in every trial as in the proposal, or each range would cover
 // its own mirror image. `backs_direction` says whether the relations favored that way.
-pub data Trial { order: List<Size> = [], backs_direction: Bool = false }
+type Trial { positions: List<u32>, backs_direction: Bool }
 
 // The memory that one trial leaves for the next.
 type Scratch { table: Table = Table(), matrix: Matrix = Matrix(), search: Search = Search() }
@@ -33,55 +41,119 @@ fn Scratch.order(
   axis.main_axis(@table, edit @matrix, edit rng).order
 }
 
-const batch_size = 16
+// What all of a group's trials share.
+type Setup {
+  precedence: read Precedence,
+  proposed: read Proposal,
+  bootstraps: List<Bootstrap>,
 
-pub fn run(precedence: Precedence, proposed: Proposal, resampling: Resampling) -> List<Trial> {
+  // For each of the group's graves, its proposed position, or `shown_count` if it's left out.
+  places: List<u32>,
+  shown_count: Size,
+
+  // For each grave of the first cluster, twice how far it is from the middle of its chain.
+  from_middle: List<Int>,
+}
+
+// The trials that are done and still to do. A core takes a spare Scratch along with its trials.
+type Agenda { outcome: Outcome, handed_out: Size = 0, spares: List<Scratch> = [] }
+type Job { first: Size, end: Size, scratch: Scratch }
+type Finished { trials: List<Trial>, scratch: Scratch }
+
+// A job has enough trials to be worth handing out, and few enough for the cores to end together.
+const graves_in_job = 2048
+const most_trials_in_job = 16
+
+// `shown` is the proposed order, less any graves that are left out of the sequence.
+pub fn run(
+  precedence: Precedence,
+  proposed: Proposal,
+  shown: [Size],
+  resampling: Resampling,
+) -> Outcome {
   var bootstraps = List<Bootstrap>()
   for cluster in proposed.clusters { bootstraps.push(Bootstrap(cluster.table)) }
 
-  var trials = List.filled(resampling.count, Trial {})
-  trials.parallel_chunks(batch_size, (first, edit batch) => {
-    var scratch = Scratch {}
-    for at, edit trial in batch {
-      rng = random.stream(resampling.seed, first + at)
-      trial = run_one(precedence, proposed, bootstraps, edit scratch, rng)
-    }
-  })
+  size = proposed.order.size
+  var places = List.filled(size, u32(shown.size))
+  for position, member in shown { places[member] = u32(position) }
+  from_middle = if proposed.has_lead() { offsets(proposed.clusters[0].chain, size) } else { [] }
+  setup = Setup { precedence, proposed, bootstraps, places, shown_count: shown.size, from_middle }
 
-  trials
+  job_size = (graves_in_job / size).clamp(1, most_trials_in_job)
+  agenda = parallel.work_through(
+    Agenda { outcome: Outcome { tally: Tally(shown.size, resampling.count), backing: 0 } },
+    at_once: resampling.cores,
+    next: (edit agenda) => agenda.next_job(job_size, resampling.count),
+    run: (take job) => setup.run(job, resampling.seed),
+    finish: (edit agenda, take finished) => agenda.add(finished),
+  )
+
+  take agenda.outcome
 }
 
-fn run_one(
-  precedence: Precedence,
-  proposed: Proposal,
-  bootstraps: [Bootstrap],
-  edit scratch: Scratch,
-  take rng: random.Rng,
-) -> Trial {
-  var chains = List<List<Size>>()
-  for at, cluster in proposed.clusters {
-    chains.push(
-      scratch.order(bootstraps[at], cluster.guide, edit rng).map(row => cluster.members[row])
-    )
+fn Agenda.next_job(edit self, job_size: Size, trial_count: Size) -> Job? {
+  first = @handed_out
+  if first == trial_count { return none }
+  @handed_out = min(first + job_size, trial_count)
+  Job { first, end: @handed_out, scratch: @spares.pop() else Scratch {} }
+}
+
+fn Agenda.add(edit self, take finished: Finished) {
+  for trial in finished.trials {
+    @outcome.tally.add(trial.positions)
+    @outcome.backing += Int(trial.backs_direction)
   }
 
-  if proposed.has_lead()
-      and runs_against(chains[0], proposed.clusters[0].chain, proposed.order.size) {
-    chains[0].reverse()
+  @spares.push(take finished.scratch)
+}
+
+fn Setup.run(self, take job: Job, seed: Int) -> Finished {
+  var trials = List<Trial>()
+  for number in job.first..job.end {
+    trials.push(@run_one(edit job.scratch, random.stream(seed, number)))
   }
+
+  Finished { trials, scratch: take job.scratch }
+}
+
+fn Setup.run_one(self, edit scratch: Scratch, take rng: random.Rng) -> Trial {
+  var chains = List<List<Size>>()
+  for at, cluster in @proposed.clusters {
+    var chain = scratch.order(@bootstraps[at], cluster.guide, edit rng)
+    for edit grave in chain { grave = cluster.members[grave] }
+    chains.push(chain)
+  }
+
+  has_lead = @proposed.has_lead()
+  if has_lead and runs_against(chains[0], @from_middle) { chains[0].reverse() }
 
   var chance = Chance.drawn(rng)
-  arranged = timeline.arrange(precedence, chains, holds_first: proposed.has_lead(), edit chance)
-  Trial { order: arranged.order, backs_direction: arranged.leanings is [:forward, ..] }
+  arranged = timeline.arrange(@precedence, chains, holds_first: has_lead, edit chance)
+
+  // The graves that are left out all write to one spare item.
+  var positions = List.filled(@shown_count + 1, u32(0)), position: u32 = 0
+  for member in arranged.order {
+    positions[@places[member]] = position
+    position += u32(@places[member] < @shown_count)
+  }
+
+  positions.truncate(@shown_count)
+  Trial { positions, backs_direction: arranged.leanings is [:forward, ..] }
 }
 
-// Whether two orders of the same graves have a negative rank correlation.
-fn runs_against(chain: [Size], reference: [Size], group_size: Size) -> Bool {
-  var from_middle = List.filled(group_size, 0), covariance: i128 = 0
+fn offsets(reference: [Size], group_size: Size) -> List<Int> {
+  var from_middle = List.filled(group_size, 0)
   for position, grave in reference { from_middle[grave] = 2 * position - (reference.size - 1) }
+  from_middle
+}
+
+// Whether a chain has a negative rank correlation with the one that `from_middle` was made from.
+fn runs_against(chain: [Size], from_middle: [Int]) -> Bool {
+  var covariance: i128 = 0
   for position, grave in chain { covariance += position * from_middle[grave] }
   covariance < 0
 }
 
-expect runs_against([4, 1, 2, 0], [0, 1, 2, 4], 5)
-expect not runs_against([1, 0, 4, 2], [0, 1, 2, 4], 5)
+expect runs_against([4, 1, 2, 0], offsets([0, 1, 2, 4], 5))
+expect not runs_against([1, 0, 4, 2], offsets([0, 1, 2, 4], 5))
