@@ -8,6 +8,7 @@ import random
 import ./abundance { Table }
 import ./ranking
 import ./similarity { Matrix }
+import ./sparse { Sparse }
 import ./tridiagonal { Eigenpair, Tridiagonal, normalize }
 
 pub data Axis {
@@ -34,7 +35,17 @@ const least_trend = 1e-6
 pub fn main_axis(table: Table, edit matrix: Matrix, edit rng: random.Rng) -> Axis {
   require table.grave_count() >= 2
 
+  if sparse.suits(table) {
+    built = Sparse.of(table)
+    return search(table, vector => built.times(vector), edit rng)
+  }
+
   matrix.rebuild(table)
+  search(table, vector => matrix.times(vector), edit rng)
+}
+
+fn search(table: Table, times: fn([F64]) -> List<F64>, edit rng: random.Rng) -> Axis {
+  size = table.grave_count()
   var richness = table.grave_totals().map(total => total.sqrt())
   _ = normalize(edit richness)
 
@@ -43,19 +54,18 @@ pub fn main_axis(table: Table, edit matrix: Matrix, edit rng: random.Rng) -> Axi
   _ = orthonormalize(edit next, basis)
 
   loop {
-    var product = matrix.times(next)
+    var product = times(next)
     reduced.diagonal.push(math.dot(product, next))
     basis.push(next)
     remainder = orthonormalize(edit product, basis)
 
-    is_complete = basis.size == matrix.size
+    is_complete = basis.size == size
     if is_complete or remainder < relative_tolerance or basis.size % steps_between_tests == 0 {
       found = reduced.eigenpair(0)
       if is_complete or remainder * found.vector[found.vector.size - 1] <= tolerance(found.value) {
         _ = basis.remove(0)
         vector = combination(basis, found.vector)
-        order =
-          ranking.by_score(List.filled_by(matrix.size, grave => vector[grave] / richness[grave]))
+        order = ranking.by_score(List.filled_by(size, grave => vector[grave] / richness[grave]))
         return Axis { order, has_trend: found.value > least_trend, basis, reduced }
       }
     }

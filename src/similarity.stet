@@ -7,8 +7,8 @@
 // so a rare style counts for more than a common one, and a rich grave for no more than a poor one.
 import ./abundance { Table }
 
-const lanes = 8
-const strip_width = 32
+pub const lanes = 8
+pub const strip_width = 32
 
 type Lanes = [F32; lanes]
 type StripRow = [F32; strip_width]
@@ -20,10 +20,10 @@ pub type Matrix { pub readonly size: Size = 0, rows: List<StripRow> = [] }
 
 pub fn Matrix.new() -> Matrix { Matrix {} }
 
-type Weight { style: u32, value: F32 }
+pub data Weight { style: u32, value: F32 }
 
 // The w of each of the table's cells.
-fn weights_of(table: Table) -> List<Weight> {
+pub fn weights_of(table: Table) -> List<Weight> {
   style_scales = table.style_totals().map(total => 1.0 / total.sqrt())
   var weights = List<Weight>()
   for grave, total in table.grave_totals() {
