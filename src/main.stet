@@ -60,8 +60,10 @@ fn main() -> u8 {
   }
 
   outcome = seriation.seriate(found, resampling)
-  text = report.render(found, outcome)
-  io.with_stdout(add => add(text)) catch e { return exit_with(3, "the output is incomplete: {e}") }
+  io.with_stdout(add => report.write(found, outcome, add)) catch e {
+    return exit_with(3, "the output is incomplete: {e}")
+  }
+
   if outcome.contradictions.size > 0 {
     return exit_with(1, "some known relations contradict each other, so their graves are unplaced")
   }

@@ -7,16 +7,13 @@ import ./seriation { Seriation, Unplaced }
 import ./support { Direction, Entry, Sequence }
 import ./survey { Relation, Survey }
 
-pub fn render(found: Survey, outcome: Seriation) -> Text {
-  var sections: List<Text> = [summary(found)]
-  for circle in outcome.contradictions { sections.push(contradiction_section(found, circle)) }
-  for at, sequence in outcome.sequences {
-    sections.append(sequence_sections(found, at + 1, sequence))
-  }
-
-  if outcome.unplaced.size > 0 { sections.push(unplaced_section(found, outcome.unplaced)) }
-  if outcome.sequences.size > 0 { sections.push(legend(outcome.sequences.size)) }
-  sections.join("\n")
+// Passes the report to `add` in pieces, since a large chart runs to megabytes.
+pub fn write<E>(found: Survey, outcome: Seriation, add: fn([u8]) fails E) {
+  add(summary(found))
+  for circle in outcome.contradictions { add("\n{contradiction_section(found, circle)}") }
+  for at, sequence in outcome.sequences { write_sequence(found, at + 1, sequence, add) }
+  if outcome.unplaced.size > 0 { add("\n{unplaced_section(found, outcome.unplaced)}") }
+  if outcome.sequences.size > 0 { add("\n{legend(outcome.sequences.size)}") }
 }
 
 fn legend(sequence_count: Size) -> Text {
@@ -56,17 +53,16 @@ fn unplaced_section(found: Survey, unplaced: [Unplaced]) -> Text {
   "Unplaced: {unplaced.size.with_noun("grave", "graves")}\n{indented_pairs(rows)}"
 }
 
-fn sequence_sections(found: Survey, number: Int, sequence: Sequence) -> List<Text> {
-  finds = Chart.of(sequence.entries.map(entry => found.graves[entry.grave]))
-  var sections: List<Text> = [
-    "Sequence {number}: {sequence.entries.size} graves\n{direction_text(sequence.direction)}\n",
-    sequence_table(found, sequence, finds),
-  ]
+fn write_sequence<E>(found: Survey, number: Int, sequence: Sequence, add: fn([u8]) fails E) {
+  add(
+    "\nSequence {number}: {sequence.entries.size} graves\n{direction_text(sequence.direction)}\n\n"
+  )
+  finds = Chart.of(found.graves, sequence.entries.map(entry => entry.grave))
+  write_table(found, sequence, finds, add)
 
   doubts = barely_supported(sequence)
-  if doubts.size > 0 { sections.push("Barely supported\n{indented_pairs(doubts)}") }
-  if finds.styles.size > 0 { sections.push(style_key(found, finds)) }
-  sections
+  if doubts.size > 0 { add("\nBarely supported\n{indented_pairs(doubts)}") }
+  if finds.styles.size > 0 { add("\n{style_key(found, finds)}") }
 }
 
 fn direction_text(direction: Direction) -> Text {
@@ -113,8 +109,34 @@ fn barely_supported(sequence: Sequence) -> List<(Text, Text)> {
   doubts
 }
 
-fn sequence_table(found: Survey, sequence: Sequence, finds: Chart) -> Text {
-  var rows: List<List<Text>> = [["#", "grave", "range", "", "next", finds.heading]]
+const piece_size = 64 * 1024
+
+fn write_table<E>(found: Survey, sequence: Sequence, finds: Chart, add: fn([u8]) fails E) {
+  // The chart is lined up already, so a single character holds its place in the table.
+  placeholder = if finds.styles.is_empty() { "" } else { "." }
+  table = sequence_table(found, sequence, placeholder)
+
+  var piece = List<u8>()
+  for at, line in table.lines() {
+    piece.extend(line.bytes[..line.size - placeholder.size])
+    if at == 0 {
+      piece.extend(finds.heading)
+    } else {
+      finds.add_row(found.graves[sequence.entries[at - 1].grave], edit piece)
+    }
+
+    piece.push('\n')
+    if piece.size >= piece_size {
+      add(piece)
+      piece.clear()
+    }
+  }
+
+  add(piece)
+}
+
+fn sequence_table(found: Survey, sequence: Sequence, last_cell: Str) -> Text {
+  var rows: List<List<Text>> = [["#", "grave", "range", "", "next", last_cell]]
   for position, entry in sequence.entries {
     rows.push([
       "{position + 1}",
@@ -122,7 +144,7 @@ fn sequence_table(found: Survey, sequence: Sequence, finds: Chart) -> Text {
       span(entry.first, entry.last),
       range_bar(entry, position, sequence.entries.size),
       sequence.gaps.get(position).map(gap => gap_text(gap)) else "",
-      finds.rows[position],
+      last_cell,
     ])
   }
 

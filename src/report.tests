@@ -20,7 +20,13 @@ test "a long sequence's bars are scaled down" {
 }
 
 fn report_of(found: Survey, seed: Int = 1) -> Text {
-  render(found, seriation.seriate(found, Resampling { count: 20, seed }))
+  var report = List<u8>()
+  write(
+    found,
+    seriation.seriate(found, Resampling { count: 20, seed }),
+    piece => report.extend(piece),
+  )
+  report.into_text() else panic("the report is text")
 }
 
 // A grave's line in a report. An unplaced grave has no sequence.
@@ -82,4 +88,64 @@ test "the order of the files' rows changes only the line numbers" (sample: Sampl
   turned = Sample { finds: sample.finds.reversed(), relations: sample.relations.reversed() }
   expect report_of(turned.survey()).lines().filter(line => not line.starts_with("  line "))
     == report_of(sample.survey()).lines().filter(line => not line.starts_with("  line "))
+}
+
+// The plain version, which makes every cell of the chart and lays the whole table out at once.
+fn plain_table(found: Survey, sequence: Sequence, styles: [Size]) -> Text {
+  var counts: List<List<Int>> = [List.filled_by(styles.size, at => at + 1)]
+  for entry in sequence.entries {
+    finds = found.graves[entry.grave].finds
+    counts.push(styles.map(style => finds.sum(find => if find.style == style {
+      find.count
+    } else {
+      0
+    })))
+  }
+
+  widths = List.filled_by(styles.size, at => counts.map(row => "{row[at]}".size).max() else 0)
+  chart = counts.map(row => {
+    List
+      .filled_by(
+        row.size,
+        at => (if row[at] == 0 { "." } else { "{row[at]}" }).pad_start(widths[at]),
+      )
+      .join(" ")
+  })
+
+  var rows: List<List<Text>> = [["#", "grave", "range", "", "next", chart[0]]]
+  for position, entry in sequence.entries {
+    rows.push([
+      "{position + 1}",
+      found.graves[entry.grave].name,
+      span(entry.first, entry.last),
+      range_bar(entry, position, sequence.entries.size),
+      sequence.gaps.get(position).map(gap => gap_text(gap)) else "",
+      chart[position + 1],
+    ])
+  }
+
+  unicode.format_table(rows, [:right, :left, :right, :left, :right])
+}
+
+fn expect_plain_tables(found: Survey) {
+  for sequence in seriation.seriate(found, Resampling { count: 3, seed: 1 }).sequences {
+    finds = Chart.of(found.graves, sequence.entries.map(entry => entry.grave))
+    var table = List<u8>()
+    write_table(found, sequence, finds, piece => table.extend(piece))
+    expect table.utf8() == plain_table(found, sequence, finds.styles)
+  }
+}
+
+test "any survey's tables are the plain version's" (sample: Sample, name: Text) {
+  var found = sample.survey()
+  found.graves[0].name.add(name)
+  expect_plain_tables(found)
+}
+
+test "a table of several pieces is the plain version's" {
+  expect_plain_tables(samples.regional(200, 150, 12, 9, 1))
+}
+
+test "a table with no chart is the plain version's" {
+  expect_plain_tables(samples.sketch("A: B: C:", "A<B A<C"))
 }
