@@ -4,7 +4,7 @@
 // diagonal. The band's lower half is stored in square tiles, and the rest, which comes mostly from
 // stray finds, in runs of single entries. A product waits on memory, so a tile's entries are
 // half-precision floats, which are good to three digits.
-import ./wide { Lanes, lanes, sums_of, zero_lanes }
+import ./wide { Lanes, lanes, sum_of, sums_of, zero_lanes }
 import ./weights { Weights, block_size, squad_size, squads_in_block }
 
 const parts = block_size / lanes
@@ -13,16 +13,18 @@ const parts = block_size / lanes
 const tile_scale = 32768.0
 
 type Row = [F32; block_size]
-type PackedRow = [[u16; lanes]; parts]
+type Packed = [u16; lanes]
+type PackedRow = [Packed; parts]
 type Tile = [PackedRow; block_size]
 
 const zero_row: Row = [F32(0); block_size]
 
 // A tile's row costs about as much as this many single entries.
-const entries_worth_a_row = 3
+const entries_worth_a_row = 7
 
-// For each block of columns, the first block of rows that's below the band. They never fall.
-pub type Outline { ends: List<Size> }
+// For each block of columns, the first block of rows that's below the band, and for each block of
+// rows, the first block of columns that's inside it. Neither list ever falls.
+pub type Outline { ends: List<Size>, begins: List<Size> }
 
 // The band that's cheapest for tables like this one.
 pub fn Outline.of(weights: Weights) -> Outline {
@@ -59,12 +61,10 @@ pub fn Outline.of(weights: Weights) -> Outline {
     ends.push(end)
   }
 
-  Outline { ends }
-}
-
-// Whether the entry in this column, and in this row below it, is outside the band.
-fn Outline.leaves_out(self, column: u32, row: u32) -> Bool {
-  row / block_size >= @ends[column / block_size]
+  Outline {
+    ends,
+    begins: List.filled_by(block_count, row => Size(ends.partition_point(e => e <= row))),
+  }
 }
 
 // The graves that have each style, block by block. Style s has those from `starts[s]` up to
@@ -91,7 +91,9 @@ fn Holders.refill(edit self, weights: Weights) {
   }
 
   @positions.grow_to(total, 0)
-  @values.grow_to(total, F32(0))
+
+  // The last style's values are read a whole vector at a time too.
+  @values.grow_to(total + lanes, F32(0))
   for squad in 0..weights.squad_count() {
     for step in weights.squad(squad) {
       for lane in 0..squad_size {
@@ -104,16 +106,22 @@ fn Holders.refill(edit self, weights: Weights) {
   }
 }
 
-// The entries that one style gives the grave at `position`, with the holders from `first` up to
-// `end`.
-type Run { position: u32, first: Size, end: Size }
+// A style's entries outside the band, which are in the corners of the square that its holders make.
+// It has the runs up to `runs_end` that no earlier style has.
+type Corners { style: Size, runs_end: Size }
+
+// The entries that one style gives the grave at `position`. They're in whole vectors of that
+// style's holders, from number `first` up to `end`.
+type Run { position: u32, first: u32, end: u32 }
 
 pub type Band {
   // Each block of columns has its tiles together, from the diagonal down.
   tiles: List<Tile> = [],
+  corners: List<Corners> = [],
   runs: List<Run> = [],
-  run_entries: List<F32> = [],
+  run_entries: List<Packed> = [],
   holders: Holders = Holders {},
+  most_holders: Size = 0,
 }
 
 pub fn Band.new() -> Band { Band {} }
@@ -123,9 +131,10 @@ pub fn Band.rebuild(edit self, weights: Weights, outline: Outline) {
   require weights.size() == outline.ends.size * block_size
 
   @holders.refill(weights)
+  @corners.clear()
   @runs.clear()
   @run_entries.clear()
-  for style in 0..weights.style_count() { @add_runs(style, outline) }
+  @add_corners(outline)
 
   var tile_count = 0
   for block, end in outline.ends { tile_count += end - block }
@@ -138,25 +147,57 @@ pub fn Band.rebuild(edit self, weights: Weights, outline: Outline) {
 
 // A style's outermost holders have most of its entries outside the band. So taking holders from
 // each end in turn makes the runs few and long.
-fn Band.add_runs(edit self, style: Size, outline: Outline) {
-  var low = @holders.starts[style], high = @holders.ends[style]
-  while low < high and outline.leaves_out(@holders.positions[low], @holders.positions[high - 1]) {
-    lowest = @holders.positions[low]
-    near = @holders.positions[low..high].partition_point(row => not outline.leaves_out(lowest, row))
-    @add_run(low, low + near, high)
-    low += 1
+simd fn Band.add_corners(edit self, outline: Outline) {
+  for style, start in @holders.starts {
+    positions = @holders.positions[start..@holders.ends[style]]
+    values = @holders.values[start..]
+    var low = 0, high = positions.size
+    while low < high {
+      below_band = outline.ends[positions[low] / block_size] * block_size
+      if positions[high - 1] < below_band { break }
+      near = positions[low..high].partition_point(row => row < below_band)
+      @runs.push(add_run(positions[low], values, low, low + near, high, edit @run_entries))
+      low += 1
 
-    high -= 1
-    highest = @holders.positions[high]
-    far = @holders.positions[low..high].partition_point(col => outline.leaves_out(col, highest))
-    if far > 0 { @add_run(high, low, low + far) }
+      high -= 1
+      inside_band = outline.begins[positions[high] / block_size] * block_size
+      far = positions[low..high].partition_point(column => column < inside_band)
+      if far > 0 {
+        @runs.push(add_run(positions[high], values, high, low, low + far, edit @run_entries))
+      }
+    }
+
+    if low > 0 {
+      @corners.push(Corners { style, runs_end: @runs.size })
+      @most_holders = max(@most_holders, positions.size)
+    }
   }
 }
 
-simd fn Band.add_run(edit self, holder: Size, first: Size, end: Size) {
-  @runs.push(Run { position: @holders.positions[holder], first, end })
-  own = @holders.values[holder]
-  for value in @holders.values[first..end] { @run_entries.push(own * value) }
+// Adds the entries between one of a style's holders and those from `first` up to `end`.
+inline fn add_run(
+  position: u32,
+  values: [F32],
+  holder: Int,
+  first: Int,
+  end: Int,
+  edit entries: List<Packed>,
+) -> Run {
+  run = Run { position, first: u32(first / lanes), end: u32(end.ceil_div(lanes)) }
+  own = values[holder] * tile_scale
+  for number in run.first..run.end {
+    others = values.chunk(number, lanes)
+    (from, to) = (F32(first - Int(number) * lanes), F32(end - Int(number) * lanes))
+    var products = zero_lanes, packed = [u16(0); lanes]
+    for k in 0..lanes {
+      products[k] = if (from <= F32(k)) & (F32(k) < to) { own * others[k] } else { 0.0 }
+    }
+
+    for k in 0..lanes { packed[k] = products[k].half_bits() }
+    entries.push(packed)
+  }
+
+  run
 }
 
 fn fill_tiles(weights: Weights, outline: Outline, edit tiles: [Tile]) {
@@ -212,22 +253,58 @@ pub fn Band.multiply(self, outline: Outline, vector: [F32], edit product: [F32])
   require vector.size == outline.ends.size * block_size, product.size == vector.size
 
   multiply_tiles(@tiles, outline, vector, edit product)
+  @add_corner_products(vector, edit product)
+}
 
-  var at = 0
-  for run in @runs {
-    others = @holders.positions[run.first..run.end]
-    entries = @run_entries[at..at + others.size]
-    at += others.size
+fn Band.add_corner_products(self, vector: [F32], edit product: [F32]) {
+  // A style's holders are copied out to be side by side, so that its runs are vector code.
+  size = @most_holders.round_up(lanes)
+  var factors = List.filled(size, F32(0)), sums = List.filled(size, F32(0)), runs_done = 0, at = 0
+  for corners in @corners {
+    positions = @holders.positions[@holders.starts[corners.style]..@holders.ends[corners.style]]
+    edit gathered = factors[..positions.size]
+    for i, position in positions { gathered[i] = vector[position] }
 
-    own = vector[run.position]
-    var sum = F32(0)
-    for i, other in others {
-      sum += entries[i] * vector[other]
-      product[other] += entries[i] * own
+    runs = @runs[runs_done..corners.runs_end]
+    runs_done = corners.runs_end
+    at += multiply_runs(runs, @run_entries[at..], factors, edit sums, vector, edit product)
+
+    edit found = sums[..positions.size]
+    for i, position in positions { product[position] += found[i] }
+    found.fill(0.0)
+  }
+}
+
+// Returns how many vectors of `entries` the runs took.
+simd fn multiply_runs(
+  runs: [Run],
+  entries: [Packed],
+  factors: [F32],
+  edit sums: [F32],
+  vector: [F32],
+  edit product: [F32],
+) -> Size {
+  require factors.size == sums.size, vector.size == product.size
+
+  var at: Size = 0
+  for run in runs {
+    own = vector[run.position] / tile_scale
+    var across = zero_lanes
+    for number in run.first..run.end {
+      others = factors.chunk(number, lanes)
+      edit down = sums.chunk(number, lanes)
+      packed = entries[at]
+      var unpacked = zero_lanes
+      for k in 0..lanes { unpacked[k] = F32.from_half_bits(packed[k]) }
+      for k in 0..lanes { across[k] = unpacked[k].mul_add(others[k], across[k]) }
+      for k in 0..lanes { down[k] = unpacked[k].mul_add(own, down[k]) }
+      at += 1
     }
 
-    product[run.position] += sum
+    product[run.position] += sum_of(across) / tile_scale
   }
+
+  at
 }
 
 // Each entry is used twice: down its column, and across its row for its mirror image. The sums
