@@ -26,11 +26,20 @@ pub fn Problem.message(self) -> Text {
 }
 
 // Gives each name a number, whatever its case and however its accents were typed.
-type Names { numbers: Map<Text, Size> = Map(), spellings: List<Text> = [] }
+type Names {
+  numbers: Map<Text, Size> = Map(),
+  spellings: List<Text> = [],
+
+  // Each name as it was typed, since most come many times and a key is slow to make.
+  typed: Map<Text, Size> = Map(),
+}
 
 fn Names.number(edit self, name: Str) -> Size {
+  if @typed.get(name) is some(known) { return known }
+
   number = @numbers.get_or_insert(unicode.name_key(name), @spellings.size)
   if number == @spellings.size { @spellings.push(name) }
+  @typed[name] = number
   number
 }
 
@@ -76,7 +85,7 @@ pub fn read_finds(text: Str) -> Survey {
   // A wider file has to have counts, so that a column called "quantity" isn't silently ignored.
   count_at: Size? = if reader.names.size > 2 { column(reader, "count") } else { none }
 
-  var graves = Names {}, styles = Names {}, counts = Map<(Size, Size), Int>(), total = 0
+  var graves = Names {}, styles = Names {}, rows = List<(Size, Find)>(), total = 0
   while reader.next() {
     if is_blank_row(reader) { continue }
     line = reader.line
@@ -88,31 +97,52 @@ pub fn read_finds(text: Str) -> Survey {
     // Since the total fits, so does every later sum of counts.
     total = total.checked_add(count) else fail Mistake { line, problem: :too_many_finds }
     if count > 0 {
-      counts.get_or_insert((grave, styles.number(style)), 0) += count
+      rows.push((grave, Find { style: styles.number(style), count: Count(count) }))
     }
   }
 
-  alphabetical_survey(graves, styles, counts)
+  alphabetical_survey(graves, styles, rows)
 }
 
 // Numbers graves and styles by name, so that the order of a file's rows can't sway the result.
-fn alphabetical_survey(graves: Names, styles: Names, counts: Map<(Size, Size), Int>) -> Survey {
+fn alphabetical_survey(graves: Names, styles: Names, rows: [(Size, Find)]) -> Survey {
   style_order = styles.alphabetical()
   var renumbered: List<Size> = List.filled(style_order.size, 0)
   for position, style in style_order { renumbered[style] = position }
 
+  var row_counts = List.filled(graves.spellings.size, 0)
+  for (grave, _) in rows { row_counts[grave] += 1 }
+
   var finds = List.filled(graves.spellings.size, List<Find>())
-  for (grave, style), count in counts {
-    finds[grave].push(Find { style: renumbered[style], count: Count(count) })
+  for grave, edit list in finds { list.reserve(row_counts[grave]) }
+  for (grave, find) in rows {
+    finds[grave].push(Find { ..find, style: renumbered[find.style] })
   }
 
   Survey {
     graves: graves.alphabetical().map(grave => Grave {
       name: graves.spellings[grave],
-      finds: finds[grave].sorted_by(find => find.style),
+      finds: added_up(replace(edit finds[grave], [])),
     }),
     styles: style_order.map(style => styles.spellings[style]),
   }
+}
+
+// Sorts one grave's rows by style, and makes one Find of those that have the same style.
+fn added_up(take finds: List<Find>) -> List<Find> {
+  finds.sort_by(find => find.style)
+  var size = 0
+  for at in 0..finds.size {
+    if size > 0 and finds[size - 1].style == finds[at].style {
+      finds[size - 1].count += finds[at].count
+    } else {
+      finds[size] = finds[at]
+      size += 1
+    }
+  }
+
+  finds.truncate(size)
+  finds
 }
 
 // Reads rows of `earlier,later`.
