@@ -3,7 +3,6 @@ import ./gaps { Gap, Percent }
 import ./groups { Group }
 import ./proposal { Proposal }
 import ./survey { Grave }
-import ./tally { Tally }
 import ./thin_links { Span }
 import ./trials { Outcome, Resampling }
 
@@ -33,10 +32,10 @@ pub fn sequence_of(
 ) -> Sequence {
   proposed = proposal.propose(graves, group)
   order = proposed.order.filter(member => is_placed[member])
-  tried = trials.run(group.precedence, proposed, order, resampling)
+  tried = trials.run(group.precedence, proposed, order, tail_of(resampling.count), resampling)
 
   var entries = List<Entry>()
-  for position, middle in middle_positions(tried.tally) {
+  for position, middle in tried.tally.bounds() {
     (first, last) = plausible_range(middle, position)
     entries.push(Entry { grave: group.graves[order[position]], first, last })
   }
@@ -83,11 +82,9 @@ fn direction_of(group: Group, proposed: Proposal, weighed: [Gap], tried: Outcome
   :backed(Percent(tried.backing * 100 / tried.tally.trial_count))
 }
 
-// For each grave, the first and last of its positions in all but the outermost trials.
-fn middle_positions(tally: Tally) -> List<(Size, Size)> {
-  tally.bounds(tally.trial_count * tail_percent / 100)
-}
+fn tail_of(trial_count: Size) -> Size { trial_count * tail_percent / 100 }
 
+// `middle` is the first and last of a grave's positions in all but the outermost trials.
 fn plausible_range(middle: (Size, Size), proposed: Size) -> (Size, Size) {
   claim result.0 <= proposed <= result.1
 

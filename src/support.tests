@@ -3,6 +3,7 @@ import ./groups
 import ./input
 import ./samples { sketch }
 import ./survey { Survey }
+import ./tally { Tally }
 
 // The sequence of the survey's largest group.
 fn weigh(found: Survey, count: Int = 200) -> Sequence {
@@ -15,18 +16,18 @@ fn ranges(found: Survey) -> List<(Size, Size)> {
 }
 
 test "a range holds the middle 90%, and the proposed position" {
-  var tally = Tally(100, 100)
+  var tally = Tally(100, tail_of(100))
   for trial in 0..100 {
     tally.add(List.filled_by(100, grave => u32((grave + 99 - trial) % 100)))
   }
 
-  middle = middle_positions(tally)[0]
+  middle = tally.bounds()[0]
   expect plausible_range(middle, 50) == (5, 94)
   expect plausible_range(middle, 2) == (2, 94)
 
-  var single = Tally(5, 1)
+  var single = Tally(5, tail_of(1))
   single.add([0, 1, 2, 4, 3])
-  expect plausible_range(middle_positions(single)[4], 4) == (3, 4)
+  expect plausible_range(single.bounds()[4], 4) == (3, 4)
 }
 
 test "plenty of finds pin each grave down" {

@@ -1,6 +1,8 @@
 // Where the trials put each grave. Graves are known here by their proposed positions.
-import parallel
 import ./wide { lanes }
+
+// One trial's positions for as many graves as there are lanes.
+type Row = [u32; lanes]
 
 pub type Tally {
   grave_count: Size,
@@ -9,77 +11,89 @@ pub type Tally {
   // For each grave but the last, how many trials put it before the next one.
   pub readonly kept: List<Size>,
 
-  // Each trial's positions, one trial after another. Their high halves are only stored in a
-  // sequence that's long enough to need them.
-  low_halves: List<u16> = [],
-  high_halves: List<u16> = [],
+  // How many trials a grave's bounds leave out at each end.
+  tail: Size,
+
+  // Each vector of graves has `room` rows, of which `used` are filled. When they all are, the
+  // middle positions are dropped, since those can never be a bound.
+  rows: List<Row>,
+  room: Size,
+  used: Size = 0,
 }
 
-// A tally with room for `trial_count` trials.
-pub fn Tally.new(grave_count: Size, trial_count: Size) -> Tally {
+pub fn Tally.new(grave_count: Size, tail: Size) -> Tally {
   require grave_count > 0
 
-  var tally = Tally { grave_count, kept: List.filled(grave_count - 1, 0) }
-  tally.low_halves.reserve(grave_count * trial_count)
-  tally
+  room = 4 * (tail + 1)
+  rows: List<Row> = List.filled(grave_count.ceil_div(lanes) * room, [u32(0); lanes])
+  Tally { grave_count, kept: List.filled(grave_count - 1, 0), tail, rows, room }
 }
 
 // Adds a trial, which put grave g at `positions[g]`. The order of the trials makes no difference.
 pub simd fn Tally.add(edit self, positions: [u32]) {
   require positions.size == @grave_count, @kept.size == @grave_count - 1
 
-  @trial_count += 1
+  if @used == @room { @drop_middles() }
   for grave, edit count in @kept { count += Int(positions[grave] < positions[grave + 1]) }
-  for position in positions { @low_halves.push(u16.wrap(position)) }
-  if @grave_count > 1 << 16 {
-    for position in positions { @high_halves.push(u16(position >> 16)) }
-  }
-}
-
-// Each grave's first and last position, leaving out `tail` trials at each end.
-pub fn Tally.bounds(self, tail: Size) -> List<(Size, Size)> {
-  require tail < @trial_count
-
-  parallel
-    .filled_by(@grave_count.ceil_div(lanes), part => @bounds_from(part * lanes, tail))
-    .flatten()
-}
-
-type Positions = [u32; lanes]
-
-// The bounds of as many graves as there are lanes.
-simd fn Tally.bounds_from(self, first: Size, tail: Size) -> List<(Size, Size)> {
-  count = min(lanes, @grave_count - first)
-  var trials: List<Positions> = List.filled(@trial_count, [u32(0); lanes])
-  for number, edit trial in trials {
-    start = number * @grave_count + first
-    for k, low in @low_halves[start..start + count] { trial[k] = low }
-    if @high_halves.is_empty() { continue }
-    for k, high in @high_halves[start..start + count] { trial[k] |= u32(high) << 16 }
+  for number, part in positions.chunks(lanes) {
+    @rows[number * @room + @used][..part.size].copy_from(part)
   }
 
-  bits = u32(@grave_count - 1).bit_width()
-  lows = nth_lowest(trials, u32(tail), bits)
-  highs = nth_lowest(trials, u32(@trial_count - 1 - tail), bits)
-  List.filled_by(count, k => (Size(lows[k]), Size(highs[k])))
+  @used += 1
+  @trial_count += 1
 }
 
-// In each lane, the position that would be at `rank` if they were sorted. It's found a bit at a
-// time, as the highest number that has no more than `rank` positions below it.
-inline fn nth_lowest(trials: [Positions], rank: u32, bits: Int) -> Positions {
-  var found = [u32(0); lanes]
-  for bit in reverse 0..bits {
-    var guess = copy found, below = [u32(0); lanes]
-    step = u32(1) << bit
-    for k in 0..lanes { guess[k] |= step }
-    for trial in trials {
-      for k in 0..lanes { below[k] += u32(trial[k] < guess[k]) }
-    }
+fn Tally.drop_middles(edit self) {
+  outer = @tail + 1
+  for start in 0..@rows.size by @room {
+    edit rows = @rows[start..start + @used]
+    sort_lanes(edit rows)
+    for at in 0..outer { rows[outer + at] = rows[rows.size - outer + at] }
+  }
 
-    for k in 0..lanes {
-      found[k] = if below[k] <= rank { guess[k] } else { found[k] }
+  @used = 2 * outer
+}
+
+// Each grave's first and last position, leaving out the tail at each end.
+pub fn Tally.bounds(self) -> List<(Size, Size)> {
+  require @tail < @trial_count
+
+  var bounds = List<(Size, Size)>()
+  for start in 0..@rows.size by @room {
+    var rows = copy @rows[start..start + @used]
+    sort_lanes(edit rows)
+    for k in 0..lanes { bounds.push((rows[@tail][k], rows[@used - 1 - @tail][k])) }
+  }
+
+  bounds.truncate(@grave_count)
+  bounds
+}
+
+// Sorts each lane by itself. Batcher's merge exchange compares the same rows whatever they hold, so
+// all the lanes can go at once (Knuth's Algorithm 5.2.2M).
+simd fn sort_lanes(edit rows: [Row]) {
+  if rows.size < 2 { return }
+
+  levels = u64(rows.size - 1).bit_width()
+  for level in reverse 0..levels {
+    width = 1 << level
+    exchange(edit rows, 0, width, width)
+    for upper in reverse level + 1..levels {
+      exchange(edit rows, width, width, (1 << upper) - width)
     }
   }
+}
 
-  found
+// Orders pairs of rows that are `distance` apart. The lower ones are every other `width` rows,
+// starting at `first`.
+inline fn exchange(edit rows: [Row], first: Size, width: Size, distance: Size) {
+  for start in first..rows.size - distance by 2 * width {
+    for at in start..min(start + width, rows.size - distance) {
+      var low = [u32(0); lanes], high = [u32(0); lanes]
+      for k in 0..lanes { low[k] = min(rows[at][k], rows[at + distance][k]) }
+      for k in 0..lanes { high[k] = max(rows[at][k], rows[at + distance][k]) }
+      rows[at] = low
+      rows[at + distance] = high
+    }
+  }
 }

@@ -1,7 +1,7 @@
 import random
 
 fn expect_plain_tally(grave_count: Size, trial_count: Size, tail: Size, seed: Int) {
-  var rng = random.new(seed), tally = Tally(grave_count, trial_count), trials = List<List<u32>>()
+  var rng = random.new(seed), tally = Tally(grave_count, tail), trials = List<List<u32>>()
   for _ in 0..trial_count {
     var positions = List.filled_by(grave_count, position => u32(position))
     rng.shuffle(edit positions)
@@ -9,7 +9,7 @@ fn expect_plain_tally(grave_count: Size, trial_count: Size, tail: Size, seed: In
     trials.push(positions)
   }
 
-  bounds = tally.bounds(tail)
+  bounds = tally.bounds()
   expect bounds.size == grave_count and tally.trial_count == trial_count
   for grave, (first, last) in bounds {
     sorted = trials.map(trial => trial[grave]).sorted()
@@ -32,3 +32,5 @@ test "a tally gives what sorting would" (
 }
 
 test "positions may need more than 16 bits" { expect_plain_tally(each(65_536, 65_537), 2, 0, 1) }
+
+test "the middles are dropped again and again" { expect_plain_tally(40, 500, each(0, 3, 25), 1) }

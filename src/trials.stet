@@ -64,11 +64,13 @@ type Finished { trials: List<Trial>, scratch: Scratch }
 const graves_in_job = 2048
 const most_trials_in_job = 16
 
-// `shown` is the proposed order, less any graves that are left out of the sequence.
+// `shown` is the proposed order, less any graves that are left out of the sequence. `tail` is
+// how many trials the tally's bounds are to leave out at each end.
 pub fn run(
   precedence: Precedence,
   proposed: Proposal,
   shown: [Size],
+  tail: Size,
   resampling: Resampling,
 ) -> Outcome {
   var bootstraps = List<Bootstrap>()
@@ -82,7 +84,7 @@ pub fn run(
 
   job_size = (graves_in_job / size).clamp(1, most_trials_in_job)
   agenda = parallel.work_through(
-    Agenda { outcome: Outcome { tally: Tally(shown.size, resampling.count), backing: 0 } },
+    Agenda { outcome: Outcome { tally: Tally(shown.size, tail), backing: 0 } },
     at_once: resampling.cores,
     next: (edit agenda) => agenda.next_job(job_size, resampling.count),
     run: (take job) => setup.run(job, resampling.seed),
