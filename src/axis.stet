@@ -35,13 +35,21 @@ const least_trend = 1e-6
 pub fn main_axis(table: Table, edit matrix: Matrix, edit rng: random.Rng) -> Axis {
   require table.grave_count() >= 2
 
-  if sparse.suits(table) {
-    built = Sparse.of(table)
-    return search(table, vector => built.times(vector), edit rng)
-  }
-
   matrix.rebuild(table)
   search(table, vector => matrix.times(vector), edit rng)
+}
+
+// What `main_axis` gives for a table of recorded finds, but quicker if it's large.
+pub fn recorded_axis(table: Table, edit rng: random.Rng) -> Axis {
+  require table.grave_count() >= 2
+
+  if not sparse.suits(table) {
+    var matrix = Matrix()
+    return main_axis(table, edit matrix, edit rng)
+  }
+
+  built = Sparse.of(table)
+  search(table, vector => built.times(vector), edit rng)
 }
 
 fn search(table: Table, times: fn([F64]) -> List<F64>, edit rng: random.Rng) -> Axis {

@@ -100,6 +100,26 @@ pub fn Search.order(edit self, table: Table, guide: Guide, edit rng: random.Rng)
   ranking.by_score(scores)
 }
 
+// Only rounding orders graves that tie. Where that's more than one grave in this many, rounding in
+// another way would show in the report, so it's left to the plain search.
+const graves_per_tie = 256
+
+pub fn has_many_ties(table: Table) -> Bool {
+  tied_count(table) * graves_per_tie > table.grave_count()
+}
+
+// How many graves tie with another, because they both have just the same one style.
+fn tied_count(table: Table) -> Int {
+  var counts = List.filled(table.style_count, 0)
+  for grave in 0..table.grave_count() {
+    // Such a grave has at most two cells: its recorded one, and its extra object.
+    row = table.row(grave)
+    counts[row[0].style] += Int((row.size <= 2) & (row[0].style == row[row.size - 1].style))
+  }
+
+  counts.sum(count => if count > 1 { count } else { 0 })
+}
+
 // Returns the square of each guess's length.
 simd fn guess_axes(weights: Weights, style_scores: [Axes], edit guesses: List<Axes>) -> Axes {
   var scaled = copy style_scores
@@ -163,6 +183,7 @@ fn Search.eigenvector(self, guide: Guide, squares: Axes) -> List<F64>? {
 
     error = estimate.measure(@weights, first)
     if error <= axis.tolerance(estimate.value) { return estimate.vector }
+    if products == guide.most_products { break }
   }
 
   none

@@ -103,3 +103,14 @@ test "a small cluster has no guide, nor does one with no trend" {
 
   expect guide_of(same) is none
 }
+
+test "graves tie if they have just the same one style" {
+  var table = Table()
+  for row in [[0, 0], [0, 0], [0, 1], [1, 1], [2, 2], [2, 2], [2, 2]] {
+    for style in row { table.add(style, 1.0) }
+    table.end_grave()
+  }
+
+  expect tied_count(table) == 5 and has_many_ties(table)
+  expect not has_many_ties(chain(_ => 1.0))
+}

@@ -5,7 +5,6 @@ import ./axis
 import ./chance { Chance }
 import ./groups { Group }
 import ./guided { Guide }
-import ./similarity { Matrix }
 import ./survey { Grave }
 import ./timeline
 
@@ -41,8 +40,8 @@ fn order_cluster(graves: [Grave], group: Group, members: [Size]) -> Cluster {
   table = Table.of_cluster(members.map(member => graves[group.graves[member]]))
 
   // The seed is fixed, so that the user's seed changes only the resamples.
-  var matrix = Matrix(), rng = random.new(0)
-  found = axis.main_axis(table, edit matrix, edit rng)
+  var rng = random.new(0)
+  found = axis.recorded_axis(table, edit rng)
 
   // Unless a relation turns it, a chain starts at the end whose name sorts first.
   var chain = found.order.map(row => members[row])

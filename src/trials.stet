@@ -27,17 +27,29 @@ pub data Outcome { tally: Tally, backing: Size }
 type Trial { positions: List<u32>, backs_direction: Bool }
 
 // The memory that one trial leaves for the next.
-type Scratch { table: Table = Table(), matrix: Matrix = Matrix(), search: Search = Search() }
+type Scratch {
+  table: Table = Table(),
+  matrix: Matrix = Matrix(),
+  search: Search = Search(),
+
+  // How many more of its guided searches have succeeded than failed.
+  guide_record: Int = 0,
+}
 
 // The style order of a new resample of one cluster.
 fn Scratch.order(
   edit self,
   bootstrap: Bootstrap,
-  guide: Guide?,
+  guide: read Guide?,
   edit rng: random.Rng,
 ) -> List<Size> {
   bootstrap.resample(edit @table, edit rng)
-  if guide is some(known) and @search.order(@table, known, edit rng) is some(order) { return order }
+  if guide is some(known) and not guided.has_many_ties(@table) {
+    found = @search.order(@table, known, edit rng)
+    @guide_record += if found is none { -1 } else { 1 }
+    if take found is some(order) { return order }
+  }
+
   axis.main_axis(@table, edit @matrix, edit rng).order
 }
 
@@ -53,6 +65,7 @@ type Setup {
 
   // For each grave of the first cluster, twice how far it is from the middle of its chain.
   from_middle: List<Int>,
+  tries_guides: Bool = true,
 }
 
 // The trials that are done and still to do. A core takes a spare Scratch along with its trials.
@@ -63,6 +76,10 @@ type Finished { trials: List<Trial>, scratch: Scratch }
 // A job has enough trials to be worth handing out, and few enough for the cores to end together.
 const graves_in_job = 2048
 const most_trials_in_job = 16
+
+// Guides are given up if they mostly fail in this many trials. It's always the same ones, so that
+// timing can't change a report.
+const pilot_trials = 8
 
 // `shown` is the proposed order, less any graves that are left out of the sequence. `tail` is
 // how many trials the tally's bounds are to leave out at each end.
@@ -80,18 +97,33 @@ pub fn run(
   var places = List.filled(size, u32(shown.size))
   for position, member in shown { places[member] = u32(position) }
   from_middle = if proposed.has_lead() { offsets(proposed.clusters[0].chain, size) } else { [] }
-  setup = Setup { precedence, proposed, bootstraps, places, shown_count: shown.size, from_middle }
+  var setup = Setup {
+    precedence,
+    proposed,
+    bootstraps,
+    places,
+    shown_count: shown.size,
+    from_middle,
+  }
 
-  job_size = (graves_in_job / size).clamp(1, most_trials_in_job)
-  agenda = parallel.work_through(
-    Agenda { outcome: Outcome { tally: Tally(shown.size, tail), backing: 0 } },
+  var agenda = Agenda { outcome: Outcome { tally: Tally(shown.size, tail), backing: 0 } }
+  if proposed.clusters.any(cluster => cluster.guide is not none) {
+    agenda = setup.run_until(min(pilot_trials, resampling.count), resampling, agenda)
+    setup.tries_guides = agenda.spares.sum(scratch => scratch.guide_record) >= 0
+  }
+
+  setup.run_until(resampling.count, resampling, agenda).outcome
+}
+
+fn Setup.run_until(self, end: Size, resampling: Resampling, take start: Agenda) -> Agenda {
+  job_size = (graves_in_job / @places.size).clamp(1, most_trials_in_job)
+  parallel.work_through(
+    start,
     at_once: resampling.cores,
-    next: (edit agenda) => agenda.next_job(job_size, resampling.count),
-    run: (take job) => setup.run(job, resampling.seed),
+    next: (edit agenda) => agenda.next_job(job_size, end),
+    run: (take job) => @run(job, resampling.seed),
     finish: (edit agenda, take finished) => agenda.add(finished),
   )
-
-  take agenda.outcome
 }
 
 fn Agenda.next_job(edit self, job_size: Size, trial_count: Size) -> Job? {
@@ -122,7 +154,8 @@ fn Setup.run(self, take job: Job, seed: Int) -> Finished {
 fn Setup.run_one(self, edit scratch: Scratch, take rng: random.Rng) -> Trial {
   var chains = List<List<Size>>()
   for at, cluster in @proposed.clusters {
-    var chain = scratch.order(@bootstraps[at], cluster.guide, edit rng)
+    guide: read Guide? = if @tries_guides { cluster.guide } else { none }
+    var chain = scratch.order(@bootstraps[at], guide, edit rng)
     for edit grave in chain { grave = cluster.members[grave] }
     chains.push(chain)
   }
