@@ -36,14 +36,17 @@ pub fn Tridiagonal.eigenpair(self, rank: Size) -> Eigenpair {
 // Factors `shift * I - self` as L D L', and puts D in `pivots`. Returns whether `shift` is above
 // all but `rank` of the eigenvalues, each of which leaves a pivot that isn't positive.
 fn Tridiagonal.factor(self, shift: F64, rank: Size, edit pivots: [F64]) -> Bool {
-  var above = 0
+  var above = 0, pivot = 0.0
   for i, entry in @diagonal {
-    carried = if i == 0 { 0.0 } else { @beside[i - 1] * @beside[i - 1] / pivots[i - 1] }
-    pivots[i] = shift - entry - carried
-    if pivots[i] > 0.0 { continue }
-    if above == rank { return false }
-    above += 1
-    pivots[i] = min(pivots[i], -least_pivot)
+    carried = if i == 0 { 0.0 } else { @beside[i - 1] * @beside[i - 1] / pivot }
+    pivot = shift - entry - carried
+    if pivot <= 0.0 {
+      if above == rank { return false }
+      above += 1
+      pivot = min(pivot, -least_pivot)
+    }
+
+    pivots[i] = pivot
   }
 
   true
