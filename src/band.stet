@@ -4,8 +4,8 @@
 // diagonal. The band's lower half is stored in square tiles, and the rest, which comes mostly from
 // stray finds, in runs of single entries. A product waits on memory, so a tile's entries are
 // half-precision floats, which are good to three digits.
-import ./wide { Lanes, lanes, sum_of, sums_of, zero_lanes }
 import ./weights { Weights, block_size, squad_size, squads_in_block }
+import ./wide { Lanes, lanes, sum_of, sums_of, zero_lanes }
 
 const parts = block_size / lanes
 

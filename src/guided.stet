@@ -10,10 +10,10 @@ import random
 import ./abundance { Table }
 import ./axis { Axis, add_scaled }
 import ./band { Band, Outline }
-import ./wide { lanes, sums_of, zero_lanes }
 import ./ranking
 import ./tridiagonal { normalize }
 import ./weights { Weights, block_size, squad_size }
+import ./wide { lanes, sums_of, zero_lanes }
 
 // The main axis and the next strongest, one in each lane.
 const axis_count = lanes
@@ -31,8 +31,12 @@ pub type Guide {
   most_products: Size,   // what the recorded finds took, with no guide
 }
 
-// `found` is the main axis of `recorded`. A small cluster gets no guide, nor does one with no
-// trend.
+// The tolerance has to pin the axis down to this part of its length. Otherwise a search stops near
+// where it started, and one that starts at the proposal would make that look firm.
+const most_play = 2e-4
+
+// `found` is the main axis of `recorded`. A small cluster gets no guide, nor does one whose axis
+// barely stands out from the next.
 pub fn Guide.of(recorded: Table, found: Axis) -> Guide? {
   if recorded.grave_count() < fewest_graves or not found.has_trend { return none }
 
@@ -58,6 +62,9 @@ pub fn Guide.of(recorded: Table, found: Axis) -> Guide? {
     }
   }
 
+  gap = strengths[0] - (strengths.get(1) else 0.0)
+  if axis.tolerance(strengths[0]) > most_play * gap { return none }
+
   outline = Outline.of(weights)
   Guide { graves, outline, style_scores, strengths, most_products: found.basis.size }
 }
@@ -80,8 +87,8 @@ pub fn Search.order(edit self, table: Table, guide: Guide, edit rng: random.Rng)
 
   @weights.refill(table, guide.graves)
   @band.rebuild(@weights, guide.outline)
-  lengths = guess_axes(@weights, guide.style_scores, edit @guesses)
-  vector = try @eigenvector(guide, lengths)
+  squares = guess_axes(@weights, guide.style_scores, edit @guesses)
+  vector = try @eigenvector(guide, squares)
 
   var scores = List.filled(guide.graves.size, 0.0), totals = List.filled(guide.graves.size, 0.0)
   for position, grave in guide.graves {

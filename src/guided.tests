@@ -114,3 +114,13 @@ test "graves tie if they have just the same one style" {
   expect tied_count(table) == 5 and has_many_ties(table)
   expect not has_many_ties(chain(_ => 1.0))
 }
+
+test "a faint trend in large counts has no guide" {
+  var table = Table(), rng = random.new(1)
+  for _ in 0..fewest_graves {
+    for style in 0..5 { table.add(style, F64(rng.between(97_000, 103_000))) }
+    table.end_grave()
+  }
+
+  expect plain_axis(table, edit rng).has_trend and guide_of(table) is none
+}

@@ -1,4 +1,5 @@
 import ./groups
+import ./input
 import ./proposal
 import ./samples
 import ./survey { Survey }
@@ -7,15 +8,28 @@ import ./survey { Survey }
 fn tallied(found: Survey, is_guided: Bool) -> (List<(Size, Size)>, List<Size>) {
   group = groups.split(found.graves, [])[0]
   var proposed = proposal.propose(found.graves, group)
-  expect proposed.clusters[0].guide is not none
   if not is_guided { proposed.clusters[0].guide = none }
   outcome = run(group.precedence, proposed, proposed.order, 0, Resampling { count: 12, seed: 1 })
   (outcome.tally.bounds(), outcome.tally.kept)
 }
 
-// These are a clear sequence, poor graves with many ties, and noise that a guide is no help with.
+fn has_guide(found: Survey) -> Bool {
+  proposal.propose(found.graves, groups.split(found.graves, [])[0]).clusters[0].guide is not none
+}
+
+// These are a clear sequence, poor graves with many ties, and noise with no strongest trend.
 test "a guide doesn't change what the trials find" {
-  (styles, span, most_finds) = each((20, 6, 25), (5, 3, 2), (1, 60, 12))
+  (styles, span, most_finds, is_guided) =
+    each((20, 6, 25, true), (5, 3, 2, true), (1, 60, 12, false))
   found = samples.regional(120, styles, span, most_finds, 1)
+  expect has_guide(found) == is_guided
+  expect tallied(found, true) == tallied(found, false)
+}
+
+test "nor does one that's no help, as in a bare chain" {
+  var rows = "grave,style\n"
+  for grave in 0..100 { rows.add("G{grave},s{grave}\nG{grave},s{grave + 1}\n") }
+  found = input.read_finds(rows)
+  expect has_guide(found)
   expect tallied(found, true) == tallied(found, false)
 }
