@@ -4,7 +4,6 @@
 // with replacement, it never empties a grave or cuts a cluster in two, so every resample has an
 // order. But weights alone can't move a grave that has a single style, and the poorest graves would
 // look the surest. So each grave also gets one more object, from a grave like itself.
-import hint
 import random
 import ./abundance { Cell, Table }
 import ./urns { Batch, Urns }
@@ -53,8 +52,6 @@ simd fn draw(
   edit trails: [[F64; 3]],
   edit shared_rng: random.Rng,
 ) {
-  hint.no_inline()
-
   // A generator of its own can stay in registers.
   var rng = shared_rng
   for grave, edit trail in trails {
@@ -94,8 +91,6 @@ inline fn total_weight(count: F64, edit rng: random.Rng) -> F64 {
 
 // The method's full test, of whether `uniform` is below exp(-loss).
 fn is_accepted(shape: F64, normal: F64, root: F64, uniform: F64) -> Bool {
-  hint.no_inline()
-
   // Bounds on the loss nearly always settle it without a logarithm. They're only trusted where
   // they're well clear of the rounding in the test itself.
   offset = normal / root
