@@ -82,7 +82,7 @@ fn direction_of(group: Group, proposed: Proposal, weighed: [Gap], tried: Outcome
   :backed(Percent(tried.backing * 100 / tried.tally.trial_count))
 }
 
-fn tail_of(trial_count: Size) -> Size { trial_count * tail_percent / 100 }
+fn tail_of(trial_count: Int) -> Int { Int(i128(trial_count) * tail_percent / 100) }
 
 // `middle` is the first and last of a grave's positions in all but the outermost trials.
 fn plausible_range(middle: (Size, Size), proposed: Size) -> (Size, Size) {

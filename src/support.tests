@@ -30,6 +30,8 @@ test "a range holds the middle 90%, and the proposed position" {
   expect plausible_range(single.bounds()[4], 4) == (3, 4)
 }
 
+expect tail_of(Int.max_value()) == Int.max_value() / 20
+
 test "plenty of finds pin each grave down" {
   expect ranges(sketch("A:a B:ab C:bc D:c")) == [(0, 0), (1, 1), (2, 2), (3, 3)]
 }

@@ -14,29 +14,28 @@ pub type Tally {
   // How many trials a grave's bounds leave out at each end.
   tail: Size,
 
-  // Each vector of graves has `room` rows, of which `used` are filled. When they all are, the
+  // Each vector of graves has a shelf of rows, of which `used` are filled. When they all are, the
   // middle positions are dropped, since those can never be a bound.
-  rows: List<Row>,
-  room: Size,
+  shelves: List<List<Row>>,
   used: Size = 0,
 }
 
-pub fn Tally.new(grave_count: Size, tail: Size) -> Tally {
-  require grave_count > 0
+pub fn Tally.new(grave_count: Size, tail: Int) -> Tally {
+  require grave_count > 0, tail >= 0
 
-  room = 4 * (tail + 1)
-  rows: List<Row> = List.filled(grave_count.ceil_div(lanes) * room, [u32(0); lanes])
-  Tally { grave_count, kept: List.filled(grave_count - 1, 0), tail, rows, room }
+  shelf: List<Row> = List.filled(4 * (tail + 1), [u32(0); lanes])
+  shelves = List.filled(grave_count.ceil_div(lanes), shelf)
+  Tally { grave_count, kept: List.filled(grave_count - 1, 0), tail, shelves }
 }
 
 // Adds a trial, which put grave g at `positions[g]`. The order of the trials makes no difference.
 pub simd fn Tally.add(edit self, positions: [u32]) {
   require positions.size == @grave_count, @kept.size == @grave_count - 1
 
-  if @used == @room { @drop_middles() }
+  if @used == @shelves[0].size { @drop_middles() }
   for grave, edit count in @kept { count += Int(positions[grave] < positions[grave + 1]) }
   for number, part in positions.chunks(lanes) {
-    @rows[number * @room + @used][..part.size].copy_from(part)
+    @shelves[number][@used][..part.size].copy_from(part)
   }
 
   @used += 1
@@ -45,8 +44,7 @@ pub simd fn Tally.add(edit self, positions: [u32]) {
 
 fn Tally.drop_middles(edit self) {
   outer = @tail + 1
-  for start in 0..@rows.size by @room {
-    edit rows = @rows[start..start + @used]
+  for edit rows in @shelves {
     sort_lanes(edit rows)
     for at in 0..outer { rows[outer + at] = rows[rows.size - outer + at] }
   }
@@ -59,8 +57,8 @@ pub fn Tally.bounds(self) -> List<(Size, Size)> {
   require @tail < @trial_count
 
   var bounds = List<(Size, Size)>()
-  for start in 0..@rows.size by @room {
-    var rows = copy @rows[start..start + @used]
+  for shelf in @shelves {
+    var rows = copy shelf[..@used]
     sort_lanes(edit rows)
     for k in 0..lanes { bounds.push((rows[@tail][k], rows[@used - 1 - @tail][k])) }
   }

@@ -87,7 +87,7 @@ pub fn run(
   precedence: Precedence,
   proposed: Proposal,
   shown: [Size],
-  tail: Size,
+  tail: Int,
   resampling: Resampling,
 ) -> Outcome {
   var bootstraps = List<Bootstrap>()

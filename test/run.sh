@@ -22,6 +22,10 @@ printf 'grave,style\nA,pot\nB,pot\n' > in
 expect_exit 0 "$PROGRAM" in
 expect_text out 'Sequence 1: 2 graves'
 
+# More resamples than there's room to tally are a lack of memory, and not a panic.
+expect_exit 102 "$PROGRAM" in --resamples 92337203685477580
+expect_exit 102 "$PROGRAM" in --resamples 9223372036854775807
+
 expect_exit 2 "$PROGRAM" missing
 expect_text err 'no such file or folder'
 
