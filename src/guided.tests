@@ -28,7 +28,7 @@ fn expect_plain_orders(recorded: Table, seed: Int) -> Int {
     Bootstrap(recorded).resample(edit table, edit rng)
     var plain_rng = copy rng, unused_rng = copy rng
     plain = plain_axis(table, edit plain_rng)
-    order = search.order(table, guide, edit rng) else {
+    var order = search.order(table, guide, edit rng) else {
       expect rng.next() == unused_rng.next()
       continue
     }
@@ -40,6 +40,11 @@ fn expect_plain_orders(recorded: Table, seed: Int) -> Int {
     vector = plain.estimate(0).vector
     scores = table.grave_totals().map(total => total.sqrt())
     rising = plain.order.map(grave => vector[grave] / scores[grave])
+
+    // Where the start is all but square to the axis, rounding decides which end comes first.
+    is_toss_up = plain.reduced.eigenpair(0).vector[0] < 1e-5
+    if is_toss_up and vector[order[0]] > 0.0 { order.reverse() }
+
     spread = rising[rising.size - 1] - rising[0]
     for position, grave in order {
       expect (vector[grave] / scores[grave] - rising[position]).abs() < 1e-4 * spread
@@ -65,6 +70,11 @@ test "any survey's resamples get their plain orders" (
   seed: u32,
 ) {
   _ = expect_plain_orders(largest_cluster(samples.regional(110, styles, span, most, seed)), seed)
+}
+
+test "a start that's square to the axis still gets the plain order, one way round or the other" {
+  seed = 3228543405
+  expect expect_plain_orders(largest_cluster(samples.regional(110, 2, 6, 28, seed)), seed) > 0
 }
 
 fn chain(count: fn(Int) -> F64) -> Table {
