@@ -8,6 +8,10 @@
 - **What counts as plausible, and as barely supported?** The spec gives no figures. Today a range
   holds the middle 90% of the resamples. Two neighbors are barely supported if under 75% of the
   resamples keep their order, and so is a direction that under 75% agree with.
+- **Does each resample have to build its grave-by-grave matrix?** The spec says that the command
+  builds one and then repeats, so today it does. Multiplying straight from the finds, with no matrix,
+  is mathematically the same, and in a trial on 4,000 graves took half the time and 20 MB in place of
+  29 MB.
 
 ## Rules that must always hold
 1. Every grave appears exactly once, either in a sequence or among the unplaced.
@@ -15,7 +19,7 @@
 3. Every relation that contradicts others is reported, and no other relation is blamed.
 4. Graves with no chain of shared styles or known relations between them are never in one sequence.
 5. An order that the evidence doesn't give is never shown as firm.
-6. The same survey and options always give the same report.
+6. The same survey and options always give the same report, on any number of cores.
 
 ## Other rules
 - Names match whatever their case, surrounding spaces or Unicode form. The first spelling is printed.

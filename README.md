@@ -63,14 +63,34 @@ extract its main axis (src/axis.stet), which is then fitted to the known relatio
 from a similar grave (src/bootstrap.stet), and does it all again. The axis is the strongest trend in
 the finds, and it's for the reader to judge whether that's age, or perhaps rank or region.
 
-On four cores, with 500 resamples, a typical survey of 1,000 graves takes 0.4 s, and one of 10,000
-takes a minute and 900 MB. A bare chain, where each style is in just two graves, is far slower: about
-50 s for 1,000 graves.
+Large surveys take two short cuts.
+- The recorded finds' matrix is stored without its zeros (src/sparse.stet). That gives exactly the
+  dense matrix's order.
+- A resample's matrix is built with the graves in their proposed order, which makes it a narrow band
+  (src/band.stet), and its axis is sought from a close guess (src/guided.stet). That takes about
+  four products with the band in place of thirty. Its entries are rounded, so the guess and the
+  answer are also checked against the finds themselves, to the same tolerance as the plain search's.
+  A few figures in ten thousand then differ from the plain search's, by a step or two. The plain
+  search still runs for a cluster of under 96 graves, a faint or unstable trend, or many graves with
+  a single style.
+
+On four cores, with 500 resamples:
+
+| Survey | Time | Memory |
+|-|-|-|
+| 1,000 graves, 100 styles | 0.1 s | 10 MB |
+| 4,000 graves, 300 styles | 0.6 s | 29 MB |
+| 10,000 graves, 300 styles | 2 s | 100 MB |
+| A bare chain of 1,000 graves, where each style is in just two | 50 s | 50 MB |
+
+Where the plain search runs, 4,000 graves take 10 to 20 s and 150 MB. src/main.counts guides the
+optimizer and is worth about 3%. After a large change, take it again with `stet build --profile`, on
+surveys of several kinds.
 
 ## What's proved, and what isn't
 
 **Proved**
-- The sort that gives a group its final order keeps each grave exactly once, and honors every relation
+- The sort that gives a group its proposed order keeps each grave exactly once, and honors every relation
   that it's given, whatever the styles say.
 - The step that assigns graves to groups never puts two together unless a chain of shared styles or
   relations links them, and never separates the two graves of a relation that it's given.
@@ -84,6 +104,8 @@ every relation between two placed graves has them in one sequence, the right way
 **Only tested**
 - Reading the files, finding contradictions, keeping unlinked groups apart in the report, and printing
   it. Reports on generated surveys are read back and compared with a plain model.
-- The SIMD products and the axis, against plain versions.
+- The SIMD products, the axis, the resampling, the fitting to relations, the quicker sort that orders
+  the resamples, and the chart, each against a plain version. test/regional.sh compares a report on
+  4,000 graves with the plain search's.
 - The ranges and the other measures of support. In simulated surveys of 30 graves, 86% to 96% of the
   ranges hold the grave's true position, with the low figure for the poorest graves.

@@ -2,8 +2,8 @@
 //
 // With the graves in their proposed order, nearly all of the matrix lies in a band along the
 // diagonal. The band's lower half is stored in square tiles, and the rest, which comes mostly from
-// stray finds, in runs of single entries. A product waits on memory, so a tile's entries are
-// half-precision floats, which are good to three digits.
+// stray finds, in short runs. A product waits on memory, so the entries are half-precision
+// floats, which are good to three digits.
 import ./weights { Weights, block_size, squad_size, squads_in_block }
 import ./wide { Lanes, lanes, sum_of, sums_of, zero_lanes }
 
@@ -19,7 +19,7 @@ type Tile = [PackedRow; block_size]
 
 const zero_row: Row = [F32(0); block_size]
 
-// A tile's row costs about as much as this many single entries.
+// A tile's row costs about as much as this many entries outside the band.
 const entries_worth_a_row = 7
 
 // For each block of columns, the first block of rows that's below the band, and for each block of
