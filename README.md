@@ -70,7 +70,7 @@ Large surveys take two short cuts.
   (src/band.stet), and its axis is sought from a close guess (src/guided.stet). That takes about
   four products with the band in place of thirty. Its entries are rounded, so the guess and the
   answer are also checked against the finds themselves, to the same tolerance as the plain search's.
-  A few figures in ten thousand then differ from the plain search's, by a step or two. The plain
+  A few figures in ten thousand then differ from the plain search's, most by one step. The plain
   search still runs for a cluster of under 96 graves, a faint or unstable trend, or many graves with
   a single style.
 
@@ -81,7 +81,7 @@ On four cores, with 500 resamples:
 | 1,000 graves, 100 styles | 0.1 s | 10 MB |
 | 4,000 graves, 300 styles | 0.6 s | 29 MB |
 | 10,000 graves, 300 styles | 2 s | 100 MB |
-| A bare chain of 1,000 graves, where each style is in just two | 50 s | 50 MB |
+| A bare chain of 1,000 graves, where each style is in just two | 1 min | 50 MB |
 
 Where the plain search runs, 4,000 graves take 10 to 20 s and 150 MB. src/main.counts guides the
 optimizer and is worth about 3%. After a large change, take it again with `stet build --profile`, on
