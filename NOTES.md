@@ -33,6 +33,8 @@
 - A style that only one grave has is charted, but has no effect on the order.
 - Styles don't order two graves by themselves, or graves that all have the same mix. They're printed
   as a sequence that's marked as being in no order.
+- Neighbors with the same mix of shared styles are `open`, however rich each is, unless relations
+  order them.
 - Where the styles run against a relation, its graves meet halfway, and their ranges reach both ways.
 - A grave or a cluster that only relations tie in goes in the middle of the room that they leave it.
   Each resample puts it somewhere in that room at random.

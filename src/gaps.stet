@@ -24,8 +24,14 @@ pub fn Gap.is_weak(self) -> Bool {
 
 expect Gap.styles(74).is_weak() and not Gap.styles(75).is_weak()
 
-// The gap after each grave of `order` but the last.
-pub fn weigh(group: Group, clusters: [Cluster], order: [Size], tally: Tally) -> List<Gap> {
+// The gap after each grave of `order` but the last. `mix_of` labels each grave's mix of styles.
+pub fn weigh(
+  group: Group,
+  clusters: [Cluster],
+  mix_of: [Size],
+  order: [Size],
+  tally: Tally,
+) -> List<Gap> {
   var trend_of: List<Size?> = List.filled(group.graves.size, none)
   for number, cluster in clusters {
     if not cluster.has_trend { continue }
@@ -37,6 +43,7 @@ pub fn weigh(group: Group, clusters: [Cluster], order: [Size], tally: Tally) -> 
     (before, after) = (order[at], order[at + 1])
     if is_known[at] { return Gap.known }
     if trend_of[before] is none or trend_of[before] != trend_of[after] { return Gap.open }
+    if mix_of[before] == mix_of[after] { return Gap.open }
     Gap.styles(Percent(tally.kept[at] * 100 / tally.trial_count))
   })
 }

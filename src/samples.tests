@@ -59,6 +59,21 @@ pub fn share_style(a: Grave, b: Grave) -> Bool {
   a.finds.any(find => b.finds.any(other => other.style == find.style))
 }
 
+// Whether two of the graves have the same proportions of the styles that more than one grave has.
+pub fn have_same_mix(graves: [Grave], a: Grave, b: Grave) -> Bool {
+  styles = (a.finds + b.finds)
+    .map(find => find.style)
+    .filter(style => graves.count(grave => count_in(grave, style) > 0) > 1)
+  styles.all(s => {
+    (count_in(a, s) > 0) == (count_in(b, s) > 0)
+      and styles.all(t => count_in(a, s) * count_in(b, t) == count_in(b, s) * count_in(a, t))
+  })
+}
+
+fn count_in(grave: Grave, style: Int) -> i128 {
+  grave.finds.first_where(find => find.style == style)?.count else 0
+}
+
 pub fn says_earlier(relations: [Relation], a: Int, b: Int) -> Bool {
   relations.any(relation => relation.earlier == a and relation.later == b)
 }

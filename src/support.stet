@@ -1,6 +1,7 @@
 // Weighs a proposed sequence against its trials, to say how well the evidence supports each part.
 import ./gaps { Gap, Percent }
 import ./groups { Group }
+import ./mixes
 import ./proposal { Proposal }
 import ./survey { Grave }
 import ./thin_links { Span }
@@ -40,7 +41,8 @@ pub fn sequence_of(
     entries.push(Entry { grave: group.graves[order[position]], first, last })
   }
 
-  weighed = gaps.weigh(group, proposed.clusters, order, tried.tally)
+  mix_of = mixes.labels(graves, group.graves)
+  weighed = gaps.weigh(group, proposed.clusters, mix_of, order, tried.tally)
   thin = thin_spans(graves, group, proposed, order, weighed)
   Sequence {
     entries,

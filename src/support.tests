@@ -52,6 +52,19 @@ test "only the gap between twins is weak" {
   expect weigh(sketch("A:a B:ab C:ab D:b")).gaps.map(gap => gap.is_weak()) == [false, true, false]
 }
 
+test "the gap between twins is open, however few the resamples" {
+  found = sketch("A:a B:ab C:ab D:b", helping: 9)
+  expect weigh(found, each(1, 2, 5, 200)).gaps[1] == :open
+}
+
+// A's one object is easily outweighed, so about four resamples in five put it after B.
+const poor_twin =
+  "A:a B:{"a".repeat(20)} C:{"abbbbbbbbbb".repeat(200)} D:{"bc".repeat(500)} E:{"c".repeat(500)}"
+
+test "so is the gap between a poor grave and a rich one with the same mix" {
+  expect weigh(sketch(poor_twin, helping: 1)).gaps[0] == :open
+}
+
 test "a relation settles the gap between twins, but not the direction" {
   sequence = weigh(sketch("A:a B:ab C:ab D:b", "B<C"))
   expect sequence.gaps[1] is :known

@@ -1,6 +1,6 @@
 #!/bin/sh
 # Orders a pooled regional survey with the built program, $PROGRAM, and compares the report with what
-# the plain dense matrix and Lanczos iteration gave before the program was tuned.
+# a build gave that used the plain dense matrix and Lanczos iteration for every resample.
 set -eu
 
 # 4,000 graves, each with 2 to 15 finds from the 30 styles of its day, out of 300. One find in a
@@ -46,7 +46,7 @@ $2 ~ /^KH-/ {
   percents += substr(parts[3], 1, 7)
 }
 END {
-  if (is_near(firsts, 7572096) && is_near(lasts, 8451520) && is_near(percents, 200160)) exit 0
+  if (is_near(firsts, 7572096) && is_near(lasts, 8451520) && is_near(percents, 199912)) exit 0
   print "the ranges or percentages have changed: " firsts, lasts, percents
   exit 1
 }' out
