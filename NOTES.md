@@ -35,6 +35,8 @@
   as a sequence that's marked as being in no order.
 - Neighbors with the same mix of shared styles are `open`, however rich each is, unless relations
   order them.
+- Whatever the resamples found, a range reaches across an `open` gap, and graves of one mix that are in
+  no relation have each other's positions in their ranges.
 - Where the styles run against a relation, its graves meet halfway, and their ranges reach both ways.
 - A grave or a cluster that only relations tie in goes in the middle of the room that they leave it.
   Each resample puts it somewhere in that room at random.

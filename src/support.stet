@@ -2,6 +2,7 @@
 import ./gaps { Gap, Percent }
 import ./groups { Group }
 import ./mixes
+import ./precedence { Precedence }
 import ./proposal { Proposal }
 import ./survey { Grave }
 import ./thin_links { Span }
@@ -35,14 +36,15 @@ pub fn sequence_of(
   order = proposed.order.filter(member => is_placed[member])
   tried = trials.run(group.precedence, proposed, order, tail_of(resampling.count), resampling)
 
-  var entries = List<Entry>()
-  for position, middle in tried.tally.bounds() {
-    (first, last) = plausible_range(middle, position)
-    entries.push(Entry { grave: group.graves[order[position]], first, last })
-  }
-
   mix_of = mixes.labels(graves, group.graves)
   weighed = gaps.weigh(group, proposed.clusters, mix_of, order, tried.tally)
+  free = free_spans(group.precedence, mix_of, order, weighed)
+  middles = tried.tally.bounds()
+  entries = List.filled_by(order.size, position => {
+    (first, last) = plausible_range(middles[position], free[position])
+    Entry { grave: group.graves[order[position]], first, last }
+  })
+
   thin = thin_spans(graves, group, proposed, order, weighed)
   Sequence {
     entries,
@@ -86,9 +88,28 @@ fn direction_of(group: Group, proposed: Proposal, weighed: [Gap], tried: Outcome
 
 fn tail_of(trial_count: Int) -> Int { Int(i128(trial_count) * tail_percent / 100) }
 
-// `middle` is the first and last of a grave's positions in all but the outermost trials.
-fn plausible_range(middle: (Size, Size), proposed: Size) -> (Size, Size) {
-  claim result.0 <= proposed <= result.1
+// For each grave of `order`, the positions that it could take as well as its own, whatever the
+// trials found. It can cross an open gap, and graves of one mix that are in no relation can swap.
+fn free_spans(precedence: Precedence, mix_of: [Size], order: [Size], weighed: [Gap]) -> List<Span> {
+  var firsts = List.filled(mix_of.size, order.size), lasts: List<Size> = List.filled(mix_of.size, 0)
+  for at, member in order {
+    if precedence.is_related[member] { continue }
+    firsts[mix_of[member]] = min(firsts[mix_of[member]], at)
+    lasts[mix_of[member]] = at
+  }
 
-  (min(middle.0, proposed), max(middle.1, proposed))
+  List.filled_by(order.size, at => {
+    first = if at > 0 and weighed[at - 1] is :open { at - 1 } else { at }
+    last = if at < weighed.size and weighed[at] is :open { at + 1 } else { at }
+    if precedence.is_related[order[at]] { return Span { first, last } }
+    mix = mix_of[order[at]]
+    Span { first: min(first, firsts[mix]), last: max(last, lasts[mix]) }
+  })
+}
+
+// `middle` is the first and last of a grave's positions in all but the outermost trials.
+fn plausible_range(middle: (Size, Size), free: Span) -> (Size, Size) {
+  claim result.0 <= free.first and free.last <= result.1
+
+  (min(middle.0, free.first), max(middle.1, free.last))
 }

@@ -11,8 +11,8 @@ fn weigh(found: Survey, count: Int = 200) -> Sequence {
   sequence_of(found.graves, group, group.graves.map(_ => true), Resampling { count, seed: 1 })
 }
 
-fn ranges(found: Survey) -> List<(Size, Size)> {
-  weigh(found).entries.map(entry => (entry.first, entry.last))
+fn ranges(found: Survey, count: Int = 200) -> List<(Size, Size)> {
+  weigh(found, count).entries.map(entry => (entry.first, entry.last))
 }
 
 test "a range holds the middle 90%, and the proposed position" {
@@ -22,12 +22,12 @@ test "a range holds the middle 90%, and the proposed position" {
   }
 
   middle = tally.bounds()[0]
-  expect plausible_range(middle, 50) == (5, 94)
-  expect plausible_range(middle, 2) == (2, 94)
+  expect plausible_range(middle, Span { first: 50, last: 50 }) == (5, 94)
+  expect plausible_range(middle, Span { first: 2, last: 2 }) == (2, 94)
 
   var single = Tally(5, tail_of(1))
   single.add([0, 1, 2, 4, 3])
-  expect plausible_range(single.bounds()[4], 4) == (3, 4)
+  expect plausible_range(single.bounds()[4], Span { first: 4, last: 4 }) == (3, 4)
 }
 
 expect tail_of(Int.max_value()) == Int.max_value() / 20
@@ -36,12 +36,23 @@ test "plenty of finds pin each grave down" {
   expect ranges(sketch("A:a B:ab C:bc D:c")) == [(0, 0), (1, 1), (2, 2), (3, 3)]
 }
 
-test "graves with the same finds share a range" {
-  expect ranges(sketch("A:a B:ab C:ab D:b")) == [(0, 0), (1, 2), (1, 2), (3, 3)]
-  expect ranges(sketch("A:a B:a C:a")) == [(0, 2), (0, 2), (0, 2)]
+test "graves with the same finds share a range, however few the resamples" {
+  count = each(1, 2, 200)
+  expect ranges(sketch("A:a B:ab C:ab D:b"), count) == [(0, 0), (1, 2), (1, 2), (3, 3)]
+  expect ranges(sketch("A:a B:a C:a"), count) == [(0, 2), (0, 2), (0, 2)]
 }
 
-test "styles can't order two graves" { expect ranges(sketch("A:aab B:abb")) == [(0, 1), (0, 1)] }
+test "but not where a relation orders them" {
+  expect ranges(sketch("A:a B:a C:a", "A<B B<C"), each(1, 200)) == [(0, 0), (1, 1), (2, 2)]
+}
+
+test "styles can't order two graves" {
+  expect ranges(sketch("A:aab B:abb"), each(1, 2, 200)) == [(0, 1), (0, 1)]
+}
+
+test "a range reaches across an open gap" {
+  expect ranges(sketch("A: B: C:", "A<B A<C"), each(1, 2, 200)) == [(0, 0), (1, 2), (1, 2)]
+}
 
 test "an empty grave ranges as far as its relations allow" {
   expect ranges(sketch("A:a B:ab C:bc D:c E:", "A<E E<D"))
