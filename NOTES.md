@@ -40,7 +40,8 @@
 - Where the styles run against a relation, its graves meet halfway, and their ranges reach both ways.
 - A grave or a cluster that only relations tie in goes in the middle of the room that they leave it.
   Each resample puts it somewhere in that room at random.
-- A sequence's stated direction is that of its largest cluster that styles give an order to.
+- A sequence's stated direction is that of its largest cluster that styles give an order to. It's
+  unknown if relations only order graves of that cluster that have the same mix.
 - A place where no more than one find is matched by style on the other side is listed as barely
   supported, even if every resample agrees.
 - `--seed` and `--resamples` change the ranges and percentages, and never the proposed order. The order

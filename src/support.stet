@@ -50,7 +50,7 @@ pub fn sequence_of(
     entries,
     gaps: weighed,
     thin,
-    direction: direction_of(group, proposed, weighed, tried),
+    direction: direction_of(group, proposed, mix_of, weighed, tried),
   }
 }
 
@@ -75,7 +75,13 @@ fn thin_spans(
   spans
 }
 
-fn direction_of(group: Group, proposed: Proposal, weighed: [Gap], tried: Outcome) -> Direction {
+fn direction_of(
+  group: Group,
+  proposed: Proposal,
+  mix_of: [Size],
+  weighed: [Gap],
+  tried: Outcome,
+) -> Direction {
   if weighed.all(gap => gap is :known) { return :by_relations }
   if not proposed.has_lead() {
     has_relations = group.precedence.earlier.any(others => others.size > 0)
@@ -83,7 +89,22 @@ fn direction_of(group: Group, proposed: Proposal, weighed: [Gap], tried: Outcome
   }
 
   if not proposed.is_directed { return :unknown }
+  if not orders_two_mixes(group.precedence, mix_of, proposed.clusters[0].members) {
+    return :unknown
+  }
+
   :backed(Percent(tried.backing * 100 / tried.tally.trial_count))
+}
+
+// Whether relations put any of `members` before another that has a different mix. If they only
+// order graves that styles can't tell apart, they don't say which way the styles run.
+fn orders_two_mixes(precedence: Precedence, mix_of: [Size], members: [Size]) -> Bool {
+  [1, -1].any(sign => {
+    var labels = List.filled(mix_of.size, Int.min_value())
+    for member in members { labels[member] = sign * mix_of[member] }
+    highest_so_far = precedence.raised(labels)
+    members.any(member => highest_so_far[member] != labels[member])
+  })
 }
 
 fn tail_of(trial_count: Int) -> Int { Int(i128(trial_count) * tail_percent / 100) }

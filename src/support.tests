@@ -79,7 +79,13 @@ test "so is the gap between a poor grave and a rich one with the same mix" {
 test "a relation settles the gap between twins, but not the direction" {
   sequence = weigh(sketch("A:a B:ab C:ab D:b", "B<C"))
   expect sequence.gaps[1] is :known
-  expect sequence.direction is :backed(percent) and 35 <= percent <= 65
+  expect sequence.direction == :unknown
+  expect weigh(sketch(poor_twin, each("A<B", "B<A"), helping: 1)).direction == :unknown
+}
+
+test "a relation between graves that all but tie barely supports a direction" {
+  found = sketch("A:a B:{"ab".repeat(50)} C:{"ab".repeat(50)}b D:b", each("B<C", "C<B"), helping: 1)
+  expect weigh(found).direction is :backed(percent) and 35 <= percent <= 65
 }
 
 test "neighbors that nothing orders have an open gap" {
