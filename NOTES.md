@@ -7,7 +7,8 @@
   sequence breaks any relation, and the program never guesses which one is the mistake.
 - **What counts as plausible, and as barely supported?** The spec gives no figures. Today a range
   holds the middle 90% of the resamples. Two neighbors are barely supported if under 75% of the
-  resamples keep their order, and so is a direction that under 75% agree with.
+  resamples keep their order, and so is a direction that under 75% agree with. With under 100
+  resamples chance could reach that, so the whole sequence is listed, unless relations order all of it.
 - **Does each resample have to build its grave-by-grave matrix?** The spec says that the command
   builds one and then repeats, so today it does. Multiplying straight from the finds, with no matrix,
   is mathematically the same, and in a trial on 4,000 graves took half the time and 20 MB in place of

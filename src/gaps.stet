@@ -9,6 +9,10 @@ pub type Percent = Int where 0 <= it <= 100
 // An order is barely supported if fewer of the trials than this keep it. Chance alone gives 50%.
 pub const firm_percent = 75
 
+// With fewer trials than this, chance could make any order look firm. With this many, it does that
+// to a toss-up less than once in a million.
+pub const fewest_trials = 100
+
 pub type Gap =
   | known            // A known relation orders the two.
   | styles(Percent)  // Styles order the two, and this part of the trials keeps that order.

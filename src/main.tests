@@ -38,6 +38,26 @@ test "a survey is ordered and charted" with scenarios {
   })
 }
 
+test "one resample doesn't make identical graves look firmly ordered" with scenarios {
+  expected = """
+    #  grave  range          next  1 2
+    1  A          1  |o   |  100%  9 .
+    2  C        2-3  | o- |  open  9 9
+    3  B        2-3  | -o |  100%  9 9
+    4  D          4  |   o|        . 9
+
+    Barely supported
+      1-4  with under 100 resamples, the ranges and percentages may be chance
+      2-3  neighbors could easily change places
+
+    """
+
+  with_tool(() => {
+    write_file("twins", "grave,style,count\nA,a,9\nB,a,9\nB,b,9\nC,a,9\nC,b,9\nD,b,9\n")
+    expect run_command("twins --resamples 1").stdout.contains(expected)
+  })
+}
+
 test "a contradiction is reported, with exit code 1" with scenarios {
   stdout = """
     3 graves, 2 styles, 120 finds, 3 known relations

@@ -86,6 +86,11 @@ fn gap_text(gap: Gap) -> Text {
 // Each doubtful span of positions, with what's wrong there.
 fn barely_supported(sequence: Sequence) -> List<(Text, Text)> {
   var doubts = List<(Text, Text)>()
+  if sequence.trial_count < gaps.fewest_trials and sequence.gaps.any(gap => gap is not :known) {
+    warning = "with under {gaps.fewest_trials} resamples, the ranges and percentages may be chance"
+    doubts.push((span(0, sequence.gaps.size), warning))
+  }
+
   if sequence.direction is :backed(percent) and percent < gaps.firm_percent {
     doubts.push((span(0, sequence.gaps.size), "the styles could run the other way"))
   }

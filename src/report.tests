@@ -5,13 +5,28 @@ import ./trials { Resampling }
 test "runs of weak gaps, thin gaps and a weak direction are listed" {
   weighed: List<Gap> = [:open, :styles(60), :known, :styles(99), :styles(99), :open]
   thin: List<Span> = [Span { first: 3, last: 4 }]
-  expect barely_supported(Sequence { entries: [], gaps: weighed, thin, direction: :backed(74) })
-    == [
-      ("1-7", "the styles could run the other way"),
-      ("1-3", "neighbors could easily change places"),
-      ("6-7", "neighbors could easily change places"),
-      ("4-5", "no more than one find ties the graves above to those below"),
-    ]
+  sequence = Sequence { entries: [], gaps: weighed, thin, direction: :backed(74), trial_count: 100 }
+  expect barely_supported(sequence) == [
+    ("1-7", "the styles could run the other way"),
+    ("1-3", "neighbors could easily change places"),
+    ("6-7", "neighbors could easily change places"),
+    ("4-5", "no more than one find ties the graves above to those below"),
+  ]
+}
+
+test "too few resamples put a whole sequence in doubt, unless relations order all of it" {
+  firm = Sequence {
+    entries: [],
+    gaps: [:known, :styles(100)],
+    thin: [],
+    direction: :backed(75),
+    trial_count: 100,
+  }
+
+  expect barely_supported(firm) == []
+  expect barely_supported(Sequence { ..firm, trial_count: 99 })
+    == [("1-3", "with under 100 resamples, the ranges and percentages may be chance")]
+  expect barely_supported(Sequence { ..firm, gaps: [:known, :known], trial_count: 1 }) == []
 }
 
 test "a long sequence's bars are scaled down" {

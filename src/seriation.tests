@@ -43,7 +43,7 @@ test "sound relations hold through a disputed grave" {
 
 fn bare_sequence(graves: [Size]) -> Sequence {
   entries = graves.map(grave => Entry { grave, first: 0, last: 0 })
-  Sequence { entries, gaps: [], thin: [], direction: :unknown }
+  Sequence { entries, gaps: [], thin: [], direction: :unknown, trial_count: 1 }
 }
 
 fn by_hand(sequences: [List<Size>], unplaced: [Size]) -> Seriation {

@@ -20,7 +20,13 @@ pub type Direction =
   | no_order         // The graves are linked, but nothing orders them.
 
 // `gaps[i]` lies between entries i and i + 1.
-pub data Sequence { entries: List<Entry>, gaps: List<Gap>, thin: List<Span>, direction: Direction }
+pub data Sequence {
+  entries: List<Entry>,
+  gaps: List<Gap>,
+  thin: List<Span>,
+  direction: Direction,
+  trial_count: Size,
+}
 
 // A range leaves out this part of the trials at each end.
 pub const tail_percent = 5
@@ -51,6 +57,7 @@ pub fn sequence_of(
     gaps: weighed,
     thin,
     direction: direction_of(group, proposed, mix_of, weighed, tried),
+    trial_count: tried.tally.trial_count,
   }
 }
 
