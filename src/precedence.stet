@@ -16,8 +16,18 @@ pub type Precedence {
   where every grave, others in earlier {
     every other in others { other < grave }
   }
+  // `pairs` has every relation, and one pass over it follows every chain of them.
+  claim every (other, grave) in @pairs { other < grave < @earlier.size }
+  claim every j in 0..@pairs.size {
+    every i in 0..j { @pairs[i].1 <= @pairs[j].1 }
+  }
+  claim every grave, others in @earlier {
+    every other in others { @pairs.has((other, grave)) }
+  }
 
 pub fn Precedence.new(take earlier: List<List<Size>>) -> Precedence {
+  claim result.earlier == old earlier
+
   var pairs = List<(Size, Size)>(), is_related = List.filled(earlier.size, false)
   for grave, others in earlier {
     for other in others {
@@ -48,21 +58,20 @@ pub fn Precedence.lowered(self, take times: List<Int>) -> List<Int> {
   times
 }
 
+// Whether `order` has every grave exactly once, and after all that are known to be earlier.
+pub spec fn Precedence.is_honored_by(self, order: [Size]) -> Bool {
+  ranking.has_each_once(order, @earlier.size) and every i in 0..order.size {
+    every j in 0..order.size {
+      if @earlier[order[j]].has(order[i]) { i < j }
+    }
+  }
+}
+
 // Orders the graves by time, except that none comes before a grave that's known to be earlier.
 // Where times tie, a larger delay puts a grave later.
 pub fn Precedence.sorted(self, times: [Int], delays: [u16]) -> List<Size> {
   require times.size == @earlier.size, delays.size == @earlier.size
-
-  // Every grave is there exactly once.
-  claim result.size == @earlier.size
-  claim every grave in 0..@earlier.size { result.has(grave) }
-
-  // Every relation is honored, whatever the times.
-  claim every i in 0..result.size {
-    every j in 0..result.size {
-      if @earlier[result[j]].has(result[i]) { i < j }
-    }
-  }
+  claim @is_honored_by(result)
 
   keys = @sort_keys(times, delays)
   var order = List.filled_by(keys.size, grave => Size(grave))
@@ -91,16 +100,18 @@ fn Precedence.sort_keys(self, times: [Int], delays: [u16]) -> List<(Int, Int)> {
   keys
 }
 
-// What `sorted` gives, but several times faster and only tested, so it's used for the resamples.
-// The times run from 0 to `end`.
-pub simd fn Precedence.sorted_quickly(self, times: [Int], delays: [u16], end: Int) -> List<Size> {
-  require times.size == @earlier.size, delays.size == @earlier.size, end > 0
+// What `sorted` gives, but several times faster, for the resamples. It's quickest if the times are
+// spread from 0 to 2^50.
+pub simd fn Precedence.sorted_quickly(self, times: [Int], delays: [u16]) -> List<Size> {
+  require times.size == @earlier.size, delays.size == @earlier.size
+  claim @is_honored_by(result)
 
   var keys = List.filled_by(times.size, grave => (times[grave], 1 + Int(delays[grave])))
-  for (other, grave) in @pairs {
+  for at, (other, grave) in @pairs {
+    invariant every pair in @pairs[..at] { keys[pair.0] < keys[pair.1] }
+
     keys[grave] = max(keys[grave], (keys[other].0, keys[other].1 + 1 + delays[grave]))
   }
 
-  scale = 1.0 / F64(end)
-  ranking.ranked(keys.map(key => F64(key.0) * scale), grave => keys[grave])
+  ranking.ranked(keys, keys.map(key => u32((key.0 >> 18).clamp(0, 0xffff_ffff))))
 }

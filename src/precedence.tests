@@ -18,3 +18,16 @@ test "delays break ties" {
   expect chain().sorted([1, 1, 1, 1], [9, 0, 0, 0]) == [2, 0, 1, 3]
   expect chain().sorted([1, 1, 1, 1], [0, 0, 9, 0]) == [0, 1, 3, 2]
 }
+
+// There are enough graves for the quick sort to pack them. Times may tie, or be out of its range.
+test "the quick sort gives the plain one's order" (
+  times: [Int; 40],
+  delays: [u16; 40],
+  pairs: List<(u8, u8)>,
+) {
+  precedence = Precedence(List.filled_by(40, grave => {
+    pairs.filter(pair => pair.1 % 40 == grave and pair.0 < grave).map(pair => Size(pair.0))
+  }))
+
+  expect precedence.sorted_quickly(times, delays) == precedence.sorted(times, delays)
+}

@@ -4,42 +4,137 @@ import sorted/numbers
 // A shorter list isn't worth packing.
 const fewest_packed = 32
 
-// The numbers from 0 up to `fractions.size` in order of `key`, with the lower number first in a
-// tie. Each has a fraction from 0 to 1, which is never higher than that of a number with a higher
-// key.
-pub fn ranked<K: Ordered>(fractions: [F64], key: fn(Size) -> K) -> List<Size> {
-  if fractions.size < fewest_packed {
-    return List.filled_by(fractions.size, number => Size(number)).sorted_by(key)
-  }
-
-  (order, ties) = roughly_ranked(fractions)
-  var exact = order
-  for (first, end) in ties { exact[first..end].sort_by(key) }
-  exact
+// Whether `order` has each of the numbers from 0 up to `count` exactly once.
+pub spec fn has_each_once(order: [Size], count: Int) -> Bool {
+  order.size == count
+    and (every number in order { number < count })
+    and (every number in 0..count { order.has(number) })
+    and order.all_distinct(number => number)
 }
 
-// Sorts each number in one word with the first bits of its fraction. Returns the numbers, and the
-// stretches of them where those bits were the same.
-simd fn roughly_ranked(fractions: [F64]) -> (List<Size>, List<(Size, Size)>) {
-  count = u32(fractions.size)
-  number_bits = count.bit_width()
-  steps = 1 << (32 - number_bits)
-  var words = List.filled(count, u32(0))
-  for number, edit word in words {
-    step = (fractions[number] * F64(steps)).to_int_clamped(0, steps - 1)
-    word = u32.wrap(step <<% number_bits) | u32(number)
+// Whether a lower rough key always means a lower key.
+pub spec fn agrees_with<K: Ordered + Plain>(keys: [K], rough: [u32]) -> Bool {
+  rough.size == keys.size and every a in 0..keys.size {
+    every b in 0..keys.size {
+      if rough[a] < rough[b] { keys[a] < keys[b] }
+    }
+  }
+}
+
+pub spec fn is_in_order<K: Ordered + Plain>(order: [Size], keys: [K]) -> Bool {
+  (every number in order { number < keys.size }) and every j in 0..order.size {
+    every i in 0..j { not (keys[order[j]] < keys[order[i]]) }
+  }
+}
+
+// The numbers from 0 up to `keys.size` in order of their keys, with the lower number first in a
+// tie. The rough keys do most of the sorting, so they have to agree with the keys.
+pub fn ranked<K: Ordered + Plain>(keys: [K], rough: [u32]) -> List<Size> {
+  require rough.size == keys.size
+  claim has_each_once(result, keys.size)
+  claim if agrees_with(keys, rough) { is_in_order(result, keys) }
+
+  if keys.size < fewest_packed {
+    return List.filled_by(keys.size, number => Size(number)).sorted_by(number => keys[number])
+  }
+
+  number_mask = u32((1 << u32(keys.size).bit_width()) - 1)
+  (words, rough_order) = roughly_ranked(rough, number_mask)
+
+  // Numbers whose words begin with the same bits are put in order by their keys.
+  var order = rough_order, first = 0
+  while first < order.size {
+    invariant has_each_once(order, keys.size)
+    invariant every at in 0..order.size {
+      rough[order[at]] | number_mask == words[at] | number_mask
+    }
+
+    invariant if 0 < first < order.size {
+      words[first - 1] | number_mask < words[first] | number_mask
+    }
+
+    invariant if agrees_with(keys, rough) { is_in_order(order[..first], keys) }
+
+    var end = first + 1
+    while end < words.size and words[end] | number_mask == words[first] | number_mask { end += 1 }
+    prove every at in first..end { words[at] | number_mask == words[first] | number_mask }
+    if end - first > 1 { sort_stretch(edit order, first, end, keys) }
+    prove every at in first..end { rough[order[at]] | number_mask == words[first] | number_mask }
+    prove every i in 0..first {
+      every j in first..end { rough[order[i]] < rough[order[j]] }
+    } by {
+      masking_keeps_order(rough[order[i]], rough[order[j]], number_mask)
+    }
+
+    first = end
+  }
+
+  order
+}
+
+inline fn sort_stretch<K: Ordered + Plain>(
+  edit order: List<Size>,
+  first: Size,
+  end: Size,
+  keys: [K],
+) {
+  proved require first <= end <= order.size and has_each_once(order, keys.size)
+  claim has_each_once(order, keys.size)
+  claim every at in 0..order.size {
+    if at < first or at >= end { order[at] == (old order)[at] }
+  }
+
+  claim every at in first..end {
+    any was in first..end { order[at] == (old order)[was] }
+  }
+
+  claim every j in first..end {
+    every i in first..j { not (keys[order[j]] < keys[order[i]]) }
+  }
+
+  order[first..end].sort_by(number => keys[number])
+  proof reordering_keeps_each_once(order, old order, keys.size)
+}
+
+// Sorts each number in one word with the first bits of its rough key. Returns the words and the
+// numbers.
+simd fn roughly_ranked(rough: [u32], number_mask: u32) -> (List<u32>, List<Size>) {
+  proved require rough.size <= number_mask and is_low_bits(number_mask)
+  claim result.0.size == rough.size and has_each_once(result.1, rough.size)
+  claim every at in 0..rough.size {
+    rough[result.1[at]] | number_mask == result.0[at] | number_mask
+  }
+
+  claim every j in 0..rough.size {
+    every i in 0..j { result.0[i] | number_mask <= result.0[j] | number_mask }
+  }
+
+  var words =
+    List.filled_by(rough.size, number => (rough[number] & ~number_mask) | u32.wrap(number))
+  spec unsorted = words
+  prove every number in 0..rough.size {
+    words[number] & number_mask == number
+      and words[number] | number_mask == rough[number] | number_mask
   }
 
   numbers.sort_u32s(edit words)
+  order = words.map(word => Size(word & number_mask))
+  spec plain = unsorted.map(word => Size(word & number_mask))
+  proof reordering_keeps_each_once(order, plain, rough.size)
 
-  number_mask = u32((1 << number_bits) - 1)
-  var ties = List<(Size, Size)>()
-  for at in 1..words.size {
-    if words[at] ^ words[at - 1] > number_mask { continue }
-    if ties.last()?.1 == at { ties[ties.size - 1].1 = at + 1 } else { ties.push((at - 1, at + 1)) }
-  }
+  (words, order)
+}
 
-  (words.map(word => Size(word & number_mask)), ties)
+proof fn reordering_keeps_each_once(after: [Size], before: [Size], count: Int) {
+  require is_permutation(after, before), has_each_once(before, count)
+  claim has_each_once(after, count)
+}
+
+spec fn is_low_bits(mask: u32) -> Bool { mask & (mask +% 1) == 0 }
+
+proof fn masking_keeps_order(a: u32, b: u32, mask: u32) {
+  require is_low_bits(mask)
+  claim if a | mask < b | mask { a < b }
 }
 
 // Ranks numbers by their scores.
@@ -51,7 +146,11 @@ pub simd fn by_score(scores: [F64]) -> List<Size> {
   }
 
   scale = 0.5 / (extents.max() else 1.0)
-  ranked(scores.map(score => score.mul_add(scale, 0.5)), number => scores[number])
+  ranked(scores, scores.map(score => rough_key(score.mul_add(scale, 0.5))))
+}
+
+inline fn rough_key(fraction: F64) -> u32 {
+  u32((fraction * F64(1 << 32)).to_int_clamped(0, u32.max_value()))
 }
 
 test "scores are ranked as a plain sort would" (coarse: List<(i8, u8)>, copies: u8) {

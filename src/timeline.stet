@@ -19,6 +19,8 @@ pub fn arrange(
   holds_first: Bool,
   edit chance: Chance,
 ) -> Arrangement {
+  claim precedence.is_honored_by(result.order)
+
   var timeline = Timeline { times: List.filled(precedence.grave_count(), unplaced) }
   var leanings = List<Leaning>()
   for number, chain in chains {
@@ -29,7 +31,7 @@ pub fn arrange(
   delays = chance.delays(times.size)
   order = match chance {
     :typical => precedence.sorted(times, delays)
-    :drawn(_) => precedence.sorted_quickly(times, delays, end_of_time)
+    :drawn(_) => precedence.sorted_quickly(times, delays)
   }
 
   Arrangement { order, leanings }
