@@ -1,6 +1,7 @@
 // Separates the relations that can all be true from those that run in a circle.
 import graph { Graph }
-import ./survey { Relation }
+import ./circles
+import ./survey { Relation, is_contradicted }
 
 pub data Sifted {
   sound: List<Relation>,
@@ -12,22 +13,63 @@ pub data Sifted {
   is_disputed: List<Bool>,
 }
 
-pub fn sift(grave_count: Size, relations: [Relation]) -> Sifted {
-  circle_of = graph_to_earlier(grave_count, relations).cycles()
-  var sound = List<Relation>(), circles = Map<Int, List<Relation>>()
-  for relation in relations {
-    if circle_of[relation.earlier] is some(circle) and circle_of[relation.later] == circle {
-      circles.get_or_insert(circle, []).push(relation)
-    } else {
-      sound.push(relation)
+// Whether the circles have all the relations that the others contradict, and nothing else.
+pub spec fn blames_rightly(found: [List<Relation>], relations: [Relation]) -> Bool {
+  (every relation in relations {
+    if is_contradicted(relations, relation) {
+      any circle in found { circle.has(relation) }
     }
+  })
+    and every circle in found {
+      every relation in circle {
+        relations.has(relation) and is_contradicted(relations, relation)
+      }
+    }
+}
+
+// Whether a grave is in a relation that the others contradict.
+pub spec fn is_on_circle(relations: [Relation], grave: Int) -> Bool {
+  any relation in relations {
+    (relation.earlier == grave or relation.later == grave) and is_contradicted(relations, relation)
+  }
+}
+
+pub fn sift(grave_count: Size, relations: [Relation]) -> Sifted {
+  claim blames_rightly(result.circles, relations)
+  claim every relation in relations {
+    result.sound.has(relation) == not is_contradicted(relations, relation)
   }
 
-  Sifted {
-    sound,
-    circles: circles.values(),
-    is_disputed: circle_of.map(circle => circle is not none),
+  claim every relation in result.sound { relations.has(relation) }
+  claim result.is_disputed.size == grave_count
+  claim every grave, is_disputed in result.is_disputed {
+    is_disputed == is_on_circle(relations, grave)
   }
+
+  labels = circles.labels(graph_to_earlier(grave_count, relations), relations)
+  sound = relations.filter(relation => labels[relation.earlier] != labels[relation.later])
+  blamed = relations.filter(relation => labels[relation.earlier] == labels[relation.later])
+
+  var is_disputed = List.filled(grave_count, false)
+  for at, relation in blamed {
+    invariant is_disputed.size == grave_count
+    invariant every grave in 0..grave_count {
+      is_disputed[grave]
+        == any done in blamed[..at] { done.earlier == grave or done.later == grave }
+    }
+
+    is_disputed[relation.earlier] = true
+    is_disputed[relation.later] = true
+  }
+
+  by_label = blamed.group_by(relation => labels[relation.earlier])
+  prove every relation in blamed {
+    by_label.get(labels[relation.earlier]) is some(circle)
+      and circle.has(relation)
+      and by_label.values().has(circle)
+  }
+
+  Sifted { sound, circles: by_label.values(), is_disputed }
 }
 
 // All the graves, in an order that honors the sound relations.

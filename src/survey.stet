@@ -15,3 +15,25 @@ pub data Relation { earlier: Size, later: Size, line: Size }
 pub data Survey { graves: List<Grave>, styles: List<Text>, relations: List<Relation> = [] }
 
 pub fn Survey.find_count(self) -> Int { @graves.sum(grave => grave.finds.sum(find => find.count)) }
+
+// Whether these dates put no relation's graves the wrong way round. They may tie.
+pub spec fn allows(relations: [Relation], dates: [Size]) -> Bool {
+  every relation in relations {
+    date_of(dates, relation.earlier) <= date_of(dates, relation.later)
+  }
+}
+
+pub spec fn date_of(dates: [Size], grave: Int) -> Int { dates.get(grave) else 0 }
+
+// Whether the relations leave no way for grave `a` to be later than `b`. That's so just if they're
+// the same grave, or a chain of relations leads from `a` to `b`.
+pub spec fn implies(relations: [Relation], a: Int, b: Int) -> Bool {
+  every dates: [Size] {
+    if allows(relations, dates) { date_of(dates, a) <= date_of(dates, b) }
+  }
+}
+
+// Whether the relations imply the opposite of this one, which puts it on a circle.
+pub spec fn is_contradicted(relations: [Relation], relation: Relation) -> Bool {
+  implies(relations, relation.later, relation.earlier)
+}

@@ -36,3 +36,12 @@ sequence out | awk '{ error += $1 > NR ? $1 - NR : NR - $1 } END { exit (error /
 head -n 2001 noisy.csv > part.csv
 "$PROGRAM" part.csv > out
 "$PROGRAM" part.csv | cmp out -
+
+# A circle through 200,000 graves is reported whole, and the one relation off it isn't blamed.
+seq 0 200000 | awk 'BEGIN { print "grave,style" } { print "g" $1 "," }' > empty.csv
+seq 200000 | awk 'BEGIN { print "earlier,later\ng0,g1" } { print "g" $1 ",g" $1 % 200000 + 1 }' > ring.csv
+code=0
+"$PROGRAM" empty.csv ring.csv > out 2> err || code=$?
+[ "$code" = 1 ]
+seq 3 200002 > expected
+awk '$1 == "line" { print $2 }' out | diff expected -
