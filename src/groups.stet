@@ -3,7 +3,7 @@
 import graph { UnionFind }
 import ./contradictions
 import ./precedence { Precedence }
-import ./survey { Grave, Relation }
+import ./survey { Find, Grave, Relation }
 
 // `precedence` and `clusters` know a grave by its position in `graves`, which holds its number in
 // the survey. The clusters are largest first. A grave that shares no style is in none of them.
@@ -52,8 +52,19 @@ spec fn is_clean_division(graves: [Grave], relations: [Relation], side: [Bool]) 
     }
 }
 
+pub spec fn share_style(a: Grave, b: Grave) -> Bool {
+  any find in a.finds { holds_style(b, find.style) }
+}
+
 spec fn holds_style(grave: Grave, style: Int) -> Bool {
   any find in grave.finds { find.style == style }
+}
+
+// Whether a chain of shared styles and relations leads from one grave to another.
+pub spec fn are_linked(graves: [Grave], relations: [Relation], a: Int, b: Int) -> Bool {
+  every side: [Bool] {
+    if is_clean_division(graves, relations, side) { side.get(a) == side.get(b) }
+  }
 }
 
 // Labels each grave with the first grave that shared styles and these relations link it to.
@@ -65,14 +76,16 @@ fn linked_labels(graves: [Grave], relations: [Relation]) -> List<Size> {
   claim result.size == graves.size
   claim every relation in relations { result[relation.earlier] == result[relation.later] }
 
-  // Graves that nothing links never share a label.
-  claim every side: [Bool] {
-    if is_clean_division(graves, relations, side) {
-      every a in 0..graves.size {
-        every b in 0..graves.size {
-          if side[a] != side[b] { result[a] != result[b] }
-        }
-      }
+  claim every a in 0..graves.size {
+    every b in 0..graves.size {
+      if share_style(graves[a], graves[b]) { result[a] == result[b] }
+    }
+  }
+
+  // Graves share a label just if something links them.
+  claim every a in 0..graves.size {
+    every b in 0..graves.size {
+      (result[a] == result[b]) == are_linked(graves, relations, a, b)
     }
   }
 
@@ -81,13 +94,24 @@ fn linked_labels(graves: [Grave], relations: [Relation]) -> List<Size> {
     invariant joins_only_linked(sets, graves, relations)
     invariant are_holders(first_holder, graves)
 
-    for find in grave.finds {
+    for at, find in grave.finds {
+      invariant joins_only_linked(sets, graves, relations)
+      invariant every done in 0..number {
+        joins_holders(sets, first_holder, done, graves[done].finds)
+      }
+
+      invariant joins_holders(sets, first_holder, number, grave.finds[..at])
+
       _ = sets.union(first_holder.get_or_insert(find.style, number), number)
     }
   }
 
   for at, relation in relations {
     invariant joins_only_linked(sets, graves, relations)
+    invariant every done in 0..graves.size {
+      joins_holders(sets, first_holder, done, graves[done].finds)
+    }
+
     invariant every done in relations[..at] {
       sets.smallest_in_set(done.earlier) == sets.smallest_in_set(done.later)
     }
@@ -95,7 +119,30 @@ fn linked_labels(graves: [Grave], relations: [Relation]) -> List<Size> {
     _ = sets.union(relation.earlier, relation.later)
   }
 
-  sets.labels(graves.size)
+  labels = sets.labels(graves.size)
+
+  prove every a in 0..graves.size {
+    every b in 0..graves.size {
+      if are_linked(graves, relations, a, b) { labels[a] == labels[b] }
+    }
+  } by {
+    prove is_clean_division(graves, relations, labels.map(label => label == labels[a]))
+  }
+
+  labels
+}
+
+// Whether a grave is in one set with the first holder of each of these finds' styles.
+spec fn joins_holders(
+  sets: UnionFind,
+  holders: Map<Size, Size>,
+  grave: Int,
+  finds: [Find],
+) -> Bool {
+  every find in finds {
+    holders.get(find.style) is some(holder)
+      and sets.smallest_in_set(holder) == sets.smallest_in_set(grave)
+  }
 }
 
 spec fn are_holders(holders: Map<Size, Size>, graves: [Grave]) -> Bool {
