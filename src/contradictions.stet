@@ -1,6 +1,7 @@
 // Separates the relations that can all be true from those that run in a circle.
 import graph { Graph }
 import ./circles
+import ./ranking
 import ./survey { Relation, is_contradicted }
 
 pub data Sifted {
@@ -73,10 +74,17 @@ pub fn sift(grave_count: Size, relations: [Relation]) -> Sifted {
 }
 
 // All the graves, in an order that honors the sound relations.
-pub fn earliest_first(grave_count: Size, sound: [Relation]) -> List<u32> {
-  graph_to_earlier(grave_count, sound).reverse_toposort() catch _ {
+pub fn earliest_first(grave_count: Size, sound: [Relation]) -> List<Size> {
+  claim ranking.has_each_once(result, grave_count)
+
+  found = graph_to_earlier(grave_count, sound).reverse_toposort() catch _ {
     panic("sound relations have no circle")
   }
+
+  order = found.map(grave => Size(grave))
+  prove every grave in 0..grave_count { order.has(grave) }
+  proof pigeonhole(range_list(0, grave_count), grave => grave, order.map(grave => Int(grave)))
+  order
 }
 
 // The edges are sorted so that the order of a file's rows can't sway the result.

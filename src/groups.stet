@@ -3,39 +3,128 @@
 import graph { UnionFind }
 import ./contradictions
 import ./precedence { Precedence }
-import ./survey { Find, Grave, Relation }
+import ./ranking
+import ./survey { Find, Grave, Relation, says_earlier }
 
 // `precedence` and `clusters` know a grave by its position in `graves`, which holds its number in
 // the survey. The clusters are largest first. A grave that shares no style is in none of them.
 pub data Group { graves: List<Size>, precedence: Precedence, clusters: List<List<Size>> }
 
+// Whether the group has no grave twice, and has all that are linked to its graves, and no others.
+pub spec fn Group.is_whole(self, graves: [Grave], relations: [Relation]) -> Bool {
+  @graves.all_distinct(grave => grave) and every a in @graves {
+    a < graves.size
+      and every b in 0..graves.size { @graves.has(b) == are_linked(graves, relations, a, b) }
+  }
+}
+
+// Whether the group's precedence has all of its graves' relations, and no others.
+pub spec fn Group.has_relations(self, relations: [Relation]) -> Bool {
+  @precedence.earlier.size == @graves.size
+    and (every relation in relations {
+      @graves.has(relation.earlier) == @graves.has(relation.later)
+    })
+    and every i, a in @graves {
+      every j, b in @graves {
+        @precedence.earlier[j].has(i) == says_earlier(relations, a, b)
+      }
+    }
+}
+
 // The groups, largest first. A grave that nothing links to another is a group by itself.
 pub fn split(graves: [Grave], sound: [Relation]) -> List<Group> {
+  claim every grave in 0..graves.size { result.sum(group => group.graves.count_of(grave)) == 1 }
+  claim every group in result { group.is_whole(graves, sound) and group.has_relations(sound) }
+
   group_of = linked_labels(graves, sound)
   cluster_of = linked_labels(graves, [])
-
-  var members = Map<Size, List<Size>>(), position_of: List<Size> = List.filled(graves.size, 0)
-  for grave in contradictions.earliest_first(graves.size, sound) {
-    edit group = members.get_or_insert(group_of[grave], [])
-    position_of[grave] = group.size
-    group.push(grave)
-  }
-
-  var earlier = List.filled(graves.size, List<Size>())
-  for relation in sound { earlier[relation.later].push(position_of[relation.earlier]) }
-
-  largest_first(members.values()).map(group => {
-    var clusters = Map<Size, List<Size>>()
-    for position, grave in group { clusters.get_or_insert(cluster_of[grave], []).push(position) }
+  earlier = earlier_graves(graves.size, sound)
+  order = contradictions.earliest_first(graves.size, sound)
+  lists = largest_first(grouped(order, group_of))
+  prove every grave in 0..graves.size { lists.sum(list => list.count_of(grave)) == 1 }
+  groups = lists.map(members => {
+    positions = List.filled_by(members.size, position => Size(position))
+    clusters = grouped(positions, members.map(grave => cluster_of[grave]))
     Group {
-      graves: group,
-      precedence: Precedence(group.map(grave => earlier[grave])),
-      clusters: largest_first(clusters.values().filter(cluster => cluster.size > 1)),
+      graves: members,
+      precedence: precedence_among(members, earlier),
+      clusters: largest_first(clusters.filter(cluster => cluster.size > 1)),
     }
   })
+
+  prove groups.map(group => group.graves) == lists
+  groups
+}
+
+// The numbers of each label together, in the order that they had.
+fn grouped(order: [Size], labels: [Size]) -> List<List<Size>> {
+  proved require ranking.has_each_once(order, labels.size)
+  claim every number in 0..labels.size { result.sum(list => list.count_of(number)) == 1 }
+  claim every list in result {
+    list.all_distinct(number => number) and every a in list {
+      a < labels.size and every b in 0..labels.size { list.has(b) == (labels[a] == labels[b]) }
+    }
+  }
+
+  var by_label = Map<Size, List<Size>>()
+  for at, number in order {
+    invariant every other: Size {
+      by_label.values().sum(list => list.count_of(other)) == order[..at].count_of(other)
+    }
+
+    invariant every done in order[..at] { by_label.has(labels[done]) }
+    invariant every label, list in by_label {
+      list.all_distinct(other => other) and every other: Size {
+        list.has(other) == (order[..at].has(other) and labels.get(other) == label)
+      }
+    }
+
+    prove not order[..at].has(number)
+    by_label.get_or_insert(labels[number], []).push(number)
+  }
+
+  prove every number in 0..labels.size { order.count_of(number) == 1 }
+  by_label.values()
+}
+
+// For each grave, those that a relation puts before it.
+fn earlier_graves(grave_count: Size, relations: [Relation]) -> List<List<Size>> {
+  claim result.size == grave_count
+  claim every b, others in result {
+    every a: Size { others.has(a) == says_earlier(relations, a, b) }
+  }
+
+  var earlier = List.filled(grave_count, List<Size>())
+  for relation in relations { earlier[relation.later].push(relation.earlier) }
+  earlier
+}
+
+fn precedence_among(members: [Size], earlier: [List<Size>]) -> Precedence {
+  proved require members.all_distinct(grave => grave)
+    and every grave in members { grave < earlier.size }
+  claim result.earlier.size == members.size
+  claim every i, a in members {
+    every j, b in members { result.earlier[j].has(i) == earlier[b].has(a) }
+  }
+
+  var positions = Map<Size, Size>()
+  for position, grave in members {
+    invariant every a, i in positions { i < position and members[i] == a }
+
+    positions[grave] = position
+  }
+
+  Precedence(members.map(grave => {
+    earlier[grave].map(other => positions.get(other) else panic("related graves share a group"))
+  }))
 }
 
 fn largest_first(take lists: List<List<Size>>) -> List<List<Size>> {
+  claim is_permutation(result, old lists)
+  claim every number: Size {
+    result.sum(list => list.count_of(number)) == (old lists).sum(list => list.count_of(number))
+  }
+
   lists.sorted_by(list => -list.size)
 }
 

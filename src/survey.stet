@@ -16,6 +16,10 @@ pub data Survey { graves: List<Grave>, styles: List<Text>, relations: List<Relat
 
 pub fn Survey.find_count(self) -> Int { @graves.sum(grave => grave.finds.sum(find => find.count)) }
 
+pub spec fn says_earlier(relations: [Relation], a: Int, b: Int) -> Bool {
+  any relation in relations { relation.earlier == a and relation.later == b }
+}
+
 // Whether these dates put no relation's graves the wrong way round. They may tie.
 pub spec fn allows(relations: [Relation], dates: [Size]) -> Bool {
   every relation in relations {
