@@ -10,17 +10,18 @@ import ./survey { Find, Grave, Relation, says_earlier }
 // the survey. The clusters are largest first. A grave that shares no style is in none of them.
 pub data Group { graves: List<Size>, precedence: Precedence, clusters: List<List<Size>> }
 
-// Whether the group has no grave twice, and has all that are linked to its graves, and no others.
+// Whether the group has all the graves that are linked to its own, and no others.
 pub spec fn Group.is_whole(self, graves: [Grave], relations: [Relation]) -> Bool {
-  @graves.all_distinct(grave => grave) and every a in @graves {
+  every a in @graves {
     a < graves.size
       and every b in 0..graves.size { @graves.has(b) == are_linked(graves, relations, a, b) }
   }
 }
 
-// Whether the group's precedence has all of its graves' relations, and no others.
+// Whether the group's precedence has each grave once, with all of its relations and no others.
 pub spec fn Group.has_relations(self, relations: [Relation]) -> Bool {
   @precedence.earlier.size == @graves.size
+    and @graves.all_distinct(grave => grave)
     and (every relation in relations {
       @graves.has(relation.earlier) == @graves.has(relation.later)
     })
@@ -29,6 +30,54 @@ pub spec fn Group.has_relations(self, relations: [Relation]) -> Bool {
         @precedence.earlier[j].has(i) == says_earlier(relations, a, b)
       }
     }
+}
+
+// Whether `sequence` has just the group's graves that aren't left out, and honors every chain of
+// relations, even one that runs through a grave that is.
+pub spec fn Group.is_ordered_as(self, sequence: [Size], is_left_out: [Bool]) -> Bool {
+  (every grave: Size {
+    sequence.has(grave) == (@graves.has(grave) and is_left_out.get(grave) == false)
+  })
+    and every relations: [Relation] {
+      if @has_relations(relations) { survey.honors(sequence, relations) }
+    }
+}
+
+// An order of the group's graves, less those that `is_left_out` marks by their survey numbers.
+pub fn Group.without(self, order: [Size], is_left_out: [Bool]) -> List<Size> {
+  require order.size == @graves.size
+  proved require @precedence.is_honored_by(order)
+  claim every member in result { member < @graves.size }
+  claim @is_ordered_as(result.map(member => @graves[member]), is_left_out)
+
+  kept = order.filter(member => not is_left_out[@graves[member]])
+  spec sequence = kept.map(member => @graves[member])
+  prove every member, grave in @graves {
+    if is_left_out.get(grave) == false { kept.has(member) and sequence.has(grave) }
+  }
+
+  prove every relations: [Relation] {
+    if @has_relations(relations) { survey.honors(sequence, relations) }
+  } by {
+    honors_all_chains(self, order, is_left_out.size, relations)
+  }
+
+  kept
+}
+
+proof fn honors_all_chains(group: Group, order: [Size], count: Size, relations: [Relation]) {
+  require count <= 1 << 48, every grave in group.graves { grave < count }
+  require group.has_relations(relations), group.precedence.is_honored_by(order)
+  claim survey.honors(order.map(member => group.graves[member]), relations)
+
+  // The graves' positions are dates that the relations allow, and no two in the group tie.
+  sequence = order.map(member => group.graves[member])
+  dates =
+    range_list(0, count).map(grave => Size(sequence.find_where(other => other == grave) else 0))
+  prove sequence.all_distinct(grave => grave)
+  prove every grave in group.graves { sequence.has(grave) }
+
+  prove survey.allows(relations, dates)
 }
 
 // The groups, largest first. A grave that nothing links to another is a group by itself.

@@ -25,6 +25,8 @@ pub data Proposal { order: List<Size>, clusters: List<Cluster>, is_directed: Boo
 pub fn Proposal.has_lead(self) -> Bool { @clusters.first()?.has_trend else false }
 
 pub fn propose(graves: [Grave], group: Group) -> Proposal {
+  claim group.precedence.is_honored_by(result.order)
+
   var clusters = group.clusters.map(members => order_cluster(graves, group, members))
   clusters.sort_by(cluster => not cluster.has_trend)
 

@@ -33,8 +33,7 @@ pub fn seriate(found: Survey, resampling: Resampling) -> Seriation {
       reason = lone_reason(group.graves.size > 1, found.graves[grave].finds.size > 0)
       unplaced.push(Unplaced { grave, reason })
     } else if placeable.size > 1 {
-      is_placed = group.graves.map(grave => not sifted.is_disputed[grave])
-      sequences.push(support.sequence_of(found.graves, group, is_placed, resampling))
+      sequences.push(support.sequence_of(found.graves, group, sifted.is_disputed, resampling))
     }
   }
 

@@ -31,15 +31,19 @@ pub data Sequence {
 // A range leaves out this part of the trials at each end.
 pub const tail_percent = 5
 
-// The sequence of the group's graves that `is_placed` marks, by their positions in the group.
+pub spec fn Sequence.graves(self) -> [Size] { @entries.map(entry => entry.grave) }
+
+// The sequence of the group's graves, less those that `is_left_out` marks.
 pub fn sequence_of(
   graves: [Grave],
   group: Group,
-  is_placed: [Bool],
+  is_left_out: [Bool],
   resampling: Resampling,
 ) -> Sequence {
+  claim group.is_ordered_as(result.graves(), is_left_out)
+
   proposed = proposal.propose(graves, group)
-  order = proposed.order.filter(member => is_placed[member])
+  order = group.without(proposed.order, is_left_out)
   tried = trials.run(group.precedence, proposed, order, tail_of(resampling.count), resampling)
 
   mix_of = mixes.labels(graves, group.graves)

@@ -8,7 +8,7 @@ import ./tally { Tally }
 // The sequence of the survey's largest group.
 fn weigh(found: Survey, count: Int = 200) -> Sequence {
   group = groups.split(found.graves, found.relations)[0]
-  sequence_of(found.graves, group, group.graves.map(_ => true), Resampling { count, seed: 1 })
+  sequence_of(found.graves, group, found.graves.map(_ => false), Resampling { count, seed: 1 })
 }
 
 fn ranges(found: Survey, count: Int = 200) -> List<(Size, Size)> {

@@ -41,3 +41,10 @@ pub spec fn implies(relations: [Relation], a: Int, b: Int) -> Bool {
 pub spec fn is_contradicted(relations: [Relation], relation: Relation) -> Bool {
   implies(relations, relation.later, relation.earlier)
 }
+
+// Whether no grave of `order` comes twice, or after one that a chain of relations makes later.
+pub spec fn honors(order: [Size], relations: [Relation]) -> Bool {
+  every j in 0..order.size {
+    every i in 0..j { not implies(relations, order[j], order[i]) }
+  }
+}
