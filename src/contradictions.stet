@@ -35,13 +35,13 @@ pub spec fn is_on_circle(relations: [Relation], grave: Int) -> Bool {
   }
 }
 
+pub spec fn uncontradicted(relations: [Relation]) -> [Relation] {
+  relations.filter(relation => not is_contradicted(relations, relation))
+}
+
 pub fn sift(grave_count: Size, relations: [Relation]) -> Sifted {
   claim blames_rightly(result.circles, relations)
-  claim every relation in relations {
-    result.sound.has(relation) == not is_contradicted(relations, relation)
-  }
-
-  claim every relation in result.sound { relations.has(relation) }
+  claim result.sound == uncontradicted(relations)
   claim result.is_disputed.size == grave_count
   claim every grave, is_disputed in result.is_disputed {
     is_disputed == is_on_circle(relations, grave)

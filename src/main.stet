@@ -6,6 +6,7 @@ import io
 import system
 import ./input
 import ./report
+import ./rules
 import ./seriation
 import ./survey { Survey }
 import ./trials
@@ -19,6 +20,9 @@ data Options {
 }
 
 Options is cli.Cli { finds as "FINDS", relations as "RELATIONS" }
+
+// No report is printed unless it's of a seriation that keeps the rules.
+claim before report.write(found, outcome, _) { rules.all_hold(found, outcome) }
 
 type BadInput { message: Text }
 

@@ -1,6 +1,7 @@
 // Decides where each of a survey's graves goes: into one of the sequences, or among the unplaced.
 import ./contradictions
 import ./groups
+import ./rules
 import ./support { Sequence }
 import ./survey { Relation, Survey }
 import ./trials { Resampling }
@@ -21,30 +22,76 @@ pub data Seriation {
 }
 
 pub fn seriate(found: Survey, resampling: Resampling) -> Seriation {
+  claim rules.all_hold(found, result)
   claim is_sound(found, result)
 
+  // The rules are proved without this check. It would catch a fault in what their proofs assume.
+  seriation = place_graves(found, resampling)
+  if not is_sound(found, seriation) { panic("a grave was lost or repeated, or a relation broken") }
+  seriation
+}
+
+fn place_graves(found: Survey, resampling: Resampling) -> Seriation {
+  claim rules.has_every_grave_once(found, result)
+  claim rules.honors_relations(found, result)
+  claim contradictions.blames_rightly(result.contradictions, found.relations)
+  claim rules.joins_just_linked_graves(found, result)
+  claim rules.places_all_it_can(found, result)
+
   sifted = contradictions.sift(found.graves.size, found.relations)
+  linked = groups.split(found.graves, sifted.sound)
   var sequences = List<Sequence>(), unplaced = List<Unplaced>()
-  for group in groups.split(found.graves, sifted.sound) {
+  for at, group in linked {
+    invariant every grave in 0..found.graves.size {
+      sequences.sum(sequence => sequence.graves().count_of(grave))
+          + unplaced.count(entry => entry.grave == grave)
+        == if sifted.is_disputed[grave] {
+          0
+        } else {
+          linked[..at].sum(done => done.graves.count_of(grave))
+        }
+    }
+
     // A disputed grave is ordered with the rest and then left out, so that its finds and its sound
     // relations still tie the others together.
     placeable = group.graves.filter(grave => not sifted.is_disputed[grave])
+    prove every grave: Size {
+      placeable.has(grave) == (group.graves.has(grave) and sifted.is_disputed.get(grave) == false)
+    }
+
+    proof counts_once(group.graves)
     if placeable is [grave] {
       reason = lone_reason(group.graves.size > 1, found.graves[grave].finds.size > 0)
+      prove rules.is_alone(found, grave)
       unplaced.push(Unplaced { grave, reason })
     } else if placeable.size > 1 {
-      sequences.push(support.sequence_of(found.graves, group, sifted.is_disputed, resampling))
+      sequence = support.sequence_of(found.graves, group, sifted.is_disputed, resampling)
+      prove survey.honors(sequence.graves(), sifted.sound)
+      proof counts_once(sequence.graves())
+      prove sequence.graves().has(placeable[0]) and sequence.graves().has(placeable[1])
+      prove rules.is_whole(found, sequence.graves())
+      sequences.push(sequence)
     }
   }
 
+  spec alone = unplaced
   for grave, is_disputed in sifted.is_disputed {
+    invariant every other in 0..found.graves.size {
+      unplaced.count(entry => entry.grave == other)
+        == alone.count(entry => entry.grave == other)
+          + Int(other < grave and sifted.is_disputed[other])
+    }
+
     if is_disputed { unplaced.push(Unplaced { grave, reason: :contradicted }) }
   }
 
   unplaced.sort_by(entry => entry.grave)
-  seriation = Seriation { sequences, unplaced, contradictions: sifted.circles }
-  if not is_sound(found, seriation) { panic("a grave was lost or repeated, or a relation broken") }
-  seriation
+  Seriation { sequences, unplaced, contradictions: sifted.circles }
+}
+
+proof fn counts_once(graves: [Size]) {
+  require graves.all_distinct(grave => grave)
+  claim every grave: Size { graves.count_of(grave) == Int(graves.has(grave)) }
 }
 
 table lone_reason(is_linked: Bool, has_finds: Bool) -> Reason {
