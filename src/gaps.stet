@@ -36,6 +36,15 @@ pub fn weigh(
   order: [Size],
   tally: Tally,
 ) -> List<Gap> {
+  claim result.size == order.size - 1
+  claim every at, gap in result {
+    match gap {
+      :known => group.precedence.leads(order[at], order[at + 1])
+      :styles(_) => mix_of[order[at]] != mix_of[order[at + 1]]
+      :open => true
+    }
+  }
+
   var trend_of: List<Size?> = List.filled(group.graves.size, none)
   for number, cluster in clusters {
     if not cluster.has_trend { continue }
@@ -54,9 +63,16 @@ pub fn weigh(
 
 // Whether relations order each two neighbors, directly or through graves that `order` leaves out.
 fn known_gaps(precedence: Precedence, order: [Size]) -> List<Bool> {
+  claim result.size == order.size - 1
+  claim every at, is_known in result {
+    if is_known { precedence.leads(order[at], order[at + 1]) }
+  }
+
   var positions = List.filled(precedence.grave_count(), -1)
   for position, member in order { positions[member] = position }
+  prove every member, position in positions { position == -1 or order.get(position) == member }
   latest = precedence.raised(positions)
+
   List.filled_by(
     order.size - 1,
     at => precedence.earlier[order[at + 1]].any(other => latest[other] == at),

@@ -65,6 +65,21 @@ pub fn Group.without(self, order: [Size], is_left_out: [Bool]) -> List<Size> {
   kept
 }
 
+// A chain in a group's precedence is a chain of the survey's relations.
+pub proof fn chains_are_real(group: Group, relations: [Relation], a: Size, b: Size) {
+  require group.has_relations(relations), a < group.graves.size, b < group.graves.size
+  require group.precedence.leads(a, b)
+  claim survey.implies(relations, group.graves[a], group.graves[b])
+
+  prove every dates: [Size] {
+    if survey.allows(relations, dates) {
+      survey.date_of(dates, group.graves[a]) <= survey.date_of(dates, group.graves[b])
+    }
+  } by {
+    prove group.precedence.allows(group.graves.map(grave => Size(survey.date_of(dates, grave))))
+  }
+}
+
 proof fn honors_all_chains(group: Group, order: [Size], count: Size, relations: [Relation]) {
   require count <= 1 << 48, every grave in group.graves { grave < count }
   require group.has_relations(relations), group.precedence.is_honored_by(order)

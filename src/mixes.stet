@@ -7,6 +7,13 @@ import ./survey { Count, Find, Grave }
 
 // For each of `members`, the position of the first of them that has the same mix.
 pub fn labels(graves: [Grave], members: [Size]) -> List<Size> {
+  claim result.size == members.size and every member in members { member < graves.size }
+  claim every i, a in members {
+    every j, b in members {
+      if graves[a].finds == graves[b].finds { result[i] == result[j] }
+    }
+  }
+
   var holders = Map<Size, Int>()
   for member in members {
     for find in graves[member].finds { holders.increment(find.style) }
@@ -14,6 +21,11 @@ pub fn labels(graves: [Grave], members: [Size]) -> List<Size> {
 
   var firsts = Map<List<Find>, Size>(), found = List<Size>()
   for at, member in members {
+    invariant found.size == at
+    invariant every i in 0..at {
+      firsts.get(mix_of(graves[members[i]].finds, holders)) == found[i]
+    }
+
     found.push(firsts.get_or_insert(mix_of(graves[member].finds, holders), at))
   }
 

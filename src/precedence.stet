@@ -1,5 +1,6 @@
 // The known relations within one group of graves, and a sort that always honors them.
 import ./ranking
+import ./survey
 
 // `earlier[g]` lists the graves that a relation puts before grave g. They all have lower numbers,
 // so there are no circles, and one pass follows every chain of relations.
@@ -17,7 +18,9 @@ pub type Precedence {
     every other in others { other < grave }
   }
   // `pairs` has every relation, and one pass over it follows every chain of them.
-  claim every (other, grave) in @pairs { other < grave < @earlier.size }
+  claim every (other, grave) in @pairs {
+    other < grave < @earlier.size and @earlier[grave].has(other)
+  }
   claim every j in 0..@pairs.size {
     every i in 0..j { @pairs[i].1 <= @pairs[j].1 }
   }
@@ -42,11 +45,29 @@ pub fn Precedence.new(take earlier: List<List<Size>>) -> Precedence {
 
 pub fn Precedence.grave_count(self) -> Size { @earlier.size }
 
+// Whether `a` is `b`, or a chain of relations leads from `a` to `b`.
+pub spec fn Precedence.leads(self, a: Int, b: Int) -> Bool {
+  every dates: [Size] {
+    if @allows(dates) { survey.date_of(dates, a) <= survey.date_of(dates, b) }
+  }
+}
+
+pub spec fn Precedence.allows(self, dates: [Size]) -> Bool {
+  every grave, others in @earlier {
+    every other in others { survey.date_of(dates, other) <= survey.date_of(dates, grave) }
+  }
+}
+
 // For each grave, the latest of its own time and the times of all that are known to be earlier.
 pub fn Precedence.raised(self, take times: List<Int>) -> List<Int> {
   require times.size == @earlier.size
+  claim result.size == @earlier.size
+  claim every grave, time in result {
+    any source, was in old times { was == time and @leads(source, grave) }
+  }
 
   for (other, grave) in @pairs { times[grave] = max(times[grave], times[other]) }
+
   times
 }
 

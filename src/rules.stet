@@ -10,6 +10,7 @@ pub spec fn all_hold(found: Survey, outcome: Seriation) -> Bool {
     and contradictions.blames_rightly(outcome.contradictions, found.relations)
     and joins_just_linked_graves(found, outcome)
     and places_all_it_can(found, outcome)
+    and has_fair_support(found, outcome)
 }
 
 pub spec fn has_every_grave_once(found: Survey, outcome: Seriation) -> Bool {
@@ -53,6 +54,15 @@ pub spec fn places_all_it_can(found: Survey, outcome: Seriation) -> Bool {
 pub spec fn is_alone(found: Survey, grave: Int) -> Bool {
   0 <= grave < found.graves.size
     and every other in 0..found.graves.size { can_join(found, grave, other) == (other == grave) }
+}
+
+// The gaps and ranges claim no order where plainly nothing gives one. How firmly styles order two
+// graves that differ is for the resamples to say, and that's only tested.
+pub spec fn has_fair_support(found: Survey, outcome: Seriation) -> Bool {
+  every sequence in outcome.sequences {
+    sequence.has_fair_ranges()
+      and sequence.has_fair_gaps(found.graves, uncontradicted(found.relations))
+  }
 }
 
 // Whether `other` is linked to `grave`, and isn't on a circle.

@@ -37,6 +37,7 @@ fn place_graves(found: Survey, resampling: Resampling) -> Seriation {
   claim contradictions.blames_rightly(result.contradictions, found.relations)
   claim rules.joins_just_linked_graves(found, result)
   claim rules.places_all_it_can(found, result)
+  claim rules.has_fair_support(found, result)
 
   sifted = contradictions.sift(found.graves.size, found.relations)
   linked = groups.split(found.graves, sifted.sound)
@@ -66,7 +67,6 @@ fn place_graves(found: Survey, resampling: Resampling) -> Seriation {
       unplaced.push(Unplaced { grave, reason })
     } else if placeable.size > 1 {
       sequence = support.sequence_of(found.graves, group, sifted.is_disputed, resampling)
-      prove survey.honors(sequence.graves(), sifted.sound)
       proof counts_once(sequence.graves())
       prove sequence.graves().has(placeable[0]) and sequence.graves().has(placeable[1])
       prove rules.is_whole(found, sequence.graves())

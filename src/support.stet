@@ -4,7 +4,7 @@ import ./groups { Group }
 import ./mixes
 import ./precedence { Precedence }
 import ./proposal { Proposal }
-import ./survey { Grave }
+import ./survey { Grave, Relation }
 import ./thin_links { Span }
 import ./trials { Outcome, Resampling }
 
@@ -33,6 +33,28 @@ pub const tail_percent = 5
 
 pub spec fn Sequence.graves(self) -> [Size] { @entries.map(entry => entry.grave) }
 
+// Whether each grave's range has its position, and its neighbor's if the gap between them is open.
+pub spec fn Sequence.has_fair_ranges(self) -> Bool {
+  @gaps.size == @entries.size - 1
+    and (every at, entry in @entries { entry.first <= at <= entry.last })
+    and every at, gap in @gaps {
+      if gap is :open { @entries[at].last > at and @entries[at + 1].first <= at }
+    }
+}
+
+// Whether a gap is only known if relations lead across it, and is only put down to styles if the
+// graves' finds differ.
+pub spec fn Sequence.has_fair_gaps(self, graves: [Grave], relations: [Relation]) -> Bool {
+  @gaps.size == @entries.size - 1 and every at, gap in @gaps {
+    (a, b) = (@entries[at].grave, @entries[at + 1].grave)
+    match gap {
+      :known => survey.implies(relations, a, b)
+      :styles(_) => a < graves.size and b < graves.size and graves[a].finds != graves[b].finds
+      :open => true
+    }
+  }
+}
+
 // The sequence of the group's graves, less those that `is_left_out` marks.
 pub fn sequence_of(
   graves: [Grave],
@@ -41,6 +63,10 @@ pub fn sequence_of(
   resampling: Resampling,
 ) -> Sequence {
   claim group.is_ordered_as(result.graves(), is_left_out)
+  claim result.has_fair_ranges()
+  claim every relations: [Relation] {
+    if group.has_relations(relations) { result.has_fair_gaps(graves, relations) }
+  }
 
   proposed = proposal.propose(graves, group)
   order = group.without(proposed.order, is_left_out)
@@ -48,6 +74,16 @@ pub fn sequence_of(
 
   mix_of = mixes.labels(graves, group.graves)
   weighed = gaps.weigh(group, proposed.clusters, mix_of, order, tried.tally)
+  prove every relations: [Relation] {
+    every at, gap in weighed {
+      if gap is :known and group.has_relations(relations) {
+        survey.implies(relations, group.graves[order[at]], group.graves[order[at + 1]])
+      }
+    }
+  } by {
+    groups.chains_are_real(group, relations, order[at], order[at + 1])
+  }
+
   free = free_spans(group.precedence, mix_of, order, weighed)
   middles = tried.tally.bounds()
   entries = List.filled_by(order.size, position => {
@@ -123,6 +159,12 @@ fn tail_of(trial_count: Int) -> Int { Int(i128(trial_count) * tail_percent / 100
 // For each grave of `order`, the positions that it could take as well as its own, whatever the
 // trials found. It can cross an open gap, and graves of one mix that are in no relation can swap.
 fn free_spans(precedence: Precedence, mix_of: [Size], order: [Size], weighed: [Gap]) -> List<Span> {
+  require weighed.size == order.size - 1
+  claim result.size == order.size and every at, span in result { span.first <= at <= span.last }
+  claim every at, gap in weighed {
+    if gap is :open { result[at].last > at and result[at + 1].first <= at }
+  }
+
   var firsts = List.filled(mix_of.size, order.size), lasts: List<Size> = List.filled(mix_of.size, 0)
   for at, member in order {
     if precedence.is_related[member] { continue }
