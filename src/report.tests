@@ -34,13 +34,9 @@ test "a long sequence's bars are scaled down" {
     == "|                    -o--|"
 }
 
-fn report_of(found: Survey, seed: Int = 1) -> Text {
+fn report_of(found: Survey, seed: Int = 1, count: Int = 20) -> Text {
   var report = List<u8>()
-  write(
-    found,
-    seriation.seriate(found, Resampling { count: 20, seed }),
-    piece => report.extend(piece),
-  )
+  write(found, seriation.seriate(found, Resampling { count, seed }), piece => report.extend(piece))
   report.into_text() else panic("the report is text")
 }
 
@@ -63,11 +59,15 @@ fn grave_lines(report: Str) -> List<Line> {
 fn grave_number(word: Str) -> Int? { (try word.strip_prefix("G")).to_int() }
 
 // `is_consistent` turns every relation one way, since most generated sets of them have a circle.
-test "the printed report keeps the rules" (sample: Sample, is_consistent: Bool) {
+fn survey_of(sample: Sample, is_consistent: Bool) -> Survey {
   one_way =
     sample.relations.filter(((a, b)) => a != b).map(((a, b)) => if a > b { (a, b) } else { (b, a) })
   relations = if is_consistent { one_way } else { sample.relations }
-  found = Sample { ..sample, relations }.survey()
+  Sample { ..sample, relations }.survey()
+}
+
+test "the printed report keeps the rules" (sample: Sample, is_consistent: Bool) {
+  found = survey_of(sample, is_consistent)
   report = report_of(found)
   lines = grave_lines(report)
   size = found.graves.size
@@ -90,6 +90,84 @@ test "the printed report keeps the rules" (sample: Sample, is_consistent: Bool) 
       are_together = above.sequence is not none and above.sequence == below.sequence
       expect are_together == (linked[a][b] and not implied[a][a] and not implied[b][b])
       expect not (are_together and earlier[b][a])
+    }
+  }
+}
+
+// A row of a printed sequence. Positions count from 1, and the last row's `next` is of no use.
+type Row { grave: Int, first: Int, last: Int, next: Text }
+
+// A printed sequence, and the spans that are listed as barely supported.
+type Printed { rows: List<Row> = [], doubts: List<(Int, Int)> = [] }
+
+fn read_span(word: Str) -> (Int, Int) {
+  ends = word.split('-').map(end => end.to_int() else panic("a span has numbers"))
+  (ends[0], ends[ends.size - 1])
+}
+
+fn printed_sequences(report: Str) -> List<Printed> {
+  var sequences = List<Printed>(), is_in_doubts = false
+  for line in report.lines() {
+    words = line.words().list()
+    if line.starts_with("Sequence") { sequences.push(Printed {}) }
+    if is_in_doubts and line != "" {
+      sequences[sequences.size - 1].doubts.push(read_span(words[0]))
+    }
+
+    is_in_doubts = line == "Barely supported" or (is_in_doubts and line != "")
+    if line.split('|').list() is [_, _, rest] and grave_number(words[1]) is some(grave) {
+      (first, last) = read_span(words[2])
+      next = rest.words().first() else ""
+      sequences[sequences.size - 1].rows.push(Row { grave, first, last, next })
+    }
+  }
+
+  sequences
+}
+
+type Few = Int where 0 <= it <= 5
+
+// Small counts and few relations make for many graves that nothing tells apart.
+test "the printed report shows no order as firmer than it is" (
+  sample: Sample,
+  relation_count: Few,
+  is_consistent: Bool,
+  seed: Int,
+) {
+  finds =
+    sample.finds.map(((grave, style, count)) => (grave, samples.StyleNumber(style % 4), count % 3))
+  found = survey_of(
+    Sample { finds, relations: sample.relations.first_items(relation_count) },
+    is_consistent,
+  )
+  sound = samples.uncontradicted(found)
+  earlier = samples.closure(9, (a, b) => samples.says_earlier(sound, a, b))
+  is_free = List.filled_by(9, a => sound.all(r => r.earlier != a and r.later != a))
+  alike = List.filled_by(
+    9,
+    a => found.graves.map(b => samples.have_same_mix(found.graves, found.graves[a], b)),
+  )
+
+  count = each(1, 100)
+  for Printed { rows, doubts } in printed_sequences(report_of(found, seed, count)) {
+    for at, row in rows {
+      // A range has no position that relations rule out, and has each of an identical grave's.
+      expect row.first > rows.count(other => earlier[other.grave][row.grave])
+      expect row.last <= rows.size - rows.count(other => earlier[row.grave][other.grave])
+      for other_at, other in rows {
+        can_swap = alike[row.grave][other.grave] and is_free[row.grave] and is_free[other.grave]
+        if can_swap or other_at == at { expect row.first <= other_at + 1 <= row.last }
+      }
+
+      below = rows.get(at + 1) else continue
+      expect (row.next == "known") == earlier[row.grave][below.grave]
+      if row.next == "known" { continue }
+      if alike[row.grave][below.grave] { expect row.next == "open" }
+
+      percent = row.next.trim_suffix("%").to_int() else 0
+      if percent < 75 or count < 100 {
+        expect doubts.any(((first, last)) => first <= at + 1 and at + 2 <= last)
+      }
     }
   }
 }
