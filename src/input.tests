@@ -68,6 +68,12 @@ test "relations name graves from the finds" {
   }
 }
 
+test "a spreadsheet's empty row of relations is skipped, and still counts as a line" {
+  graves = read_finds("grave,style\nA,\nB,\n").graves
+  expect read_relations("earlier,later\n, \nA,B\n", graves)
+    == [Relation { earlier: 0, later: 1, line: 3 }]
+}
+
 test "damaged finds are read or refused, with no panic" (position: u8, new_byte: u8?) {
   var bytes = copy "grave,style,count\nA,\"pot\",12\r\nB,,\n".bytes
   at = Int(position) % bytes.size
