@@ -58,6 +58,16 @@ test "one resample doesn't make identical graves look firmly ordered" with scena
   })
 }
 
+test "another seed gives other resamples, and the same one repeats them" with scenarios {
+  with_tool(() => {
+    write_file("poor", "grave,style\nA,a\nB,a\nB,b\nC,b\nC,c\nD,c\n")
+    first = run_command("poor")
+    expect run_command("poor --seed 1") == first
+    second = run_command("poor --seed 2")
+    expect second.exit_code == 0 and second.stdout != first.stdout
+  })
+}
+
 test "a contradiction is reported, with exit code 1" with scenarios {
   stdout = """
     3 graves, 2 styles, 120 finds, 3 known relations

@@ -40,6 +40,20 @@ fn report_of(found: Survey, seed: Int = 1, count: Int = 20) -> Text {
   report.into_text() else panic("the report is text")
 }
 
+test "a report only says earliest first if relations say so" {
+  (relations, heading) = each(("", "Direction unknown"), ("A<C", "Earliest first. Known"))
+  expect report_of(samples.sketch("A:a B:ab C:b", relations)).lines()[3].starts_with(heading)
+  expect report_of(samples.sketch("A:a B:a C:a")).lines()[3].starts_with("In no order")
+  expect report_of(samples.sketch("A: B:", "A<B")).lines()[3]
+    == "Earliest first, by known relations alone."
+}
+
+test "a report of two sequences says that they aren't in order" {
+  warning = "their numbers say nothing about age"
+  expect report_of(samples.sketch("A:a B:a X:x Y:x")).contains(warning)
+  expect not report_of(samples.sketch("A:a B:a X:x")).contains(warning)
+}
+
 // A grave's line in a report. An unplaced grave has no sequence.
 type Line { grave: Int, sequence: Int? }
 

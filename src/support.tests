@@ -63,6 +63,14 @@ test "only the gap between twins is weak" {
   expect weigh(sketch("A:a B:ab C:ab D:b")).gaps.map(gap => gap.is_weak()) == [false, true, false]
 }
 
+// B and C differ by one find in a hundred.
+const near_twins = "A:a B:{"ab".repeat(50)} C:{"ab".repeat(50)}b D:b"
+
+test "each gap has its own percentage, which is weak between graves that all but tie" {
+  found = sketch("{near_twins} A:{"a".repeat(50)} D:{"b".repeat(50)}", helping: 1)
+  expect weigh(found).gaps is [:styles(100), :styles(kept), :styles(100)] and 35 <= kept <= 65
+}
+
 test "the gap between twins is open, however few the resamples" {
   found = sketch("A:a B:ab C:ab D:b", helping: 9)
   expect weigh(found, each(1, 2, 5, 200)).gaps[1] == :open
@@ -84,13 +92,24 @@ test "a relation settles the gap between twins, but not the direction" {
 }
 
 test "a relation between graves that all but tie barely supports a direction" {
-  found = sketch("A:a B:{"ab".repeat(50)} C:{"ab".repeat(50)}b D:b", each("B<C", "C<B"), helping: 1)
+  found = sketch(near_twins, each("B<C", "C<B"), helping: 1)
   expect weigh(found).direction is :backed(percent) and 35 <= percent <= 65
 }
 
 test "neighbors that nothing orders have an open gap" {
   expect weigh(sketch("A: B: C:", "A<B A<C")).gaps == [:known, :open]
   expect weigh(sketch("A:aab B:abb")).gaps == [:open]
+}
+
+test "styles don't order neighbors from different clusters" {
+  found = sketch("A:a B:ab C:b X:x Y:xy Z:y", "A<C A<X X<Z")
+  sequence = weigh(found)
+  is_first = sequence.entries.map(entry => entry.grave < 3)
+  for at, gap in sequence.gaps {
+    if is_first[at] != is_first[at + 1] { expect gap is :open | :known }
+  }
+
+  expect sequence.gaps.has(:open)
 }
 
 // One object of C's is all that ties A, B and C to D and E.
@@ -101,6 +120,10 @@ test "a link is thin if it hangs on one object, and not if it has two or a relat
   expect weigh(sketch("{halves} C:x", helping: 1)).thin == []
   expect weigh(sketch(halves, "C<D", helping: 1)).thin == []
   expect weigh(sketch("A:a B:ab C:bc D:c", helping: 1)).thin == [Span { first: 0, last: 3 }]
+}
+
+test "graves in no order have no link to be thin" {
+  expect weigh(sketch("A:a B:a C:a", helping: 1)).thin == []
 }
 
 test "another cluster's finds don't hide a thin link" {
@@ -115,10 +138,16 @@ test "an empty grave between the halves doesn't hide a thin link" {
 test "only relations give a direction" {
   expect weigh(sketch("A:a B:ab C:b")).direction == :unknown
   expect weigh(sketch("A:a B:ab C:b D:", "C<D")).direction == :unknown
-  expect weigh(sketch("A:a B:ab C:b", "C<A")).direction == :backed(100)
+  expect weigh(sketch("A:a B:ab C:b", each("A<C", "C<A"))).direction == :backed(100)
+  expect weigh(sketch("A:a B:ab C:b D:a", "C<D")).direction == :backed(100)
   expect weigh(sketch("A:a B:ab C:b", "A<C C<B")).direction == :by_relations
   expect weigh(sketch("A:a B:a C:a", "A<B")).direction == :by_relations
   expect weigh(sketch("A:a B:a C:a")).direction == :no_order
+}
+
+test "a larger cluster with no trend doesn't give the direction" {
+  expect weigh(sketch("A:a B:ab C:b W:x X:x Y:x Z:x", "C<W")).direction == :unknown
+  expect weigh(sketch("A:a B:ab C:b W:x X:x Y:x Z:x", "A<C C<W")).direction == :backed(100)
 }
 
 // Thirty graves, numbered by age, whose objects are drawn from twelve styles that rise and fade.
