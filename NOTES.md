@@ -38,6 +38,8 @@
   order them.
 - Whatever the resamples found, a range reaches across an `open` gap, and graves of one mix that are in
   no relation have each other's positions in their ranges.
+- Graves of one mix that are in relations trade places at random in each resample, so that a relation
+  between them doesn't turn their cluster.
 - Where the styles run against a relation, its graves meet halfway, and their ranges reach both ways.
 - A grave or a cluster that only relations tie in goes in the middle of the room that they leave it.
   Each resample puts it somewhere in that room at random.

@@ -70,9 +70,10 @@ pub fn sequence_of(
 
   proposed = proposal.propose(graves, group)
   order = group.without(proposed.order, is_left_out)
-  tried = trials.run(group.precedence, proposed, order, tail_of(resampling.count), resampling)
-
   mix_of = mixes.labels(graves, group.graves)
+  tail = tail_of(resampling.count)
+  tried = trials.run(group.precedence, proposed, mix_of, order, tail, resampling)
+
   weighed = gaps.weigh(group, proposed.clusters, mix_of, order, tried.tally)
   prove every relations: [Relation] {
     every at, gap in weighed {

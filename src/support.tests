@@ -91,6 +91,14 @@ test "a relation settles the gap between twins, but not the direction" {
   expect weigh(sketch(poor_twin, each("A<B", "B<A"), helping: 1)).direction == :unknown
 }
 
+test "nor does it settle the direction of a second cluster" {
+  lead = "K:k L:kl M:lm N:mn O:no P:o"
+  relations = "{each("A<B", "B<A")} K<P P<Z Z<A Z<B Z<C Z<D Z<E"
+  sequence = weigh(sketch("{poor_twin} {lead} Z:", relations, helping: 1), count: 500)
+  expect sequence.gaps[7..].count(gap => gap is :styles(_)) == 3
+  expect sequence.gaps[7..].all(gap => if gap is :styles(kept) { 35 <= kept <= 65 } else { true })
+}
+
 test "a relation between graves that all but tie barely supports a direction" {
   found = sketch(near_twins, each("B<C", "C<B"), helping: 1)
   expect weigh(found).direction is :backed(percent) and 35 <= percent <= 65

@@ -59,6 +59,9 @@ type Setup {
   proposed: read Proposal,
   bootstraps: List<Bootstrap>,
 
+  // For each cluster, the sets of its rows that have one mix and are all in relations.
+  twins: List<List<List<Size>>>,
+
   // For each of the group's graves, its proposed position, or `shown_count` if it's left out.
   places: List<u32>,
   shown_count: Size,
@@ -82,10 +85,12 @@ const most_trials_in_job = 16
 const pilot_trials = 8
 
 // `shown` is the proposed order, less any graves that are left out of the sequence. `tail` is
-// how many trials the tally's bounds are to leave out at each end.
+// how many trials the tally's bounds are to leave out at each end. `mix_of` labels each grave's
+// mix.
 pub fn run(
   precedence: Precedence,
   proposed: Proposal,
+  mix_of: [Size],
   shown: [Size],
   tail: Int,
   resampling: Resampling,
@@ -101,6 +106,7 @@ pub fn run(
     precedence,
     proposed,
     bootstraps,
+    twins: proposed.clusters.map(cluster => related_twins(cluster.members, mix_of, precedence)),
     places,
     shown_count: shown.size,
     from_middle,
@@ -156,7 +162,8 @@ fn Setup.run_one(self, edit scratch: Scratch, take rng: random.Rng) -> Trial {
   for at, cluster in @proposed.clusters {
     guide: read Guide? = if @tries_guides { cluster.guide } else { none }
     var chain = scratch.order(@bootstraps[at], guide, edit rng)
-    for edit grave in chain { grave = cluster.members[grave] }
+    members = with_twins_shuffled(cluster.members, @twins[at], edit rng)
+    for edit grave in chain { grave = members[grave] }
     chains.push(chain)
   }
 
@@ -175,6 +182,26 @@ fn Setup.run_one(self, edit scratch: Scratch, take rng: random.Rng) -> Trial {
 
   positions.truncate(@shown_count)
   Trial { positions, backs_direction: arranged.leanings is [:forward, ..] }
+}
+
+fn related_twins(members: [Size], mix_of: [Size], precedence: Precedence) -> List<List<Size>> {
+  rows = List
+    .filled_by(members.size, row => Size(row))
+    .filter(row => precedence.is_related[members[row]])
+  rows.group_by(row => mix_of[members[row]]).values().filter(twins => twins.size > 1)
+}
+
+// Resamples tend to put a poor grave on one side of a rich one with the same mix. Unless they trade
+// places at random, a relation between the two would seem to say which way their cluster runs.
+fn with_twins_shuffled(members: [Size], twins: [List<Size>], edit rng: random.Rng) -> List<Size> {
+  var shuffled = copy members
+  for rows in twins {
+    var graves = rows.map(row => members[row])
+    rng.shuffle(edit graves)
+    for at, row in rows { shuffled[row] = graves[at] }
+  }
+
+  shuffled
 }
 
 fn offsets(reference: [Size], group_size: Size) -> List<Int> {

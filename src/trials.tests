@@ -1,5 +1,6 @@
 import ./groups
 import ./input
+import ./mixes
 import ./proposal
 import ./samples
 import ./survey { Survey }
@@ -9,7 +10,9 @@ fn tallied(found: Survey, is_guided: Bool) -> (List<(Size, Size)>, List<Size>) {
   group = groups.split(found.graves, [])[0]
   var proposed = proposal.propose(found.graves, group)
   if not is_guided { proposed.clusters[0].guide = none }
-  outcome = run(group.precedence, proposed, proposed.order, 0, Resampling { count: 12, seed: 1 })
+  mix_of = mixes.labels(found.graves, group.graves)
+  outcome =
+    run(group.precedence, proposed, mix_of, proposed.order, 0, Resampling { count: 12, seed: 1 })
   (outcome.tally.bounds(), outcome.tally.kept)
 }
 

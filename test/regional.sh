@@ -46,7 +46,7 @@ $2 ~ /^KH-/ {
   percents += substr(parts[3], 1, 7)
 }
 END {
-  if (is_near(firsts, 7572096) && is_near(lasts, 8451520) && is_near(percents, 199912)) exit 0
+  if (is_near(firsts, 7573424) && is_near(lasts, 8450670) && is_near(percents, 199908)) exit 0
   print "the ranges or percentages have changed: " firsts, lasts, percents
   exit 1
 }' out
