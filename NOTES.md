@@ -9,6 +9,11 @@
   holds the middle 90% of the resamples. Two neighbors are barely supported if under 75% of the
   resamples keep their order, and so is a direction that under 75% agree with. With under 100
   resamples chance could reach that, so the whole sequence is listed, unless relations order all of it.
+- **Should the report say when the styles have no single main trend?** Take three graves with 50 finds
+  of a style each, and a fourth with 50 of all three. Any of the three could come last, and the ranges
+  are wide. But each resample is turned to agree with the proposal, so the last gap reads 82% and isn't
+  listed, which falls short of rule 5. A warning would need a figure for how closely the resamples have
+  to follow the proposal, and a strict one would also flag sound surveys in which many graves tie.
 - **Does each resample have to build its grave-by-grave matrix?** The spec says that the command
   builds one and then repeats, so today it does. Multiplying straight from the finds, with no matrix,
   is mathematically the same, and in a trial on 4,000 graves took half the time and 20 MB in place of

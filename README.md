@@ -37,7 +37,8 @@ The numbered columns are the sorted finds chart, and a key to its styles follows
 grave's plausible positions, which the bar draws. `next` is how often the grave stays before the next
 one when the finds are resampled: 50% is a toss-up, `known` means that relations order the two, and
 `open` that nothing does. Groups that nothing links get separate sequences, and the graves that can't
-be placed are listed last, each with the reason.
+be placed are listed last, each with the reason. With under 100 resamples the figures may be chance,
+and the report says so.
 
 Styles can't tell early from late. Unless a known relation does, the report says that the direction
 is unknown. The ranges always take the printed direction as given.
@@ -89,23 +90,38 @@ surveys of several kinds.
 
 ## What's proved, and what isn't
 
-**Proved**
-- The sort that gives a group its proposed order keeps each grave exactly once, and honors every relation
-  that it's given, whatever the styles say.
-- The step that assigns graves to groups never puts two together unless a chain of shared styles or
-  relations links them, and never separates the two graves of a relation that it's given.
-- The step that works out a range always includes the position that it's given as the proposed one.
+**Proved,** for any survey as it was read, of the result that the report is printed from
+(src/rules.stet):
+- Every grave is there exactly once, in a sequence or among the unplaced.
+- No sequence runs against a relation or a chain of them, apart from relations that run in a circle.
+- Two graves are in one sequence just if neither is on a circle, and a chain of shared styles or
+  uncontradicted relations links them. A grave is only unplaced if it's on a circle, or no other can
+  be placed with it.
+- A gap is only `known` if relations lead across it. Neighbors with identical finds never get a
+  percentage. A range has its grave's proposed position, and reaches across an `open` gap.
 
-The code that feeds those steps and prints their answers isn't proved.
+It's also proved that the step which orders each resample keeps every grave once, and honors every
+relation that it's given.
 
-**Checked on every run,** before anything is printed: every grave is in the result exactly once, and
-every relation between two placed graves has them in one sequence, the right way round.
+The proofs are about runs that finish. They don't rule out a panic, they take the claims of Stet's
+libraries as given, and they stop short of reading the files and printing the report.
+
+**Checked on every run,** before anything is printed:
+- The circles come from a library's search, which isn't proved. Its answer has to pass a check, and
+  it's proved that every relation on a circle is then in the result as a contradiction, and no other.
+  The rules above rely on this check. That the search passes it is only tested.
+- A second check, which the rules above don't rely on, looks again for a lost or repeated grave and a
+  broken relation.
 
 **Only tested**
-- Reading the files, finding contradictions, keeping unlinked groups apart in the report, and printing
-  it. Reports on generated surveys are read back and compared with a plain model.
-- The SIMD products, the axis, the resampling, the fitting to relations, the quicker sort that orders
-  the resamples, and the chart, each against a plain version. test/regional.sh compares a report on
-  4,000 graves with the plain search's.
-- The ranges and the other measures of support. In simulated surveys of 30 graves, 86% to 96% of the
-  ranges hold the grave's true position, with the low figure for the poorest graves.
+- Reading the files and printing the report, including the list of what's barely supported. Reports
+  on generated surveys are read back and compared with a plain model.
+- That the order follows the styles. The SIMD products, the axis, the resampling, the fitting to
+  relations, the tally and the chart are each compared with a plain version. test/regional.sh compares
+  a report on 4,000 graves with the plain search's.
+- The rest of what keeps a weak order from looking firm: the percentages, how wide a range is, the
+  direction, thin links, and graves whose finds are in proportion but not identical. In simulated
+  surveys of 30 graves, 86% to 96% of the ranges hold the grave's true position, with the low figure
+  for the poorest graves. NOTES.md has a kind of survey where a percentage still runs too high.
+- That the number of cores doesn't change a report (test/cores.sh), and that the seed and the order
+  of a file's rows don't change the sequences.
