@@ -36,6 +36,14 @@ test "plenty of finds pin each grave down" {
   expect ranges(sketch("A:a B:ab C:bc D:c")) == [(0, 0), (1, 1), (2, 2), (3, 3)]
 }
 
+test "a crowd of identical graves doesn't cast doubt on the others" {
+  crowd = List.filled_by(80, number => "A{number}:a").join(" ")
+  sequence = weigh(sketch("{crowd} B:ab C:bc D:c", "B<D"))
+  expect sequence.entries[80..].map(entry => (entry.first, entry.last))
+    == [(80, 80), (81, 81), (82, 82)]
+  expect sequence.direction == :backed(100)
+}
+
 test "graves with the same finds share a range, however few the resamples" {
   count = each(1, 2, 200)
   expect ranges(sketch("A:a B:ab C:ab D:b"), count) == [(0, 0), (1, 2), (1, 2), (3, 3)]
