@@ -44,6 +44,37 @@ test "a crowd of identical graves doesn't cast doubt on the others" {
   expect sequence.direction == :backed(100)
 }
 
+type Crowd = Int where 1 <= it <= 60
+
+// The graves of a period have plenty of its two styles, in just the same mix or nearly so.
+test "clear periods are told apart, however many graves each has" (
+  crowds: [Crowd?; 4],
+  is_exact: Bool,
+  seed: u32,
+) {
+  sizes = crowds[..].map(crowd => crowd else 1)
+  var rng = random.new(seed), rows = "grave,style,count\n"
+  for period, size in sizes {
+    for number in 0..size {
+      for style in period..=period + 1 {
+        count = if is_exact { 5000 } else { rng.between(4990, 5010) }
+        rows.add("{period}-{number},{style},{count}\n")
+      }
+    }
+  }
+
+  var found = input.read_finds(rows)
+  found.relations = input.read_relations("earlier,later\n1-0,2-0\n", found.graves)
+  sequence = weigh(found, count: 20)
+  expect sequence.direction == :backed(100)
+
+  // Graves are numbered by name, so a period's graves have the same numbers as its positions.
+  period_of = found.graves.map(grave => grave.name.bytes[0])
+  for entry in sequence.entries {
+    expect period_of[entry.first] == period_of[entry.grave] == period_of[entry.last]
+  }
+}
+
 test "graves with the same finds share a range, however few the resamples" {
   count = each(1, 2, 200)
   expect ranges(sketch("A:a B:ab C:ab D:b"), count) == [(0, 0), (1, 2), (1, 2), (3, 3)]
