@@ -12,8 +12,8 @@ import ./sparse { Sparse }
 import ./tridiagonal { Eigenpair, Tridiagonal, normalize }
 
 pub data Axis {
-  // The table's graves from one end to the other. Either end may be the earlier.
-  order: List<Size>,
+  // Where each of the table's graves lies along the axis. Either end may be the earlier.
+  scores: List<F64>,
   has_trend: Bool,  // If not, every grave has the same mix of styles, and the order is arbitrary.
 
   // What the search had found when it stopped: its orthonormal vectors, and the matrix in their
@@ -21,6 +21,9 @@ pub data Axis {
   basis: List<List<F64>>,
   reduced: Tridiagonal,
 }
+
+// The table's graves from one end to the other.
+pub fn Axis.order(self) -> List<Size> { ranking.by_score(@scores) }
 
 // The search's estimate of the axis that has `rank` stronger ones. The weaker it is, the rougher.
 pub fn Axis.estimate(self, rank: Size) -> Eigenpair {
@@ -73,8 +76,8 @@ fn search(table: Table, times: fn([F64]) -> List<F64>, edit rng: random.Rng) -> 
       if is_complete or remainder * found.vector[found.vector.size - 1] <= tolerance(found.value) {
         _ = basis.remove(0)
         vector = combination(basis, found.vector)
-        order = ranking.by_score(List.filled_by(size, grave => vector[grave] / richness[grave]))
-        return Axis { order, has_trend: found.value > least_trend, basis, reduced }
+        scores = List.filled_by(size, grave => vector[grave] / richness[grave])
+        return Axis { scores, has_trend: found.value > least_trend, basis, reduced }
       }
     }
 

@@ -21,7 +21,7 @@ test "a shuffled chain of graves is put back in order" {
   var ages = List.filled_by(size, age => age), rng = random.new(size)
   rng.shuffle(edit ages)
   found = axis_of(ages.map(age => List.filled_by(size + 1, style => Int(age <= style <= age + 1))))
-  found_ages = found.order.map(grave => ages[grave])
+  found_ages = found.order().map(grave => ages[grave])
   expect found.has_trend
   expect found_ages.is_sorted() or found_ages.reversed().is_sorted()
 }
@@ -55,6 +55,6 @@ test "the order is that of reciprocal averaging" {
   }
 
   scores = plain_scores(rows)
-  found = axis_of(rows).order.map(grave => scores[grave])
+  found = axis_of(rows).order().map(grave => scores[grave])
   expect found.is_sorted() or found.reversed().is_sorted()
 }

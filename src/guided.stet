@@ -10,7 +10,6 @@ import random
 import ./abundance { Table }
 import ./axis { Axis, add_scaled }
 import ./band { Band, Outline }
-import ./ranking
 import ./tridiagonal { normalize }
 import ./weights { Weights, block_size, squad_size }
 import ./wide { lanes, sums_of, zero_lanes }
@@ -41,7 +40,7 @@ pub fn Guide.of(recorded: Table, found: Axis) -> Guide? {
   if recorded.grave_count() < fewest_graves or not found.has_trend { return none }
 
   // Order within a block makes no difference to the band, so graves of a size share a squad.
-  var graves = copy found.order, weights = Weights()
+  var graves = found.order(), weights = Weights()
   for first in 0..graves.size by block_size {
     graves[first..min(first + block_size, graves.size)].sort_by(grave => recorded.row(grave).size)
   }
@@ -80,9 +79,9 @@ pub type Search {
 
 pub fn Search.new() -> Search { Search {} }
 
-// The order that `axis.main_axis` gives, apart from rounding, and with the same draws from `rng`.
+// The scores that `axis.main_axis` gives, apart from rounding, and with the same draws from `rng`.
 // If the guide turns out to be no help, it's none, and nothing is drawn.
-pub fn Search.order(edit self, table: Table, guide: Guide, edit rng: random.Rng) -> List<Size>? {
+pub fn Search.scores(edit self, table: Table, guide: Guide, edit rng: random.Rng) -> List<F64>? {
   require table.grave_count() == guide.graves.size
 
   @weights.refill(table, guide.graves)
@@ -104,7 +103,7 @@ pub fn Search.order(edit self, table: Table, guide: Guide, edit rng: random.Rng)
     for edit score in scores { score = -score }
   }
 
-  ranking.by_score(scores)
+  scores
 }
 
 // Only rounding orders graves that tie. Where that's more than one grave in this many, rounding in

@@ -1,5 +1,6 @@
 import ./bootstrap { Bootstrap }
 import ./groups
+import ./ranking
 import ./samples
 import ./similarity { Matrix }
 import ./survey { Survey }
@@ -28,18 +29,19 @@ fn expect_plain_orders(recorded: Table, seed: Int) -> Int {
     Bootstrap(recorded).resample(edit table, edit rng)
     var plain_rng = copy rng, unused_rng = copy rng
     plain = plain_axis(table, edit plain_rng)
-    var order = search.order(table, guide, edit rng) else {
+    found = search.scores(table, guide, edit rng) else {
       expect rng.next() == unused_rng.next()
       continue
     }
 
     helped += 1
+    var order = ranking.by_score(found)
     expect rng.next() == plain_rng.next()
-    expect order.sorted() == plain.order.sorted()
+    expect order.sorted() == plain.order().sorted()
 
     vector = plain.estimate(0).vector
     scores = table.grave_totals().map(total => total.sqrt())
-    rising = plain.order.map(grave => vector[grave] / scores[grave])
+    rising = plain.order().map(grave => vector[grave] / scores[grave])
 
     // Where the start is all but square to the axis, rounding decides which end comes first.
     is_toss_up = plain.reduced.eigenpair(0).vector[0] < 1e-5
@@ -99,7 +101,7 @@ test "a misleading guide is given up" {
   var search = Search(), rng = random.new(1)
   rng.shuffle(edit guide.style_scores)
   guide.most_products = 3
-  expect search.order(recorded, guide, edit rng) is none
+  expect search.scores(recorded, guide, edit rng) is none
 }
 
 test "a small cluster has no guide, nor does one with no trend" {

@@ -7,6 +7,7 @@ import ./chance { Chance }
 import ./guided { Guide, Search }
 import ./precedence { Precedence }
 import ./proposal { Proposal }
+import ./ranking
 import ./similarity { Matrix }
 import ./tally { Tally }
 import ./timeline
@@ -36,21 +37,21 @@ type Scratch {
   guide_record: Int = 0,
 }
 
-// The style order of a new resample of one cluster.
-fn Scratch.order(
+// The main axis of a new resample of one cluster.
+fn Scratch.scores(
   edit self,
   bootstrap: Bootstrap,
   guide: read Guide?,
   edit rng: random.Rng,
-) -> List<Size> {
+) -> List<F64> {
   bootstrap.resample(edit @table, edit rng)
   if guide is some(known) and not guided.has_many_ties(@table) {
-    found = @search.order(@table, known, edit rng)
+    found = @search.scores(@table, known, edit rng)
     @guide_record += if found is none { -1 } else { 1 }
-    if take found is some(order) { return order }
+    if take found is some(scores) { return scores }
   }
 
-  axis.main_axis(@table, edit @matrix, edit rng).order
+  axis.main_axis(@table, edit @matrix, edit rng).scores
 }
 
 // What all of a group's trials share.
@@ -65,9 +66,6 @@ type Setup {
   // For each of the group's graves, its proposed position, or `shown_count` if it's left out.
   places: List<u32>,
   shown_count: Size,
-
-  // For each grave of the first cluster, twice how far it is from the middle of its chain.
-  from_middle: List<Int>,
   tries_guides: Bool = true,
 }
 
@@ -98,10 +96,8 @@ pub fn run(
   var bootstraps = List<Bootstrap>()
   for cluster in proposed.clusters { bootstraps.push(Bootstrap(cluster.table)) }
 
-  size = proposed.order.size
-  var places = List.filled(size, u32(shown.size))
+  var places = List.filled(proposed.order.size, u32(shown.size))
   for position, member in shown { places[member] = u32(position) }
-  from_middle = if proposed.has_lead() { offsets(proposed.clusters[0].chain, size) } else { [] }
   var setup = Setup {
     precedence,
     proposed,
@@ -109,7 +105,6 @@ pub fn run(
     twins: proposed.clusters.map(cluster => related_twins(cluster.members, mix_of, precedence)),
     places,
     shown_count: shown.size,
-    from_middle,
   }
 
   var agenda = Agenda { outcome: Outcome { tally: Tally(shown.size, tail), backing: 0 } }
@@ -158,17 +153,18 @@ fn Setup.run(self, take job: Job, seed: Int) -> Finished {
 }
 
 fn Setup.run_one(self, edit scratch: Scratch, take rng: random.Rng) -> Trial {
+  has_lead = @proposed.has_lead()
   var chains = List<List<Size>>()
   for at, cluster in @proposed.clusters {
     guide: read Guide? = if @tries_guides { cluster.guide } else { none }
-    var chain = scratch.order(@bootstraps[at], guide, edit rng)
+    scores = scratch.scores(@bootstraps[at], guide, edit rng)
+    var chain = ranking.by_score(scores)
+    if has_lead and at == 0 and cluster.trend.correlation(scores) < 0.0 { chain.reverse() }
+
     members = with_twins_shuffled(cluster.members, @twins[at], edit rng)
     for edit grave in chain { grave = members[grave] }
     chains.push(chain)
   }
-
-  has_lead = @proposed.has_lead()
-  if has_lead and runs_against(chains[0], @from_middle) { chains[0].reverse() }
 
   var chance = Chance.drawn(rng)
   arranged = timeline.arrange(@precedence, chains, holds_first: has_lead, edit chance)
@@ -203,19 +199,3 @@ fn with_twins_shuffled(members: [Size], twins: [List<Size>], edit rng: random.Rn
 
   shuffled
 }
-
-fn offsets(reference: [Size], group_size: Size) -> List<Int> {
-  var from_middle = List.filled(group_size, 0)
-  for position, grave in reference { from_middle[grave] = 2 * position - (reference.size - 1) }
-  from_middle
-}
-
-// Whether a chain has a negative rank correlation with the one that `from_middle` was made from.
-fn runs_against(chain: [Size], from_middle: [Int]) -> Bool {
-  var covariance: i128 = 0
-  for position, grave in chain { covariance += position * from_middle[grave] }
-  covariance < 0
-}
-
-expect runs_against([4, 1, 2, 0], offsets([0, 1, 2, 4], 5))
-expect not runs_against([1, 0, 4, 2], offsets([0, 1, 2, 4], 5))

@@ -39,15 +39,15 @@ test "nor does one that's no help, as in a bare chain" {
 
 // Which trials a Scratch has run before depends on the cores and on timing. The clusters here are
 // of different sizes, and some have a guide.
-test "a resample's order doesn't depend on what its scratch was last used for" (seed: u32) {
+test "a resample's axis doesn't depend on what its scratch was last used for" (seed: u32) {
   var used = Scratch {}
   for (graves, styles, span) in [(200, 30, 8), (40, 9, 3), (110, 20, 6), (200, 25, 9), (12, 4, 2)] {
     found = samples.regional(graves, styles, span, 25, seed)
     cluster = proposal.propose(found.graves, groups.split(found.graves, [])[0]).clusters[0]
     bootstrap = Bootstrap(cluster.table)
     var fresh = Scratch {}, rng = random.new(seed), fresh_rng = random.new(seed)
-    expect used.order(bootstrap, cluster.guide, edit rng)
-      == fresh.order(bootstrap, cluster.guide, edit fresh_rng)
+    expect used.scores(bootstrap, cluster.guide, edit rng)
+      == fresh.scores(bootstrap, cluster.guide, edit fresh_rng)
     expect rng.next() == fresh_rng.next()
   }
 }
