@@ -186,6 +186,12 @@ test "the printed report shows no order as firmer than it is" (
   }
 }
 
+// Any of the first three could come last.
+test "a survey with no single trend is barely supported from end to end" {
+  report = report_of(samples.sketch("A:a B:b C:c D:abc"), count: 500)
+  expect printed_sequences(report)[0].doubts.has((1, 4))
+}
+
 test "the seed doesn't change the sequences" (sample: Sample, seed: Int) {
   found = sample.survey()
   expect grave_lines(report_of(found, seed)) == grave_lines(report_of(found))
