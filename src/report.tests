@@ -1,3 +1,4 @@
+import ./input
 import ./samples { Sample }
 import ./thin_links { Span }
 import ./trials { Resampling }
@@ -190,6 +191,41 @@ test "the printed report shows no order as firmer than it is" (
 test "a survey with no single trend is barely supported from end to end" {
   report = report_of(samples.sketch("A:a B:b C:c D:abc"), count: 500)
   expect printed_sequences(report)[0].doubts.has((1, 4))
+}
+
+type Branches = Int where 3 <= it <= 5
+type Steps = Int where 1 <= it <= 3
+type Objects = Int where 1 <= it <= 200
+
+// Equal branches lead away from G0, each with a grave for each pair of counts. Nothing can say
+// which two are the ends. With `is_second`, relations put them after a longer chain, and turn them.
+test "no branch is firmly ordered where any other could take its place" (
+  branches: Branches,
+  counts: [(Objects, Objects); 3],
+  length: Steps,
+  is_second: Bool,
+) {
+  var finds = "grave,style,count\n", relations = "earlier,later\n"
+  for branch in 1..=branches {
+    finds.add("G0,{branch}-0,{counts[0].1}\n")
+    for step, (inner, outer) in counts[..length] {
+      finds.add("G{branch}{step},{branch}-{step},{inner}\n")
+      finds.add("G{branch}{step},{branch}-{step + 1},{outer}\n")
+    }
+  }
+
+  if is_second {
+    for grave in 100..120 { finds.add("G{grave},{grave},50\nG{grave},{grave + 1},50\n") }
+    relations.add("G119,G0\nG0,G10\n")
+  }
+
+  var found = input.read_finds(finds)
+  found.relations = input.read_relations(relations, found.graves)
+  Printed { rows, doubts } = printed_sequences(report_of(found, count: 300))[0]
+  for at, row in rows[..rows.size - 1] {
+    if row.grave >= 100 or row.next == "known" { continue }
+    expect doubts.any(((first, last)) => first <= at + 1 and at + 2 <= last)
+  }
 }
 
 test "the seed doesn't change the sequences" (sample: Sample, seed: Int) {
