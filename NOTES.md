@@ -7,13 +7,9 @@
   sequence breaks any relation, and the program never guesses which one is the mistake.
 - **What counts as plausible, and as barely supported?** The spec gives no figures. Today a range
   holds the middle 90% of the resamples. Two neighbors are barely supported if under 75% of the
-  resamples keep their order, and so is a direction that under 75% agree with. With under 100
-  resamples chance could reach that, so the whole sequence is listed, unless relations order all of it.
-- **Should the report say when the styles have no single main trend?** Take three graves with 50 finds
-  of a style each, and a fourth with 50 of all three. Any of the three could come last, and the ranges
-  are wide. But each resample is turned to agree with the proposal, so the last gap reads 82% and isn't
-  listed, which falls short of rule 5. A warning would need a figure for how closely the resamples have
-  to follow the proposal, and a strict one would also flag sound surveys in which many graves tie.
+  resamples keep their order, and so is a direction or a main trend that under 75% agree with. With
+  under 100 resamples chance could reach that, so the whole sequence is listed, unless relations order
+  all of it.
 - **Does each resample have to build its grave-by-grave matrix?** The spec says that the command
   builds one and then repeats, so today it does. Multiplying straight from the finds, with no matrix,
   is mathematically the same, and in a trial on 4,000 graves took half the time and 20 MB in place of
@@ -52,5 +48,8 @@
   unknown if relations only order graves of that cluster that have the same mix.
 - A place where no more than one find is matched by style on the other side is listed as barely
   supported, even if every resample agrees.
+- A cluster whose styles have no single main trend is listed as barely supported from end to end,
+  whatever its percentages, unless relations order all of it. A resample agrees with the proposed trend
+  if that accounts for over half of its own axis, with each grave counted by its finds.
 - `--seed` and `--resamples` change the ranges and percentages, and never the proposed order. The order
   of a file's rows changes neither.

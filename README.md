@@ -38,7 +38,7 @@ grave's plausible positions, which the bar draws. `next` is how often the grave 
 one when the finds are resampled: 50% is a toss-up, `known` means that relations order the two, and
 `open` that nothing does. Groups that nothing links get separate sequences, and the graves that can't
 be placed are listed last, each with the reason. With under 100 resamples the figures may be chance,
-and the report says so.
+and the report says so. It also says if the resamples often find some other main trend.
 
 Styles can't tell early from late. Unless a known relation does, the report says that the direction
 is unknown. The ranges always take the printed direction as given.
@@ -122,6 +122,6 @@ libraries as given, and they stop short of reading the files and printing the re
 - The rest of what keeps a weak order from looking firm: the percentages, how wide a range is, the
   direction, thin links, and graves whose finds are in proportion but not identical. In simulated
   surveys of 30 graves, 86% to 96% of the ranges hold the grave's true position, with the low figure
-  for the poorest graves. NOTES.md has a kind of survey where a percentage still runs too high.
+  for the poorest graves.
 - That the number of cores doesn't change a report (test/cores.sh), and that the seed and the order
   of a file's rows don't change the sequences.

@@ -95,6 +95,10 @@ fn barely_supported(sequence: Sequence) -> List<(Text, Text)> {
     doubts.push((span(0, sequence.gaps.size), "the styles could run the other way"))
   }
 
+  for unsteady in sequence.unsteady {
+    doubts.push((span(unsteady.first, unsteady.last), "the styles have no single main trend"))
+  }
+
   var first = 0
   for run in sequence.gaps.chunks_by(gap => gap.is_weak()) {
     last = first + run.size

@@ -19,11 +19,13 @@ pub type Direction =
   | unknown          // The styles give an order, which may be upside down.
   | no_order         // The graves are linked, but nothing orders them.
 
-// `gaps[i]` lies between entries i and i + 1.
+// `gaps[i]` lies between entries i and i + 1. `unsteady` spans each cluster whose resamples often
+// find some other trend.
 pub data Sequence {
   entries: List<Entry>,
   gaps: List<Gap>,
   thin: List<Span>,
+  unsteady: List<Span> = [],
   direction: Direction,
   trial_count: Size,
 }
@@ -92,32 +94,38 @@ pub fn sequence_of(
     Entry { grave: group.graves[order[position]], first, last }
   })
 
-  thin = thin_spans(graves, group, proposed, order, weighed)
+  styled = styled_positions(proposed, order)
+  shown = order.map(member => graves[group.graves[member]])
   Sequence {
     entries,
     gaps: weighed,
-    thin,
+    thin: styled.flat_map(positions => thin_links.thin_spans(shown, weighed, positions)),
+    unsteady: unsteady_spans(styled, weighed, tried),
     direction: direction_of(group, proposed, mix_of, weighed, tried),
     trial_count: tried.tally.trial_count,
   }
 }
 
-fn thin_spans(
-  graves: [Grave],
-  group: Group,
-  proposed: Proposal,
-  order: [Size],
-  weighed: [Gap],
-) -> List<Span> {
-  var position_of: List<Size?> = List.filled(group.graves.size, none)
+// For each cluster, the positions in `order` of the graves that its styles rank, in rising order.
+fn styled_positions(proposed: Proposal, order: [Size]) -> List<List<Size>> {
+  var position_of: List<Size?> = List.filled(proposed.order.size, none)
   for position, member in order { position_of[member] = position }
 
-  sequence = order.map(member => graves[group.graves[member]])
+  proposed.clusters.map(cluster => {
+    if not cluster.has_trend { return List<Size>() }
+    cluster.members.filter_map(member => position_of[member]).sorted()
+  })
+}
+
+// A resample that finds another trend is still turned to agree with the proposal as best it can, so
+// such a cluster's percentages run too high.
+fn unsteady_spans(styled: [List<Size>], weighed: [Gap], tried: Outcome) -> List<Span> {
   var spans = List<Span>()
-  for cluster in proposed.clusters {
-    if not cluster.has_trend { continue }
-    positions = cluster.members.filter_map(member => position_of[member]).sorted()
-    spans.append(thin_links.thin_spans(sequence, weighed, positions))
+  for cluster, positions in styled {
+    [first, .., last] = positions else continue
+    is_steady = tried.following[cluster] * 100 / tried.tally.trial_count >= gaps.firm_percent
+    if is_steady or weighed[first..last].all(gap => gap is :known) { continue }
+    spans.push(Span { first, last })
   }
 
   spans

@@ -182,6 +182,16 @@ test "an empty grave between the halves doesn't hide a thin link" {
   expect weigh(sketch("{halves} Z:", "B<Z Z<E", helping: 1)).thin == [Span { first: 2, last: 4 }]
 }
 
+test "only a cluster with no single trend is unsteady, unless relations order all of it" {
+  star = "W:w X:x Y:y Z:wxy"
+  expect weigh(sketch(star)).unsteady == [Span { first: 0, last: 3 }]
+  expect weigh(sketch(star, "W<X X<Z Z<Y")).unsteady == []
+  expect weigh(sketch("A:a B:a C:a D:ab E:b")).unsteady == []
+  expect weigh(sketch("A:ab B:ab C:ab")).unsteady == []
+  expect weigh(sketch("A:a B:ab C:bc D:cd E:d {star}", "A<E E<W E<X E<Y E<Z")).unsteady
+    == [Span { first: 5, last: 8 }]
+}
+
 test "only relations give a direction" {
   expect weigh(sketch("A:a B:ab C:b")).direction == :unknown
   expect weigh(sketch("A:a B:ab C:b D:", "C<D")).direction == :unknown

@@ -31,6 +31,12 @@ pub fn Trend.correlation(self, scores: [F64]) -> F64 {
   math.dot(@factors, scores) / mean_and_deviation(scores, @shares).1
 }
 
+// Whether an axis with this correlation owes more to the trend than to all other trends together.
+// Where two trends are equally strong, that's a toss-up.
+pub fn is_followed(correlation: F64) -> Bool { correlation * correlation > 0.5 }
+
+expect is_followed(0.71) and is_followed(-0.71) and not is_followed(0.7)
+
 fn mean_and_deviation(scores: [F64], shares: [F64]) -> (F64, F64) {
   mean = math.dot(shares, scores)
   (mean, math.dot(shares, scores.map(score => (score - mean) * (score - mean))).sqrt())

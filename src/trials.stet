@@ -11,6 +11,7 @@ import ./ranking
 import ./similarity { Matrix }
 import ./tally { Tally }
 import ./timeline
+import ./trend
 import ./abundance { Table }
 
 pub type TrialCount = Int where it >= 1
@@ -19,13 +20,14 @@ pub type TrialCount = Int where it >= 1
 pub data Resampling { count: TrialCount, seed: Int, cores: Int where it >= 1 = 1 }
 
 // `backing` is how many of the trials have relations that favor the lead cluster's direction.
-pub data Outcome { tally: Tally, backing: Size }
+// `following` is, for each cluster, how many of them find the same trend as the proposal.
+pub data Outcome { tally: Tally, backing: Size, following: List<Size> }
 
 // `positions` says where each of the shown graves went, among those graves.
 //
 // The lead cluster runs the same way in every trial as in the proposal, or each range would cover
 // its own mirror image. `backs_direction` says whether the relations favored that way.
-type Trial { positions: List<u32>, backs_direction: Bool }
+type Trial { positions: List<u32>, backs_direction: Bool, follows: List<Bool> }
 
 // The memory that one trial leaves for the next.
 type Scratch {
@@ -107,7 +109,8 @@ pub fn run(
     shown_count: shown.size,
   }
 
-  var agenda = Agenda { outcome: Outcome { tally: Tally(shown.size, tail), backing: 0 } }
+  following: List<Size> = List.filled(proposed.clusters.size, 0)
+  var agenda = Agenda { outcome: Outcome { tally: Tally(shown.size, tail), backing: 0, following } }
   if proposed.clusters.any(cluster => cluster.guide is not none) {
     agenda = setup.run_until(min(pilot_trials, resampling.count), resampling, agenda)
     setup.tries_guides = agenda.spares.sum(scratch => scratch.guide_record) >= 0
@@ -138,6 +141,7 @@ fn Agenda.add(edit self, take finished: Finished) {
   for trial in finished.trials {
     @outcome.tally.add(trial.positions)
     @outcome.backing += Int(trial.backs_direction)
+    for cluster, follows in trial.follows { @outcome.following[cluster] += Int(follows) }
   }
 
   @spares.push(take finished.scratch)
@@ -154,13 +158,15 @@ fn Setup.run(self, take job: Job, seed: Int) -> Finished {
 
 fn Setup.run_one(self, edit scratch: Scratch, take rng: random.Rng) -> Trial {
   has_lead = @proposed.has_lead()
-  var chains = List<List<Size>>()
+  var chains = List<List<Size>>(), follows = List<Bool>()
   for at, cluster in @proposed.clusters {
     guide: read Guide? = if @tries_guides { cluster.guide } else { none }
     scores = scratch.scores(@bootstraps[at], guide, edit rng)
-    var chain = ranking.by_score(scores)
-    if has_lead and at == 0 and cluster.trend.correlation(scores) < 0.0 { chain.reverse() }
+    correlation = cluster.trend.correlation(scores)
+    follows.push(trend.is_followed(correlation))
 
+    var chain = ranking.by_score(scores)
+    if has_lead and at == 0 and correlation < 0.0 { chain.reverse() }
     members = with_twins_shuffled(cluster.members, @twins[at], edit rng)
     for edit grave in chain { grave = members[grave] }
     chains.push(chain)
@@ -177,7 +183,7 @@ fn Setup.run_one(self, edit scratch: Scratch, take rng: random.Rng) -> Trial {
   }
 
   positions.truncate(@shown_count)
-  Trial { positions, backs_direction: arranged.leanings is [:forward, ..] }
+  Trial { positions, backs_direction: arranged.leanings is [:forward, ..], follows }
 }
 
 fn related_twins(members: [Size], mix_of: [Size], precedence: Precedence) -> List<List<Size>> {
