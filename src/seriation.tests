@@ -27,6 +27,23 @@ test "a hoard of a unique style doesn't move its grave" {
   expect outline("{chain} E:zzzzzzzzzzzzzzzzzzzz") == "CAEBD"
 }
 
+// The names of P to T, in the order that they have in a sequence with a larger cluster.
+fn second_cluster(first: Str, relations: Str) -> Text {
+  names = outline("{first} P:p Q:pq R:qr S:rs T:s", relations)
+  names.chars.filter(name => name >= 'P').map(name => "{name}").join("")
+}
+
+const seven = "A:a B:ab C:bc D:cd E:de F:ef G:f"
+
+test "a second cluster keeps its order when relations turn it about one grave" {
+  expect second_cluster(seven, "A<G P<D D<T") == "PQRST"
+  expect second_cluster(seven, "A<G T<D D<P") == "TSRQP"
+}
+
+test "and when it lies between two graves whose styles run against a relation" {
+  expect second_cluster(seven, "A<G D<P P<T T<C") == "PQRST"
+}
+
 test "unlinked groups get sequences of their own" {
   expect outline("{chain} X:x Y:x Z:z W:") == "CAEBD XY W=no_finds Z=unshared"
 }
