@@ -1,5 +1,6 @@
 import random
 import ./plain_timeline
+import ./samples
 
 fn relations(size: Size, pairs: [(Size, Size)]) -> Precedence {
   Precedence(
@@ -70,6 +71,42 @@ test "each of a long series of clusters keeps its style order" {
   }
 
   expect typical(relations(400, pairs), chains).order == chains.flat_map(chain => chain)
+}
+
+fn has_no_circle(size: Size, steps: [(Size, Size)]) -> Bool {
+  leads = samples.closure(size, (a, b) => steps.any(step => step.0 == a and step.1 == b))
+  List.filled_by(size, grave => leads[grave][grave]).all(is_on_circle => not is_on_circle)
+}
+
+fn steps_along(order: [Size]) -> List<(Size, Size)> {
+  List.filled_by(max(order.size - 1, 0), at => (order[at], order[at + 1]))
+}
+
+fn keeps_order(order: [Size], chain: [Size]) -> Bool {
+  found = order.filter(grave => chain.has(grave))
+  found == chain or found.reversed() == chain
+}
+
+test "styles only give way where relations and the larger clusters leave no choice" (seed: u32) {
+  var rng = random.new(seed), graves = List.filled_by(16, grave => Size(grave))
+  rng.shuffle(edit graves)
+  chains: List<List<Size>> = [copy graves[..5], copy graves[5..10], copy graves[10..15]]
+  pairs = List.filled_by(each(2, 4, 8, 16), _ => {
+    later = rng.between(1, 15)
+    (Size(rng.below(later)), Size(later))
+  })
+
+  precedence = relations(16, pairs)
+  var chance = if each(false, true) { Chance.drawn(rng) } else { Chance.typical }
+  order = arrange(precedence, chains, holds_first: false, edit chance).order
+  for at, chain in chains {
+    expect keeps_order(order, chain.filter(grave => not precedence.is_related[grave]))
+
+    fixed = pairs + steps_along(order.filter(grave => graves[..5 * at].has(grave)))
+    if [copy chain, chain.reversed()].any(way => has_no_circle(16, fixed + steps_along(way))) {
+      expect keeps_order(order, chain)
+    }
+  }
 }
 
 type Few = Int where 0 <= it <= 4
