@@ -42,6 +42,8 @@
 - Graves of one mix that are in relations trade places at random in each resample, so that a relation
   between them doesn't turn their cluster.
 - Where the styles run against a relation, its graves meet halfway, and their ranges reach both ways.
+- Clusters are fitted to the relations one at a time, largest first. One keeps its styles' order, one
+  way round or the other, whenever the relations and the clusters before it allow that.
 - A grave or a cluster that only relations tie in goes in the middle of the room that they leave it.
   Each resample puts it somewhere in that room at random.
 - A sequence's stated direction is that of its largest cluster that styles give an order to. It's

@@ -1,4 +1,4 @@
-// The timeline as it was before it was tuned, for timeline.tests to compare it with.
+// The timeline with none of its tuning, for timeline.tests to compare it with.
 import ./chance { Chance }
 import ./precedence { Precedence }
 import ./timeline { Arrangement, Leaning }
@@ -16,8 +16,12 @@ pub fn arrange(
   }
 
   times = timeline.complete(precedence, edit chance)
+  Arrangement { order: in_order(times, precedence, edit chance), leanings }
+}
+
+fn in_order(times: [Int], precedence: Precedence, edit chance: Chance) -> List<Size> {
   delays = times.map(_ => if edit chance is :drawn(rng) { u16.wrap(rng.next()) } else { 0 })
-  Arrangement { order: precedence.sorted(times, delays), leanings }
+  precedence.sorted(times, delays)
 }
 
 const end_of_time = 1 << 50
@@ -64,6 +68,13 @@ fn Timeline.add_chain(
   is_held: Bool,
   edit chance: Chance,
 ) -> Leaning {
+  placed = @times.filter_map(time => time)
+  if Set.of(placed).size < placed.size {
+    for position, grave in in_order(@times.map(time => time else -1), precedence, edit chance) {
+      if @times[grave] is not none { @times[grave] = position }
+    }
+  }
+
   @spread(1.0 / 3.0, edit chance)
   span = rising(edit chance, 2)
   layout = Layout {
@@ -107,9 +118,17 @@ fn fit(chain: [Size], layout: Layout, windows: Windows, precedence: Precedence) 
 fn wanted_times(chain: [Size], fractions: [F64], windows: Windows) -> List<Int> {
   var opens = chain.map(grave => windows.opens[grave])
   var closes = chain.map(grave => windows.closes[grave])
-  for at in 1..chain.size { opens[at] = max(opens[at], opens[at - 1]) }
-  for at in reverse 1..chain.size { closes[at - 1] = min(closes[at - 1], closes[at]) }
-  List.filled_by(chain.size, at => between(opens[at], closes[at], fractions[at]))
+  for at, grave in chain {
+    for later_at in at..chain.size {
+      if windows.opens[grave] < windows.closes[chain[later_at]] { continue }
+      opens[at] = 0
+      closes[later_at] = end_of_time
+    }
+  }
+
+  List.filled_by(chain.size, at => {
+    between(opens[..at + 1].max() else 0, closes[at..].min() else end_of_time, fractions[at])
+  })
 }
 
 fn Timeline.complete(edit self, precedence: Precedence, edit chance: Chance) -> List<Int> {

@@ -28,13 +28,18 @@ pub fn arrange(
   }
 
   times = timeline.complete(precedence, edit chance)
+  Arrangement { order: in_order(times, precedence, edit chance), leanings }
+}
+
+// Relations decide between graves whose times tie, and then chance does.
+fn in_order(times: [Int], precedence: Precedence, edit chance: Chance) -> List<Size> {
+  claim precedence.is_honored_by(result)
+
   delays = chance.delays(times.size)
-  order = match chance {
+  match chance {
     :typical => precedence.sorted(times, delays)
     :drawn(_) => precedence.sorted_quickly(times, delays)
   }
-
-  Arrangement { order, leanings }
 }
 
 const end_of_time = 1 << 50
@@ -64,17 +69,37 @@ fn between(from: Int, to: Int, fraction: F64) -> Int {
   from + ((F64(to - from) * fraction).to_int() else panic("a fraction is from 0 to 1"))
 }
 
-// Spreads the times out, keeping their order and ties, so that the gaps between them never run out.
-// `margin` is the part of the timeline that's left empty at each end.
-fn Timeline.spread(edit self, margin: F64, edit chance: Chance) {
-  if @placed_count == 0 { return }
+// A placed grave's time, and its number.
+type Placed = (Int, Size)
 
-  var placed = List<(Int, Size)>()
+fn Timeline.earliest_first(self) -> List<Placed> {
+  var placed = List<Placed>()
+  if @placed_count == 0 { return placed }
+
   for grave, time in @times {
     if time != unplaced { placed.push((time, grave)) }
   }
 
   placed.sort_by_int(entry => entry.0)
+  placed
+}
+
+// The same, but with no two at one time, so that a cluster can go between graves that have met.
+fn Timeline.untied(self, precedence: Precedence, edit chance: Chance) -> List<Placed> {
+  var placed = @earliest_first()
+  if every at in 1..placed.size { placed[at - 1].0 < placed[at].0 } { return placed }
+
+  placed.clear()
+  for position, grave in in_order(@times, precedence, edit chance) {
+    if @times[grave] != unplaced { placed.push((position, grave)) }
+  }
+
+  placed
+}
+
+// Spreads the placed graves out, keeping their order and ties, so that the gaps between them never
+// run out. `margin` is the part of the timeline that's left empty at each end.
+fn Timeline.spread(edit self, placed: [Placed], margin: F64, edit chance: Chance) {
   fractions = chance.rising(placed.size)
   var new_time = 0
   for at, (time, grave) in placed {
@@ -98,7 +123,8 @@ fn Timeline.add_chain(
   edit chance: Chance,
 ) -> Leaning {
   // A cluster may be wholly before or after the others, or overlap any part of them.
-  @spread(1.0 / 3.0, edit chance)
+  placed = @untied(precedence, edit chance)
+  @spread(placed, 1.0 / 3.0, edit chance)
   span = chance.rising(2)
   layout = Layout {
     fractions: chance.rising(chain.size).map(part => span[0] + part * (span[1] - span[0])),
@@ -167,17 +193,34 @@ fn fit(
 }
 
 // To keep the chain in order, a grave's window opens no sooner than those before it in the chain,
-// and closes no later than those after it.
+// and closes no later than those after it. A bound that would leave the chain no room is left out
+// here, so that `fit` moves just its own grave.
 fn wanted_times(chain: [Size], fractions: [F64], windows: Windows, is_first: Bool) -> List<Int> {
   if is_first {
     return fractions.map(fraction => between(0, end_of_time, fraction))
   }
 
-  var opens = chain.map(grave => windows.opens[grave])
-  var closes = chain.map(grave => windows.closes[grave])
-  for at in 1..chain.size { opens[at] = max(opens[at], opens[at - 1]) }
-  for at in reverse 1..chain.size { closes[at - 1] = min(closes[at - 1], closes[at]) }
-  List.filled_by(chain.size, at => between(opens[at], closes[at], fractions[at]))
+  var own = Windows {
+    opens: chain.map(grave => windows.opens[grave]),
+    closes: chain.map(grave => windows.closes[grave]),
+  }
+
+  strict = in_series(own)
+  for at in 0..chain.size {
+    if own.opens[at] >= strict.closes[at] { own.opens[at] = 0 }
+    if own.closes[at] <= strict.opens[at] { own.closes[at] = end_of_time }
+  }
+
+  kept = in_series(own)
+  List.filled_by(chain.size, at => between(kept.opens[at], kept.closes[at], fractions[at]))
+}
+
+// Narrows each window by those before and after it.
+fn in_series(windows: Windows) -> Windows {
+  var opens = copy windows.opens, closes = copy windows.closes
+  for at in 1..opens.size { opens[at] = max(opens[at], opens[at - 1]) }
+  for at in reverse 1..closes.size { closes[at - 1] = min(closes[at - 1], closes[at]) }
+  Windows { opens, closes }
 }
 
 // Places the graves that only relations say anything about, and returns every grave's time.
@@ -188,7 +231,7 @@ fn Timeline.complete(edit self, precedence: Precedence, edit chance: Chance) -> 
     return @times
   }
 
-  @spread(0.0, edit chance)
+  @spread(@earliest_first(), 0.0, edit chance)
   closes = windows_of(@times, precedence).closes
 
   // A grave leaves room for the longest run of unplaced graves that has to follow it.
