@@ -85,6 +85,13 @@ test "but not where a relation orders them" {
   expect ranges(sketch("A:a B:a C:a", "A<B B<C"), each(1, 200)) == [(0, 0), (1, 1), (2, 2)]
 }
 
+test "a relation to an empty grave doesn't pin a rich grave among its poor twins" {
+  poor = List.filled_by(9, number => "A{number}:ab").join(" ")
+  found = sketch("{poor} R:{"ab".repeat(40)} Z:", "R<Z", helping: 1)
+  rich = weigh(found).entries.first_where(entry => found.graves[entry.grave].name == "R")
+  expect rich?.first == 0
+}
+
 test "styles can't order two graves" {
   expect ranges(sketch("A:aab B:abb"), each(1, 2, 200)) == [(0, 1), (0, 1)]
 }
