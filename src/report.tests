@@ -166,12 +166,16 @@ test "the printed report shows no order as firmer than it is" (
   count = each(1, 100)
   for Printed { rows, doubts } in printed_sequences(report_of(found, seed, count)) {
     for at, row in rows {
-      // A range has no position that relations rule out, and has each of an identical grave's.
+      // A range has no position that relations rule out. It has each free twin's, if the grave
+      // could move there with no relation broken.
       expect row.first > rows.count(other => earlier[other.grave][row.grave])
       expect row.last <= rows.size - rows.count(other => earlier[row.grave][other.grave])
       for other_at, other in rows {
-        can_swap = alike[row.grave][other.grave] and is_free[row.grave] and is_free[other.grave]
-        if can_swap or other_at == at { expect row.first <= other_at + 1 <= row.last }
+        passed = rows[min(at, other_at)..max(at, other_at) + 1].map(on_way => on_way.grave)
+        is_clear =
+          passed.all(grave => not earlier[grave][row.grave] and not earlier[row.grave][grave])
+        can_move = alike[row.grave][other.grave] and is_free[other.grave] and is_clear
+        if can_move or other_at == at { expect row.first <= other_at + 1 <= row.last }
       }
 
       below = rows.get(at + 1) else continue
