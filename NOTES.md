@@ -37,8 +37,8 @@
   as a sequence that's marked as being in no order.
 - Neighbors with the same mix of shared styles are `open`, however rich each is, unless relations
   order them.
-- Whatever the resamples found, a range reaches across an `open` gap, and graves of one mix that are in
-  no relation have each other's positions in their ranges.
+- Whatever the resamples found, a range reaches across an `open` gap. As far as its grave's relations
+  allow, it also reaches every grave of the same mix that's in no relation.
 - Graves of one mix that are in relations trade places at random in each resample, so that a relation
   between them doesn't turn their cluster.
 - Where the styles run against a relation, its graves meet halfway, and their ranges reach both ways.

@@ -79,6 +79,26 @@ pub fn Precedence.lowered(self, take times: List<Int>) -> List<Int> {
   times
 }
 
+// The positions that a grave could move to without passing one that it's known to precede or
+// follow.
+pub data Room { first: Int, last: Int }
+
+// The room of each grave of `order`, which honors the relations and may leave graves out.
+pub fn Precedence.rooms(self, order: [Size]) -> List<Room> {
+  var latest = List.filled(@earlier.size, -1)
+  var earliest: List<Int> = List.filled(@earlier.size, order.size)
+  for position, grave in order { (latest[grave], earliest[grave]) = (position, position) }
+  (latest, earliest) = (@raised(latest), @lowered(earliest))
+
+  var rooms = List.filled(@earlier.size, Room { first: 0, last: order.size - 1 })
+  for (other, grave) in @pairs {
+    rooms[grave].first = max(rooms[grave].first, latest[other] + 1)
+    rooms[other].last = min(rooms[other].last, earliest[grave] - 1)
+  }
+
+  order.map(grave => rooms[grave])
+}
+
 // Whether `order` has every grave exactly once, and after all that are known to be earlier.
 pub spec fn Precedence.is_honored_by(self, order: [Size]) -> Bool {
   ranking.has_each_once(order, @earlier.size) and every i in 0..order.size {

@@ -166,7 +166,8 @@ fn orders_two_mixes(precedence: Precedence, mix_of: [Size], members: [Size]) -> 
 fn tail_of(trial_count: Int) -> Int { Int(i128(trial_count) * tail_percent / 100) }
 
 // For each grave of `order`, the positions that it could take as well as its own, whatever the
-// trials found. It can cross an open gap, and graves of one mix that are in no relation can swap.
+// trials found. It can cross an open gap. And as far as its relations allow, it can go wherever a
+// grave of its mix is that has none.
 fn free_spans(precedence: Precedence, mix_of: [Size], order: [Size], weighed: [Gap]) -> List<Span> {
   require weighed.size == order.size - 1
   claim result.size == order.size and every at, span in result { span.first <= at <= span.last }
@@ -181,12 +182,15 @@ fn free_spans(precedence: Precedence, mix_of: [Size], order: [Size], weighed: [G
     lasts[mix_of[member]] = at
   }
 
+  rooms = precedence.rooms(order)
   List.filled_by(order.size, at => {
     first = if at > 0 and weighed[at - 1] is :open { at - 1 } else { at }
     last = if at < weighed.size and weighed[at] is :open { at + 1 } else { at }
-    if precedence.is_related[order[at]] { return Span { first, last } }
-    mix = mix_of[order[at]]
-    Span { first: min(first, firsts[mix]), last: max(last, lasts[mix]) }
+    (mix, room) = (mix_of[order[at]], rooms[at])
+    Span {
+      first: min(first, max(firsts[mix], room.first)),
+      last: max(last, min(lasts[mix], room.last)),
+    }
   })
 }
 
