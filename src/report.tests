@@ -49,6 +49,16 @@ test "a report only says earliest first if relations say so" {
     == "Earliest first, by known relations alone."
 }
 
+test "nor does it if all that they order is unplaced" {
+  (finds, relations) = each(
+    ("A:a B:a D:", "A<D D<D"),
+    ("A: B: D:", "A<D B<D D<D"),
+    ("A:a B:ab C:ab D:b", "A<D A<A D<D"),
+  )
+
+  expect report_of(samples.sketch(finds, relations)).contains("2 graves\nIn no order")
+}
+
 test "a report of two sequences says that they aren't in order" {
   warning = "their numbers say nothing about age"
   expect report_of(samples.sketch("A:a B:a X:x Y:x")).contains(warning)
