@@ -122,8 +122,8 @@ test "the printed report keeps the rules" (sample: Sample, is_consistent: Bool) 
 // A row of a printed sequence. Positions count from 1, and the last row's `next` is of no use.
 type Row { grave: Int, first: Int, last: Int, next: Text }
 
-// A printed sequence, and the spans that are listed as barely supported.
-type Printed { rows: List<Row> = [], doubts: List<(Int, Int)> = [] }
+// A printed sequence, with its line on direction and the spans that are listed as barely supported.
+type Printed { heading: Text, rows: List<Row> = [], doubts: List<(Int, Int)> = [] }
 
 fn read_span(word: Str) -> (Int, Int) {
   ends = word.split('-').map(end => end.to_int() else panic("a span has numbers"))
@@ -132,9 +132,10 @@ fn read_span(word: Str) -> (Int, Int) {
 
 fn printed_sequences(report: Str) -> List<Printed> {
   var sequences = List<Printed>(), is_in_doubts = false
-  for line in report.lines() {
+  lines = report.lines()
+  for at, line in lines {
     words = line.words().list()
-    if line.starts_with("Sequence") { sequences.push(Printed {}) }
+    if line.starts_with("Sequence") { sequences.push(Printed { heading: lines[at + 1] }) }
     if is_in_doubts and line != "" {
       sequences[sequences.size - 1].doubts.push(read_span(words[0]))
     }
@@ -174,7 +175,7 @@ test "the printed report shows no order as firmer than it is" (
   )
 
   count = each(1, 100)
-  for Printed { rows, doubts } in printed_sequences(report_of(found, seed, count)) {
+  for Printed { rows, doubts, .. } in printed_sequences(report_of(found, seed, count)) {
     for at, row in rows {
       // A range has no position that relations rule out. It has each free twin's, if the grave
       // could move there with no relation broken.
@@ -197,6 +198,36 @@ test "the printed report shows no order as firmer than it is" (
       if percent < 75 or count < 100 {
         expect doubts.any(((first, last)) => first <= at + 1 and at + 2 <= last)
       }
+    }
+  }
+}
+
+test "a heading says just what orders the graves below it" (
+  sample: Sample,
+  relation_count: Few,
+  disputed: [samples.GraveNumber; 3],
+) {
+  finds = sample.finds.map(((grave, style, _)) => (grave, samples.StyleNumber(style % 4), u32(1)))
+  relations =
+    sample.relations.first_items(relation_count) + disputed[..].map(grave => (grave, grave))
+  found = Sample { finds, relations }.survey()
+  sound = samples.uncontradicted(found)
+  earlier = samples.closure(9, (a, b) => samples.says_earlier(sound, a, b))
+  linked = samples.closure(9, (a, b) => samples.share_style(found.graves[a], found.graves[b]))
+  for Printed { heading, rows, .. } in printed_sequences(report_of(found, count: 1)) {
+    pairs = rows.flat_map(a => rows.map(b => (a.grave, b.grave)))
+    by_relations = pairs.any(((a, b)) => earlier[a][b])
+    by_styles = pairs.any(((a, b)) => {
+      linked[a][b]
+        and linked[a].count(is_linked => is_linked) >= 3
+        and not samples.have_same_mix(found.graves, found.graves[a], found.graves[b])
+    })
+
+    expect heading.starts_with("In no order") == not (by_relations or by_styles)
+    if heading.contains("relations alone") {
+      expect by_relations and not rows.any(row => row.next.ends_with("%"))
+    } else if not heading.starts_with("In no order") {
+      expect by_styles
     }
   }
 }
@@ -235,7 +266,7 @@ test "no branch is firmly ordered where any other could take its place" (
 
   var found = input.read_finds(finds)
   found.relations = input.read_relations(relations, found.graves)
-  Printed { rows, doubts } = printed_sequences(report_of(found, count: 300))[0]
+  Printed { rows, doubts, .. } = printed_sequences(report_of(found, count: 300))[0]
   for at, row in rows[..rows.size - 1] {
     if row.grave >= 100 or row.next == "known" { continue }
     expect doubts.any(((first, last)) => first <= at + 1 and at + 2 <= last)
