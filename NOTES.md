@@ -48,6 +48,8 @@
   Each resample puts it somewhere in that room at random.
 - A sequence's stated direction is that of its largest cluster that styles give an order to. It's
   unknown if relations only order graves of that cluster that have the same mix.
+- A sequence is marked as being in no order if nothing ranks any two of its own graves, whatever is
+  known of the unplaced ones that link them.
 - A place where no more than one find is matched by style on the other side is listed as barely
   supported, even if every resample agrees.
 - A cluster whose styles have no single main trend is listed as barely supported from end to end,

@@ -71,7 +71,7 @@ fn direction_text(direction: Direction) -> Text {
     :backed(percent) =>
       "Earliest first. Known relations favor this direction in {percent}% of resamples."
     :unknown => "Direction unknown: no known relation says which end of the styles is earlier."
-    :no_order => "In no order: these graves share styles, but their finds can't rank them."
+    :no_order => "In no order: these graves are linked, but no finds or relations rank them."
   }
 }
 

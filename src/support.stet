@@ -101,7 +101,7 @@ pub fn sequence_of(
     gaps: weighed,
     thin: styled.flat_map(positions => thin_links.thin_spans(shown, weighed, positions)),
     unsteady: unsteady_spans(styled, weighed, tried),
-    direction: direction_of(group, proposed, mix_of, weighed, tried),
+    direction: direction_of(group, proposed, mix_of, order, weighed, tried),
     trial_count: tried.tally.trial_count,
   }
 }
@@ -131,20 +131,27 @@ fn unsteady_spans(styled: [List<Size>], weighed: [Gap], tried: Outcome) -> List<
   spans
 }
 
+// It speaks only of the graves in `order`, since a reader sees no others.
 fn direction_of(
   group: Group,
   proposed: Proposal,
   mix_of: [Size],
+  order: [Size],
   weighed: [Gap],
   tried: Outcome,
 ) -> Direction {
   if weighed.all(gap => gap is :known) { return :by_relations }
-  if not proposed.has_lead() {
-    has_relations = group.precedence.earlier.any(others => others.size > 0)
+
+  shows_trend = styled_positions(proposed, order).map(positions => {
+    positions.any(at => mix_of[order[at]] != mix_of[order[positions[0]]])
+  })
+
+  if not shows_trend.has(true) {
+    has_relations = group.precedence.rooms(order).any(room => room.first > 0)
     return if has_relations { :by_relations } else { :no_order }
   }
 
-  if not proposed.is_directed { return :unknown }
+  if not shows_trend[0] or not proposed.is_directed { return :unknown }
   if not orders_two_mixes(group.precedence, mix_of, proposed.clusters[0].members) {
     return :unknown
   }
