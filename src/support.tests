@@ -209,6 +209,13 @@ test "only relations give a direction" {
   expect weigh(sketch("A:a B:a C:a")).direction == :no_order
 }
 
+// The relations only change how the graves are numbered, which here puts the search's start at
+// right angles to the axis.
+test "a trend is found however the graves are numbered" {
+  found = sketch("A:c B:a C:ac D:acc E:c", each("", "E<A C<A"), helping: 1)
+  expect proposal.propose(found.graves, groups.split(found.graves, found.relations)[0]).has_lead()
+}
+
 test "a larger cluster with no trend doesn't give the direction" {
   expect weigh(sketch("A:a B:ab C:b W:x X:x Y:x Z:x", "C<W")).direction == :unknown
   expect weigh(sketch("A:a B:ab C:b W:x X:x Y:x Z:x", "A<C C<W")).direction == :backed(100)
