@@ -30,6 +30,22 @@ test "graves with the same mix of styles have no trend" (seed: u32) {
   expect not axis_of([[1], [1]], seed).has_trend
   expect not axis_of([[1, 2], [2, 4], [300, 600]], seed).has_trend
   expect not axis_of(List.filled_by(40, grave => [grave + 1]), seed).has_trend
+
+  var rng = random.new(seed)
+  rows: List<List<Int>> = List.filled_by(each(2, 3, 40), grave => [grave + 1, 3 * grave + 3])
+  expect not recorded_axis(table_of(rows), edit rng).has_trend
+  expect not recorded_axis(table_of(rows.map(_ => [1, 3])), edit rng).has_trend
+}
+
+type Graves = Int where 3 <= it <= 60
+type Tilt = Int where 10 <= it <= 1000
+
+// One style gains on the other from the first grave to the last. The fainter that is, the likelier
+// that a start shows nothing of it.
+test "a trend is found whatever the search starts from" (size: Graves, tilt: Tilt, seed: u32) {
+  var rng = random.new(seed)
+  rows: List<List<Int>> = List.filled_by(size, grave => [1000, 1000 + tilt * grave, 1000])
+  expect recorded_axis(table_of(rows), edit rng).has_trend
 }
 
 // Reciprocal averaging, the textbook route to the same scores, which has no similarity matrix.
