@@ -39,29 +39,42 @@ pub fn main_axis(table: Table, edit matrix: Matrix, edit rng: random.Rng) -> Axi
   require table.grave_count() >= 2
 
   matrix.rebuild(table)
-  search(table, vector => matrix.times(vector), edit rng)
+  search(table, random_scores(table, edit rng), vector => matrix.times(vector))
 }
 
-// What `main_axis` gives for a table of recorded finds, but quicker if it's large.
+// What `main_axis` gives for a table of recorded finds, but quicker if it's large, and sure not to
+// miss a trend.
 pub fn recorded_axis(table: Table, edit rng: random.Rng) -> Axis {
   require table.grave_count() >= 2
 
   if not sparse.suits(table) {
     var matrix = Matrix()
-    return main_axis(table, edit matrix, edit rng)
+    matrix.rebuild(table)
+    return careful_search(table, vector => matrix.times(vector), edit rng)
   }
 
   built = Sparse.of(table)
-  search(table, vector => built.times(vector), edit rng)
+  careful_search(table, vector => built.times(vector), edit rng)
 }
 
-fn search(table: Table, times: fn([F64]) -> List<F64>, edit rng: random.Rng) -> Axis {
+// A random start may happen to have almost nothing of the axis in it, and the search then stops at
+// once. So if it finds no trend, another starts from the graves' mixes.
+fn careful_search(table: Table, times: fn([F64]) -> List<F64>, edit rng: random.Rng) -> Axis {
+  first = search(table, random_scores(table, edit rng), times)
+  if first.has_trend { return first }
+
+  second = search(table, scores_by_mix(table, edit rng), times)
+  if second.has_trend { second } else { first }
+}
+
+// `start` has a score for each grave, and they can't all be the same.
+fn search(table: Table, start: [F64], times: fn([F64]) -> List<F64>) -> Axis {
   size = table.grave_count()
   var richness = table.grave_totals().map(total => total.sqrt())
   _ = normalize(edit richness)
 
   var basis: List<List<F64>> = [richness], reduced = Tridiagonal {}
-  var next = random_start(richness, edit rng)
+  var next = List.filled_by(size, grave => richness[grave] * start[grave])
   _ = orthonormalize(edit next, basis)
 
   loop {
@@ -87,11 +100,19 @@ fn search(table: Table, times: fn([F64]) -> List<F64>, edit rng: random.Rng) -> 
 }
 
 // Where the finds give no order, the start decides it, and it always decides which end comes first.
-// Scaling by richness makes every grave's score equally random, whether it's rich or poor.
-fn random_start(richness: [F64], edit rng: random.Rng) -> List<F64> {
-  var start = List<F64>()
-  for x in richness { start.push(x * (rng.float() - 0.5)) }
-  start
+fn random_scores(table: Table, edit rng: random.Rng) -> List<F64> {
+  List.filled_by(table.grave_count(), _ => rng.float() - 0.5)
+}
+
+// Gives each style a random score, and each grave the average of its finds. A trace of chance keeps
+// graves of one mix apart.
+fn scores_by_mix(table: Table, edit rng: random.Rng) -> List<F64> {
+  style_scores = List.filled_by(table.style_count, _ => rng.float())
+  totals = table.grave_totals()
+  List.filled_by(totals.size, grave => {
+    sum = table.row(grave).sum(cell => cell.amount * style_scores[cell.style])
+    sum / totals[grave] + 1e-10 * rng.float()
+  })
 }
 
 // A test for convergence costs more than a small product does.
