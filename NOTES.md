@@ -52,8 +52,8 @@
   known of the unplaced ones that link them.
 - A place where no more than one find is matched by style on the other side is listed as barely
   supported, even if every resample agrees.
-- A cluster whose styles have no single main trend is listed as barely supported from end to end,
-  whatever its percentages, unless relations order all of it. A resample agrees with the proposed trend
-  if that accounts for over half of its own axis, with each grave counted by its finds.
+- A cluster whose resamples often find a different main trend is listed as barely supported from end
+  to end, whatever its percentages, unless relations order all of it. A resample finds the proposed
+  trend if that accounts for over half of its own axis, with each grave counted by its finds.
 - `--seed` and `--resamples` change the ranges and percentages, and never the proposed order. The order
   of a file's rows changes neither.

@@ -96,7 +96,9 @@ fn barely_supported(sequence: Sequence) -> List<(Text, Text)> {
   }
 
   for unsteady in sequence.unsteady {
-    doubts.push((span(unsteady.first, unsteady.last), "the styles have no single main trend"))
+    doubts.push(
+      (span(unsteady.first, unsteady.last), "resamples often find a different main trend")
+    )
   }
 
   var first = 0

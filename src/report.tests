@@ -235,7 +235,7 @@ test "a heading says just what orders the graves below it" (
 // Any of the first three could come last.
 test "a survey with no single trend is barely supported from end to end" {
   report = report_of(samples.sketch("A:a B:b C:c D:abc"), count: 500)
-  expect printed_sequences(report)[0].doubts.has((1, 4))
+  expect report.contains("  1-4  resamples often find a different main trend\n")
 }
 
 type Branches = Int where 3 <= it <= 5
