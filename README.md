@@ -43,6 +43,16 @@ and the report says so. It also says if the resamples often find some other main
 Styles can't tell early from late. Unless a known relation does, the report says that the direction
 is unknown. The ranges always take the printed direction as given.
 
+A percentage says how steady an order is, and isn't the chance that it's true. With few finds, take
+the figures loosely. These are from 100 simulated surveys of 30 graves for each row:
+
+| Finds in a grave | Ranges that hold the true position | Gaps of 75% or more that are the right way round |
+|-|-|-|
+| 1 to 3 | 78% | 69% |
+| 1 to 5 | 87% | 73% |
+| 1 to 10 | 92% | 78% |
+| 1 to 40 | 98% | 91% |
+
 ## Input
 
     seriate FINDS [RELATIONS] [--resamples 500] [--seed 1]
@@ -84,9 +94,12 @@ On four cores, with 500 resamples:
 | 10,000 graves, 300 styles | 2 s | 100 MB |
 | A bare chain of 1,000 graves, where each style is in just two | 1 min | 50 MB |
 
-Where the plain search runs, 4,000 graves take 10 to 20 s and 150 MB. src/main.counts guides the
-optimizer and is worth about 3%. After a large change, take it again with `stet build --profile`, on
-surveys of several kinds.
+Where the plain search runs, as it does if graves have only one to six finds, 4,000 graves take 10 to
+20 s and 150 MB, and 10,000 take 3 minutes. Time also grows with the square of the number of clusters
+that relations join into one sequence: 800 take 4 s.
+
+src/main.counts guides the optimizer and is worth about 3%. After a large change, take it again with
+`stet build --profile`, on surveys of several kinds.
 
 ## What's proved, and what isn't
 
@@ -120,8 +133,8 @@ libraries as given, and they stop short of reading the files and printing the re
   relations, the tally and the chart are each compared with a plain version. test/regional.sh compares
   a report on 4,000 graves with the plain search's.
 - The rest of what keeps a weak order from looking firm: the percentages, how wide a range is, the
-  direction, thin links, and graves whose finds are in proportion but not identical. In simulated
-  surveys of 30 graves, 86% to 96% of the ranges hold the grave's true position, with the low figure
-  for the poorest graves.
+  direction, thin links, an unsteady trend, and graves whose finds are in proportion but not identical.
+  The proofs would also allow a report that doubts everything, so it's only tested that a clear order
+  is shown as firm.
 - That the number of cores doesn't change a report (test/cores.sh), and that the seed and the order
   of a file's rows don't change the sequences.
