@@ -113,3 +113,10 @@ test "bad input is refused with its file and line" with scenarios {
     expect run_command("finds relations") == refusal("relations: line 2: a grave's name is missing")
   })
 }
+
+test "a mistyped number of resamples is refused" with scenarios {
+  with_tool(() => {
+    expect run_command("finds --resamples 9000000000000000000")
+      == refusal("--resamples must be 1 to 100000 (see --help)")
+  })
+}
