@@ -120,3 +120,22 @@ test "a mistyped number of resamples is refused" with scenarios {
       == refusal("--resamples must be 1 to 100000 (see --help)")
   })
 }
+
+// The options are read first, so a count that's accepted gets as far as the missing file.
+test "only 1 to 100000 resamples are accepted" (drawn: i128) with scenarios {
+  count = each(drawn, drawn % 200_000, 0, 1, 100_000, 100_001, i128(1) << 63)
+  with_tool(() => {
+    expect run_command("absent --resamples={count}")
+      == if 1 <= count <= 100_000 {
+        refusal("absent: no such file or folder")
+      } else {
+        refusal("--resamples must be 1 to 100000 (see --help)")
+      }
+  })
+}
+
+test "the help gives the limit on resamples" with scenarios {
+  with_tool(() => {
+    expect run_command("--help").stdout.contains("(1 to 100000)")
+  })
+}
