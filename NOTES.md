@@ -25,8 +25,6 @@
   builds one and then repeats, so today it does. Multiplying straight from the finds, with no matrix,
   is mathematically the same, and in a trial on 4,000 graves took half the time and 20 MB in place of
   29 MB. It should help most where the plain search runs, which takes minutes on 10,000 poor graves.
-- **Should `--resamples` have a limit?** Today it has none, so a mistyped 500000000 takes gigabytes, and
-  a larger number ends with exit code 102, out of memory.
 
 ## Rules that must always hold
 1. Every grave appears exactly once, either in a sequence or among the unplaced.

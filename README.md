@@ -57,7 +57,8 @@ the figures loosely. These are from 100 simulated surveys of 30 graves for each 
 
     seriate FINDS [RELATIONS] [--resamples 500] [--seed 1]
 
-Both files are UTF-8 CSV with a header, separated by commas, semicolons or tabs.
+`--resamples` takes 1 to 100000. Both files are UTF-8 CSV with a header, separated by commas,
+semicolons or tabs.
 
 - FINDS has the columns `grave`, `style` and `count`. With only the first two, each row is one
   object. List an empty grave with no style, as in `KH-06,,`.

@@ -54,8 +54,14 @@ fn exit_with(code: u8, message: Str) -> u8 {
   io.report(code, "seriate: {system.unquoted_line(message)}")
 }
 
+// By itself, cli wouldn't give the limit for a number of resamples that's too large for an Int.
+fn refuse_options(e: cli.Error) -> u8 {
+  if e.reason is not :invalid or "{e.name}" != "--resamples" { return cli.report(e) }
+  cli.report(cli.invalid("seriate", "--resamples must be 1 to {trials.most_trials}"))
+}
+
 fn main() -> u8 {
-  options = cli.read<Options>("seriate") catch e { return cli.report(e) }
+  options = cli.read<Options>("seriate") catch e { return refuse_options(e) }
   found = read_survey(options) catch e { return exit_with(2, e.message) }
   resampling = trials.Resampling {
     count: options.resamples,

@@ -102,7 +102,7 @@ test "a name can't send control codes to the terminal" with scenarios {
 test "bad input is refused with its file and line" with scenarios {
   with_tool(() => {
     expect run_command("finds --resamples 0")
-      == refusal("--resamples must be at least 1 (see --help)")
+      == refusal("--resamples must be 1 to 100000 (see --help)")
     expect run_command("absent") == refusal("absent: no such file or folder")
 
     write_file("short", "grave,style,count\nA,bit,1\nB,bit\n")

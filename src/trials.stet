@@ -14,7 +14,9 @@ import ./timeline
 import ./trend
 import ./abundance { Table }
 
-pub type TrialCount = Int where it >= 1
+pub const most_trials = 100_000
+
+pub type TrialCount = Int where 1 <= it <= most_trials
 
 // `cores` is how many trials may be under way at once, which has no effect on the outcome.
 pub data Resampling { count: TrialCount, seed: Int, cores: Int where it >= 1 = 1 }

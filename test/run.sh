@@ -22,9 +22,14 @@ printf 'grave,style\nA,pot\nB,pot\n' > in
 expect_exit 0 "$PROGRAM" in
 expect_text out 'Sequence 1: 2 graves'
 
-# More resamples than there's room to tally are a lack of memory, and not a panic.
-expect_exit 102 "$PROGRAM" in --resamples 92337203685477580
-expect_exit 102 "$PROGRAM" in --resamples 9223372036854775807
+# The most resamples that are allowed get a report, and any more get none.
+expect_exit 0 "$PROGRAM" in --resamples 100000
+expect_text out 'Sequence 1: 2 graves'
+for count in 100001 92337203685477580 9223372036854775807; do
+  expect_exit 2 "$PROGRAM" in --resamples "$count"
+  expect_text err '--resamples must be 1 to 100000'
+  [ ! -s out ]
+done
 
 expect_exit 2 "$PROGRAM" missing
 expect_text err 'no such file or folder'
