@@ -1,30 +1,11 @@
 # Notes
 
 ## Open questions
-- **Should a contradiction stop the whole run?** The spec says both that relations are always
-  honored and that contradictory ones are reported. Today the graves on a circle of relations are
-  left unplaced, the circle is reported, the rest are ordered, and the exit code is 1. So no printed
-  sequence breaks any relation, and the program never guesses which one is the mistake.
-- **What counts as plausible, and as barely supported?** The spec gives no figures. Today a range
-  holds the middle 90% of the resamples. Two neighbors are barely supported if under 75% of the
-  resamples keep their order, and so is a direction or a main trend that under 75% agree with. With
-  under 100 resamples chance could reach that, so the whole sequence is listed, unless relations order
-  all of it. With a handful of finds to a grave, about a quarter of the gaps that pass are still the
-  wrong way round (README.md has figures). A higher bar would list more of those, and more sound ones.
 - **Should a small offshoot be set aside?** Take twelve graves in a clear order, and two more with a
   style of their own, tied on by two finds to graves a third of the way along. The strongest trend is
   then from those two to the rest, so the twelve are folded about that point, and some wrong neighbors
   read 92% to 100%. Today the report follows the strongest trend, as README.md says. The other way is to
   make a weakly tied group a cluster of its own, which needs a figure for how weak.
-- **Should clusters be fitted together, and not largest first?** Today a smaller cluster never turns or
-  moves a larger one. So if its styles and relations together say which way the larger runs, the
-  direction is still given as unknown, and the smaller is bent to fit. Its graves' ranges can also be
-  narrower than the relations require, since a resample keeps the larger to a third of the timeline.
-  Fitting them together would be slower, and let a few finds turn a large cluster.
-- **Does each resample have to build its grave-by-grave matrix?** The spec says that the command
-  builds one and then repeats, so today it does. Multiplying straight from the finds, with no matrix,
-  is mathematically the same, and in a trial on 4,000 graves took half the time and 20 MB in place of
-  29 MB. It should help most where the plain search runs, which takes minutes on 10,000 poor graves.
 
 ## Rules that must always hold
 1. Every grave appears exactly once, either in a sequence or among the unplaced.
@@ -39,10 +20,15 @@
 - Rows for the same grave and style add up. A count of 0 records the grave, and no find.
 - A style with a blank count is refused, and so is a finds file with extra columns but no `count`.
 - A relation that names a grave which isn't in the finds is refused, as a likely typing mistake.
+- The graves on a circle of relations are left unplaced, the rest are ordered, and the exit code is 1.
+  The program never guesses which relation is the mistake.
 - A grave that's said to be earlier than itself is a contradiction.
 - The relations on a circle link nothing. Its graves' finds and other relations still link and order
   the rest.
 - A sequence has at least two graves.
+- A range holds the middle 90% of the resamples. Two neighbors are barely supported if under 75% of the
+  resamples keep their order, and so is a direction or a main trend that under 75% agree with. With
+  under 100 resamples the whole sequence is listed, unless relations order all of it.
 - A style that only one grave has is charted, but has no effect on the order.
 - Styles don't order two graves by themselves, or graves that all have the same mix. They're printed
   as a sequence that's marked as being in no order.

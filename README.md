@@ -72,8 +72,14 @@ unplaced and orders the rest. It's 2 for bad input or options, and 3 if output w
 The similarity matrix is that of correspondence analysis (src/similarity.stet). Repeated SIMD products
 extract its main axis (src/axis.stet), which is then fitted to the known relations
 (src/timeline.stet). Each resample gives every object a random weight, adds to each grave one object
-from a similar grave (src/bootstrap.stet), and does it all again. The axis is the strongest trend in
-the finds, and it's for the reader to judge whether that's age, or perhaps rank or region.
+from a similar grave (src/bootstrap.stet), and does it all again, with a matrix of its own. The axis is
+the strongest trend in the finds, and it's for the reader to judge whether that's age, or perhaps rank
+or region.
+
+Graves that shared styles link are a *cluster*. Where relations join several clusters, they're fitted
+largest first, so a smaller one can't turn or move a larger one. Even if its styles and relations
+together say which way the larger runs, the direction is given as unknown, and the smaller is bent to
+fit. The smaller one's ranges can also be too narrow.
 
 Large surveys take two short cuts.
 - The recorded finds' matrix is stored without its zeros (src/sparse.stet). That gives exactly the
