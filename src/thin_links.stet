@@ -26,7 +26,7 @@ pub fn thin_spans(sequence: [Grave], weighed: [Gap], positions: [Size]) -> List<
 }
 
 // After each grave, how many finds so far can be paired with a later one of the same style.
-fn ties_across(graves: [Grave]) -> List<Int> {
+pub fn ties_across(graves: [Grave]) -> List<Int> {
   var sides = Map<Size, (Int, Int)>(), ties = List<Int>(), total = 0
   for grave in graves {
     for find in grave.finds { sides.get_or_insert(find.style, (0, 0)).1 += find.count }
