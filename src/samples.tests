@@ -24,15 +24,20 @@ pub fn Sample.survey(self) -> Survey {
 // In `finds`, "A:xxy B:" gives grave A two helpings of style x and one of y, and leaves B empty. In
 // `relations`, "A<B" says that A is earlier than B.
 pub fn sketch(finds: Str, relations: Str = "", helping: Int = 50) -> Survey {
-  var finds_file = "grave,style,count\n", relations_file = "earlier,later\n"
+  var finds_file = "grave,style,count\n"
   for word in finds.words() {
     (grave, some(styles)) = word.cut(':') else panic("a grave's name ends with a colon")
     finds_file.add("{grave},,\n")
     for style in styles.chars { finds_file.add("{grave},{style},{helping}\n") }
   }
 
-  for word in relations.words() { relations_file.add("{word.replace("<", ",")}\n") }
-  read_survey(finds_file, relations_file)
+  read_survey(finds_file, relations_file(relations))
+}
+
+fn relations_file(relations: Str) -> Text {
+  var file = "earlier,later\n"
+  for word in relations.words() { file.add("{word.replace("<", ",")}\n") }
+  file
 }
 
 fn read_survey(finds: Str, relations: Str) -> Survey {
@@ -97,4 +102,30 @@ pub fn regional(graves: Int, styles: Int, span: Int, most_finds: Int, seed: Int)
   }
 
   input.read_finds(rows)
+}
+
+// The header and rows of a clear order. Grave k has 5, 10, 15, 10 and 5 helpings of the styles from
+// sk on.
+fn clear_rows(grave_count: Int, helping: Int = 1) -> Text {
+  var rows = "grave,style,count\n"
+  for grave in 1..=grave_count {
+    for step, count in [5, 10, 15, 10, 5] {
+      rows.add("G{grave.zero_pad(2)},s{grave + step},{count * helping}\n")
+    }
+  }
+
+  rows
+}
+
+// A clear order with more graves beside it. "X:x=40,s6=1 E:" gives X those finds, and E none.
+pub fn clear_with(grave_count: Int, others: Str, relations: Str = "", helping: Int = 1) -> Survey {
+  var rows = clear_rows(grave_count, helping)
+  for word in others.words() {
+    (grave, some(finds)) = word.cut(':') else panic("a grave's name ends with a colon")
+    for find in finds.split(',') {
+      rows.add("{grave},{if find == "" { "," } else { find.replace("=", ",") }}\n")
+    }
+  }
+
+  read_survey(rows, relations_file(relations))
 }
