@@ -65,6 +65,12 @@ pub fn Group.without(self, order: [Size], is_left_out: [Bool]) -> List<Size> {
   kept
 }
 
+// The clusters that some of the group's graves form without the others' finds, largest first.
+pub fn Group.clusters_among(self, graves: [Grave], members: [Size]) -> List<List<Size>> {
+  labels = linked_labels(members.map(member => graves[@graves[member]]), [])
+  clusters_of(labels).map(cluster => cluster.map(at => members[at]))
+}
+
 // A chain in a group's precedence is a chain of the survey's relations.
 pub proof fn chains_are_real(group: Group, relations: [Relation], a: Size, b: Size) {
   require group.has_relations(relations), a < group.graves.size, b < group.graves.size
@@ -107,17 +113,21 @@ pub fn split(graves: [Grave], sound: [Relation]) -> List<Group> {
   lists = largest_first(grouped(order, group_of))
   prove every grave in 0..graves.size { lists.sum(list => list.count_of(grave)) == 1 }
   groups = lists.map(members => {
-    positions = List.filled_by(members.size, position => Size(position))
-    clusters = grouped(positions, members.map(grave => cluster_of[grave]))
     Group {
       graves: members,
       precedence: precedence_among(members, earlier),
-      clusters: largest_first(clusters.filter(cluster => cluster.size > 1)),
+      clusters: clusters_of(members.map(grave => cluster_of[grave])),
     }
   })
 
   prove groups.map(group => group.graves) == lists
   groups
+}
+
+// The positions of each label that comes more than once, largest first.
+fn clusters_of(labels: [Size]) -> List<List<Size>> {
+  positions = List.filled_by(labels.size, position => Size(position))
+  largest_first(grouped(positions, labels).filter(cluster => cluster.size > 1))
 }
 
 // The numbers of each label together, in the order that they had.

@@ -5,18 +5,23 @@ import ./axis
 import ./chance { Chance }
 import ./groups { Group }
 import ./guided { Guide }
+import ./offshoots
+import ./precedence { Precedence }
+import ./splice { Splice }
 import ./survey { Grave }
 import ./timeline
 import ./trend { Trend }
 
 // `members` gives the grave of each row of the table, and `chain` has them in style order, which
-// is the way that `trend` runs. A large cluster has a `guide` for its resamples.
+// is the way that `trend` runs. `is_directed` says whether relations chose that way. A large
+// cluster has a `guide` for its resamples.
 pub data Cluster {
   members: List<Size>,
   table: Table,
   chain: List<Size>,
   trend: Trend,
   has_trend: Bool,
+  is_directed: Bool = false,
   guide: Guide?,
 }
 
@@ -25,24 +30,84 @@ fn Cluster.reverse(edit self) {
   @trend.reverse()
 }
 
-// The first cluster *leads* if it has a trend. Its chain then runs the same way as `order`, and
-// `is_directed` says whether the relations chose that way.
-pub data Proposal { order: List<Size>, clusters: List<Cluster>, is_directed: Bool }
+pub data Offshoot { members: List<Size>, tie: Int }
+
+// The first cluster *leads* if it has a trend, and its chain then runs the same way as `order`.
+// `offshoot_of` says which of the offshoots each of the group's graves is in. No cluster has graves
+// both in and out of one.
+pub data Proposal {
+  order: List<Size>,
+  clusters: List<Cluster>,
+  offshoots: List<Offshoot>,
+  offshoot_of: List<Size?>,
+}
 
 pub fn Proposal.has_lead(self) -> Bool { @clusters.first()?.has_trend else false }
 
 pub fn propose(graves: [Grave], group: Group) -> Proposal {
   claim group.precedence.is_honored_by(result.order)
 
-  var clusters = group.clusters.map(members => order_cluster(graves, group, members))
-  clusters.sort_by(cluster => not cluster.has_trend)
+  var aside = List<Offshoot>()
+  var clusters = without_offshoots(graves, group, edit aside)
+  var offshoot_of: List<Size?> = List.filled(group.graves.size, none)
+  for number, offshoot in aside {
+    for member in offshoot.members { offshoot_of[member] = number }
+  }
 
+  order = fit(group.precedence, [], edit clusters)
+  if aside.is_empty() {
+    return Proposal { order, clusters, offshoots: aside, offshoot_of }
+  }
+
+  // An offshoot hangs on a rest that includes those found after it, so they go back first.
+  var spliced = Splice(group, offshoot_of, order)
+  for number, offshoot in reverse aside {
+    var own = group.clusters_among(graves, offshoot.members)
+      .map(members => order_cluster(graves, group, members))
+    fitted = fit(group.precedence, [copy spliced.placed], edit own)
+    spliced.add(graves, fitted.filter(member => offshoot_of[member] == number))
+    clusters.append(own)
+  }
+
+  clusters.sort_by(cluster => not cluster.has_trend)
+  Proposal { order: spliced.finish(), clusters, offshoots: aside, offshoot_of }
+}
+
+// The clusters that are left once every offshoot has been put `aside`. What's left of one cluster
+// may be several, if only an offshoot's finds linked them.
+fn without_offshoots(graves: [Grave], group: Group, edit aside: List<Offshoot>) -> List<Cluster> {
+  var clusters = List<Cluster>(), waiting = copy group.clusters
+  while waiting.pop() is some(members) {
+    cluster = order_cluster(graves, group, members)
+    chain = cluster.chain
+    if offshoots.find(chain.map(member => graves[group.graves[member]])) is some(side) {
+      aside.push(Offshoot { members: chain[side.first..side.end].sorted(), tie: side.tie })
+      rest = chain[..side.first] + chain[side.end..]
+      waiting.append(group.clusters_among(graves, rest.sorted()))
+    } else {
+      clusters.push(cluster)
+    }
+  }
+
+  clusters
+}
+
+// Orders the whole group. The `settled` chains stand as they are, and the clusters are sorted and
+// turned as they're fitted around them.
+fn fit(precedence: Precedence, settled: [List<Size>], edit clusters: List<Cluster>) -> List<Size> {
+  claim precedence.is_honored_by(result)
+
+  clusters.sort_by(cluster => (not cluster.has_trend, -cluster.members.size, cluster.members[0]))
   var chance = Chance.typical
-  chains = clusters.map(cluster => cluster.chain)
-  arranged = timeline.arrange(group.precedence, chains, holds_first: false, edit chance)
-  leaning = arranged.leanings.first() else :neither
-  if leaning is :backward { clusters[0].reverse() }
-  Proposal { order: arranged.order, clusters, is_directed: leaning is not :neither }
+  chains = settled + clusters.map(cluster => cluster.chain)
+  arranged = timeline.arrange(precedence, chains, holds_first: settled.size > 0, edit chance)
+  for at, edit cluster in clusters {
+    leaning = arranged.leanings[settled.size + at]
+    cluster.is_directed = leaning is not :neither
+    if leaning is :backward { cluster.reverse() }
+  }
+
+  arranged.order
 }
 
 fn order_cluster(graves: [Grave], group: Group, members: [Size]) -> Cluster {

@@ -11,16 +11,19 @@ fn orders(found: Survey) -> List<List<Text>> {
 }
 
 // The order of twelve clear graves and these others, with G01 written as 01.
-fn outline(others: Str, relations: Str = "") -> Text {
-  orders(clear_with(12, others, relations))[0].join(" ").replace("G", "")
+fn outline(others: Str, relations: Str = "", helping: Int = 40) -> Text {
+  orders(clear_with(12, others, relations, helping))[0].join(" ").replace("G", "")
 }
 
 const twelve = "01 02 03 04 05 06 07 08 09 10 11 12"
 const early_pair = "X:x=40,s6=1 Y:x=40,s7=1"
 
-test "two odd graves don't fold a clear sequence" { expect outline(early_pair) == "X Y {twelve}" }
+test "two odd graves don't fold a clear sequence" {
+  expect outline(early_pair, helping: 1) == "X Y {twelve}"
+}
 
 // Two or three foreign graves have a style of their own, and one to three heirlooms between them.
+// The rule only covers those that have fewer finds than the rest.
 test "a few heirlooms leave a clear order whole, with their graves at the nearer end" (seed: u32) {
   var rng = random.new(seed)
   size = rng.between(12, 20)
@@ -32,7 +35,7 @@ test "a few heirlooms leave a clear order whole, with their graves at the nearer
     styles.add(style)
   }
 
-  found = clear_with(size, others.join(" "))
+  found = clear_with(size, others.join(" "), helping: rng.between(6, 40))
   shared = styles.map(style => "s{style}")
   lean = List.filled_by(size, at => {
     finds = found.graves[at].finds.filter(find => shared.has(found.styles[find.style]))
@@ -42,4 +45,59 @@ test "a few heirlooms leave a clear order whole, with their graves at the nearer
   order = orders(found)[0]
   rest = if lean.sum() < 0 { order[foreign.size..] } else { order[..size] }
   expect rest == found.graves[..size].map(grave => grave.name)
+}
+
+const late_pair = "X:x=40,s10=1 Y:x=40,s11=1"
+
+test "an offshoot goes to the nearer end, or to the bottom if neither is" {
+  expect outline(late_pair) == "{twelve} X Y"
+  expect outline("X:x=40,s8=1 Y:x=40,s9=1") == "{twelve} X Y"
+  expect outline("X:x=40,s8=1 Y:x=40") == "X Y {twelve}"
+  expect outline(early_pair, "G12<G01") == "12 11 10 09 08 07 06 05 04 03 02 01 X Y"
+}
+
+test "it stays in one block, as near to its end as relations allow" {
+  expect outline(early_pair, "G03<Y") == "01 02 03 X Y 04 05 06 07 08 09 10 11 12"
+  expect outline(late_pair, "X<G10 Y<X") == "01 02 03 04 05 06 07 08 09 Y X 10 11 12"
+}
+
+test "where they allow no block, each of its graves goes as near as it can" {
+  expect outline(late_pair, "Y<G03 G08<X") == "01 02 Y 03 04 05 06 07 08 09 10 11 12 X"
+}
+
+test "relations that run through it still order the others" {
+  expect outline(early_pair, "G12<X X<G01") == "12 11 10 09 08 07 06 05 04 03 02 X Y 01"
+}
+
+test "a grave that only it ties in goes along with it, and doesn't part it" {
+  expect outline("{late_pair} E:", "X<E") == "{twelve} X Y E"
+  expect outline("{late_pair} E:", "G03<X X<E") == "{twelve} X Y E"
+  expect outline("{early_pair} E:", "E<Y") == "E X Y {twelve}"
+  expect outline("{late_pair} E:", "X<E E<Y") == "{twelve} X E Y"
+}
+
+test "it has an order of its own, which relations can turn" {
+  three = "X:x=200,s6=1 Y:y=200 Z:x=200,y=200"
+  expect outline(three) == "X Z Y {twelve}"
+  expect outline(three, "Y<X") == "Y Z X {twelve}"
+}
+
+test "the rest are searched again, and one offshoot doesn't part another" {
+  expect outline("{early_pair} V:v=400,s6=1 W:v=400") == "V W X Y {twelve}"
+  expect outline("{late_pair} V:v=400,s11=1 W:v=400", "V<Y") == "{twelve} V W X Y"
+}
+
+test "one offshoot doesn't send another to the other end" {
+  expect outline("{early_pair} V:v=400,s8=1 W:v=400") == "V W X Y {twelve}"
+}
+
+test "an offshoot of an offshoot follows it" {
+  expect outline("X:x=40,s10=2 Y:x=40,v=1 V:v=400 W:v=400") == "{twelve} X Y V W"
+}
+
+// The twelve have 530 finds in shared styles.
+test "odd graves with more finds than all the rest aren't an offshoot" {
+  (own, offshoot_count) = each((264, 1), (265, 0))
+  found = clear_with(12, "X:x={own},s6=1 Y:x={own},s7=1")
+  expect propose(found.graves, groups.split(found.graves, [])[0]).offshoots.size == offshoot_count
 }

@@ -151,7 +151,7 @@ fn direction_of(
     return if has_relations { :by_relations } else { :no_order }
   }
 
-  if not shows_trend[0] or not proposed.is_directed { return :unknown }
+  if not shows_trend[0] or not proposed.clusters[0].is_directed { return :unknown }
   if not orders_two_mixes(group.precedence, mix_of, proposed.clusters[0].members) {
     return :unknown
   }

@@ -1,0 +1,116 @@
+// Puts a group's offshoots back among its other graves, whose order never changes.
+import graph { UnionFind }
+import ./chance { Chance }
+import ./groups { Group }
+import ./precedence { Precedence, Room }
+import ./survey { Grave }
+import ./timeline
+
+// `placed` has the graves whose order is settled. A newcomer's *slot* is how many of them come
+// before it. `offshoot_of` numbers the offshoot of each of the group's graves.
+pub type Splice { group: read Group, offshoot_of: [Size?], pub readonly placed: List<Size> }
+
+// Settles `order`, apart from the offshoots and any grave that only they tie to a cluster.
+pub fn Splice.new(group: Group, offshoot_of: [Size?], order: [Size]) -> Splice {
+  var sets = UnionFind()
+  for grave, others in group.precedence.earlier {
+    for other in others {
+      if offshoot_of[grave] is none and offshoot_of[other] is none { _ = sets.union(grave, other) }
+    }
+  }
+
+  labels = sets.labels(order.size)
+  anchors = Set.of(group.clusters.flat_map(members => members.map(member => labels[member])))
+  placed = order.filter(grave => offshoot_of[grave] is none and anchors.has(labels[grave]))
+  Splice { group, offshoot_of, placed }
+}
+
+// Adds an offshoot in one block, as near to its end as relations allow. If they allow no block,
+// each grave goes as near as it can. `own` is its order, which has to fit the graves that are
+// placed.
+pub fn Splice.add(edit self, graves: [Grave], own: [Size]) {
+  var rooms = @rooms(own)
+  for at in 1..rooms.size { rooms[at].first = max(rooms[at].first, rooms[at - 1].first) }
+  for at in reverse 1..rooms.size { rooms[at - 1].last = min(rooms[at - 1].last, rooms[at].last) }
+
+  block = Room { first: rooms[rooms.size - 1].first, last: rooms[0].last }
+  if block.first <= block.last { rooms = rooms.map(_ => block) }
+
+  is_top = @is_nearer_top(graves, own)
+  @insert(
+    own,
+    rooms.map(room => @clear_of_blocks(if is_top { room.first } else { room.last }, room)),
+  )
+}
+
+// The whole group's order. Each grave that's left goes in the middle of its room.
+pub fn Splice.finish(edit self) -> List<Size> {
+  claim @group.precedence.is_honored_by(result)
+
+  var chance = Chance.typical
+  order = timeline.arrange(@group.precedence, [@placed], holds_first: true, edit chance).order
+  var left = List<Size>(), slots = List<Int>()
+  for position, grave in order {
+    if @placed.get(position - left.size) == grave { continue }
+    slots.push(position - left.size)
+    left.push(grave)
+  }
+
+  rooms = @rooms(left)
+  @insert(left, List.filled_by(left.size, at => @clear_of_blocks(slots[at], rooms[at])))
+
+  // The slots honor the relations already. This sort is what's proved to.
+  var times = List.filled(order.size, 0)
+  for position, grave in @placed { times[grave] = position }
+  @group.precedence.sorted(times, chance.delays(times.size))
+}
+
+// Whether the placed finds of an offshoot's styles lie above the middle, on average. Other
+// offshoots take up no positions here, so that one can't send another to the other end.
+fn Splice.is_nearer_top(self, graves: [Grave], own: [Size]) -> Bool {
+  styles =
+    Set.of(own.flat_map(member => graves[@group.graves[member]].finds.map(find => find.style)))
+  var above = 0, below: Int = @placed.count(member => @offshoot_of[member] is none), lean: i128 = 0
+  for member in @placed {
+    width = Int(@offshoot_of[member] is none)
+    below -= width
+    for find in graves[@group.graves[member]].finds {
+      if styles.has(find.style) { lean += i128(find.count) * (above - below) }
+    }
+
+    above += width
+  }
+
+  lean < 0
+}
+
+// The slots that relations leave open to each newcomer.
+fn Splice.rooms(self, newcomers: [Size]) -> List<Room> {
+  var firsts = List.filled(@offshoot_of.size, 0)
+  var lasts: List<Int> = List.filled(@offshoot_of.size, @placed.size)
+  for position, grave in @placed { (firsts[grave], lasts[grave]) = (position + 1, position) }
+  (firsts, lasts) = (@group.precedence.raised(firsts), @group.precedence.lowered(lasts))
+  newcomers.map(grave => Room { first: firsts[grave], last: lasts[grave] })
+}
+
+// Moves a slot that would part an offshoot to just below or above it, if `room` allows.
+fn Splice.clear_of_blocks(self, slot: Int, room: Room) -> Int {
+  var above = slot, below = slot
+  while @parts_block(above) { above -= 1 }
+  while @parts_block(below) { below += 1 }
+  if below <= room.last { below } else if above >= room.first { above } else { slot }
+}
+
+fn Splice.parts_block(self, slot: Int) -> Bool {
+  0 < slot < @placed.size
+    and @offshoot_of[@placed[slot]] is not none
+    and @offshoot_of[@placed[slot]] == @offshoot_of[@placed[slot - 1]]
+}
+
+fn Splice.insert(edit self, newcomers: [Size], slots: [Int]) {
+  var slotted = List<(Int, Size)>()
+  for at, grave in newcomers { slotted.push((slots[at], grave)) }
+  for position, grave in @placed { slotted.push((position, grave)) }
+  slotted.sort_by_int(entry => entry.0)
+  @placed = slotted.map(entry => entry.1)
+}
