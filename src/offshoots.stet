@@ -5,7 +5,7 @@ import ./thin_links
 
 const most_tie = 10
 
-// The graves from `first` up to `end` of a style order, which are the poorer side of one place.
+// The graves from `first` up to `end` of a style order, which are all those on one side of a place.
 // They have `finds` in shared styles, and `tie` of those can be paired with one on the other side.
 pub data Side { first: Size, end: Size, tie: Int, finds: Int }
 
@@ -17,34 +17,46 @@ fn Side.is_weaker_than(self, other: Side) -> Bool {
 
 // The offshoot of a cluster, whose graves are given in style order.
 pub fn find(graves: [Grave]) -> Side? {
-  claim if result is some(side) { side.first == 0 or side.end == graves.size }
-  claim if result is some(side) { 0 < 5 * (side.end - side.first) <= graves.size }
+  var weakest: Side? = none
+  for (above, below) in sides_of(graves) {
+    poorer = if (above.finds, above.size()) <= (below.finds, below.size()) { above } else { below }
+    if weakest is some(so_far) and not poorer.is_weaker_than(so_far) { continue }
+    weakest = poorer
+  }
 
-  side = try weakest_side(graves)
+  side = try weakest
   is_offshoot =
     side.tie <= most_tie and 5 * side.tie <= side.finds and 5 * side.size() <= graves.size
   if is_offshoot { side } else { none }
 }
 
-fn weakest_side(graves: [Grave]) -> Side? {
-  claim if result is some(side) {
-    side.first < side.end and (side.first == 0 or side.end == graves.size)
-  }
+// Whether these graves, which are left of a cluster, still have a side just like one that was
+// `taken` from it. Nothing in the finds then says which of the two should have been.
+pub fn has_rival(graves: [Grave], taken: [Side]) -> Bool {
+  figures = Set.of(taken.map(side => (side.size(), side.tie, side.finds)))
+  figures.size > 0 and sides_of(graves).any(((above, below)) => {
+    [above, below].any(side => figures.has((side.size(), side.tie, side.finds)))
+  })
+}
 
+// The sides above and below each place.
+fn sides_of(graves: [Grave]) -> List<(Side, Side)> {
   ties = thin_links.ties_across(graves)
   shared = shared_counts(graves)
-  total = shared.sum()
-  var weakest: Side? = none, finds_above = 0
+  var sides = List<(Side, Side)>(), above = 0, below = shared.sum()
   for place in 1..graves.size {
-    finds_above += shared[place - 1]
+    above += shared[place - 1]
+    below -= shared[place - 1]
     tie = ties[place - 1]
-    above = Side { first: 0, end: place, tie, finds: finds_above }
-    below = Side { first: place, end: graves.size, tie, finds: total - finds_above }
-    poorer = if (above.finds, above.size()) <= (below.finds, below.size()) { above } else { below }
-    if poorer.is_weaker_than(weakest else poorer) or weakest is none { weakest = poorer }
+    sides.push(
+      (
+        Side { first: 0, end: place, tie, finds: above },
+        Side { first: place, end: graves.size, tie, finds: below },
+      )
+    )
   }
 
-  weakest
+  sides
 }
 
 // How many finds each grave has in styles that another has too.

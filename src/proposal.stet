@@ -5,7 +5,7 @@ import ./axis
 import ./chance { Chance }
 import ./groups { Group }
 import ./guided { Guide }
-import ./offshoots
+import ./offshoots { Side }
 import ./precedence { Precedence }
 import ./splice { Splice }
 import ./survey { Grave }
@@ -22,6 +22,9 @@ pub data Cluster {
   trend: Trend,
   has_trend: Bool,
   is_directed: Bool = false,
+
+  // Whether it's the rest of a cluster, and still has a branch just like an offshoot of that.
+  has_rival: Bool = false,
   guide: Guide?,
 }
 
@@ -47,8 +50,11 @@ pub fn Proposal.has_lead(self) -> Bool { @clusters.first()?.has_trend else false
 pub fn propose(graves: [Grave], group: Group) -> Proposal {
   claim group.precedence.is_honored_by(result.order)
 
-  var aside = List<Offshoot>()
-  var clusters = without_offshoots(graves, group, edit aside)
+  var clusters = List<Cluster>(), aside = List<Offshoot>()
+  for members in group.clusters {
+    clusters.append(without_offshoots(graves, group, members, edit aside))
+  }
+
   var offshoot_of: List<Size?> = List.filled(group.graves.size, none)
   for number, offshoot in aside {
     for member in offshoot.members { offshoot_of[member] = number }
@@ -73,18 +79,25 @@ pub fn propose(graves: [Grave], group: Group) -> Proposal {
   Proposal { order: spliced.finish(), clusters, offshoots: aside, offshoot_of }
 }
 
-// The clusters that are left once every offshoot has been put `aside`. What's left of one cluster
-// may be several, if only an offshoot's finds linked them.
-fn without_offshoots(graves: [Grave], group: Group, edit aside: List<Offshoot>) -> List<Cluster> {
-  var clusters = List<Cluster>(), waiting = copy group.clusters
+// What's left of the cluster `whole` once each of its offshoots has been put `aside`. That's
+// several clusters if only an offshoot's finds linked them.
+fn without_offshoots(
+  graves: [Grave],
+  group: Group,
+  whole: [Size],
+  edit aside: List<Offshoot>,
+) -> List<Cluster> {
+  var clusters = List<Cluster>(), waiting: List<List<Size>> = [copy whole], taken = List<Side>()
   while waiting.pop() is some(members) {
-    cluster = order_cluster(graves, group, members)
-    chain = cluster.chain
-    if offshoots.find(chain.map(member => graves[group.graves[member]])) is some(side) {
-      aside.push(Offshoot { members: chain[side.first..side.end].sorted(), tie: side.tie })
-      rest = chain[..side.first] + chain[side.end..]
+    var cluster = order_cluster(graves, group, members)
+    ordered = cluster.chain.map(member => graves[group.graves[member]])
+    if offshoots.find(ordered) is some(side) {
+      taken.push(side)
+      aside.push(Offshoot { members: cluster.chain[side.first..side.end].sorted(), tie: side.tie })
+      rest = cluster.chain[..side.first] + cluster.chain[side.end..]
       waiting.append(group.clusters_among(graves, rest.sorted()))
     } else {
+      cluster.has_rival = offshoots.has_rival(ordered, taken)
       clusters.push(cluster)
     }
   }

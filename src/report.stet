@@ -101,6 +101,12 @@ fn barely_supported(sequence: Sequence) -> List<(Text, Text)> {
     )
   }
 
+  for rivaled in sequence.rivaled {
+    doubts.push(
+      (span(rivaled.first, rivaled.last), "another branch could as well have been set aside")
+    )
+  }
+
   var first = 0
   for run in sequence.gaps.chunks_by(gap => gap.is_weak()) {
     last = first + run.size

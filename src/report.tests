@@ -238,6 +238,18 @@ test "a survey with no single trend is barely supported from end to end" {
   expect report.contains("  1-4  resamples often find a different main trend\n")
 }
 
+// Once one branch's last two graves are set aside, the cluster is too small to lose another two.
+test "so is what's left when one of several equal branches is set aside" {
+  finds = "H:aaddgg A:aabb B:bc C:ccc D:ddee E:ef F:fff G:gghh I:hi J:iii"
+  report = report_of(samples.sketch(finds, helping: 1), count: 300)
+  expect report.contains("  another branch could as well have been set aside\n")
+}
+
+test "but not if all of them are" {
+  found = samples.clear_with(12, "X:x=40,s6=1 Y:x=40 V:v=40,s6=1 W:v=40", helping: 40)
+  expect not report_of(found).contains("another branch")
+}
+
 type Branches = Int where 3 <= it <= 5
 type Steps = Int where 1 <= it <= 3
 type Objects = Int where 1 <= it <= 200

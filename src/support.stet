@@ -20,12 +20,13 @@ pub type Direction =
   | no_order         // The graves are linked, but nothing orders them.
 
 // `gaps[i]` lies between entries i and i + 1. `unsteady` spans each cluster whose resamples often
-// find some other trend.
+// find some other trend, and `rivaled` each that has a branch just like one of its offshoots.
 pub data Sequence {
   entries: List<Entry>,
   gaps: List<Gap>,
   thin: List<Span>,
   unsteady: List<Span> = [],
+  rivaled: List<Span> = [],
   direction: Direction,
   trial_count: Size,
 }
@@ -100,7 +101,8 @@ pub fn sequence_of(
     entries,
     gaps: weighed,
     thin: styled.flat_map(positions => thin_links.thin_spans(shown, weighed, positions)),
-    unsteady: unsteady_spans(styled, weighed, tried),
+    unsteady: doubtful_spans(styled, weighed, cluster => is_unsteady(tried, cluster)),
+    rivaled: doubtful_spans(styled, weighed, cluster => proposed.clusters[cluster].has_rival),
     direction: direction_of(group, proposed, mix_of, order, weighed, tried),
     trial_count: tried.tally.trial_count,
   }
@@ -119,12 +121,20 @@ fn styled_positions(proposed: Proposal, order: [Size]) -> List<List<Size>> {
 
 // A resample that finds another trend is still turned to agree with the proposal as best it can, so
 // such a cluster's percentages run too high.
-fn unsteady_spans(styled: [List<Size>], weighed: [Gap], tried: Outcome) -> List<Span> {
+fn is_unsteady(tried: Outcome, cluster: Size) -> Bool {
+  tried.following[cluster] * 100 / tried.tally.trial_count < gaps.firm_percent
+}
+
+// The span of each cluster that's in doubt, unless relations order all of it.
+fn doubtful_spans(
+  styled: [List<Size>],
+  weighed: [Gap],
+  is_in_doubt: fn(Size) -> Bool,
+) -> List<Span> {
   var spans = List<Span>()
   for cluster, positions in styled {
     [first, .., last] = positions else continue
-    is_steady = tried.following[cluster] * 100 / tried.tally.trial_count >= gaps.firm_percent
-    if is_steady or weighed[first..last].all(gap => gap is :known) { continue }
+    if not is_in_doubt(cluster) or weighed[first..last].all(gap => gap is :known) { continue }
     spans.push(Span { first, last })
   }
 
