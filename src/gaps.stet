@@ -1,7 +1,7 @@
 // What puts each grave of a sequence before the next, and how firmly.
 import ./groups { Group }
 import ./precedence { Precedence }
-import ./proposal { Cluster }
+import ./proposal { Proposal }
 import ./tally { Tally }
 
 pub type Percent = Int where 0 <= it <= 100
@@ -31,7 +31,7 @@ expect Gap.styles(74).is_weak() and not Gap.styles(75).is_weak()
 // The gap after each grave of `order` but the last. `mix_of` labels each grave's mix of styles.
 pub fn weigh(
   group: Group,
-  clusters: [Cluster],
+  proposed: Proposal,
   mix_of: [Size],
   order: [Size],
   tally: Tally,
@@ -41,12 +41,13 @@ pub fn weigh(
     match gap {
       :known => group.precedence.leads(order[at], order[at + 1])
       :styles(_) => mix_of[order[at]] != mix_of[order[at + 1]]
+        and proposed.offshoot_of[order[at]] == proposed.offshoot_of[order[at + 1]]
       :open => true
     }
   }
 
   var trend_of: List<Size?> = List.filled(group.graves.size, none)
-  for number, cluster in clusters {
+  for number, cluster in proposed.clusters {
     if not cluster.has_trend { continue }
     for member in cluster.members { trend_of[member] = number }
   }
@@ -55,6 +56,7 @@ pub fn weigh(
   List.filled_by(order.size - 1, at => {
     (before, after) = (order[at], order[at + 1])
     if is_known[at] { return Gap.known }
+    if proposed.offshoot_of[before] != proposed.offshoot_of[after] { return Gap.open }
     if trend_of[before] is none or trend_of[before] != trend_of[after] { return Gap.open }
     if mix_of[before] == mix_of[after] { return Gap.open }
     Gap.styles(Percent(tally.kept[at] * 100 / tally.trial_count))

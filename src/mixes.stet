@@ -5,37 +5,43 @@
 // object moves a poor grave further than a rich one, so even many can favor one order.
 import ./survey { Count, Find, Grave }
 
-// For each of `members`, the position of the first of them that has the same mix.
-pub fn labels(graves: [Grave], members: [Size]) -> List<Size> {
+// For each of `members`, the position of the first of them that has the same mix. `offshoot_of` has
+// an item for each. An offshoot shares neither a style nor a mix with the graves outside it.
+pub fn labels(graves: [Grave], members: [Size], offshoot_of: [Size?]) -> List<Size> {
+  require offshoot_of.size == members.size
   claim result.size == members.size and every member in members { member < graves.size }
   claim every i, a in members {
     every j, b in members {
-      if graves[a].finds == graves[b].finds { result[i] == result[j] }
+      if graves[a].finds == graves[b].finds and offshoot_of[i] == offshoot_of[j] {
+        result[i] == result[j]
+      }
     }
   }
 
-  var holders = Map<Size, Int>()
-  for member in members {
-    for find in graves[member].finds { holders.increment(find.style) }
+  var holders = Map<(Size?, Size), Int>()
+  for at, member in members {
+    for find in graves[member].finds { holders.increment((offshoot_of[at], find.style)) }
   }
 
-  var firsts = Map<List<Find>, Size>(), found = List<Size>()
+  var firsts = Map<Mix, Size>(), found = List<Size>()
   for at, member in members {
     invariant found.size == at
     invariant every i in 0..at {
-      firsts.get(mix_of(graves[members[i]].finds, holders)) == found[i]
+      firsts.get(mix_of(graves[members[i]].finds, offshoot_of[i], holders)) == found[i]
     }
 
-    found.push(firsts.get_or_insert(mix_of(graves[member].finds, holders), at))
+    found.push(firsts.get_or_insert(mix_of(graves[member].finds, offshoot_of[at], holders), at))
   }
 
   found
 }
 
-// The finds of shared styles, in lowest terms.
-fn mix_of(finds: [Find], holders: Map<Size, Int>) -> List<Find> {
-  var mix = finds.filter(find => holders.get(find.style) != 1), divisor = 0
+// A grave's offshoot, and its finds of shared styles in lowest terms.
+type Mix = (Size?, List<Find>)
+
+fn mix_of(finds: [Find], offshoot: Size?, holders: Map<(Size?, Size), Int>) -> Mix {
+  var mix = finds.filter(find => holders.get((offshoot, find.style)) != 1), divisor = 0
   for find in mix { divisor = divisor.gcd(find.count) }
   for edit find in mix { find.count = Count(find.count / divisor) }
-  mix
+  (offshoot, mix)
 }

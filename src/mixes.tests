@@ -1,7 +1,7 @@
 import ./samples { Sample }
 
 fn labels_of(graves: [Grave]) -> List<Size> {
-  labels(graves, List.filled_by(graves.size, grave => Size(grave)))
+  labels(graves, List.filled_by(graves.size, grave => Size(grave)), List.filled(graves.size, none))
 }
 
 test "a mix takes no account of richness, or of a style that only one grave has" {
@@ -18,4 +18,9 @@ test "graves get one label just if their shared styles are in proportion" (sampl
       expect (found[a] == found[b]) == samples.have_same_mix(graves, first, second)
     }
   }
+}
+
+test "a style isn't shared between an offshoot and the rest, and nor is a mix" {
+  graves = samples.sketch("A:a B:ax X:xy Y:y V:a W:a").graves
+  expect labels(graves, [0, 1, 2, 3, 4, 5], [none, none, 0, 0, 1, 1]) == [0, 0, 2, 2, 4, 4]
 }

@@ -79,6 +79,16 @@ pub fn Precedence.lowered(self, take times: List<Int>) -> List<Int> {
   times
 }
 
+// How many of `others` are known to be earlier than `grave`, and how many later.
+pub fn Precedence.counts_around(self, grave: Size, others: [Size]) -> (Size, Size) {
+  marks = List.filled_by(@earlier.size, other => Int(other == grave))
+  (earlier, later) = (@lowered(marks.map(mark => -mark)), @raised(marks))
+  (
+    others.count(other => other != grave and earlier[other] != 0),
+    others.count(other => other != grave and later[other] != 0),
+  )
+}
+
 // The positions that a grave could move to without passing one that it's known to precede or
 // follow.
 pub data Room { first: Int, last: Int }

@@ -36,3 +36,9 @@ test "a grave's room ends at its relations, even through a grave that's left out
   rooms = Precedence([[], [0], [1], [], []]).rooms([3, 0, 4, 2])
   expect rooms.map(room => (room.first, room.last)) == [(0, 3), (0, 2), (0, 3), (2, 3)]
 }
+
+test "the graves around one are counted along chains, even through a grave that isn't" {
+  expect chain().counts_around(1, [0, 1, 2, 3]) == (1, 1)
+  expect chain().counts_around(0, [0, 2, 3]) == (0, 1)
+  expect chain().counts_around(2, [0, 1, 2, 3]) == (0, 0)
+}

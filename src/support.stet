@@ -73,11 +73,11 @@ pub fn sequence_of(
 
   proposed = proposal.propose(graves, group)
   order = group.without(proposed.order, is_left_out)
-  mix_of = mixes.labels(graves, group.graves)
+  mix_of = mixes.labels(graves, group.graves, proposed.offshoot_of)
   tail = tail_of(resampling.count)
   tried = trials.run(group.precedence, proposed, mix_of, order, tail, resampling)
 
-  weighed = gaps.weigh(group, proposed.clusters, mix_of, order, tried.tally)
+  weighed = gaps.weigh(group, proposed, mix_of, order, tried.tally)
   prove every relations: [Relation] {
     every at, gap in weighed {
       if gap is :known and group.has_relations(relations) {
@@ -88,7 +88,8 @@ pub fn sequence_of(
     groups.chains_are_real(group, relations, order[at], order[at + 1])
   }
 
-  free = free_spans(group.precedence, mix_of, order, weighed)
+  reaches = offshoot_reaches(group.precedence, proposed, order)
+  free = free_spans(group.precedence, mix_of, order, weighed, reaches)
   middles = tried.tally.bounds()
   entries = List.filled_by(order.size, position => {
     (first, last) = plausible_range(middles[position], free[position])
@@ -182,10 +183,41 @@ fn orders_two_mixes(precedence: Precedence, mix_of: [Size], members: [Size]) -> 
 
 fn tail_of(trial_count: Int) -> Int { Int(i128(trial_count) * tail_percent / 100) }
 
+// For each grave of `order` that's in an offshoot, the positions that relations allow it. Only the
+// other clusters' style orders are taken as given, so any other grave may move along with it.
+fn offshoot_reaches(precedence: Precedence, proposed: Proposal, order: [Size]) -> List<Span?> {
+  if proposed.offshoots.is_empty() { return List.filled(order.size, none) }
+
+  // Here graves are numbered by their place in the whole proposal.
+  var place_of: List<Size> = List.filled(proposed.order.size, 0)
+  for place, member in proposed.order { place_of[member] = place }
+  var earlier =
+    proposed.order.map(member => precedence.earlier[member].map(other => place_of[other]))
+  for places in styled_positions(proposed, proposed.order) {
+    for at in 1..places.size {
+      if proposed.offshoot_of[proposed.order[places[at]]] is not none { break }
+      earlier[places[at]].push(places[at - 1])
+    }
+  }
+
+  given = Precedence(earlier)
+  shown = order.map(member => place_of[member])
+  order.map(member => proposed.offshoot_of[member].map(_ => {
+    (before, after) = given.counts_around(place_of[member], shown)
+    Span { first: before, last: order.size - 1 - after }
+  }))
+}
+
 // For each grave of `order`, the positions that it could take as well as its own, whatever the
-// trials found. It can cross an open gap. And as far as its relations allow, it can go wherever a
-// grave of its mix is that has none.
-fn free_spans(precedence: Precedence, mix_of: [Size], order: [Size], weighed: [Gap]) -> List<Span> {
+// trials found. It can cross an open gap, and go anywhere in its reach. And as far as its relations
+// allow, it can go wherever a grave of its mix is that has none.
+fn free_spans(
+  precedence: Precedence,
+  mix_of: [Size],
+  order: [Size],
+  weighed: [Gap],
+  reaches: [Span?],
+) -> List<Span> {
   require weighed.size == order.size - 1
   claim result.size == order.size and every at, span in result { span.first <= at <= span.last }
   claim every at, gap in weighed {
@@ -204,9 +236,10 @@ fn free_spans(precedence: Precedence, mix_of: [Size], order: [Size], weighed: [G
     first = if at > 0 and weighed[at - 1] is :open { at - 1 } else { at }
     last = if at < weighed.size and weighed[at] is :open { at + 1 } else { at }
     (mix, room) = (mix_of[order[at]], rooms[at])
+    reach = reaches[at] else Span { first, last }
     Span {
-      first: min(first, max(firsts[mix], room.first)),
-      last: max(last, min(lasts[mix], room.last)),
+      first: min(min(first, reach.first), max(firsts[mix], room.first)),
+      last: max(max(last, reach.last), min(lasts[mix], room.last)),
     }
   })
 }

@@ -1,7 +1,7 @@
 import random
 import ./groups
 import ./input
-import ./samples { sketch }
+import ./samples { clear_with, sketch }
 import ./survey { Survey }
 import ./tally { Tally }
 
@@ -219,6 +219,39 @@ test "a trend is found however the graves are numbered" {
 test "a larger cluster with no trend doesn't give the direction" {
   expect weigh(sketch("A:a B:ab C:b W:x X:x Y:x Z:x", "C<W")).direction == :unknown
   expect weigh(sketch("A:a B:ab C:b W:x X:x Y:x Z:x", "A<C C<W")).direction == :backed(100)
+}
+
+// The ranges of the graves that are beside twelve clear ones, in the order of their names.
+fn other_ranges(others: Str, relations: Str = "") -> List<(Size, Size)> {
+  sequence = weigh(clear_with(12, others, relations, helping: 40), count: each(1, 200))
+  entries = sequence.entries.filter(entry => entry.grave >= 12).sorted_by(entry => entry.grave)
+  entries.map(entry => (entry.first, entry.last))
+}
+
+const odd_pair = "X:x=40,s6=1 Y:x=40,s7=1"
+const odd_chain = "X:x=200,s6=1 Y:x=200,y=200 Z:y=200"
+
+test "an offshoot's graves range over the whole sequence, whatever its own order" {
+  expect other_ranges(odd_pair) == [(0, 13), (0, 13)]
+  expect other_ranges(odd_chain) == [(0, 14), (0, 14), (0, 14)]
+}
+
+test "or as far as their relations allow" {
+  expect other_ranges(odd_pair, "G01<G12 G03<X X<G09") == [(3, 9), (0, 13)]
+  expect other_ranges(odd_pair, "X<Y") == [(0, 12), (1, 13)]
+  expect other_ranges("{odd_pair} Z:", "X<Z")[..2] == [(0, 13), (0, 14)]
+}
+
+test "an offshoot's gaps with other graves are open, and its own are a cluster's" {
+  expect weigh(clear_with(12, odd_chain, "X<Z", helping: 40)).gaps[..4]
+    == [:styles(100), :styles(100), :open, :styles(100)]
+}
+
+test "a style that's only shared with an offshoot doesn't tell twins apart" {
+  twins = "A:s1=90,s2=90 B:s1=90,s2=90,z=1 X:z=200,x=200 Y:x=200"
+  sequence = weigh(clear_with(12, twins, helping: 40))
+  at = sequence.entries.find_where(entry => entry.grave < 2) else panic("both are placed")
+  expect sequence.entries[at + 1].grave < 2 and sequence.gaps[at] == :open
 }
 
 // Thirty graves, numbered by age, whose objects are drawn from twelve styles that rise and fade.

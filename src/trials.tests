@@ -10,7 +10,7 @@ fn tallied(found: Survey, is_guided: Bool) -> (List<(Size, Size)>, List<Size>) {
   group = groups.split(found.graves, [])[0]
   var proposed = proposal.propose(found.graves, group)
   if not is_guided { proposed.clusters[0].guide = none }
-  mix_of = mixes.labels(found.graves, group.graves)
+  mix_of = mixes.labels(found.graves, group.graves, proposed.offshoot_of)
   outcome =
     run(group.precedence, proposed, mix_of, proposed.order, 0, Resampling { count: 12, seed: 1 })
   (outcome.tally.bounds(), outcome.tally.kept)
