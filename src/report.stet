@@ -123,6 +123,13 @@ fn barely_supported(sequence: Sequence) -> List<(Text, Text)> {
     )
   }
 
+  for offshoot in sequence.offshoots {
+    finds = offshoot.tie.with_noun("find", "finds")
+    doubts.push(
+      (span(offshoot.first, offshoot.last), "an offshoot, tied to the rest by only {finds}")
+    )
+  }
+
   doubts
 }
 

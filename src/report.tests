@@ -355,3 +355,14 @@ test "a table of several pieces is the plain version's" {
 test "a table with no chart is the plain version's" {
   expect_plain_tables(samples.sketch("A: B: C:", "A<B A<C"))
 }
+
+test "an offshoot is listed even if relations order all of it, or some of it is unplaced" {
+  (relations, line) = each(
+    ("G01<G12 G12<X X<Y", "  13-14  an offshoot"),
+    ("X<X", "  1    an offshoot"),
+    ("G01<G12 X<G02 G11<Y", "  1-13   an offshoot"),
+  )
+
+  found = samples.clear_with(12, "X:x=40,s6=1 Y:x=40,s7=1", relations, helping: 40)
+  expect report_of(found, count: 100).contains("{line}, tied to the rest by only 2 finds\n")
+}

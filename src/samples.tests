@@ -106,7 +106,7 @@ pub fn regional(graves: Int, styles: Int, span: Int, most_finds: Int, seed: Int)
 
 // The header and rows of a clear order. Grave k has 5, 10, 15, 10 and 5 helpings of the styles from
 // sk on.
-fn clear_rows(grave_count: Int, helping: Int = 1) -> Text {
+pub fn clear_rows(grave_count: Int, helping: Int = 1) -> Text {
   var rows = "grave,style,count\n"
   for grave in 1..=grave_count {
     for step, count in [5, 10, 15, 10, 5] {

@@ -19,6 +19,9 @@ pub type Direction =
   | unknown          // The styles give an order, which may be upside down.
   | no_order         // The graves are linked, but nothing orders them.
 
+// An offshoot's first and last position, and how many finds tie it to the rest of its cluster.
+pub data Offshoot { first: Size, last: Size, tie: Int }
+
 // `gaps[i]` lies between entries i and i + 1. `unsteady` spans each cluster whose resamples often
 // find some other trend, and `rivaled` each that has a branch just like one of its offshoots.
 pub data Sequence {
@@ -27,6 +30,7 @@ pub data Sequence {
   thin: List<Span>,
   unsteady: List<Span> = [],
   rivaled: List<Span> = [],
+  offshoots: List<Offshoot> = [],  // from the top down
   direction: Direction,
   trial_count: Size,
 }
@@ -104,6 +108,7 @@ pub fn sequence_of(
     thin: styled.flat_map(positions => thin_links.thin_spans(shown, weighed, positions)),
     unsteady: doubtful_spans(styled, weighed, cluster => is_unsteady(tried, cluster)),
     rivaled: doubtful_spans(styled, weighed, cluster => proposed.clusters[cluster].has_rival),
+    offshoots: shown_offshoots(proposed, order),
     direction: direction_of(group, proposed, mix_of, order, weighed, tried),
     trial_count: tried.tally.trial_count,
   }
@@ -118,6 +123,18 @@ fn styled_positions(proposed: Proposal, order: [Size]) -> List<List<Size>> {
     if not cluster.has_trend { return List<Size>() }
     cluster.members.filter_map(member => position_of[member]).sorted()
   })
+}
+
+// The offshoots that have a grave in `order`.
+fn shown_offshoots(proposed: Proposal, order: [Size]) -> List<Offshoot> {
+  var shown = Map<Size, Offshoot>()
+  for at, member in order {
+    number = proposed.offshoot_of[member] else continue
+    tie = proposed.offshoots[number].tie
+    shown.get_or_insert(number, Offshoot { first: at, last: at, tie }).last = at
+  }
+
+  shown.values()
 }
 
 // A resample that finds another trend is still turned to agree with the proposal as best it can, so
