@@ -1,4 +1,5 @@
 // The known relations within one group of graves, and a sort that always honors them.
+import graph { UnionFind }
 import ./ranking
 import ./survey
 
@@ -77,6 +78,16 @@ pub fn Precedence.lowered(self, take times: List<Int>) -> List<Int> {
 
   for (other, grave) in reverse @pairs { times[other] = min(times[other], times[grave]) }
   times
+}
+
+// The sets of graves that are linked by the relations whose graves both pass `is_counted`.
+pub fn Precedence.linked_sets(self, is_counted: fn(Size) -> Bool) -> UnionFind {
+  var sets = UnionFind()
+  for (other, grave) in @pairs {
+    if is_counted(other) and is_counted(grave) { _ = sets.union(other, grave) }
+  }
+
+  sets
 }
 
 // How many of `others` are known to be earlier than `grave`, and how many later.

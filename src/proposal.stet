@@ -33,6 +33,9 @@ fn Cluster.reverse(edit self) {
   @trend.reverse()
 }
 
+// Clusters with a trend are fitted before the others, and larger ones before smaller.
+fn Cluster.priority(self) -> (Bool, Int, Int) { (not @has_trend, -@members.size, @members[0]) }
+
 pub data Offshoot { members: List<Size>, tie: Int }
 
 // The first cluster *leads* if it has a trend, and its chain then runs the same way as `order`.
@@ -60,13 +63,13 @@ pub fn propose(graves: [Grave], group: Group) -> Proposal {
     for member in offshoot.members { offshoot_of[member] = number }
   }
 
-  order = fit(group.precedence, [], edit clusters)
   if aside.is_empty() {
+    order = fit(group.precedence, [], edit clusters)
     return Proposal { order, clusters, offshoots: aside, offshoot_of }
   }
 
   // An offshoot hangs on a rest that includes those found after it, so they go back first.
-  var spliced = Splice(group, offshoot_of, order)
+  var spliced = Splice(group, offshoot_of, fit_apart(group.precedence, edit clusters))
   for number, offshoot in reverse aside {
     var own = group.clusters_among(graves, offshoot.members)
       .map(members => order_cluster(graves, group, members))
@@ -110,7 +113,7 @@ fn without_offshoots(
 fn fit(precedence: Precedence, settled: [List<Size>], edit clusters: List<Cluster>) -> List<Size> {
   claim precedence.is_honored_by(result)
 
-  clusters.sort_by(cluster => (not cluster.has_trend, -cluster.members.size, cluster.members[0]))
+  clusters.sort_by(cluster => cluster.priority())
   var chance = Chance.typical
   chains = settled + clusters.map(cluster => cluster.chain)
   arranged = timeline.arrange(precedence, chains, holds_first: settled.size > 0, edit chance)
@@ -121,6 +124,29 @@ fn fit(precedence: Precedence, settled: [List<Size>], edit clusters: List<Cluste
   }
 
   arranged.order
+}
+
+// Orders a group that has lost its offshoots' finds. The parts that nothing links any more are each
+// fitted alone, so that one can't move another's graves, and then follow one another.
+fn fit_apart(precedence: Precedence, edit clusters: List<Cluster>) -> List<Size> {
+  var sets = precedence.linked_sets(_ => true)
+  for cluster in clusters {
+    for member in cluster.members { _ = sets.union(cluster.members[0], member) }
+  }
+
+  labels = sets.labels(precedence.grave_count())
+  clusters.sort_by(cluster => cluster.priority())
+  var parts = clusters.group_by(cluster => labels[cluster.members[0]]), order = List<Size>()
+  for label, edit part in parts {
+    order.append(fit(precedence, [], edit part).filter(member => labels[member] == label))
+  }
+
+  clusters = parts.values().flat_map(part => part)
+  for member, label in labels {
+    if not parts.has(label) { order.push(member) }
+  }
+
+  order
 }
 
 fn order_cluster(graves: [Grave], group: Group, members: [Size]) -> Cluster {

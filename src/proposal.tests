@@ -76,6 +76,10 @@ test "a grave that only it ties in goes along with it, and doesn't part it" {
   expect outline("{late_pair} E:", "X<E E<Y") == "{twelve} X E Y"
 }
 
+test "a cluster that only it ties in isn't mixed in with the rest" {
+  expect outline("{late_pair} P:p=9 Q:p=9,q=9 R:q=9", "X<P") == "{twelve} X Y P Q R"
+}
+
 test "it has an order of its own, which relations can turn" {
   three = "X:x=200,s6=1 Y:y=200 Z:x=200,y=200"
   expect outline(three) == "X Z Y {twelve}"
@@ -100,4 +104,76 @@ test "odd graves with more finds than all the rest aren't an offshoot" {
   (own, offshoot_count) = each((264, 1), (265, 0))
   found = clear_with(12, "X:x={own},s6=1 Y:x={own},s7=1")
   expect propose(found.graves, groups.split(found.graves, [])[0]).offshoots.size == offshoot_count
+}
+
+// The order of the group that has G01, and the graves of each of its offshoots, by survey number.
+fn main_order(found: Survey) -> (List<Size>, List<List<Size>>) {
+  group = groups.split(found.graves, found.relations)[0]
+  proposed = propose(found.graves, group)
+  (
+    proposed.order.map(member => group.graves[member]),
+    proposed.offshoots.map(offshoot => offshoot.members.map(member => group.graves[member])),
+  )
+}
+
+fn consistent_survey(seed: Int) -> Survey {
+  found = samples.with_odd_groups(seed)
+  Survey { ..found, relations: samples.uncontradicted(found) }
+}
+
+// The graves that have finds, or that relations tie to one that has, with no help from `aside`.
+fn standing_without(found: Survey, aside: [Size]) -> List<Size> {
+  others =
+    List.filled_by(found.graves.size, grave => Size(grave)).filter(grave => not aside.has(grave))
+  tied = samples.closure(found.graves.size, (a, b) => {
+    is_related =
+      samples.says_earlier(found.relations, a, b) or samples.says_earlier(found.relations, b, a)
+    a == b or (is_related and others.has(a) and others.has(b))
+  })
+
+  others.filter(a => others.any(b => tied[a][b] and found.graves[b].finds.size > 0))
+}
+
+test "the other graves have the order that they would if the offshoots were empty" (seed: u32) {
+  expect_order_as_if_emptied(consistent_survey(seed))
+}
+
+test "even beside a cluster that only an offshoot ties in" {
+  expect_order_as_if_emptied(consistent_survey(68))
+}
+
+fn expect_order_as_if_emptied(found: Survey) {
+  (order, aside) = main_order(found)
+  var emptied = copy found
+  for grave in aside.flat_map(graves => graves) { emptied.graves[grave].finds.clear() }
+
+  standing = standing_without(found, aside.flat_map(graves => graves))
+  expected = main_order(emptied).0.filter(grave => standing.has(grave))
+  expect order.filter(grave => expected.has(grave)) == expected
+}
+
+test "an offshoot is only parted, or kept from an end, by relations" (seed: u32) {
+  found = consistent_survey(seed)
+  (order, aside) = main_order(found)
+  earlier =
+    samples.closure(found.graves.size, (a, b) => samples.says_earlier(found.relations, a, b))
+  standing = standing_without(found, aside.flat_map(graves => graves))
+  for own in aside {
+    // Relations between two offshoots can leave room for only one of them to be a block.
+    others = aside.flat_map(graves => graves).filter(grave => not own.has(grave))
+    if own.any(a => others.any(b => earlier[a][b] or earlier[b][a])) { continue }
+
+    rest = order.filter(grave => standing.has(grave))
+    first = rest.find_last_where(a => own.any(b => earlier[a][b])).map(at => at + 1) else 0
+    last = rest.find_where(b => own.any(a => earlier[a][b])) else rest.size
+    if first > last { continue }
+
+    positions = own.map(grave => order.find(grave) else panic("no grave is lost")).sorted()
+    slots = positions.map(at => order[..at].count(grave => rest.has(grave)))
+    expect slots.all(slot => slot == first) or slots.all(slot => slot == last)
+    for grave in order[positions[0]..positions[positions.size - 1]] {
+      is_held = own.any(a => earlier[a][grave]) and own.any(b => earlier[grave][b])
+      expect own.has(grave) or is_held
+    }
+  }
 }

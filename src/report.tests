@@ -1,4 +1,6 @@
+import ./groups
 import ./input
+import ./proposal
 import ./samples { Sample }
 import ./thin_links { Span }
 import ./trials { Resampling }
@@ -365,4 +367,36 @@ test "an offshoot is listed even if relations order all of it, or some of it is 
 
   found = samples.clear_with(12, "X:x=40,s6=1 Y:x=40,s7=1", relations, helping: 40)
   expect report_of(found, count: 100).contains("{line}, tied to the rest by only 2 finds\n")
+}
+
+test "an offshoot is always listed, and only relations make its place look firm" (seed: u32) {
+  var found = samples.with_odd_groups(seed)
+  for number, edit grave in found.graves { grave.name = "G{number}" }
+  sound = samples.uncontradicted(found)
+  earlier = samples.closure(found.graves.size, (a, b) => samples.says_earlier(sound, a, b))
+  group = groups.split(found.graves, sound)[0]
+  Printed { rows, doubts, .. } = printed_sequences(report_of(found, count: 1))[0]
+
+  var spans = List<(Int, Int)>()
+  for offshoot in proposal.propose(found.graves, group).offshoots {
+    is_own = rows.map(row => offshoot.members.any(member => group.graves[member] == row.grave))
+    first = is_own.find(true) else continue
+    spans.push((first + 1, (is_own.find_last_where(own => own) else first) + 1))
+    for at, row in rows {
+      if at > 0 and is_own[at - 1] != is_own[at] {
+        is_known = earlier[rows[at - 1].grave][row.grave]
+        expect rows[at - 1].next == if is_known { "known" } else { "open" }
+      }
+
+      if not is_own[at] { continue }
+
+      // A range goes at least as far as the nearest grave that relations keep it from passing.
+      above = rows.find_last_where(other => earlier[other.grave][row.grave]) else -1
+      below = rows.find_where(other => earlier[row.grave][other.grave]) else rows.size
+      expect rows.count(other => earlier[other.grave][row.grave]) < row.first <= above + 2
+      expect below <= row.last <= rows.count(other => not earlier[row.grave][other.grave])
+    }
+  }
+
+  expect doubts.last_items(spans.size) == spans.sorted()
 }

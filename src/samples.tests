@@ -129,3 +129,34 @@ pub fn clear_with(grave_count: Int, others: Str, relations: Str = "", helping: I
 
   read_survey(rows, relations_file(relations))
 }
+
+// Twenty clear graves, a second cluster, three empty graves, and up to three odd groups that hang
+// on an earlier one or on the twenty. The relations pay no heed to styles, and may run in a circle.
+pub fn with_odd_groups(seed: Int) -> Survey {
+  var rng = random.new(seed), others = "P:p=50 Q:p=50,q=50 R:q=50 D: E: F:"
+  var hosts = List.filled_by(20, at => "s{at + 3}")
+  for name in ["X", "Y", "Z"].first_items(rng.between(1, 3)) {
+    size = rng.between(2, 3)
+    for at in 0..size {
+      others.add(
+        " {name}{at}:{name}{at}={rng.between(100, 900)},{name}{at + 1}={rng.between(100, 900)}"
+      )
+    }
+
+    for _ in 0..rng.between(1, 3) {
+      others.add(" {name}{rng.below(size)}:{hosts[rng.below(hosts.size)]}=1")
+    }
+
+    hosts.push("{name}1")
+  }
+
+  var found = clear_with(20, others, helping: 40)
+  all = List.filled_by(found.graves.size, grave => Size(grave))
+  choices = all + all.filter(grave => not found.graves[grave].name.starts_with("G"))
+  for line in 0..rng.between(0, 12) {
+    (earlier, later) = (choices[rng.below(choices.size)], choices[rng.below(choices.size)])
+    found.relations.push(Relation { earlier, later, line })
+  }
+
+  found
+}

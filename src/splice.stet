@@ -1,5 +1,4 @@
 // Puts a group's offshoots back among its other graves, whose order never changes.
-import graph { UnionFind }
 import ./chance { Chance }
 import ./groups { Group }
 import ./precedence { Precedence, Room }
@@ -12,14 +11,7 @@ pub type Splice { group: read Group, offshoot_of: [Size?], pub readonly placed: 
 
 // Settles `order`, apart from the offshoots and any grave that only they tie to a cluster.
 pub fn Splice.new(group: Group, offshoot_of: [Size?], order: [Size]) -> Splice {
-  var sets = UnionFind()
-  for grave, others in group.precedence.earlier {
-    for other in others {
-      if offshoot_of[grave] is none and offshoot_of[other] is none { _ = sets.union(grave, other) }
-    }
-  }
-
-  labels = sets.labels(order.size)
+  labels = group.precedence.linked_sets(grave => offshoot_of[grave] is none).labels(order.size)
   anchors = Set.of(group.clusters.flat_map(members => members.map(member => labels[member])))
   placed = order.filter(grave => offshoot_of[grave] is none and anchors.has(labels[grave]))
   Splice { group, offshoot_of, placed }
