@@ -5,7 +5,7 @@ import ./survey { Survey }
 
 // The names in the order that's proposed for each group, largest first.
 fn orders(found: Survey) -> List<List<Text>> {
-  groups.split(found.graves, found.relations).map(group => {
+  groups.split(found.graves, samples.uncontradicted(found)).map(group => {
     propose(found.graves, group).order.map(member => found.graves[group.graves[member]].name)
   })
 }

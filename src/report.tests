@@ -2,6 +2,7 @@ import ./groups
 import ./input
 import ./proposal
 import ./samples { Sample }
+import ./survey { Grave }
 import ./thin_links { Span }
 import ./trials { Resampling }
 
@@ -153,6 +154,29 @@ fn printed_sequences(report: Str) -> List<Printed> {
   sequences
 }
 
+// For each of the survey's graves, its offshoot counting from 1, or 0 if it's in none.
+fn offshoot_numbers(found: Survey) -> List<Int> {
+  var numbers = List.filled(found.graves.size, 0), count = 0
+  for group in groups.split(found.graves, samples.uncontradicted(found)) {
+    for offshoot in proposal.propose(found.graves, group).offshoots {
+      count += 1
+      for member in offshoot.members { numbers[group.graves[member]] = count }
+    }
+  }
+
+  numbers
+}
+
+// The graves as they're ordered, where an offshoot shares no style with any grave outside it.
+fn set_apart(found: Survey) -> List<Grave> {
+  var graves = copy found.graves
+  for grave, number in offshoot_numbers(found) {
+    for edit find in graves[grave].finds { find.style += number * found.styles.size }
+  }
+
+  graves
+}
+
 type Few = Int where 0 <= it <= 5
 
 // Small counts and few relations make for many graves that nothing tells apart.
@@ -171,10 +195,10 @@ test "the printed report shows no order as firmer than it is" (
   sound = samples.uncontradicted(found)
   earlier = samples.closure(9, (a, b) => samples.says_earlier(sound, a, b))
   is_free = List.filled_by(9, a => sound.all(r => r.earlier != a and r.later != a))
-  alike = List.filled_by(
-    9,
-    a => found.graves.map(b => samples.have_same_mix(found.graves, found.graves[a], b)),
-  )
+  (graves, offshoot_of) = (set_apart(found), offshoot_numbers(found))
+  alike = List.filled_by(9, a => List.filled_by(9, b => {
+    offshoot_of[a] == offshoot_of[b] and samples.have_same_mix(graves, graves[a], graves[b])
+  }))
 
   count = each(1, 100)
   for Printed { rows, doubts, .. } in printed_sequences(report_of(found, seed, count)) {
@@ -215,14 +239,15 @@ test "a heading says just what orders the graves below it" (
   found = Sample { finds, relations }.survey()
   sound = samples.uncontradicted(found)
   earlier = samples.closure(9, (a, b) => samples.says_earlier(sound, a, b))
-  linked = samples.closure(9, (a, b) => samples.share_style(found.graves[a], found.graves[b]))
+  graves = set_apart(found)
+  linked = samples.closure(9, (a, b) => samples.share_style(graves[a], graves[b]))
   for Printed { heading, rows, .. } in printed_sequences(report_of(found, count: 1)) {
     pairs = rows.flat_map(a => rows.map(b => (a.grave, b.grave)))
     by_relations = pairs.any(((a, b)) => earlier[a][b])
     by_styles = pairs.any(((a, b)) => {
       linked[a][b]
         and linked[a].count(is_linked => is_linked) >= 3
-        and not samples.have_same_mix(found.graves, found.graves[a], found.graves[b])
+        and not samples.have_same_mix(graves, graves[a], graves[b])
     })
 
     expect heading.starts_with("In no order") == not (by_relations or by_styles)
@@ -232,6 +257,17 @@ test "a heading says just what orders the graves below it" (
       expect by_styles
     }
   }
+}
+
+test "graves that only an offshoot's finds tell apart are in no order" {
+  found = samples.sketch("A:aaaaa B:ab C:b D:b E:b", helping: 1)
+  expect report_of(found).lines()[3].starts_with("In no order")
+}
+
+test "an offshoot gives the direction if no other styles have an order" {
+  same = List.filled_by(12, number => "A{number}:a=500").join(" ")
+  found = samples.clear_with(0, "{same} X:a=1,x=200 Y:x=200,y=200 Z:y=200", each("X<Z", "Z<X"))
+  expect report_of(found).lines()[3].ends_with("favor this direction in 100% of resamples.")
 }
 
 // Any of the first three could come last.
@@ -369,17 +405,22 @@ test "an offshoot is listed even if relations order all of it, or some of it is 
   expect report_of(found, count: 100).contains("{line}, tied to the rest by only 2 finds\n")
 }
 
+test "a relation to an unplaced grave doesn't narrow an offshoot's range" {
+  found = samples.clear_with(12, "X:x=40,s6=1 Y:x=40,s7=1", "G06<G06 G06<X G01<G12", helping: 40)
+  expect report_of(found).contains("  X       1-13  ")
+}
+
 test "an offshoot is always listed, and only relations make its place look firm" (seed: u32) {
   var found = samples.with_odd_groups(seed)
   for number, edit grave in found.graves { grave.name = "G{number}" }
   sound = samples.uncontradicted(found)
   earlier = samples.closure(found.graves.size, (a, b) => samples.says_earlier(sound, a, b))
-  group = groups.split(found.graves, sound)[0]
+  offshoot_of = offshoot_numbers(found)
   Printed { rows, doubts, .. } = printed_sequences(report_of(found, count: 1))[0]
 
   var spans = List<(Int, Int)>()
-  for offshoot in proposal.propose(found.graves, group).offshoots {
-    is_own = rows.map(row => offshoot.members.any(member => group.graves[member] == row.grave))
+  for number in 1..=(offshoot_of.max() else 0) {
+    is_own = rows.map(row => offshoot_of[row.grave] == number)
     first = is_own.find(true) else continue
     spans.push((first + 1, (is_own.find_last_where(own => own) else first) + 1))
     for at, row in rows {

@@ -210,15 +210,15 @@ fn offshoot_reaches(precedence: Precedence, proposed: Proposal, order: [Size]) -
   for place, member in proposed.order { place_of[member] = place }
   var earlier =
     proposed.order.map(member => precedence.earlier[member].map(other => place_of[other]))
-  for places in styled_positions(proposed, proposed.order) {
-    for at in 1..places.size {
-      if proposed.offshoot_of[proposed.order[places[at]]] is not none { break }
-      earlier[places[at]].push(places[at - 1])
+  shown = order.map(member => place_of[member])
+  for positions in styled_positions(proposed, order) {
+    for at in 1..positions.size {
+      if proposed.offshoot_of[order[positions[at]]] is not none { break }
+      earlier[shown[positions[at]]].push(shown[positions[at - 1]])
     }
   }
 
   given = Precedence(earlier)
-  shown = order.map(member => place_of[member])
   order.map(member => proposed.offshoot_of[member].map(_ => {
     (before, after) = given.counts_around(place_of[member], shown)
     Span { first: before, last: order.size - 1 - after }
