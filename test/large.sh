@@ -32,6 +32,19 @@ seq 5000 > expected
 sequence out | sort -n | diff expected -
 sequence out | awk '{ error += $1 > NR ? $1 - NR : NR - $1 } END { exit (error / NR > 100) }'
 
+# Five odd groups, each tied on by one find, are listed and leave the others' order as it was.
+sequence out > expected
+{
+  cat noisy.csv
+  for group in 1 2 3 4 5; do
+    seq 1 $((group * 1000)) | awk -v group=$group '{ print "x" group "-" $1 % 3 ",x" group }'
+    echo "x$group-0,s$((group * 17))"
+  done
+} > odd.csv
+"$PROGRAM" odd.csv relations.csv --resamples 2 > out
+sequence out | diff expected -
+[ "$(grep -c 'an offshoot, tied to the rest by only 1 find$' out)" = 5 ]
+
 # However the threads share out the resamples, the report is the same.
 head -n 2001 noisy.csv > part.csv
 "$PROGRAM" part.csv > out
