@@ -1,11 +1,16 @@
 # Notes
 
 ## Open questions
-- **Should a small offshoot be set aside?** Take twelve graves in a clear order, and two more with a
-  style of their own, tied on by two finds to graves a third of the way along. The strongest trend is
-  then from those two to the rest, so the twelve are folded about that point, and some wrong neighbors
-  read 92% to 100%. Today the report follows the strongest trend, as README.md says. The other way is to
-  make a weakly tied group a cluster of its own, which needs a figure for how weak.
+- **Should the offshoot rule look further than the weakest place's poorer side?** Today it doesn't, so
+  some odd graves can still fold a sequence, and their place can look firm. Beside twelve clear graves
+  with 530 shared finds, two odd graves with 264 finds each are an offshoot, and with 265 they aren't.
+  Nor is there one if the weakest place fails a limit, though another place would pass them all. Trying
+  the smaller side of every place would catch both, and would set more graves aside.
+- **What if an offshoot is one of several equal branches?** The rule takes one by a tie-break, and may
+  stop before it has taken the others, which would then look firm. Rule 5 forbids that. So today, if the
+  rest still has a side with just an offshoot's graves, finds and tie, it's listed from end to end as
+  "another branch could as well have been set aside", unless relations order all of it. Branches that
+  are only nearly equal get no such line.
 
 ## Rules that must always hold
 1. Every grave appears exactly once, either in a sequence or among the unplaced.
@@ -14,6 +19,9 @@
 4. Graves with no chain of shared styles or known relations between them are never in one sequence.
 5. An order that the evidence doesn't give is never shown as firm.
 6. The same survey and options always give the same report, on any number of cores.
+7. An offshoot never changes the order of the other graves, except by relations that run through it.
+8. An offshoot is always listed, and only relations can make its place look firm.
+9. Setting an offshoot aside never loses a grave, splits a sequence or breaks a relation.
 
 ## Other rules
 - Names match whatever their case, surrounding spaces or Unicode form. The first spelling is printed.
@@ -52,5 +60,21 @@
 - A cluster whose resamples often find a different main trend is listed as barely supported from end
   to end, whatever its percentages, unless relations order all of it. A resample finds the proposed
   trend if that accounts for over half of its own axis, with each grave counted by its finds.
+- Between places with equal shares and equally many graves, the one with the smaller tie is the weakest.
+  An offshoot isn't itself searched for offshoots.
+- A style counts as shared, and graves as having one mix, only within an offshoot or outside them all.
+- An offshoot, or the rest, may be several clusters. Parts of the rest that only an offshoot links are
+  printed one after another, with `open` gaps between them.
+- An offshoot's end is an end of the whole sequence. Other offshoots take up no positions in judging
+  which is nearer, and unplaced graves do. Of two at one end, the one that was found first is outermost.
+- Where relations keep an offshoot from its end, it stays in one block, as near to the end as it can.
+  If the other graves' order leaves no room for a block, each of its graves goes as near as it can.
+- A grave that only its relations to offshoots tie in is placed after they are, and outside their blocks
+  if it can be. Any other grave stays where it would be if the offshoots' graves were empty.
+- An offshoot's ranges take the style order of the other printed clusters as given, but not its own.
+  Each resample puts it somewhere at random, so the other graves' ranges widen by up to its size.
+- An offshoot only gives a sequence its direction if no other cluster's styles have an order.
+- An offshoot's line spans those of its graves that are placed. If all are on a circle, they're listed
+  just as unplaced.
 - `--seed` and `--resamples` change the ranges and percentages, and never the proposed order. The order
   of a file's rows changes neither.

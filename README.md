@@ -53,6 +53,31 @@ the figures loosely. These are from 100 simulated surveys of 30 graves for each 
 | 1 to 10 | 92% | 78% |
 | 1 to 40 | 98% | 91% |
 
+## Offshoots
+
+One heirloom can tie a few foreign graves to a sequence. The strongest trend then runs from those graves
+to the rest, and would fold the sequence. So such graves are set aside (src/offshoots.stet).
+
+At each place in a cluster's style order, the *tie* is how many finds can be paired by style across it.
+The weakest place has the least tie as a share of the finds on its poorer side, counting shared styles
+only. That side is an *offshoot* if
+- the tie is at most 10 finds,
+- the share is at most a fifth, and
+- it has at most a fifth of the cluster's graves.
+
+The rest are ordered and resampled without its finds, and searched again. The offshoot stays in the
+sequence and the chart, with an order of its own. As far as relations allow, it's printed in one block,
+at the end that's nearer to the rest's finds of its styles. That place says nothing of its age: its
+ranges reach as far as its relations allow, its gaps with other graves are `open` unless they're
+`known`, and it's always listed as barely supported.
+
+      1-2  an offshoot, tied to the rest by only 2 finds
+
+Odd graves that are past those limits can still fold a sequence. So can ones that have more shared finds
+than all the rest, or that aren't at the weakest place. Offshoots are found once, from the recorded
+finds, so the percentages don't allow for a close call. Among poor graves, the rule now and then sets aside
+some that do belong: it did in 2% to 4% of simulated surveys of 30 graves with at most ten finds each.
+
 ## Input
 
     seriate FINDS [RELATIONS] [--resamples 500] [--seed 1]
@@ -103,7 +128,9 @@ On four cores, with 500 resamples:
 
 Where the plain search runs, as it does if graves have only one to six finds, 4,000 graves take 10 to
 20 s and 150 MB, and 10,000 take 3 minutes. Time also grows with the square of the number of clusters
-that relations join into one sequence: 800 take 4 s.
+that relations join into one sequence: 800 take 4 s. Each offshoot costs another ordering of the rest, so
+48 of them on 4,000 graves take 7 s. Time and memory grow with the resamples too, and 100000 on 4,000
+graves take 2 minutes and 340 MB.
 
 src/main.counts guides the optimizer and is worth about 3%. After a large change, take it again with
 `stet build --profile`, on surveys of several kinds.
@@ -120,8 +147,9 @@ src/main.counts guides the optimizer and is worth about 3%. After a large change
 - A gap is only `known` if relations lead across it. Neighbors with identical finds never get a
   percentage. A range has its grave's proposed position, and reaches across an `open` gap.
 
-It's also proved that the step which orders each resample keeps every grave once, and honors every
-relation that it's given.
+These hold with offshoots too, so setting one aside never loses a grave, splits a sequence or breaks a
+relation. It's also proved that the step which orders each resample keeps every grave once, and
+honors every relation that it's given.
 
 The proofs are about runs that finish. They don't rule out a panic, they take the claims of Stet's
 libraries as given, and they stop short of reading the files and printing the report.
@@ -139,6 +167,9 @@ libraries as given, and they stop short of reading the files and printing the re
 - That the order follows the styles. The SIMD products, the axis, the resampling, the fitting to
   relations, the tally and the chart are each compared with a plain version. test/regional.sh compares
   a report on 4,000 graves with the plain search's.
+- The rest of what's said of offshoots. Finding one is compared with a plain count. Generated surveys
+  check that it leaves the others' order alone, stays in a block at an end, is listed, and has its
+  ranges and gaps.
 - The rest of what keeps a weak order from looking firm: the percentages, how wide a range is, the
   direction, thin links, an unsteady trend, and graves whose finds are in proportion but not identical.
   The proofs would also allow a report that doubts everything, so it's only tested that a clear order
