@@ -1,16 +1,7 @@
 # Notes
 
 ## Open questions
-- **Should the offshoot rule look further than the weakest place's poorer side?** Today it doesn't, so
-  some odd graves can still fold a sequence, and their place can look firm. Beside twelve clear graves
-  with 530 shared finds, two odd graves with 264 finds each are an offshoot, and with 265 they aren't.
-  Nor is there one if the weakest place fails a limit, though another place would pass them all. Trying
-  the smaller side of every place would catch both, and would set more graves aside.
-- **What if an offshoot is one of several equal branches?** The rule takes one by a tie-break, and may
-  stop before it has taken the others, which would then look firm. Rule 5 forbids that. So today, if the
-  rest still has a side with just an offshoot's graves, finds and tie, it's listed from end to end as
-  "another branch could as well have been set aside", unless relations order all of it. Branches that
-  are only nearly equal get no such line.
+None.
 
 ## Rules that must always hold
 1. Every grave appears exactly once, either in a sequence or among the unplaced.
@@ -22,6 +13,11 @@
 7. An offshoot never changes the order of the other graves, except by relations that run through it.
 8. An offshoot is always listed, and only relations can make its place look firm.
 9. Setting an offshoot aside never loses a grave, splits a sequence or breaks a relation.
+10. A grave is never shown as firm in a phase if its range leaves that phase.
+11. Each grave of a divided sequence is in exactly one phase, never an earlier one than a grave that's
+    known to precede it. No cut parts neighbors that nothing orders.
+12. Asking for phases changes no order, range or percentage, and neither the seed nor the number of
+    resamples moves a cut.
 
 ## Other rules
 - Names match whatever their case, surrounding spaces or Unicode form. The first spelling is printed.
@@ -62,6 +58,11 @@
   trend if that accounts for over half of its own axis, with each grave counted by its finds.
 - Between places with equal shares and equally many graves, the one with the smaller tie is the weakest.
   An offshoot isn't itself searched for offshoots.
+- The offshoot rule looks no further than the weakest place's poorer side, even if another side would
+  pass its limits.
+- If the rest still has a side with just an offshoot's graves, finds and tie, it's listed from end to end
+  as "another branch could as well have been set aside", unless relations order all of it. Branches that
+  are only nearly equal get no such line.
 - A style counts as shared, and graves as having one mix, only within an offshoot or outside them all.
 - An offshoot, or the rest, may be several clusters. Parts of the rest that only an offshoot links are
   printed one after another, with `open` gaps between them.
@@ -78,3 +79,11 @@
   just as unplaced.
 - `--seed` and `--resamples` change the ranges and percentages, and never the proposed order. The order
   of a file's rows changes neither.
+- Of all the sets of cuts whose sum is within a billionth of the highest, the earliest is taken. So a
+  grave with no finds that count goes in the later phase, unless an `open` gap holds it in the earlier.
+- A grave that only lies between an offshoot's graves isn't in it, so its finds count toward phases.
+- A phase's styles are judged and ranked by the finds that count alone, whatever an offshoot in it has.
+- A listed stretch widens the phases of every grave that's printed in it, and of no other, even one whose
+  range reaches into it. The printed range stays as it is.
+- A phase is listed as barely supported if under a third of its graves are firm, counting those in
+  offshoots and those with no finds.
