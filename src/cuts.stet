@@ -1,0 +1,108 @@
+// Chooses where to cut a sequence, so that its phases differ most in their styles.
+//
+// A phase's *score* is the sum over styles of c² / (p × s), where c of the phase's p finds are in a
+// style that has s in all. The table here has a row for each grave that has finds.
+import ./abundance { Table }
+import ./gaps { Gap }
+import ./survey { Grave }
+
+// Phases are named by letter.
+pub const most_phases = 26
+
+pub type PhaseCount = Int where 2 <= it <= most_phases
+
+// Sums of scores that are this close count as equal.
+const tolerance = 1e-9
+
+const impossible = -F64.infinity()
+
+// For each number of phases from 0 up, the highest sum of their scores, or `impossible`.
+type Sums = [F64; most_phases + 1]
+
+// The position where each phase but the first starts. `graves` are in their printed order, with
+// just the finds that count, and `weighed` has the gaps between them.
+pub fn choose(graves: [Grave], weighed: [Gap], wanted: PhaseCount) -> List<Size> {
+  places = places_to_cut(graves, weighed)
+  table = Table.of_cluster(graves.filter(grave => grave.finds.size > 0))
+  scorer = Scorer(table)
+  best = best_sums(scorer, places)
+  count = best[0][..wanted + 1].find_last_where(sum => sum > impossible) else return []
+
+  // Each cut is the earliest that can still lead to a sum within `tolerance` of the highest.
+  var cuts = List<Size>(), start: Size = 0, slack = tolerance
+  for left in reverse 1..count {
+    sums = scorer.scores_from(start)
+    totals = List.filled_by(sums.size, end => sums[end] + best[end][left])
+    highest = totals.max() else impossible
+    start = totals.find_where(total => highest - total <= slack) else panic("one is the highest")
+    slack -= highest - totals[start]
+    cuts.push(places[start] else panic("a phase only starts at a place"))
+  }
+
+  cuts
+}
+
+// For each row, the first position at which a phase could start with that row, if there is one. A
+// later position would give the same scores, so it would never be chosen.
+fn places_to_cut(graves: [Grave], weighed: [Gap]) -> List<Size?> {
+  var places = List<Size?>(), place: Size? = 0
+  for position, grave in graves {
+    if place is none and weighed[position - 1] is not :open { place = position }
+    if grave.finds.size > 0 { places.push(place.take()) }
+  }
+
+  places
+}
+
+// For each row, the best that phases can do from there to the end. One more is for the end itself.
+simd fn best_sums(scorer: Scorer, places: [Size?]) -> List<Sums> {
+  var best: List<Sums> = List.filled(places.size + 1, [impossible; most_phases + 1])
+  best[places.size][0] = 0.0
+  for start, place in reverse places {
+    if place is none { continue }
+    scores = scorer.scores_from(start)
+    var highest = [impossible; most_phases]
+    for end in start..scores.size {
+      (score, rest) = (scores[end], best[end])
+      for left in 0..most_phases {
+        sum = score + rest[left]
+        highest[left] = if sum > highest[left] { sum } else { highest[left] }
+      }
+    }
+
+    best[start][1..].copy_from(highest)
+  }
+
+  best
+}
+
+// `weights` has 1 / s for each style.
+type Scorer { table: Table, weights: List<F64>, row_totals: List<F64> }
+
+fn Scorer.new(take table: Table) -> Scorer {
+  weights = table.style_totals().map(total => 1.0 / total)
+  row_totals = table.grave_totals()
+  Scorer { table, weights, row_totals }
+}
+
+// For each `end`, the score of the rows from `start` up to it. A phase needs two rows.
+fn Scorer.scores_from(self, start: Size) -> List<F64> {
+  var scores = List.filled(@row_totals.size + 1, impossible)
+  var held = List.filled(@weights.size, 0.0), squares = 0.0, total = 0.0
+  for row in start..@row_totals.size {
+    // Nothing is subtracted, so rounding stays far below `tolerance` however large the counts are.
+    var gain = 0.0
+    for cell in @table.row(row) {
+      before = held[cell.style]
+      after = before + cell.amount
+      held[cell.style] = after
+      gain += (before + after) * cell.amount * @weights[cell.style]
+    }
+
+    squares += gain
+    total += @row_totals[row]
+    if row > start { scores[row + 1] = squares / total }
+  }
+
+  scores
+}
