@@ -86,7 +86,7 @@ fn gap_text(gap: Gap) -> Text {
 // Each doubtful span of positions, with what's wrong there.
 fn barely_supported(sequence: Sequence) -> List<(Text, Text)> {
   var doubts = List<(Text, Text)>()
-  if sequence.trial_count < gaps.fewest_trials and sequence.gaps.any(gap => gap is not :known) {
+  if sequence.has_too_few_trials() {
     warning = "with under {gaps.fewest_trials} resamples, the ranges and percentages may be chance"
     doubts.push((span(0, sequence.gaps.size), warning))
   }

@@ -10,7 +10,7 @@ import ./trials { Outcome, Resampling }
 
 // A grave's plausible positions run from `first` to `last`. They count from 0, and always include
 // the position that's proposed.
-pub data Entry { grave: Size, first: Size, last: Size }
+pub data Entry { grave: Size, first: Size, last: Size, is_in_offshoot: Bool = false }
 
 // How it's known which end of a sequence is the earlier. Styles alone never say.
 pub type Direction =
@@ -37,6 +37,11 @@ pub data Sequence {
 
 // A range leaves out this part of the trials at each end.
 pub const tail_percent = 5
+
+// Whether chance could account for the figures. None are needed if relations order every grave.
+pub fn Sequence.has_too_few_trials(self) -> Bool {
+  @trial_count < gaps.fewest_trials and @gaps.any(gap => gap is not :known)
+}
 
 pub spec fn Sequence.graves(self) -> [Size] { @entries.map(entry => entry.grave) }
 
@@ -97,7 +102,8 @@ pub fn sequence_of(
   middles = tried.tally.bounds()
   entries = List.filled_by(order.size, position => {
     (first, last) = plausible_range(middles[position], free[position])
-    Entry { grave: group.graves[order[position]], first, last }
+    is_in_offshoot = proposed.offshoot_of[order[position]] is not none
+    Entry { grave: group.graves[order[position]], first, last, is_in_offshoot }
   })
 
   styled = styled_positions(proposed, order)

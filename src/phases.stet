@@ -1,0 +1,118 @@
+// Divides a sequence into phases, and says which graves are safely in one.
+import ./cuts { PhaseCount }
+import ./support { Entry, Sequence }
+import ./survey { Grave }
+import ./thin_links { Span }
+
+// A grave is printed in `phase`, and could be in any from `first` to `last`. They count from 0.
+pub data Standing { phase: Size, first: Size, last: Size }
+
+pub fn Standing.is_firm(self) -> Bool { @first == @last }
+
+// `first` and `last` are positions. `marks` has its number of finds in each style that marks it.
+pub data Phase { first: Size, last: Size, firm_count: Size, marks: Map<Size, Int> }
+
+pub fn Phase.size(self) -> Int { @last - @first + 1 }
+
+pub fn Phase.has_few_firm(self) -> Bool { 3 * @firm_count < @size() }
+
+// It has a standing for each of its sequence's entries.
+pub data Division { phases: List<Phase>, standings: List<Standing> }
+
+// A sequence that can't be cut gets no Division.
+pub fn divide(graves: [Grave], sequence: Sequence, wanted: PhaseCount) -> Division? {
+  counted = counted_finds(graves, sequence)
+  starts = cuts.choose(counted, sequence.gaps, wanted)
+  if starts.is_empty() { return none }
+
+  stretches = doubted_stretches(sequence)
+  standings = List.filled_by(sequence.entries.size, position => {
+    range = widened_range(sequence.entries[position], position, stretches)
+    Standing {
+      phase: phase_at(starts, position),
+      first: phase_at(starts, range.first),
+      last: phase_at(starts, range.last),
+    }
+  })
+
+  totals = holdings(counted)
+  phases = List.filled_by(starts.size + 1, number => {
+    first = if number == 0 { 0 } else { starts[number - 1] }
+    end = if number == starts.size { standings.size } else { starts[number] }
+    Phase {
+      first,
+      last: end - 1,
+      firm_count: standings[first..end].count(standing => standing.is_firm()),
+      marks: marks_of(counted[first..end], totals),
+    }
+  })
+
+  Division { phases, standings }
+}
+
+fn phase_at(starts: [Size], position: Size) -> Size { starts.count(start => start <= position) }
+
+// The stretches where the resamples' ranges can't be trusted.
+fn doubted_stretches(sequence: Sequence) -> List<Span> {
+  if sequence.has_too_few_trials() { return [Span { first: 0, last: sequence.gaps.size }] }
+  sequence.unsteady + sequence.rivaled
+}
+
+fn widened_range(entry: Entry, position: Size, stretches: [Span]) -> Span {
+  var range = Span { first: entry.first, last: entry.last }
+  for stretch in stretches {
+    if stretch.first <= position <= stretch.last {
+      range = Span { first: min(range.first, stretch.first), last: max(range.last, stretch.last) }
+    }
+  }
+
+  range
+}
+
+// The sequence's graves, with just the finds that *count*: those outside offshoots, in styles that
+// two graves have there.
+fn counted_finds(graves: [Grave], sequence: Sequence) -> List<Grave> {
+  var counted = sequence.entries.map(entry => {
+    if entry.is_in_offshoot {
+      Grave { name: graves[entry.grave].name }
+    } else {
+      graves[entry.grave]
+    }
+  })
+
+  held = holdings(counted)
+  for edit grave in counted {
+    grave.finds.retain(find => held.get(find.style)?.graves != 1)
+  }
+
+  counted
+}
+
+// How many graves have a style, and how many finds they have in it.
+type Holding { graves: Int = 0, finds: Int = 0 }
+
+fn holdings(graves: [Grave]) -> Map<Size, Holding> {
+  var by_style = Map<Size, Holding>()
+  for grave in graves {
+    for find in grave.finds {
+      edit holding = by_style.get_or_insert(find.style, Holding {})
+      holding.graves += 1
+      holding.finds += find.count
+    }
+  }
+
+  by_style
+}
+
+// A style marks a phase that has at least two thirds of its finds, in two graves or more.
+fn marks_of(phase: [Grave], totals: Map<Size, Holding>) -> Map<Size, Int> {
+  var marks = Map<Size, Int>()
+  for style, held in holdings(phase) {
+    total = totals.get(style) else panic("a phase's styles are its sequence's")
+    if held.graves >= 2 and 3 * i128(held.finds) >= 2 * i128(total.finds) {
+      marks[style] = held.finds
+    }
+  }
+
+  marks
+}
