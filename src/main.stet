@@ -4,7 +4,9 @@ import cores
 import csv
 import io
 import system
+import ./cuts
 import ./input
+import ./phases
 import ./report
 import ./rules
 import ./seriation
@@ -17,12 +19,13 @@ data Options {
   relations: cli.File?,                // a CSV file with the columns earlier and later
   resamples: trials.TrialCount = 500,  // how many times to resample the finds
   seed: Int = 1,                       // the seed for resampling
+  phases: cuts.PhaseCount?,            // how many phases to divide each sequence into
 }
 
 Options is cli.Cli { finds as "FINDS", relations as "RELATIONS" }
 
 // No report is printed unless it's of a seriation that keeps the rules.
-claim before report.write(found, outcome, _) { rules.all_hold(found, outcome) }
+claim before report.write(found, outcome, _, _) { rules.all_hold(found, outcome) }
 
 type BadInput { message: Text }
 
@@ -54,10 +57,15 @@ fn exit_with(code: u8, message: Str) -> u8 {
   io.report(code, "seriate: {system.unquoted_line(message)}")
 }
 
-// By itself, cli wouldn't give the limit for a number of resamples that's too large for an Int.
+// By itself, cli wouldn't give the limit for a count that's too large for an Int.
 fn refuse_options(e: cli.Error) -> u8 {
-  if e.reason is not :invalid or "{e.name}" != "--resamples" { return cli.report(e) }
-  cli.report(cli.invalid("seriate", "--resamples must be 1 to {trials.most_trials}"))
+  if e.reason is not :invalid { return cli.report(e) }
+  match "{e.name}" {
+    "--resamples" =>
+      cli.report(cli.invalid("seriate", "--resamples must be 1 to {trials.most_trials}"))
+    "--phases" => cli.report(cli.invalid("seriate", "--phases must be 2 to {cuts.most_phases}"))
+    else => cli.report(e)
+  }
 }
 
 fn main() -> u8 {
@@ -70,7 +78,8 @@ fn main() -> u8 {
   }
 
   outcome = seriation.seriate(found, resampling)
-  io.with_stdout(add => report.write(found, outcome, add)) catch e {
+  phasings = phases.divide_all(found.graves, outcome.sequences, options.phases)
+  io.with_stdout(add => report.write(found, outcome, phasings, add)) catch e {
     return exit_with(3, "the output is incomplete: {e}")
   }
 

@@ -313,3 +313,196 @@ test "with no relations, an offshoot ranges over the whole sequence" with scenar
     expect report.contains("  1-2  an offshoot, tied to the rest by only 2 finds\n\n")
   })
 }
+
+test "only 2 to 26 phases are accepted" (drawn: i128) with scenarios {
+  count = each(drawn, drawn % 50, 1, 2, 26, 27, i128(1) << 63)
+  with_tool(() => {
+    expect run_command("absent --phases={count}")
+      == if 2 <= count <= 26 {
+        refusal("absent: no such file or folder")
+      } else {
+        refusal("--phases must be 2 to 26 (see --help)")
+      }
+  })
+}
+
+test "the help gives the limits on phases" with scenarios {
+  with_tool(() => { expect run_command("--help").stdout.contains("(2 to 26)") })
+}
+
+// A semicolon also ends a row of `finds`, and a space one of `relations`.
+fn run_on(finds: Str, relations: Str, options: Str) -> CommandResult {
+  write_file("finds", finds.replace(";", "\n"))
+  write_file("relations", "earlier,later\n" + relations.replace(" ", "\n"))
+  run_command("finds relations {options}")
+}
+
+test "a sequence is divided into phases" with scenarios {
+  expected = """
+    9 graves, 7 styles, 11,405 finds, 1 known relation
+
+    Sequence 1: 9 graves
+    Earliest first. Known relations favor this direction in 100% of resamples.
+
+    #  grave  phase  range               next    1   2   3 4   5   6   7
+    1  K1     1a         1  |o        |  100%  900 300   . .   .   .   .
+    2  K2     1a         2  | o       |  100%  500 700 100 .   .   .   .
+    3  K3     1b         3  |  o      |  100%    . 200 900 . 200   .   .
+    4  K4     1b         4  |   o     |  100%    .   . 800 . 500   .   .
+    5  K5     1b         5  |    o    |  100%    .   . 400 5 900   .   .
+    6  K6     1b         6  |     o   |  100%    .   . 100 . 900 200   .
+    7  K7     1c         7  |      o  |  100%    .   .   . . 200 900 300
+    8  K8     1c         8  |       o |  100%    .   .   . .   . 600 700
+    9  K9     1c         9  |        o|          .   .   . .   . 200 900
+
+    Phases
+      1a  1-2  2 of 2 firm  marked by bone cheekpiece, cord pot
+      1b  3-6  4 of 4 firm  marked by red beaker, bronze bit
+      1c  7-9  3 of 3 firm  marked by stirrup, iron bit
+
+    Styles in the chart
+      1  bone cheekpiece
+      2  cord pot
+      3  bronze bit
+      4  gold foil
+      5  red beaker
+      6  iron bit
+      7  stirrup
+
+    range  The positions that the grave takes in the middle 90% of resamples.
+    next   How often it stays before the next grave. 50% is a toss-up. "known" means
+           that relations order the two, and "open" that nothing does.
+    phase  The grave's phase, and in brackets those that it could be in.
+
+    """
+
+  finds = """
+    grave,style,count
+    K1,bone cheekpiece,900;K1,cord pot,300;K2,bone cheekpiece,500;K2,cord pot,700
+    K2,bronze bit,100;K3,cord pot,200;K3,bronze bit,900;K3,red beaker,200;K4,bronze bit,800
+    K4,red beaker,500;K5,bronze bit,400;K5,red beaker,900;K5,gold foil,5;K6,bronze bit,100
+    K6,red beaker,900;K6,iron bit,200;K7,red beaker,200;K7,iron bit,900;K7,stirrup,300
+    K8,iron bit,600;K8,stirrup,700;K9,iron bit,200;K9,stirrup,900
+    """
+  with_tool(() => {
+    run = run_on(finds, "K1,K9", "--phases 3")
+    expect run.stdout == expected and run.exit_code == 0
+  })
+}
+
+test "equal sums go to the earlier cut, and phases are named though the direction is unknown"
+    with scenarios {
+  expected = """
+    5 graves, 9 styles, 9,000 finds, 0 known relations
+
+    Sequence 1: 5 graves
+    Direction unknown: no known relation says which end of the styles is earlier.
+
+    #  grave  phase  range           next    1   2   3   4   5   6   7   8   9
+    1  G01    1a         1  |o    |  100%  200 400 600 400 200   .   .   .   .
+    2  G02    1a         2  | o   |  100%    . 200 400 600 400 200   .   .   .
+    3  G03    1b         3  |  o  |  100%    .   . 200 400 600 400 200   .   .
+    4  G04    1b         4  |   o |  100%    .   .   . 200 400 600 400 200   .
+    5  G05    1b         5  |    o|          .   .   .   . 200 400 600 400 200
+
+    Phases
+      1a  1-2  2 of 2 firm  marked by s3, s2
+      1b  3-5  3 of 3 firm  marked by s6, s5, s7, s8
+
+    Styles in the chart
+      1  s1
+      2  s2
+      3  s3
+      4  s4
+      5  s5
+      6  s6
+      7  s7
+      8  s8
+      9  s9
+
+    range  The positions that the grave takes in the middle 90% of resamples.
+    next   How often it stays before the next grave. 50% is a toss-up. "known" means
+           that relations order the two, and "open" that nothing does.
+    phase  The grave's phase, and in brackets those that it could be in.
+
+    """
+
+  finds = samples.clear_rows(5, 40)
+  with_tool(() => {
+    run = run_on(finds, "", "--phases 2")
+    expect run.stdout == expected and run.exit_code == 0
+  })
+}
+
+test "a sequence gets as many phases as it allows, which may be none" with scenarios {
+  expected = """
+    11 graves, 12 styles, 12,609 finds, 3 known relations
+
+    Sequence 1: 8 graves
+    Earliest first. Known relations favor this direction in 100% of resamples.
+
+    #  grave  phase  range               next    1   2   3   4   5   6   7   8   9  10
+    1  G01    1a         1  |o       |   100%  200 400 600 400 200   .   .   .   .   .
+    2  G02    1a         2  | o      |   100%    . 200 400 600 400 200   .   .   .   .
+    3  G03b   1b       3-4  |  o-    |   open    .   . 200 400 600 400 200   .   .   .
+    4  G03    1b       3-4  |  -o    |   100%    .   . 200 400 600 400 200   .   .   .
+    5  G04    1b         5  |    o   |   100%    .   .   . 200 400 600 400 200   .   .
+    6  G05    1c         6  |     o  |  known    .   .   .   . 200 400 600 400 200   .
+    7  E      1c         7  |      o |  known    .   .   .   .   .   .   .   .   .   .
+    8  G06    1c         8  |       o|           .   .   .   .   . 200 400 600 400 200
+
+    Phases
+      1a  1-2  2 of 2 firm  marked by s3, s2
+      1b  3-5  3 of 3 firm  marked by s5
+      1c  6-8  3 of 3 firm  marked by s8, s9
+
+    Barely supported
+      3-4  neighbors could easily change places
+
+    Styles in the chart
+      1   s1
+      2   s2
+      3   s3
+      4   s4
+      5   s5
+      6   s6
+      7   s7
+      8   s8
+      9   s9
+      10  s10
+
+    Sequence 2: 2 graves
+    In no order: these graves are linked, but no finds or relations rank them.
+
+    #  grave  range        next  1
+    1  T1       1-2  |o-|  open  3
+    2  T2       1-2  |-o|        5
+
+    No phases: nothing divides this sequence.
+
+    Barely supported
+      1-2  neighbors could easily change places
+
+    Styles in the chart
+      1  cup
+
+    Unplaced: 1 grave
+      U  shares no style, and has no known relation
+
+    range  The positions that the grave takes in the middle 90% of resamples.
+    next   How often it stays before the next grave. 50% is a toss-up. "known" means
+           that relations order the two, and "open" that nothing does.
+    phase  The grave's phase, and in brackets those that it could be in.
+
+    Nothing links one sequence to another, so their numbers say nothing about age.
+
+    """
+
+  finds = samples.clear_rows(6, 40) + """
+    G03b,s3,200;G03b,s4,400;G03b,s5,600;G03b,s6,400;G03b,s7,200;E,,;T1,cup,3;T2,cup,5;U,comb,1
+    """
+  with_tool(() => {
+    run = run_on(finds, "G01,G06 G05,E E,G06", "--phases 26")
+    expect run.stdout == expected and run.exit_code == 0
+  })
+}

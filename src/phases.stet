@@ -19,11 +19,18 @@ pub fn Phase.has_few_firm(self) -> Bool { 3 * @firm_count < @size() }
 // It has a standing for each of its sequence's entries.
 pub data Division { phases: List<Phase>, standings: List<Standing> }
 
-// A sequence that can't be cut gets no Division.
-pub fn divide(graves: [Grave], sequence: Sequence, wanted: PhaseCount) -> Division? {
+pub type Phasing = not_asked | undivided | divided(Division)
+
+// One for each of the sequences.
+pub fn divide_all(graves: [Grave], sequences: [Sequence], wanted: PhaseCount?) -> List<Phasing> {
+  count = wanted else return List.filled(sequences.size, Phasing.not_asked)
+  sequences.map(sequence => divide(graves, sequence, count))
+}
+
+fn divide(graves: [Grave], sequence: Sequence, wanted: PhaseCount) -> Phasing {
   counted = counted_finds(graves, sequence)
   starts = cuts.choose(counted, sequence.gaps, wanted)
-  if starts.is_empty() { return none }
+  if starts.is_empty() { return :undivided }
 
   stretches = doubted_stretches(sequence)
   standings = List.filled_by(sequence.entries.size, position => {
@@ -47,7 +54,7 @@ pub fn divide(graves: [Grave], sequence: Sequence, wanted: PhaseCount) -> Divisi
     }
   })
 
-  Division { phases, standings }
+  :divided(Division { phases, standings })
 }
 
 fn phase_at(starts: [Size], position: Size) -> Size { starts.count(start => start <= position) }

@@ -20,7 +20,7 @@ fn reaches(change: fn(edit Sequence)) -> Text {
   found = samples.sketch(three_pairs)
   var sequence = firm_sequence(found)
   change(edit sequence)
-  division = divide(found.graves, sequence, 3) else panic("there are three pairs")
+  :divided(division) = divide(found.graves, sequence, 3) else panic("there are three pairs")
   expect division.standings.map(standing => standing.phase) == [0, 0, 1, 1, 2, 2]
   division.standings.map(standing => "{standing.first}{standing.last}").join(" ")
 }
@@ -63,7 +63,7 @@ fn halves(finds: Str, offshoot: Str = "", helping: Int = 1) -> Text {
     entry.is_in_offshoot = offshoot.contains(found.graves[entry.grave].name)
   }
 
-  division = divide(found.graves, sequence, 2) else return "none"
+  :divided(division) = divide(found.graves, sequence, 2) else return "none"
   division.phases
     .map(phase => {
       marks = phase.marks.map((style, count) => " {found.styles[style]}={count}").join("")

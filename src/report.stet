@@ -3,26 +3,38 @@
 import unicode
 import ./chart { Chart }
 import ./gaps { Gap }
+import ./phases { Phase, Phasing, Standing }
 import ./seriation { Seriation, Unplaced }
 import ./support { Direction, Entry, Sequence }
 import ./survey { Relation, Survey }
 
-// Passes the report to `add` in pieces, since a large chart runs to megabytes.
-pub fn write<E>(found: Survey, outcome: Seriation, add: fn([u8]) fails E) {
+// Passes the report to `add` in pieces, since a large chart runs to megabytes. `phasings` has
+// one for each sequence.
+pub fn write<E>(found: Survey, outcome: Seriation, phasings: [Phasing], add: fn([u8]) fails E) {
   add(summary(found))
   for circle in outcome.contradictions { add("\n{contradiction_section(found, circle)}") }
-  for at, sequence in outcome.sequences { write_sequence(found, at + 1, sequence, add) }
+  for at, sequence in outcome.sequences {
+    write_sequence(found, at + 1, sequence, phasings[at], add)
+  }
+
   if outcome.unplaced.size > 0 { add("\n{unplaced_section(found, outcome.unplaced)}") }
-  if outcome.sequences.size > 0 { add("\n{legend(outcome.sequences.size)}") }
+  if outcome.sequences.size > 0 {
+    has_phases = phasings.any(phasing => phasing is :divided(_))
+    add("\n{legend(outcome.sequences.size, has_phases)}")
+  }
 }
 
-fn legend(sequence_count: Size) -> Text {
+fn legend(sequence_count: Size, has_phases: Bool) -> Text {
   var text = """
     range  The positions that the grave takes in the middle {100 - 2 * support.tail_percent}% of resamples.
     next   How often it stays before the next grave. 50% is a toss-up. "known" means
            that relations order the two, and "open" that nothing does.
 
     """
+  if has_phases {
+    text.add("phase  The grave's phase, and in brackets those that it could be in.\n")
+  }
+
   if sequence_count > 1 {
     text.add("\nNothing links one sequence to another, so their numbers say nothing about age.\n")
   }
@@ -53,12 +65,23 @@ fn unplaced_section(found: Survey, unplaced: [Unplaced]) -> Text {
   "Unplaced: {unplaced.size.with_noun("grave", "graves")}\n{indented_pairs(rows)}"
 }
 
-fn write_sequence<E>(found: Survey, number: Int, sequence: Sequence, add: fn([u8]) fails E) {
+fn write_sequence<E>(
+  found: Survey,
+  number: Int,
+  sequence: Sequence,
+  phasing: Phasing,
+  add: fn([u8]) fails E,
+) {
   add(
     "\nSequence {number}: {sequence.entries.size} graves\n{direction_text(sequence.direction)}\n\n"
   )
   finds = Chart.of(found.graves, sequence.entries.map(entry => entry.grave))
-  write_table(found, sequence, finds, add)
+  write_table(found, sequence, phase_column(number, phasing), finds, add)
+  match phasing {
+    :not_asked => {}
+    :undivided => add("\nNo phases: nothing divides this sequence.\n")
+    :divided(division) => add("\n{phase_section(found, number, division.phases, finds)}")
+  }
 
   doubts = barely_supported(sequence)
   if doubts.size > 0 { add("\nBarely supported\n{indented_pairs(doubts)}") }
@@ -81,6 +104,54 @@ fn gap_text(gap: Gap) -> Text {
     :styles(kept) => "{kept}%"
     :open => "open"
   }
+}
+
+fn letter(phase: Size) -> Char { Char('a' + u8(phase)) }
+
+fn phase_name(sequence_number: Int, phase: Size) -> Text { "{sequence_number}{letter(phase)}" }
+
+// The heading and each grave's cell, or nothing if the sequence has no phases.
+fn phase_column(number: Int, phasing: Phasing) -> List<Text> {
+  :divided(division) = phasing else return []
+  ["phase"] + division.standings.map(standing => standing_text(number, standing))
+}
+
+fn standing_text(number: Int, standing: Standing) -> Text {
+  name = phase_name(number, standing.phase)
+  if standing.is_firm() {
+    name
+  } else {
+    "{name} ({letter(standing.first)}-{letter(standing.last)})"
+  }
+}
+
+fn phase_section(found: Survey, number: Int, listed: [Phase], finds: Chart) -> Text {
+  var rows = List<List<Text>>()
+  for at, phase in listed {
+    rows.push([
+      "",
+      phase_name(number, at),
+      span(phase.first, phase.last),
+      "{phase.firm_count} of {phase.size()} firm",
+      marks_text(found, phase, finds),
+    ])
+  }
+
+  "Phases\n{unicode.format_table(rows, [])}"
+}
+
+const most_marks = 5
+
+// The styles with the most finds come first, and the sort leaves equal ones in chart order.
+fn marks_text(found: Survey, phase: Phase, finds: Chart) -> Text {
+  marks = finds.styles
+    .filter_map(style => phase.marks.get(style).map(count => (style, count)))
+    .sorted_by(((_, count)) => -count)
+  if marks.is_empty() { return "no style marks it" }
+
+  names = marks.first_items(most_marks).map(((style, _)) => found.styles[style]).join(", ")
+  more = if marks.size > most_marks { " and {marks.size - most_marks} more" } else { "" }
+  "marked by {names}{more}"
 }
 
 // Each doubtful span of positions, with what's wrong there.
@@ -135,10 +206,16 @@ fn barely_supported(sequence: Sequence) -> List<(Text, Text)> {
 
 const piece_size = 64 * 1024
 
-fn write_table<E>(found: Survey, sequence: Sequence, finds: Chart, add: fn([u8]) fails E) {
+fn write_table<E>(
+  found: Survey,
+  sequence: Sequence,
+  phase_cells: [Text],
+  finds: Chart,
+  add: fn([u8]) fails E,
+) {
   // The chart is lined up already, so a single character holds its place in the table.
   placeholder = if finds.styles.is_empty() { "" } else { "." }
-  table = sequence_table(found, sequence, placeholder)
+  table = sequence_table(found, sequence, phase_cells, placeholder)
 
   var piece = List<u8>()
   for at, line in table.lines() {
@@ -159,7 +236,7 @@ fn write_table<E>(found: Survey, sequence: Sequence, finds: Chart, add: fn([u8])
   add(piece)
 }
 
-fn sequence_table(found: Survey, sequence: Sequence, last_cell: Str) -> Text {
+fn sequence_table(found: Survey, sequence: Sequence, phase_cells: [Text], last_cell: Str) -> Text {
   var rows: List<List<Text>> = [["#", "grave", "range", "", "next", last_cell]]
   for position, entry in sequence.entries {
     rows.push([
@@ -172,7 +249,13 @@ fn sequence_table(found: Survey, sequence: Sequence, last_cell: Str) -> Text {
     ])
   }
 
-  unicode.format_table(rows, [:right, :left, :right, :left, :right])
+  var alignments: List<unicode.Align> = [:right, :left, :right, :left, :right]
+  if phase_cells.size > 0 {
+    for at, edit row in rows { row.insert(2, phase_cells[at]) }
+    alignments.insert(2, :left)
+  }
+
+  unicode.format_table(rows, alignments)
 }
 
 // Positions are printed counting from 1.

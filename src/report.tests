@@ -1,3 +1,4 @@
+import ./cuts { PhaseCount }
 import ./groups
 import ./input
 import ./proposal
@@ -38,9 +39,11 @@ test "a long sequence's bars are scaled down" {
     == "|                    -o--|"
 }
 
-fn report_of(found: Survey, seed: Int = 1, count: Int = 20) -> Text {
+fn report_of(found: Survey, seed: Int = 1, count: Int = 20, wanted: PhaseCount? = none) -> Text {
   var report = List<u8>()
-  write(found, seriation.seriate(found, Resampling { count, seed }), piece => report.extend(piece))
+  outcome = seriation.seriate(found, Resampling { count, seed })
+  phasings = phases.divide_all(found.graves, outcome.sequences, wanted)
+  write(found, outcome, phasings, piece => report.extend(piece))
   report.into_text() else panic("the report is text")
 }
 
@@ -375,7 +378,7 @@ fn expect_plain_tables(found: Survey) {
   for sequence in seriation.seriate(found, Resampling { count: 3, seed: 1 }).sequences {
     finds = Chart.of(found.graves, sequence.entries.map(entry => entry.grave))
     var table = List<u8>()
-    write_table(found, sequence, finds, piece => table.extend(piece))
+    write_table(found, sequence, [], finds, piece => table.extend(piece))
     expect table.utf8() == plain_table(found, sequence, finds.styles)
   }
 }
