@@ -506,3 +506,200 @@ test "a sequence gets as many phases as it allows, which may be none" with scena
     expect run.stdout == expected and run.exit_code == 0
   })
 }
+
+test "with too few resamples, every phase is barely supported" with scenarios {
+  expected = """
+    6 graves, 10 styles, 10,800 finds, 1 known relation
+
+    Sequence 1: 6 graves
+    Earliest first. Known relations favor this direction in 100% of resamples.
+
+    #  grave  phase     range            next    1   2   3   4   5   6   7   8   9  10
+    1  G01    1a (a-c)      1  |o     |  100%  200 400 600 400 200   .   .   .   .   .
+    2  G02    1a (a-c)      2  | o    |  100%    . 200 400 600 400 200   .   .   .   .
+    3  G03    1b (a-c)      3  |  o   |  100%    .   . 200 400 600 400 200   .   .   .
+    4  G04    1b (a-c)      4  |   o  |  100%    .   .   . 200 400 600 400 200   .   .
+    5  G05    1c (a-c)      5  |    o |  100%    .   .   .   . 200 400 600 400 200   .
+    6  G06    1c (a-c)      6  |     o|          .   .   .   .   . 200 400 600 400 200
+
+    Phases
+      1a  1-2  0 of 2 firm  marked by s3, s2
+      1b  3-4  0 of 2 firm  no style marks it
+      1c  5-6  0 of 2 firm  marked by s8, s9
+
+    Barely supported
+      1-6  with under 100 resamples, the ranges and percentages may be chance
+      1-2  phase 1a has few firm graves
+      3-4  phase 1b has few firm graves
+      5-6  phase 1c has few firm graves
+
+    Styles in the chart
+      1   s1
+      2   s2
+      3   s3
+      4   s4
+      5   s5
+      6   s6
+      7   s7
+      8   s8
+      9   s9
+      10  s10
+
+    range  The positions that the grave takes in the middle 90% of resamples.
+    next   How often it stays before the next grave. 50% is a toss-up. "known" means
+           that relations order the two, and "open" that nothing does.
+    phase  The grave's phase, and in brackets those that it could be in.
+
+    """
+
+  finds = samples.clear_rows(6, 40)
+  with_tool(() => {
+    run = run_on(finds, "G01,G06", "--phases 3 --resamples 99")
+    expect run.stdout == expected and run.exit_code == 0
+  })
+}
+
+test "an offshoot could be in any phase, and a third of the graves is enough to be firm"
+    with scenarios {
+  expected = """
+    12 graves, 15 styles, 19,702 finds, 1 known relation
+
+    Sequence 1: 12 graves
+    Earliest first. Known relations favor this direction in 100% of resamples.
+
+     #  grave  phase     range                  next    1   2   3   4   5   6   7   8   9  10  11  12  13  14  15
+     1  X      1a (a-c)   1-12  |o-----------|  open  900   .   .   .   .   .   1   .   .   .   .   .   .   .   .
+     2  Y      1a (a-c)   1-12  |-o----------|  open  800   .   .   .   .   .   .   1   .   .   .   .   .   .   .
+     3  G01    1a          1-3  |--o         |  100%    . 200 400 600 400 200   .   .   .   .   .   .   .   .   .
+     4  G02    1a          2-4  | --o        |  100%    .   . 200 400 600 400 200   .   .   .   .   .   .   .   .
+     5  G03    1a          3-5  |  --o       |  100%    .   .   . 200 400 600 400 200   .   .   .   .   .   .   .
+     6  G04    1b (a-b)    4-6  |   --o      |  100%    .   .   .   . 200 400 600 400 200   .   .   .   .   .   .
+     7  G05    1b (a-b)    5-7  |    --o     |  100%    .   .   .   .   . 200 400 600 400 200   .   .   .   .   .
+     8  G06    1b          6-8  |     --o    |  100%    .   .   .   .   .   . 200 400 600 400 200   .   .   .   .
+     9  G07    1b          7-9  |      --o   |  100%    .   .   .   .   .   .   . 200 400 600 400 200   .   .   .
+    10  G08    1c (b-c)   8-10  |       --o  |  100%    .   .   .   .   .   .   .   . 200 400 600 400 200   .   .
+    11  G09    1c (b-c)   9-11  |        --o |  100%    .   .   .   .   .   .   .   .   . 200 400 600 400 200   .
+    12  G10    1c        10-12  |         --o|          .   .   .   .   .   .   .   .   .   . 200 400 600 400 200
+
+    Phases
+      1a  1-5    3 of 5 firm  marked by s4, s3, s5, s2
+      1b  6-9    2 of 4 firm  marked by s7, s8, s6, s9
+      1c  10-12  1 of 3 firm  marked by s11, s10, s12, s13
+
+    Barely supported
+      1-3  neighbors could easily change places
+      1-2  an offshoot, tied to the rest by only 2 finds
+
+    Styles in the chart
+      1   x
+      2   s1
+      3   s2
+      4   s3
+      5   s4
+      6   s5
+      7   s6
+      8   s7
+      9   s8
+      10  s9
+      11  s10
+      12  s11
+      13  s12
+      14  s13
+      15  s14
+
+    range  The positions that the grave takes in the middle 90% of resamples.
+    next   How often it stays before the next grave. 50% is a toss-up. "known" means
+           that relations order the two, and "open" that nothing does.
+    phase  The grave's phase, and in brackets those that it could be in.
+
+    """
+
+  finds = samples.clear_rows(10, 40) + "X,x,900;X,s6,1;Y,x,800;Y,s7,1"
+  with_tool(() => {
+    run = run_on(finds, "G01,G10", "--phases 3 --resamples 5000")
+    expect run.stdout == expected and run.exit_code == 0
+  })
+}
+
+test "each sequence has its own phases, and only five of a phase's styles are named"
+    with scenarios {
+  expected = """
+    10 graves, 17 styles, 14,100 finds, 4 known relations
+
+    Contradiction: these relations run in a circle
+      line 4  C1 is earlier than C2
+      line 5  C2 is earlier than C1
+
+    Sequence 1: 4 graves
+    Earliest first. Known relations favor this direction in 100% of resamples.
+
+    #  grave  phase  range          next    1   2   3   4   5   6   7   8   9
+    1  A1     1a         1  |o   |  100%  300 300 300 300 300 300 300   .   .
+    2  A2     1a         2  | o  |  100%  150 200 250 300 350 400 450 400   .
+    3  A3     1b         3  |  o |  100%    .   .   .   .   .   .   . 800 400
+    4  A4     1b         4  |   o|          .   .   .   .   .   .   . 200 900
+
+    Phases
+      1a  1-2  2 of 2 firm  marked by a7, a6, a5, a4, a3 and 2 more
+      1b  3-4  2 of 2 firm  marked by n, m
+
+    Styles in the chart
+      1  a1
+      2  a2
+      3  a3
+      4  a4
+      5  a5
+      6  a6
+      7  a7
+      8  m
+      9  n
+
+    Sequence 2: 4 graves
+    Earliest first. Known relations favor this direction in 100% of resamples.
+
+    #  grave  phase  range          next    1   2   3   4   5   6   7   8
+    1  B04    2a         1  |o   |  100%  200 400 600 400 200   .   .   .
+    2  B03    2a         2  | o  |  100%    . 200 400 600 400 200   .   .
+    3  B02    2b         3  |  o |  100%    .   . 200 400 600 400 200   .
+    4  B01    2b         4  |   o|          .   .   . 200 400 600 400 200
+
+    Phases
+      2a  1-2  2 of 2 firm  marked by b6, b7
+      2b  3-4  2 of 2 firm  marked by b3, b2
+
+    Styles in the chart
+      1  b8
+      2  b7
+      3  b6
+      4  b5
+      5  b4
+      6  b3
+      7  b2
+      8  b1
+
+    Unplaced: 2 graves
+      C1  its known relations contradict each other
+      C2  its known relations contradict each other
+
+    range  The positions that the grave takes in the middle 90% of resamples.
+    next   How often it stays before the next grave. 50% is a toss-up. "known" means
+           that relations order the two, and "open" that nothing does.
+    phase  The grave's phase, and in brackets those that it could be in.
+
+    Nothing links one sequence to another, so their numbers say nothing about age.
+
+    """
+
+  finds = """
+    grave,style,count
+    A1,a1,300;A1,a2,300;A1,a3,300;A1,a4,300;A1,a5,300;A1,a6,300;A1,a7,300;A2,a1,150;A2,a2,200
+    A2,a3,250;A2,a4,300;A2,a5,350;A2,a6,400;A2,a7,450;A2,m,400;A3,m,800;A3,n,400;A4,m,200
+    A4,n,900;B01,b1,200;B01,b2,400;B01,b3,600;B01,b4,400;B01,b5,200;B02,b2,200;B02,b3,400
+    B02,b4,600;B02,b5,400;B02,b6,200;B03,b3,200;B03,b4,400;B03,b5,600;B03,b6,400;B03,b7,200
+    B04,b4,200;B04,b5,400;B04,b6,600;B04,b7,400;B04,b8,200;C1,,;C2,,
+    """
+  with_tool(() => {
+    run = run_on(finds, "A1,A4 B04,B01 C1,C2 C2,C1", "--phases 2")
+    expect run.stdout == expected and run.exit_code == 1
+  })
+}

@@ -83,7 +83,7 @@ fn write_sequence<E>(
     :divided(division) => add("\n{phase_section(found, number, division.phases, finds)}")
   }
 
-  doubts = barely_supported(sequence)
+  doubts = barely_supported(number, sequence, phasing)
   if doubts.size > 0 { add("\nBarely supported\n{indented_pairs(doubts)}") }
   if finds.styles.size > 0 { add("\n{style_key(found, finds)}") }
 }
@@ -155,7 +155,7 @@ fn marks_text(found: Survey, phase: Phase, finds: Chart) -> Text {
 }
 
 // Each doubtful span of positions, with what's wrong there.
-fn barely_supported(sequence: Sequence) -> List<(Text, Text)> {
+fn barely_supported(number: Int, sequence: Sequence, phasing: Phasing) -> List<(Text, Text)> {
   var doubts = List<(Text, Text)>()
   if sequence.has_too_few_trials() {
     warning = "with under {gaps.fewest_trials} resamples, the ranges and percentages may be chance"
@@ -192,6 +192,14 @@ fn barely_supported(sequence: Sequence) -> List<(Text, Text)> {
     doubts.push(
       (span(thin.first, thin.last), "no more than one find ties the graves above to those below")
     )
+  }
+
+  if phasing is :divided(division) {
+    for at, phase in division.phases {
+      if not phase.has_few_firm() { continue }
+      warning = "phase {phase_name(number, at)} has few firm graves"
+      doubts.push((span(phase.first, phase.last), warning))
+    }
   }
 
   for offshoot in sequence.offshoots {

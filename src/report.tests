@@ -11,7 +11,7 @@ test "runs of weak gaps, thin gaps and a weak direction are listed" {
   weighed: List<Gap> = [:open, :styles(60), :known, :styles(99), :styles(99), :open]
   thin: List<Span> = [Span { first: 3, last: 4 }]
   sequence = Sequence { entries: [], gaps: weighed, thin, direction: :backed(74), trial_count: 100 }
-  expect barely_supported(sequence) == [
+  expect barely_supported(1, sequence, :not_asked) == [
     ("1-7", "the styles could run the other way"),
     ("1-3", "neighbors could easily change places"),
     ("6-7", "neighbors could easily change places"),
@@ -28,10 +28,40 @@ test "too few resamples put a whole sequence in doubt, unless relations order al
     trial_count: 100,
   }
 
-  expect barely_supported(firm) == []
-  expect barely_supported(Sequence { ..firm, trial_count: 99 })
+  expect barely_supported(1, firm, :not_asked) == []
+  expect barely_supported(1, Sequence { ..firm, trial_count: 99 }, :not_asked)
     == [("1-3", "with under 100 resamples, the ranges and percentages may be chance")]
-  expect barely_supported(Sequence { ..firm, gaps: [:known, :known], trial_count: 1 }) == []
+  expect barely_supported(
+    1,
+    Sequence { ..firm, gaps: [:known, :known], trial_count: 1 },
+    :not_asked,
+  ) == []
+}
+
+test "phases with few firm graves are listed after all but the offshoots" {
+  sequence = Sequence {
+    entries: [],
+    gaps: List.filled(8, Gap.styles(100)),
+    thin: [Span { first: 7, last: 8 }],
+    offshoots: [support.Offshoot { first: 0, last: 0, tie: 1 }],
+    direction: :unknown,
+    trial_count: 100,
+  }
+
+  listed = [(0, 1, 0), (2, 4, 1), (5, 8, 1)].map(((first, last, firm)) => Phase {
+    first: Size(first),
+    last: Size(last),
+    firm_count: Size(firm),
+    marks: Map(),
+  })
+
+  expect barely_supported(2, sequence, :divided(phases.Division { phases: listed, standings: [] }))
+    == [
+      ("8-9", "no more than one find ties the graves above to those below"),
+      ("1-2", "phase 2a has few firm graves"),
+      ("6-9", "phase 2c has few firm graves"),
+      ("1", "an offshoot, tied to the rest by only 1 find"),
+    ]
 }
 
 test "a long sequence's bars are scaled down" {
