@@ -31,8 +31,8 @@ pub fn choose(graves: [Grave], weighed: [Gap], wanted: PhaseCount) -> List<Size>
   // Each cut is the earliest that can still lead to a sum within `tolerance` of the highest.
   var cuts = List<Size>(), start: Size = 0, slack = tolerance
   for left in reverse 1..count {
-    sums = scorer.scores_from(start)
-    totals = List.filled_by(sums.size, end => sums[end] + best[end][left])
+    scores = scorer.scores_from(start)
+    totals = List.filled_by(scores.size, end => scores[end][0] + best[end][left])
     highest = totals.max() else impossible
     start = totals.find_where(total => highest - total <= slack) else panic("one is the highest")
     slack -= highest - totals[start]
@@ -58,12 +58,15 @@ fn places_to_cut(graves: [Grave], weighed: [Gap]) -> List<Size?> {
 simd fn best_sums(scorer: Scorer, places: [Size?]) -> List<Sums> {
   var best: List<Sums> = List.filled(places.size + 1, [impossible; most_phases + 1])
   best[places.size][0] = 0.0
+  var scores = List<Lanes>()
   for start, place in reverse places {
+    lane = start % lane_count
+    if scores.is_empty() or lane == lane_count - 1 { scores = scorer.scores_from(start - lane) }
     if place is none { continue }
-    scores = scorer.scores_from(start)
+
     var highest = [impossible; most_phases]
     for end in start..scores.size {
-      (score, rest) = (scores[end], best[end])
+      (score, rest) = (scores[end][lane], best[end])
       for left in 0..most_phases {
         sum = score + rest[left]
         highest[left] = if sum > highest[left] { sum } else { highest[left] }
@@ -85,23 +88,35 @@ fn Scorer.new(take table: Table) -> Scorer {
   Scorer { table, weights, row_totals }
 }
 
-// For each `end`, the score of the rows from `start` up to it. A phase needs two rows.
-fn Scorer.scores_from(self, start: Size) -> List<F64> {
-  var scores = List.filled(@row_totals.size + 1, impossible)
-  var held = List.filled(@weights.size, 0.0), squares = 0.0, total = 0.0
-  for row in start..@row_totals.size {
+// Phases with this many different starts are scored side by side.
+const lane_count = 16
+
+type Lanes = [F64; lane_count]
+
+// `result[end][lane]` is the score of the rows from `first + lane` up to `end`, if that's at least
+// two rows.
+simd fn Scorer.scores_from(self, first: Size) -> List<Lanes> {
+  var scores: List<Lanes> = List.filled(@row_totals.size + 1, [impossible; lane_count])
+  var held: List<Lanes> = List.filled(@weights.size, [0.0; lane_count])
+  var has_begun = [0.0; lane_count], squares = [0.0; lane_count], totals = [0.0; lane_count]
+  for row in first..@row_totals.size {
+    if row - first < lane_count { has_begun[row - first] = 1.0 }
+
     // Nothing is subtracted, so rounding stays far below `tolerance` however large the counts are.
-    var gain = 0.0
     for cell in @table.row(row) {
-      before = held[cell.style]
-      after = before + cell.amount
-      held[cell.style] = after
-      gain += (before + after) * cell.amount * @weights[cell.style]
+      share = cell.amount * @weights[cell.style]
+      edit counts = held[cell.style]
+      for lane in 0..lane_count {
+        after = counts[lane] + cell.amount * has_begun[lane]
+        squares[lane] += (counts[lane] + after) * share
+        counts[lane] = after
+      }
     }
 
-    squares += gain
-    total += @row_totals[row]
-    if row > start { scores[row + 1] = squares / total }
+    for lane in 0..lane_count {
+      totals[lane] += @row_totals[row] * has_begun[lane]
+      if first + lane < row { scores[row + 1][lane] = squares[lane] / totals[lane] }
+    }
   }
 
   scores

@@ -1,3 +1,4 @@
+import random
 import ./plain_phases
 import ./samples
 import ./survey { Count, Find }
@@ -77,4 +78,15 @@ test "the cuts are the best of all that are allowed" (
   weighed = rows[1..length].map(row => row.1)
   expect choose(graves, weighed, wanted)
     == plain_phases.best_cuts(graves, weighed.map(gap => gap is :open), wanted)
+}
+
+test "and so they are where the starts fill several sets of lanes" (seed: u32) {
+  var rng = random.new(seed)
+  graves = List.filled_by(2 * lane_count + rng.below(4), _ => {
+    grave_with(List.filled_by(4, _ => rng.below(4)))
+  })
+
+  is_open = List.filled_by(graves.size - 1, _ => rng.chance(0.4))
+  expect choose(graves, is_open.map(open => if open { Gap.open } else { Gap.known }), 3)
+    == plain_phases.best_cuts(graves, is_open, 3)
 }
