@@ -100,6 +100,15 @@ test "a name can't send control codes to the terminal" with scenarios {
   })
 }
 
+test "nor can a style that marks a phase" with scenarios {
+  with_tool(() => {
+    write_file("odd", "grave,style\nA,x\u{1b}\nB,x\u{1b}\nC,y\nD,y\n")
+    write_file("relations", "earlier,later\nA,B\nB,C\nC,D\n")
+    report = run_command("odd relations --phases 2").stdout
+    expect report.contains("marked by x\u{fffd}\n") and not report.contains("\u{1b}")
+  })
+}
+
 test "bad input is refused with its file and line" with scenarios {
   with_tool(() => {
     expect run_command("finds --resamples 0")

@@ -1,11 +1,11 @@
 // A slow, plain model of phases, written from the rules in README.md.
 import ./survey { Grave }
 
-pub fn count_in(graves: [Grave], style: Int) -> Int {
+fn count_in(graves: [Grave], style: Int) -> Int {
   graves.sum(grave => grave.finds.sum(find => if find.style == style { find.count } else { 0 }))
 }
 
-pub fn holder_count(graves: [Grave], style: Int) -> Int {
+fn holder_count(graves: [Grave], style: Int) -> Int {
   graves.count(grave => grave.finds.any(find => find.style == style))
 }
 
@@ -47,4 +47,24 @@ fn sum_of(graves: [Grave], cuts: [Size]) -> F64 {
     p = F64(styles.sum(style => count_in(phase, style)))
     styles.sum(style => F64(count_in(phase, style)).powi(2) / (p * F64(count_in(graves, style))))
   })
+}
+
+// What's said of the styles of `phase`, which is some of the `graves`. `columns` is the chart
+// order.
+pub fn marks_text(phase: [Grave], graves: [Grave], columns: [Size], names: [Text]) -> Text {
+  var marks = List<(Int, Int, Text)>()
+  for column, style in columns {
+    inside = count_in(phase, style)
+    outside = count_in(graves, style) - inside
+    if inside >= 2 * outside and holder_count(phase, style) >= 2 {
+      marks.push((-inside, column, names[style]))
+    }
+  }
+
+  listed = marks.sorted().map(mark => mark.2)
+  if listed.size > 5 {
+    return "marked by {listed[..5].join(", ")} and {listed.size - 5} more"
+  }
+
+  if listed.size > 0 { "marked by {listed.join(", ")}" } else { "no style marks it" }
 }

@@ -1,6 +1,7 @@
 import ./cuts { PhaseCount }
 import ./groups
 import ./input
+import ./plain_phases
 import ./proposal
 import ./samples { Sample }
 import ./survey { Grave }
@@ -159,7 +160,13 @@ test "the printed report keeps the rules" (sample: Sample, is_consistent: Bool) 
 type Row { grave: Int, first: Int, last: Int, next: Text }
 
 // A printed sequence, with its line on direction and the spans that are listed as barely supported.
-type Printed { heading: Text, rows: List<Row> = [], doubts: List<(Int, Int)> = [] }
+// `stretches` has those of them that bear on phases.
+type Printed {
+  heading: Text,
+  rows: List<Row> = [],
+  doubts: List<(Int, Int)> = [],
+  stretches: List<(Int, Int)> = [],
+}
 
 fn read_span(word: Str) -> (Int, Int) {
   ends = word.split('-').map(end => end.to_int() else panic("a span has numbers"))
@@ -174,6 +181,9 @@ fn printed_sequences(report: Str) -> List<Printed> {
     if line.starts_with("Sequence") { sequences.push(Printed { heading: lines[at + 1] }) }
     if is_in_doubts and line != "" {
       sequences[sequences.size - 1].doubts.push(read_span(words[0]))
+      if ["under 100", "main trend", "another branch"].any(reason => line.contains(reason)) {
+        sequences[sequences.size - 1].stretches.push(read_span(words[0]))
+      }
     }
 
     is_in_doubts = line == "Barely supported" or (is_in_doubts and line != "")
@@ -473,4 +483,125 @@ test "an offshoot is always listed, and only relations make its place look firm"
   }
 
   expect doubts.last_items(spans.size) == spans.sorted()
+}
+
+// What phases add to a report: each grave's cell, and whole lines. `rest` has the other lines.
+// Spaces are single in all of them.
+type PhaseParts { cells: List<Text> = [], lines: List<Text> = [], rest: List<Text> = [] }
+
+fn phase_parts(report: Str) -> PhaseParts {
+  var parts = PhaseParts {}, has_column = false
+  for line in report.lines() {
+    var words = line.words().map(word => "{word}")
+    if words.is_empty() { continue }
+    if words[0] == "#" { has_column = words[2] == "phase" }
+    if has_column and words[0] == "#" { _ = words.remove(2) }
+    if has_column and line.contains("|") {
+      end = if words[3].starts_with("(") { 4 } else { 3 }
+      parts.cells.push(words[2..end].join(" "))
+      words.remove_range(2, end)
+    }
+
+    text = words.join(" ")
+    is_added = text.lower_ascii().contains("phase") or text.contains(" firm ")
+    if is_added { parts.lines.push(text) } else { parts.rest.push(text) }
+  }
+
+  parts
+}
+
+// Adds the cells and lines that a sequence should gain, going by how it's printed without phases.
+fn add_plain_phases(
+  found: Survey,
+  number: Int,
+  printed: Printed,
+  wanted: Int,
+  edit parts: PhaseParts,
+) {
+  (rows, offshoot_of) = (printed.rows, offshoot_numbers(found))
+  counted = plain_phases.with_shared_styles(rows.map(row => {
+    if offshoot_of[row.grave] > 0 { Grave { name: "" } } else { found.graves[row.grave] }
+  }))
+
+  starts = plain_phases.best_cuts(counted, rows.map(row => row.next == "open"), wanted)
+  if starts.is_empty() {
+    parts.lines.push("No phases: nothing divides this sequence.")
+    return
+  }
+
+  edges = [Size(0)] + starts + [rows.size]
+  letters = List.filled_by(rows.size, at => Char('a' + u8(starts.count(start => start <= at))))
+  cells = List.filled_by(rows.size, at => {
+    spans = printed.stretches.filter(((first, last)) => first <= at + 1 <= last)
+      + [(rows[at].first, rows[at].last)]
+    reached = spans.flat_map(((first, last)) => copy letters[first - 1..last]).sorted()
+    if reached.all(other => other == letters[at]) { return "{number}{letters[at]}" }
+    "{number}{letters[at]} ({reached[0]}-{reached[reached.size - 1]})"
+  })
+
+  columns = Chart.of(found.graves, rows.map(row => Size(row.grave))).styles
+  var warnings = List<Text>()
+  parts.lines.push("Phases")
+  for at in 0..=starts.size {
+    (first, end) = (edges[at], edges[at + 1])
+    (name, positions) = ("{number}{letters[first]}", "{first + 1}-{end}")
+    firm = cells[first..end].count(cell => cell == name)
+    marks = plain_phases.marks_text(counted[first..end], counted, columns, found.styles)
+    parts.lines.push("{name} {positions} {firm} of {end - first} firm {marks}")
+    if F64(firm) < F64(end - first) / 3.0 {
+      warnings.push("{positions} phase {name} has few firm graves")
+    }
+  }
+
+  parts.lines.append(warnings)
+  parts.cells.append(cells)
+}
+
+// The model's cuts go by no range or percentage, so they're the same for any seed or count.
+fn expect_plain_phases(take found: Survey, seed: Int, count: Int, wanted: PhaseCount) {
+  for number, edit grave in found.graves { grave.name = "G{number}" }
+  without = report_of(found, seed, count)
+  var expected = PhaseParts {}
+  for at, printed in printed_sequences(without) {
+    add_plain_phases(found, at + 1, printed, wanted, edit expected)
+  }
+
+  if expected.cells.size > 0 {
+    expected.lines.push("phase The grave's phase, and in brackets those that it could be in.")
+  }
+
+  parts = phase_parts(report_of(found, seed, count, wanted))
+  expect parts.cells == expected.cells
+  expect parts.lines == expected.lines
+
+  // A phase's warning may be the only line under that heading.
+  expect parts.rest.filter(line => line != "Barely supported")
+    == phase_parts(without).rest.filter(line => line != "Barely supported")
+}
+
+test "phases are the plain model's, and change nothing else in a report" (
+  sample: Sample,
+  relation_count: Few,
+  seed: Int,
+  wanted: PhaseCount,
+) {
+  found = Sample { ..sample, relations: sample.relations.first_items(relation_count) }.survey()
+  expect_plain_phases(found, seed, each(1, 100), wanted)
+}
+
+test "and so they are among poor graves" (seed: u32, most_finds: Few) {
+  expect_plain_phases(samples.regional(14, 9, 4, 2 + 3 * most_finds, seed), seed, 100, 4)
+}
+
+test "and with offshoots" (seed: u32) {
+  expect_plain_phases(samples.with_odd_groups(seed), seed, 100, 3)
+}
+
+test "and where the main trend or a branch is in doubt" {
+  (finds, helping) = each(
+    ("A:a B:b C:c D:abc", 50),
+    ("H:aaddgg A:aabb B:bc C:ccc D:ddee E:ef F:fff G:gghh I:hi J:iii", 1),
+  )
+
+  expect_plain_phases(samples.sketch(finds, helping: helping), 1, 300, 3)
 }
