@@ -22,6 +22,12 @@ type Sums = [F64; most_phases + 1]
 // The position where each phase but the first starts. `graves` are in their printed order, with
 // just the finds that count, and `weighed` has the gaps between them.
 pub fn choose(graves: [Grave], weighed: [Gap], wanted: PhaseCount) -> List<Size> {
+  claim result.size < wanted
+  claim every cut in result { 0 < cut < graves.size and is_cuttable(weighed, cut) }
+  claim every j in 0..result.size {
+    every i in 0..j { result[i] < result[j] }
+  }
+
   places = places_to_cut(graves, weighed)
   table = Table.of_cluster(graves.filter(grave => grave.finds.size > 0))
   scorer = Scorer(table)
@@ -31,20 +37,48 @@ pub fn choose(graves: [Grave], weighed: [Gap], wanted: PhaseCount) -> List<Size>
   // Each cut is the earliest that can still lead to a sum within `tolerance` of the highest.
   var cuts = List<Size>(), start: Size = 0, slack = tolerance
   for left in reverse 1..count {
+    invariant every cut in cuts {
+      start < places.size and places[start] is some(at) and cut <= at
+    }
+
+    invariant every j in 0..cuts.size {
+      every i in 0..j { cuts[i] < cuts[j] }
+    }
+
     scores = scorer.scores_from(start)
-    totals = List.filled_by(scores.size, end => scores[end][0] + best[end][left])
-    highest = totals.max() else impossible
-    start = totals.find_where(total => highest - total <= slack) else panic("one is the highest")
-    slack -= highest - totals[start]
+    nearest = start + 2
+    totals = List.filled_by(
+      places.size - nearest,
+      at => scores[nearest + at][0] + best[nearest + at][left],
+    )
+    highest = totals.max() else panic("there's room for the phases that are left")
+    chosen = totals.find_where(total => highest - total <= slack) else panic("one is the highest")
+    slack -= highest - totals[chosen]
+    start = nearest + chosen
     cuts.push(places[start] else panic("a phase only starts at a place"))
   }
 
   cuts
 }
 
+// Whether something orders the grave at `position` and the one above it.
+pub spec fn is_cuttable(weighed: [Gap], position: Int) -> Bool {
+  weighed.get(position - 1) != Gap.open
+}
+
 // For each row, the first position at which a phase could start with that row, if there is one. A
 // later position would give the same scores, so it would never be chosen.
 fn places_to_cut(graves: [Grave], weighed: [Gap]) -> List<Size?> {
+  claim every row, place in result {
+    if place is some(at) { row <= at < graves.size and is_cuttable(weighed, at) }
+  }
+
+  claim every j in 0..result.size {
+    every i in 0..j {
+      if result[i] is some(above) and result[j] is some(below) { above < below }
+    }
+  }
+
   var places = List<Size?>(), place: Size? = 0
   for position, grave in graves {
     if place is none and weighed[position - 1] is not :open { place = position }

@@ -24,8 +24,10 @@ data Options {
 
 Options is cli.Cli { finds as "FINDS", relations as "RELATIONS" }
 
-// No report is printed unless it's of a seriation that keeps the rules.
-claim before report.write(found, outcome, _, _) { rules.all_hold(found, outcome) }
+// No report is printed unless it's of a seriation and phases that keep the rules.
+claim before report.write(found, outcome, phasings, _) {
+  rules.all_hold(found, outcome) and rules.phases_hold(outcome.sequences, phasings)
+}
 
 type BadInput { message: Text }
 

@@ -1,5 +1,7 @@
 // Divides a sequence into phases, and says which graves are safely in one.
 import ./cuts { PhaseCount }
+import ./gaps { Gap }
+import ./rules
 import ./support { Entry, Sequence }
 import ./survey { Grave }
 import ./thin_links { Span }
@@ -21,13 +23,51 @@ pub data Division { phases: List<Phase>, standings: List<Standing> }
 
 pub type Phasing = not_asked | undivided | divided(Division)
 
+// Whether each grave is in just the phase that it's shown in, and the phases follow one another
+// with no cut in an open gap.
+pub spec fn Division.is_partition_of(self, sequence: Sequence) -> Bool {
+  @standings.size == sequence.entries.size and every at, standing in @standings {
+    standing.phase < @phases.size
+      and (every number, phase in @phases {
+        (phase.first <= at <= phase.last) == (number == standing.phase)
+      })
+      and (every above in 0..at { @standings[above].phase <= standing.phase })
+      and if at > 0 and sequence.gaps.get(at - 1) == Gap.open {
+        @standings[at - 1].phase == standing.phase
+      }
+  }
+}
+
+// Whether a grave is only firm if every position in its range is in its own phase.
+pub spec fn Division.is_fair_to(self, sequence: Sequence) -> Bool {
+  @standings.size == sequence.entries.size and every at, entry in sequence.entries {
+    every position, other in @standings {
+      if @standings[at].is_firm() and entry.first <= position <= entry.last {
+        other.phase == @standings[at].phase
+      }
+    }
+  }
+}
+
 // One for each of the sequences.
 pub fn divide_all(graves: [Grave], sequences: [Sequence], wanted: PhaseCount?) -> List<Phasing> {
+  claim if every sequence in sequences { sequence.has_fair_ranges() } {
+    rules.phases_hold(sequences, result)
+  }
+
   count = wanted else return List.filled(sequences.size, Phasing.not_asked)
   sequences.map(sequence => divide(graves, sequence, count))
 }
 
 fn divide(graves: [Grave], sequence: Sequence, wanted: PhaseCount) -> Phasing {
+  claim if result is :divided(division) {
+    2 <= division.phases.size <= wanted and division.is_partition_of(sequence)
+  }
+
+  claim if result is :divided(division) and sequence.has_fair_ranges() {
+    division.is_fair_to(sequence)
+  }
+
   counted = counted_finds(graves, sequence)
   starts = cuts.choose(counted, sequence.gaps, wanted)
   if starts.is_empty() { return :undivided }
@@ -57,7 +97,13 @@ fn divide(graves: [Grave], sequence: Sequence, wanted: PhaseCount) -> Phasing {
   :divided(Division { phases, standings })
 }
 
-fn phase_at(starts: [Size], position: Size) -> Size { starts.count(start => start <= position) }
+fn phase_at(starts: [Size], position: Size) -> Size {
+  claim result <= starts.size
+  claim every start in starts[..result] { start <= position }
+  claim result == starts.size or position < starts[result]
+
+  starts.find_where(start => start > position) else starts.size
+}
 
 // The stretches where the resamples' ranges can't be trusted.
 fn doubted_stretches(sequence: Sequence) -> List<Span> {
@@ -66,6 +112,8 @@ fn doubted_stretches(sequence: Sequence) -> List<Span> {
 }
 
 fn widened_range(entry: Entry, position: Size, stretches: [Span]) -> Span {
+  claim result.first <= entry.first and entry.last <= result.last
+
   var range = Span { first: entry.first, last: entry.last }
   for stretch in stretches {
     if stretch.first <= position <= stretch.last {

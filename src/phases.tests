@@ -1,4 +1,3 @@
-import ./gaps { Gap }
 import ./samples
 import ./survey { Survey }
 

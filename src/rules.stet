@@ -1,7 +1,9 @@
 // The rules that every seriation keeps, for claims to name. NOTES.md has them in words.
 import ./contradictions { is_on_circle, uncontradicted }
 import ./groups
+import ./phases { Phasing }
 import ./seriation { Seriation }
+import ./support { Sequence }
 import ./survey { Relation, Survey, date_of }
 
 pub spec fn all_hold(found: Survey, outcome: Seriation) -> Bool {
@@ -65,6 +67,14 @@ pub spec fn has_fair_support(found: Survey, outcome: Seriation) -> Bool {
   }
 }
 
+pub spec fn phases_hold(sequences: [Sequence], phasings: [Phasing]) -> Bool {
+  phasings.size == sequences.size and every at, phasing in phasings {
+    if phasing is :divided(division) {
+      division.is_partition_of(sequences[at]) and division.is_fair_to(sequences[at])
+    }
+  }
+}
+
 // Whether `other` is linked to `grave`, and isn't on a circle.
 spec fn can_join(found: Survey, grave: Int, other: Int) -> Bool {
   groups.are_linked(found.graves, uncontradicted(found.relations), grave, other)
@@ -97,6 +107,23 @@ pub proof fn relation_is_kept(found: Survey, outcome: Seriation, relation: Relat
   claim every dates: [Size] {
     if found.relations.all(each => date_of(dates, each.earlier) < date_of(dates, each.later)) {
       not is_reported
+    }
+  }
+}
+
+// No grave is in an earlier phase than one that a chain of relations puts before it.
+pub proof fn phases_keep_relations(found: Survey, outcome: Seriation, phasings: [Phasing]) {
+  require all_hold(found, outcome), phases_hold(outcome.sequences, phasings)
+
+  claim every at, sequence in outcome.sequences {
+    if phasings[at] is :divided(division) {
+      every i, earlier in sequence.entries {
+        every j, later in sequence.entries {
+          if survey.implies(uncontradicted(found.relations), earlier.grave, later.grave) {
+            division.standings[i].phase <= division.standings[j].phase
+          }
+        }
+      }
     }
   }
 }
