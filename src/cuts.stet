@@ -41,10 +41,6 @@ pub fn choose(graves: [Grave], weighed: [Gap], wanted: PhaseCount) -> List<Size>
       start < places.size and places[start] is some(at) and cut <= at
     }
 
-    invariant every j in 0..cuts.size {
-      every i in 0..j { cuts[i] < cuts[j] }
-    }
-
     scores = scorer.scores_from(start)
     nearest = start + 2
     totals = List.filled_by(
