@@ -53,6 +53,50 @@ the figures loosely. These are from 100 simulated surveys of 30 graves for each 
 | 1 to 10 | 92% | 78% |
 | 1 to 40 | 98% | 91% |
 
+## Phases
+
+`--phases N` cuts each sequence into N phases, named from the top even if the direction is unknown.
+
+    tmp/seriate demo/finds.csv demo/relations.csv --phases 3
+
+```
+ #  grave  phase     range                 next  1 2 3 4 5 6 7 8
+ 1  KH-07  1a          1-2  |o-         |   94%  6 4 . . . . . .
+ 2  KH-02  1a          1-2  |-o         |   98%  3 7 2 . . . . .
+ 3  KH-11  1a          3-4  |  o-       |   63%  1 4 5 1 . . . .
+ 4  KH-04  1a          3-4  |  -o       |   99%  . 3 4 1 . . . .
+ 5  KH-09  1a            5  |    o      |   99%  . . 3 8 . . . .
+ 6  KH-01  1b          6-7  |     o-    |  open  . . . 4 1 . . .
+ 7  KH-06  1b          6-9  |     -o--  |  open  . . . . . . . .
+ 8  KH-12  1b          7-9  |      -o-  |   93%  . . . . 6 3 . .
+ 9  KH-05  1b (b-c)   9-10  |        o- |   73%  . . . . 3 7 1 .
+10  KH-10  1c (b-c)   8-11  |       --o-|   93%  . . . . . 1 . .
+11  KH-03  1c        10-11  |         -o|        . . . . . 2 6 1
+
+Phases
+  1a  1-5    5 of 5 firm  marked by cord-marked pot, bronze bit, bone cheekpiece, red beaker
+  1b  6-9    3 of 4 firm  marked by iron bit, wave-line jar
+  1c  10-11  1 of 2 firm  no style marks it
+```
+
+**A steady change gets cut too, so a phase is no proof of a break in time.** The program makes as many
+phases as it's asked for, if it can, and doesn't say how sure a cut is.
+
+A grave is *firm* if its whole range is in its phase. Otherwise the brackets give the first and last phase
+that its range reaches. For this, a range also takes in any stretch that has the grave and is listed for
+too few resamples, a different main trend or another branch. The other doubts don't widen it, so still
+read "Barely supported", which also lists each phase with under a third of its graves firm.
+
+- The finds that *count* are those of the sequence's graves outside offshoots, in styles that at least two
+  such graves have.
+- No cut falls in an `open` gap, and each phase has at least two graves with finds that count. If that
+  doesn't allow N phases, there are as many as it does. A sequence that can't have two says so.
+- The cuts make the phases differ most (src/cuts.stet). They have the highest sum, over phases and styles,
+  of c²/(p×s), where c of the phase's p finds are in a style that has s in all. Between sums that are equal
+  to a billionth, the earliest first cut is taken, then the earliest second, and so on.
+- A style *marks* a phase that has at least two thirds of its finds that count, in two graves or more. Up
+  to five are named, with the most finds in the phase first, and then in chart order.
+
 ## Offshoots
 
 One heirloom can tie a few foreign graves to a sequence. The strongest trend then runs from those graves
@@ -80,10 +124,10 @@ some that do belong: it did in 2% to 4% of simulated surveys of 30 graves with a
 
 ## Input
 
-    seriate FINDS [RELATIONS] [--resamples 500] [--seed 1]
+    seriate FINDS [RELATIONS] [--resamples 500] [--seed 1] [--phases N]
 
-`--resamples` takes 1 to 100000. Both files are UTF-8 CSV with a header, separated by commas,
-semicolons or tabs.
+`--resamples` takes 1 to 100000, and `--phases` 2 to 26. Both files are UTF-8 CSV with a header, separated
+by commas, semicolons or tabs.
 
 - FINDS has the columns `grave`, `style` and `count`. With only the first two, each row is one
   object. List an empty grave with no style, as in `KH-06,,`.
@@ -132,6 +176,9 @@ that relations join into one sequence: 800 take 4 s. Each offshoot costs another
 48 of them on 4,000 graves take 7 s. Time and memory grow with the resamples too, and 100000 on 4,000
 graves take 2 minutes and 340 MB.
 
+Phases add 0.1 s on 4,000 graves with up to 15 styles each, 0.4 s with 100 each, and about a second with
+300 each. That grows with the square of the number of graves, and 10,000 with up to 15 take a second.
+
 src/main.counts guides the optimizer and is worth about 3%. After a large change, take it again with
 `stet build --profile`, on surveys of several kinds.
 
@@ -146,6 +193,9 @@ src/main.counts guides the optimizer and is worth about 3%. After a large change
   be placed with it.
 - A gap is only `known` if relations lead across it. Neighbors with identical finds never get a
   percentage. A range has its grave's proposed position, and reaches across an `open` gap.
+- Each grave of a divided sequence is in exactly one phase, never an earlier one than a grave that
+  relations put before it, and no cut falls in an `open` gap.
+- A grave is only firm if its whole range is in its phase.
 
 These hold with offshoots too, so setting one aside never loses a grave, splits a sequence or breaks a
 relation. It's also proved that the step which orders each resample keeps every grave once, and
@@ -174,5 +224,10 @@ libraries as given, and they stop short of reading the files and printing the re
   direction, thin links, an unsteady trend, and graves whose finds are in proportion but not identical.
   The proofs would also allow a report that doubts everything, so it's only tested that a clear order
   is shown as firm.
+- The rest of what's said of phases: that a sequence is divided when it can be, which cuts are chosen, the
+  wider ranges, the letters in brackets, the counts of firm graves and the styles that mark a phase.
+  Generated reports are compared with a model that tries every set of cuts, and with the same report
+  without phases. That also checks that phases change no order, range or percentage, and that neither the
+  seed nor the number of resamples moves a cut. test/phases.sh finds 26 known periods in 4,000 graves.
 - That the number of cores doesn't change a report (test/cores.sh), and that the seed and the order
   of a file's rows don't change the sequences.
