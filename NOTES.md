@@ -80,7 +80,8 @@ None.
 - `--seed` and `--resamples` change the ranges and percentages, and never the proposed order. The order
   of a file's rows changes neither.
 - Of all the sets of cuts whose sum is within a billionth of the highest, the earliest is taken. So a
-  grave with no finds that count goes in the later phase, unless an `open` gap holds it in the earlier.
+  grave between two phases, with no finds that count, goes in the later one unless `open` gaps hold it
+  in the earlier.
 - A grave that only lies between an offshoot's graves isn't in it, so its finds count toward phases.
 - A phase's styles are judged and ranked by the finds that count alone, whatever an offshoot in it has.
 - A listed stretch widens the phases of every grave that's printed in it, and of no other, even one whose
