@@ -1,7 +1,11 @@
 # Notes
 
 ## Open questions
-None.
+1. Should a left-out grave's relations still count? The ticket sets aside only its finds, and rules 2 and
+   3 need its relations. So they hold, and they also link: two groups that are each earlier than one
+   left-out grave share a sequence, though nothing orders one against the other.
+2. What should be said of a grave that stays, but whose relations lead to no grave that can be placed? The
+   ticket gives no reason for it. It's "linked only to graves that are left out" (see the last rules below).
 
 ## Rules that must always hold
 1. Every grave appears exactly once, either in a sequence or among the unplaced.
@@ -18,6 +22,8 @@ None.
     known to precede it. No cut parts neighbors that nothing orders.
 12. Asking for phases changes no order, range or percentage, and neither the seed nor the number of
     resamples moves a cut.
+13. A grave with under `--min-finds` finds is never in a sequence, and is always listed among the unplaced.
+14. Changing which styles a left-out grave has never changes a sequence's order or figures.
 
 ## Other rules
 - Names match whatever their case, surrounding spaces or Unicode form. The first spelling is printed.
@@ -88,3 +94,10 @@ None.
   range reaches into it. The printed range stays as it is.
 - A phase is listed as barely supported if under a third of its graves are firm, counting those in
   offshoots and those with no finds.
+- The other graves are ordered as if a left-out grave were empty. Its relations still link and order them.
+- A circle through a left-out grave is still a contradiction, with exit code 1. That grave's own reason is
+  its few finds.
+- A grave that's linked to others, none of which can be placed, is "linked only to graves whose relations
+  contradict each other" if they're all on circles. Otherwise it's "linked only to graves that are left
+  out", with "or whose relations contradict each other" if some of them stay. A style that it shares with a
+  left-out grave is no link here.
