@@ -32,34 +32,34 @@ pub spec fn Group.has_relations(self, relations: [Relation]) -> Bool {
     }
 }
 
-// Whether `sequence` has just the group's graves that aren't left out, and honors every chain of
+// Whether `sequence` has just the group's graves that aren't unplaced, and honors every chain of
 // relations, even one that runs through a grave that is.
-pub spec fn Group.is_ordered_as(self, sequence: [Size], is_left_out: [Bool]) -> Bool {
+pub spec fn Group.is_ordered_as(self, sequence: [Size], is_unplaced: [Bool]) -> Bool {
   (every grave: Size {
-    sequence.has(grave) == (@graves.has(grave) and is_left_out.get(grave) == false)
+    sequence.has(grave) == (@graves.has(grave) and is_unplaced.get(grave) == false)
   })
     and every relations: [Relation] {
       if @has_relations(relations) { survey.honors(sequence, relations) }
     }
 }
 
-// An order of the group's graves, less those that `is_left_out` marks by their survey numbers.
-pub fn Group.without(self, order: [Size], is_left_out: [Bool]) -> List<Size> {
+// An order of the group's graves, less those that `is_unplaced` marks by their survey numbers.
+pub fn Group.without(self, order: [Size], is_unplaced: [Bool]) -> List<Size> {
   require order.size == @graves.size
   proved require @precedence.is_honored_by(order)
   claim every member in result { member < @graves.size }
-  claim @is_ordered_as(result.map(member => @graves[member]), is_left_out)
+  claim @is_ordered_as(result.map(member => @graves[member]), is_unplaced)
 
-  kept = order.filter(member => not is_left_out[@graves[member]])
+  kept = order.filter(member => not is_unplaced[@graves[member]])
   spec sequence = kept.map(member => @graves[member])
   prove every member, grave in @graves {
-    if is_left_out.get(grave) == false { kept.has(member) and sequence.has(grave) }
+    if is_unplaced.get(grave) == false { kept.has(member) and sequence.has(grave) }
   }
 
   prove every relations: [Relation] {
     if @has_relations(relations) { survey.honors(sequence, relations) }
   } by {
-    honors_all_chains(self, order, is_left_out.size, relations)
+    honors_all_chains(self, order, is_unplaced.size, relations)
   }
 
   kept

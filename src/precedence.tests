@@ -32,7 +32,7 @@ test "the quick sort gives the plain one's order" (
   expect precedence.sorted_quickly(times, delays) == precedence.sorted(times, delays)
 }
 
-test "a grave's room ends at its relations, even through a grave that's left out" {
+test "a grave's room ends at its relations, even through a grave that's unplaced" {
   rooms = Precedence([[], [0], [1], [], []]).rooms([3, 0, 4, 2])
   expect rooms.map(room => (room.first, room.last)) == [(0, 3), (0, 2), (0, 3), (2, 3)]
 }

@@ -53,7 +53,7 @@ fn place_graves(found: Survey, resampling: Resampling) -> Seriation {
         }
     }
 
-    // A disputed grave is ordered with the rest and then left out, so that its finds and its sound
+    // A disputed grave is ordered with the rest and then removed, so that its finds and its sound
     // relations still tie the others together.
     placeable = group.graves.filter(grave => not sifted.is_disputed[grave])
     prove every grave: Size {

@@ -67,21 +67,21 @@ pub spec fn Sequence.has_fair_gaps(self, graves: [Grave], relations: [Relation])
   }
 }
 
-// The sequence of the group's graves, less those that `is_left_out` marks.
+// The sequence of the group's graves, less those that `is_unplaced` marks.
 pub fn sequence_of(
   graves: [Grave],
   group: Group,
-  is_left_out: [Bool],
+  is_unplaced: [Bool],
   resampling: Resampling,
 ) -> Sequence {
-  claim group.is_ordered_as(result.graves(), is_left_out)
+  claim group.is_ordered_as(result.graves(), is_unplaced)
   claim result.has_fair_ranges()
   claim every relations: [Relation] {
     if group.has_relations(relations) { result.has_fair_gaps(graves, relations) }
   }
 
   proposed = proposal.propose(graves, group)
-  order = group.without(proposed.order, is_left_out)
+  order = group.without(proposed.order, is_unplaced)
   mix_of = mixes.labels(graves, group.graves, proposed.offshoot_of)
   tail = tail_of(resampling.count)
   tried = trials.run(group.precedence, proposed, mix_of, order, tail, resampling)

@@ -67,7 +67,7 @@ type Setup {
   // For each cluster, the sets of its rows that have one mix and are all in relations.
   twins: List<List<List<Size>>>,
 
-  // For each of the group's graves, its proposed position, or `shown_count` if it's left out.
+  // For each of the group's graves, its proposed position, or `shown_count` if it's unplaced.
   places: List<u32>,
   shown_count: Size,
   tries_guides: Bool = true,
@@ -86,7 +86,7 @@ const most_trials_in_job = 16
 // timing can't change a report.
 const pilot_trials = 8
 
-// `shown` is the proposed order, less any graves that are left out of the sequence. `tail` is
+// `shown` is the proposed order, less any graves that are unplaced. `tail` is
 // how many trials the tally's bounds are to leave out at each end. `mix_of` labels each grave's
 // mix.
 pub fn run(
@@ -177,7 +177,7 @@ fn Setup.run_one(self, edit scratch: Scratch, take rng: random.Rng) -> Trial {
   var chance = Chance.drawn(rng)
   arranged = timeline.arrange(@precedence, chains, holds_first: has_lead, edit chance)
 
-  // The graves that are left out all write to one spare item.
+  // The unplaced graves all write to one spare item.
   var positions = List.filled(@shown_count + 1, u32(0)), position: u32 = 0
   for member in arranged.order {
     positions[@places[member]] = position
