@@ -13,6 +13,10 @@ import ./seriation
 import ./survey { Survey }
 import ./trials
 
+const highest_minimum = 1000
+
+type Minimum = Int where 1 <= it <= highest_minimum
+
 // Proposes a sequence for graves from the styles of their finds.
 data Options {
   finds: cli.File,                     // a CSV file with the columns grave, style and count
@@ -20,6 +24,7 @@ data Options {
   resamples: trials.TrialCount = 500,  // how many times to resample the finds
   seed: Int = 1,                       // the seed for resampling
   phases: cuts.PhaseCount?,            // how many phases to divide each sequence into
+  min_finds: Minimum?,                 // leave out the graves that have fewer finds than this
 }
 
 Options is cli.Cli { finds as "FINDS", relations as "RELATIONS" }
@@ -52,6 +57,7 @@ fn read_survey(options: Options) -> Survey {
     found.relations = read_file(file, text => input.read_relations(text, found.graves))
   }
 
+  if options.min_finds is some(minimum) { found.min_finds = minimum }
   found
 }
 
@@ -66,6 +72,8 @@ fn refuse_options(e: cli.Error) -> u8 {
     "--resamples" =>
       cli.report(cli.invalid("seriate", "--resamples must be 1 to {trials.most_trials}"))
     "--phases" => cli.report(cli.invalid("seriate", "--phases must be 2 to {cuts.most_phases}"))
+    "--min-finds" =>
+      cli.report(cli.invalid("seriate", "--min-finds must be 1 to {highest_minimum}"))
     else => cli.report(e)
   }
 }

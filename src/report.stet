@@ -61,8 +61,16 @@ fn contradiction_section(found: Survey, circle: [Relation]) -> Text {
 }
 
 fn unplaced_section(found: Survey, unplaced: [Unplaced]) -> Text {
-  rows = unplaced.map(entry => (found.graves[entry.grave].name, "{entry.reason.text}"))
+  rows = unplaced.map(entry => (found.graves[entry.grave].name, reason_text(found, entry)))
   "Unplaced: {unplaced.size.with_noun("grave", "graves")}\n{indented_pairs(rows)}"
+}
+
+fn reason_text(found: Survey, entry: Unplaced) -> Text {
+  if entry.reason is not :left_out { return entry.reason.text }
+
+  count = found.graves[entry.grave].find_count()
+  finds = if count == 0 { "no finds" } else { "only {count.with_noun("find", "finds")}" }
+  "{finds}, {entry.reason.text} of {found.min_finds}"
 }
 
 fn write_sequence<E>(

@@ -11,6 +11,7 @@ pub table Reason | text: Str {
   unshared       | "shares no style, and has no known relation"
   contradicted   | "its known relations contradict each other"
   cut_off        | "linked only to graves whose relations contradict each other"
+  left_out       | "under the minimum"
 }
 
 pub data Unplaced { grave: Size, reason: Reason }
@@ -25,12 +26,18 @@ pub fn seriate(found: Survey, resampling: Resampling) -> Seriation {
   claim rules.all_hold(found, result)
   claim is_sound(found, result)
 
+  seriation = if found.graves.any(grave => found.leaves_out(grave)) {
+    place_graves(found.without_left_out_finds(), resampling)
+  } else {
+    place_graves(found, resampling)
+  }
+
   // The rules are proved without this check. It would catch a fault in what their proofs assume.
-  seriation = place_graves(found, resampling)
   if not is_sound(found, seriation) { panic("a grave was lost or repeated, or a relation broken") }
   seriation
 }
 
+// The survey's left-out graves have to be empty.
 fn place_graves(found: Survey, resampling: Resampling) -> Seriation {
   claim rules.has_every_grave_once(found, result)
   claim rules.honors_relations(found, result)
@@ -40,24 +47,23 @@ fn place_graves(found: Survey, resampling: Resampling) -> Seriation {
   claim rules.has_fair_support(found, result)
 
   sifted = contradictions.sift(found.graves.size, found.relations)
+  is_left_out = found.graves.map(grave => found.leaves_out(grave))
+  is_barred =
+    List.filled_by(found.graves.size, grave => is_left_out[grave] or sifted.is_disputed[grave])
   linked = groups.split(found.graves, sifted.sound)
   var sequences = List<Sequence>(), unplaced = List<Unplaced>()
   for at, group in linked {
     invariant every grave in 0..found.graves.size {
       sequences.sum(sequence => sequence.graves().count_of(grave))
           + unplaced.count(entry => entry.grave == grave)
-        == if sifted.is_disputed[grave] {
-          0
-        } else {
-          linked[..at].sum(done => done.graves.count_of(grave))
-        }
+        == if is_barred[grave] { 0 } else { linked[..at].sum(done => done.graves.count_of(grave)) }
     }
 
-    // A disputed grave is ordered with the rest and then removed, so that its finds and its sound
-    // relations still tie the others together.
-    placeable = group.graves.filter(grave => not sifted.is_disputed[grave])
+    // A barred grave is ordered with the rest and then removed, so that its sound relations, and
+    // any finds that it still has, tie the others together.
+    placeable = group.graves.filter(grave => not is_barred[grave])
     prove every grave: Size {
-      placeable.has(grave) == (group.graves.has(grave) and sifted.is_disputed.get(grave) == false)
+      placeable.has(grave) == (group.graves.has(grave) and is_barred.get(grave) == false)
     }
 
     proof counts_once(group.graves)
@@ -66,7 +72,7 @@ fn place_graves(found: Survey, resampling: Resampling) -> Seriation {
       prove rules.is_alone(found, grave)
       unplaced.push(Unplaced { grave, reason })
     } else if placeable.size > 1 {
-      sequence = support.sequence_of(found.graves, group, sifted.is_disputed, resampling)
+      sequence = support.sequence_of(found.graves, group, is_barred, resampling)
       proof counts_once(sequence.graves())
       prove sequence.graves().has(placeable[0]) and sequence.graves().has(placeable[1])
       prove rules.is_whole(found, sequence.graves())
@@ -75,14 +81,17 @@ fn place_graves(found: Survey, resampling: Resampling) -> Seriation {
   }
 
   spec alone = unplaced
-  for grave, is_disputed in sifted.is_disputed {
+  for grave in 0..found.graves.size {
     invariant every other in 0..found.graves.size {
       unplaced.count(entry => entry.grave == other)
-        == alone.count(entry => entry.grave == other)
-          + Int(other < grave and sifted.is_disputed[other])
+        == alone.count(entry => entry.grave == other) + Int(other < grave and is_barred[other])
     }
 
-    if is_disputed { unplaced.push(Unplaced { grave, reason: :contradicted }) }
+    if is_left_out[grave] {
+      unplaced.push(Unplaced { grave, reason: :left_out })
+    } else if sifted.is_disputed[grave] {
+      unplaced.push(Unplaced { grave, reason: :contradicted })
+    }
   }
 
   unplaced.sort_by(entry => entry.grave)

@@ -4,8 +4,8 @@ import ./support { Entry }
 const few_trials = Resampling { count: 5, seed: 1 }
 
 // Each sequence's names, and then each unplaced grave with its reason.
-fn outline(finds: Str, relations: Str = "") -> Text {
-  found = sketch(finds, relations)
+fn outline(finds: Str, relations: Str = "", min_finds: Int = 0) -> Text {
+  found = Survey { ..sketch(finds, relations), min_finds }
   seriation = seriate(found, few_trials)
   sequences = seriation.sequences.map(sequence => {
     sequence.entries.map(entry => found.graves[entry.grave].name).join("")
@@ -56,6 +56,25 @@ test "graves in a contradiction are unplaced, and the rest are still ordered" {
 test "sound relations hold through a disputed grave" {
   expect outline(chain, "D<E E<E E<C") == "DBAC E=contradicted"
   expect seriate(sketch("A: B: C:", "C<B B<B B<A"), few_trials).sequences[0].gaps == [:known]
+}
+
+// Each letter is 50 finds, so a minimum of 100 leaves out the graves with under two letters.
+const rich_chain = "C:aa A:ab E:bc B:cd D:dd"
+
+test "a grave with just the minimum stays, whether or not its styles are shared" {
+  expect outline("{rich_chain} L:c M:cz", "C<D", min_finds: 100).ends_with("BD L=left_out")
+  expect outline("A:ab B:abb C:abbb", min_finds: 101) == "BC A=left_out"
+}
+
+test "relations hold through left-out graves, even against the styles" {
+  expect outline("{rich_chain} L:a M:", "D<L L<M M<C", 100) == "DBEAC L=left_out M=left_out"
+  expect outline("{rich_chain} L:a", "C<D B<L L<E", 100) == "CABED L=left_out"
+  expect outline("A:aa B:bb L:a", "B<L L<A", 100) == "BA L=left_out"
+}
+
+test "a left-out grave on a circle is listed once, and its finds link nothing" {
+  expect outline("A:aa B:bb L:ab", "L<L") == "AB L=contradicted"
+  expect outline("A:aaa B:aaa C:bbb D:bbb L:ab", "L<L", 101) == "AB CD L=left_out"
 }
 
 fn bare_sequence(graves: [Size]) -> Sequence {

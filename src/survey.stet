@@ -12,9 +12,25 @@ pub data Grave { name: Text, finds: List<Find> = [] }
 // `line` is where the relations file states it.
 pub data Relation { earlier: Size, later: Size, line: Size }
 
-pub data Survey { graves: List<Grave>, styles: List<Text>, relations: List<Relation> = [] }
+// A grave with under `min_finds` finds is *left out*.
+pub data Survey {
+  graves: List<Grave>,
+  styles: List<Text>,
+  relations: List<Relation> = [],
+  min_finds: Int = 0,
+}
 
-pub fn Survey.find_count(self) -> Int { @graves.sum(grave => grave.finds.sum(find => find.count)) }
+pub fn Grave.find_count(self) -> Int { @finds.sum(find => find.count) }
+
+pub fn Survey.find_count(self) -> Int { @graves.sum(grave => grave.find_count()) }
+
+pub fn Survey.leaves_out(self, grave: Grave) -> Bool { grave.find_count() < @min_finds }
+
+// The survey with each left-out grave emptied. It leaves out the same graves.
+pub fn Survey.without_left_out_finds(self) -> Survey {
+  graves = @graves.map(grave => if @leaves_out(grave) { Grave { name: grave.name } } else { grave })
+  Survey { graves, styles: @styles, relations: @relations, min_finds: @min_finds }
+}
 
 pub spec fn says_earlier(relations: [Relation], a: Int, b: Int) -> Bool {
   any relation in relations { relation.earlier == a and relation.later == b }
