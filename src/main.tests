@@ -979,3 +979,67 @@ test "a circle through a left-out grave is still a contradiction" with scenarios
     expect run.stdout == expected and run.exit_code == 1
   })
 }
+
+test "a grave is told apart if it shares styles only with left-out graves" with scenarios {
+  expected = """
+    8 graves, 12 styles, 7,218 finds, 1 known relation
+
+    Sequence 1: 4 graves
+    Earliest first. Known relations favor this direction in 100% of resamples.
+
+    #  grave  range          next    1   2   3 4   5   6   7   8   9
+    1  K1         1  |o   |  100%  200 400 600 . 400 200   .   .   .
+    2  K2         2  | o  |  100%    . 200 400 3 600 400 200   .   .
+    3  K3         3  |  o |  100%    .   . 200 . 400 600 400 200   .
+    4  K4         4  |   o|          .   .   . . 200 400 600 400 200
+
+    Styles in the chart
+      1  s1
+      2  s2
+      3  s3
+      4  bead
+      5  s4
+      6  s5
+      7  s6
+      8  s7
+      9  s8
+
+    Unplaced: 4 graves
+      P  only 2 finds, under the minimum of 4
+      Q  shares styles only with graves that are left out
+      R  shares no style, and has no known relation
+      S  only 2 finds, under the minimum of 4
+
+    range  The positions that the grave takes in the middle 90% of resamples.
+    next   How often it stays before the next grave. 50% is a toss-up. "known" means
+           that relations order the two, and "open" that nothing does.
+
+    """
+
+  finds = """
+    grave,style,count
+    K1,s1,200;K1,s2,400;K1,s3,600;K1,s4,400;K1,s5,200;K2,s2,200;K2,s3,400;K2,s4,600;K2,s5,400
+    K2,s6,200;K2,bead,3;K3,s3,200;K3,s4,400;K3,s5,600;K3,s6,400;K3,s7,200;K4,s4,200;K4,s5,400
+    K4,s6,600;K4,s7,400;K4,s8,200;P,bead,1;P,cup,1;Q,cup,7;R,toggle,4;S,awl,2
+    """
+  with_tool(() => {
+    expect run_on(finds, "K1,K4", "--min-finds 4") == CommandResult { stdout: expected }
+  })
+}
+
+test "or if its relations lead only to graves that can't be placed" with scenarios {
+  expected = """
+    Unplaced: 5 graves
+      A  linked only to graves that are left out
+      B  linked only to graves that are left out or whose relations contradict each other
+      D  its known relations contradict each other
+      L  only 1 find, under the minimum of 2
+      M  no finds, under the minimum of 2
+
+    """
+
+  with_tool(() => {
+    run = run_on("grave,style;A,a;A,a;B,b;B,b;D,b;D,b;L,a;M,", "A,L B,M D,D", "--min-finds 2")
+    expect run.stdout.ends_with(expected)
+  })
+}

@@ -6,12 +6,15 @@ import ./support { Sequence }
 import ./survey { Relation, Survey }
 import ./trials { Resampling }
 
-pub table Reason | text: Str {
-  no_finds       | "no finds, and no known relation"
-  unshared       | "shares no style, and has no known relation"
-  contradicted   | "its known relations contradict each other"
-  cut_off        | "linked only to graves whose relations contradict each other"
-  left_out       | "under the minimum"
+pub table Reason  | text: Str {
+  no_finds        | "no finds, and no known relation"
+  unshared        | "shares no style, and has no known relation"
+  contradicted    | "its known relations contradict each other"
+  cut_off         | "linked only to graves whose relations contradict each other"
+  left_out        | "under the minimum"
+  lost_styles     | "shares styles only with graves that are left out"
+  lost_links      | "linked only to graves that are left out"
+  lost_or_cut_off | "linked only to graves that are left out or whose relations contradict each other"
 }
 
 pub data Unplaced { grave: Size, reason: Reason }
@@ -27,13 +30,31 @@ pub fn seriate(found: Survey, resampling: Resampling) -> Seriation {
   claim is_sound(found, result)
 
   seriation = if found.graves.any(grave => found.leaves_out(grave)) {
-    place_graves(found.without_left_out_finds(), resampling)
+    place_without_left_out_finds(found, resampling)
   } else {
     place_graves(found, resampling)
   }
 
   // The rules are proved without this check. It would catch a fault in what their proofs assume.
   if not is_sound(found, seriation) { panic("a grave was lost or repeated, or a relation broken") }
+  seriation
+}
+
+// The left-out graves' styles are only looked at afterward, to say why another grave is alone.
+fn place_without_left_out_finds(found: Survey, resampling: Resampling) -> Seriation {
+  var seriation = place_graves(found.without_left_out_finds(), resampling)
+  lost = Set.of(
+    found.graves
+      .filter(grave => found.leaves_out(grave))
+      .flat_map(grave => grave.finds.map(find => find.style))
+  )
+  for edit entry in seriation.unplaced {
+    if entry.reason is :unshared
+        and found.graves[entry.grave].finds.any(find => lost.has(find.style)) {
+      entry.reason = :lost_styles
+    }
+  }
+
   seriation
 }
 
@@ -68,7 +89,14 @@ fn place_graves(found: Survey, resampling: Resampling) -> Seriation {
 
     proof counts_once(group.graves)
     if placeable is [grave] {
-      reason = lone_reason(group.graves.size > 1, found.graves[grave].finds.size > 0)
+      others = group.graves.filter(other => other != grave)
+      reason = lone_reason(
+        is_linked: others.size > 0,
+        are_all_disputed: others.all(other => sifted.is_disputed[other]),
+        are_all_left_out: others.all(other => is_left_out[other]),
+        has_finds: found.graves[grave].finds.size > 0,
+      )
+
       prove rules.is_alone(found, grave)
       unplaced.push(Unplaced { grave, reason })
     } else if placeable.size > 1 {
@@ -103,10 +131,18 @@ proof fn counts_once(graves: [Size]) {
   claim every grave: Size { graves.count_of(grave) == Int(graves.has(grave)) }
 }
 
-table lone_reason(is_linked: Bool, has_finds: Bool) -> Reason {
-  true  | _     => :cut_off
-  false | true  => :unshared
-  false | false => :no_finds
+// The middle two columns are about the graves that it's linked to.
+table lone_reason(
+  is_linked: Bool,
+  are_all_disputed: Bool,
+  are_all_left_out: Bool,
+  has_finds: Bool,
+) -> Reason {
+  true  | true  | _     | _     => :cut_off
+  true  | false | true  | _     => :lost_links
+  true  | false | false | _     => :lost_or_cut_off
+  false | _     | _     | true  => :unshared
+  false | _     | _     | false => :no_finds
 }
 
 type Place = missing | unplaced | placed(sequence: Size, position: Size)

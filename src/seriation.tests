@@ -77,6 +77,19 @@ test "a left-out grave on a circle is listed once, and its finds link nothing" {
   expect outline("A:aaa B:aaa C:bbb D:bbb L:ab", "L<L", 101) == "AB CD L=left_out"
 }
 
+test "a grave that's alone is told what it's linked to" {
+  (relations, reason) = each(
+    ("", "lost_styles"),
+    ("L<L", "lost_styles"),
+    ("A<L", "lost_links"),
+    ("A<D D<D", "cut_off"),
+    ("A<L L<L", "cut_off"),
+    ("A<L L<D D<D", "lost_or_cut_off"),
+  )
+
+  expect outline("A:ab D:dd L:a", relations, 100).starts_with("A={reason} ")
+}
+
 fn bare_sequence(graves: [Size]) -> Sequence {
   entries = graves.map(grave => Entry { grave, first: 0, last: 0 })
   Sequence { entries, gaps: [], thin: [], direction: :unknown, trial_count: 1 }
