@@ -1,3 +1,4 @@
+import random
 import ./cuts { PhaseCount }
 import ./groups
 import ./input
@@ -128,8 +129,14 @@ fn survey_of(sample: Sample, is_consistent: Bool) -> Survey {
   Sample { ..sample, relations }.survey()
 }
 
-test "the printed report keeps the rules" (sample: Sample, is_consistent: Bool) {
-  found = survey_of(sample, is_consistent)
+// How many objects the grave has, if that's too few for it to stay.
+fn too_few(found: Survey, grave: Int) -> Int? {
+  var total = 0
+  for find in found.graves[grave].finds { total += find.count }
+  if total >= found.min_finds { none } else { total }
+}
+
+fn expect_rules_kept(found: Survey) {
   report = report_of(found)
   lines = grave_lines(report)
   size = found.graves.size
@@ -142,18 +149,77 @@ test "the printed report keeps the rules" (sample: Sample, is_consistent: Bool) 
 
   implied = samples.closure(size, (a, b) => samples.says_earlier(found.relations, a, b))
   earlier = samples.closure(size, (a, b) => samples.says_earlier(sound, a, b))
+  stays = List.filled_by(size, grave => too_few(found, grave) is none)
   linked = samples.closure(size, (a, b) => {
-    samples.share_style(found.graves[a], found.graves[b]) or earlier[a][b] or earlier[b][a]
+    (stays[a] and stays[b] and samples.share_style(found.graves[a], found.graves[b]))
+      or earlier[a][b]
+      or earlier[b][a]
   })
 
   for at, below in lines {
     for above in lines[..at] {
       (a, b) = (above.grave, below.grave)
       are_together = above.sequence is not none and above.sequence == below.sequence
-      expect are_together == (linked[a][b] and not implied[a][a] and not implied[b][b])
+      expect are_together
+        == (linked[a][b] and stays[a] and stays[b] and not implied[a][a] and not implied[b][b])
       expect not (are_together and earlier[b][a])
     }
   }
+
+  for Line { grave, sequence } in lines {
+    if sequence is not none { continue }
+    others =
+      List.filled_by(size, other => other).filter(other => other != grave and linked[grave][other])
+    reason = plain_reason(found, grave, others, other => implied[other][other])
+    expect report.contains("\n  G{grave}  {reason}\n")
+  }
+}
+
+// Why a grave is unplaced. `others` are the graves that it's linked to.
+fn plain_reason(found: Survey, grave: Int, others: [Int], is_on_circle: fn(Int) -> Bool) -> Text {
+  if too_few(found, grave) is some(count) {
+    finds = match count {
+      0 => "no finds"
+      1 => "only 1 find"
+      else => "only {count} finds"
+    }
+
+    return "{finds}, under the minimum of {found.min_finds}"
+  }
+
+  if is_on_circle(grave) { return "its known relations contradict each other" }
+  if others.is_empty() {
+    return match found.graves.count(other => samples.share_style(found.graves[grave], other)) {
+      0 => "no finds, and no known relation"
+      1 => "shares no style, and has no known relation"
+      else => "shares styles only with graves that are left out"
+    }
+  }
+
+  if others.all(other => is_on_circle(other)) {
+    "linked only to graves whose relations contradict each other"
+  } else if others.all(other => too_few(found, other) is not none) {
+    "linked only to graves that are left out"
+  } else {
+    "linked only to graves that are left out or whose relations contradict each other"
+  }
+}
+
+test "the printed report keeps the rules" (sample: Sample, is_consistent: Bool) {
+  expect_rules_kept(survey_of(sample, is_consistent))
+}
+
+// Small counts put many graves near a small minimum, and few relations leave some of them alone.
+fn poor_sample(sample: Sample, relation_count: Size) -> Sample {
+  Sample {
+    finds: sample.finds.map(((grave, style, count)) => (grave, style, 1 + count % 3)),
+    relations: sample.relations.first_items(relation_count),
+  }
+}
+
+test "and so it does with graves left out" (sample: Sample, is_consistent: Bool, minimum: Few) {
+  found = survey_of(poor_sample(sample, each(2, 5, 20)), is_consistent)
+  expect_rules_kept(Survey { ..found, min_finds: 1 + minimum })
 }
 
 // A row of a printed sequence. Positions count from 1, and the last row's `next` is of no use.
@@ -604,4 +670,60 @@ test "and where the main trend or a branch is in doubt" {
   )
 
   expect_plain_phases(samples.sketch(finds, helping: helping), 1, 300, 3)
+}
+
+// All that's printed of the sequences, with their phases and charts.
+fn sequence_text(found: Survey, seed: Int) -> Text {
+  sections = report_of(found, seed, 100, 3).cut_text("\nSequence 1").1 else return ""
+  sections.cut_text("\nUnplaced").0.cut_text("\nrange  ").0
+}
+
+// The header, and the rows of the graves that stay.
+fn staying_rows(found: Survey) -> Text {
+  var rows = "grave,style,count\n"
+  for number, grave in found.graves {
+    if too_few(found, number) is not none { continue }
+    for find in grave.finds {
+      rows.add("{grave.name},{found.styles[find.style]},{find.count}\n")
+    }
+  }
+
+  rows
+}
+
+test "with no relations, leaving graves out is like deleting their rows" (seed: u32, minimum: Few) {
+  found = Survey { ..samples.regional(20, 12, 4, 9, seed), min_finds: 1 + minimum }
+  expect sequence_text(found, seed) == sequence_text(input.read_finds(staying_rows(found)), seed)
+}
+
+// Reads the survey again with other styles in its left-out graves. Some are new, which changes the
+// numbers of the rest.
+fn expect_left_out_styles_ignored(found: Survey, seed: Int) {
+  var rng = random.new(seed), rows = staying_rows(found)
+  styles = found.styles + ["a new one", "s3 and a half"]
+  for number, grave in found.graves {
+    count = too_few(found, number) else continue
+    rows.add("{grave.name},,\n")
+    for _ in 0..count {
+      rows.add("{grave.name},{styles[rng.below(styles.size)]},1\n")
+    }
+  }
+
+  restyled = Survey {
+    ..input.read_finds(rows),
+    relations: found.relations,
+    min_finds: found.min_finds,
+  }
+
+  expect sequence_text(restyled, seed) == sequence_text(found, seed)
+}
+
+test "a left-out grave's styles change no sequence" (sample: Sample, minimum: Few, seed: Int) {
+  found = survey_of(poor_sample(sample, 5), each(false, true))
+  expect_left_out_styles_ignored(Survey { ..found, min_finds: 1 + minimum }, seed)
+}
+
+// This leaves out the second cluster, and some of the odd groups' graves.
+test "nor do they beside offshoots" (seed: u32) {
+  expect_left_out_styles_ignored(Survey { ..samples.with_odd_groups(seed), min_finds: 700 }, seed)
 }
