@@ -4,7 +4,7 @@ import ./groups
 import ./phases { Phasing }
 import ./seriation { Seriation }
 import ./support { Sequence }
-import ./survey { Relation, Survey, date_of }
+import ./survey { Grave, Relation, Survey, date_of }
 
 pub spec fn all_hold(found: Survey, outcome: Seriation) -> Bool {
   has_every_grave_once(found, outcome)
@@ -13,6 +13,31 @@ pub spec fn all_hold(found: Survey, outcome: Seriation) -> Bool {
     and joins_just_linked_graves(found, outcome)
     and places_all_it_can(found, outcome)
     and has_fair_support(found, outcome)
+    and lists_left_out_graves(found, outcome)
+}
+
+pub spec fn is_left_out(found: Survey, grave: Int) -> Bool {
+  0 <= grave < found.graves.size
+    and found.graves[grave].finds.sum(find => find.count) < found.min_finds
+}
+
+// The graves with just the finds that may link them, which a left-out grave's don't.
+pub spec fn evidence(found: Survey) -> [Grave] {
+  found.graves.map(grave => if grave.finds.sum(find => find.count) < found.min_finds {
+    Grave { name: grave.name }
+  } else {
+    grave
+  })
+}
+
+// A grave with too few finds is in no sequence, and is among the unplaced for that reason.
+pub spec fn lists_left_out_graves(found: Survey, outcome: Seriation) -> Bool {
+  every grave in 0..found.graves.size {
+    if is_left_out(found, grave) {
+      (every sequence in outcome.sequences { not sequence.graves().has(grave) })
+        and any entry in outcome.unplaced { entry.grave == grave and entry.reason is :left_out }
+    }
+  }
 }
 
 pub spec fn has_every_grave_once(found: Survey, outcome: Seriation) -> Bool {
@@ -42,13 +67,14 @@ pub spec fn is_whole(found: Survey, graves: [Size]) -> Bool {
   }
 }
 
-// A grave is only unplaced if it's on a circle, or no other grave can be placed with it.
+// A grave is only unplaced if it's left out, it's on a circle, or no other grave can be placed with
+// it.
 pub spec fn places_all_it_can(found: Survey, outcome: Seriation) -> Bool {
   every entry in outcome.unplaced {
-    if entry.reason is :contradicted {
-      is_on_circle(found.relations, entry.grave)
-    } else {
-      is_alone(found, entry.grave)
+    match entry.reason {
+      :left_out => is_left_out(found, entry.grave)
+      :contradicted => is_on_circle(found.relations, entry.grave)
+      else => is_alone(found, entry.grave)
     }
   }
 }
@@ -75,10 +101,11 @@ pub spec fn phases_hold(sequences: [Sequence], phasings: [Phasing]) -> Bool {
   }
 }
 
-// Whether `other` is linked to `grave`, and isn't on a circle.
+// Whether `other` is linked to `grave`, and is neither on a circle nor left out.
 spec fn can_join(found: Survey, grave: Int, other: Int) -> Bool {
-  groups.are_linked(found.graves, uncontradicted(found.relations), grave, other)
+  groups.are_linked(evidence(found), uncontradicted(found.relations), grave, other)
     and not is_on_circle(found.relations, other)
+    and not is_left_out(found, other)
 }
 
 // What those rules come to for one relation. It would show up a slip in their definitions.
@@ -86,15 +113,19 @@ pub proof fn relation_is_kept(found: Survey, outcome: Seriation, relation: Relat
   require all_hold(found, outcome)
   require found.relations.has(relation), relation.later < found.graves.size
 
-  // Unless its later grave is on a circle, that comes after the earlier one, in the same sequence.
+  // Unless its later grave is on a circle or left out, that comes after the earlier one, in the
+  // same sequence.
   claim every sequence in outcome.sequences {
     every i, entry in sequence.entries {
-      if entry.grave == relation.earlier and not is_on_circle(found.relations, relation.later) {
+      if entry.grave == relation.earlier
+          and not is_on_circle(found.relations, relation.later)
+          and not is_left_out(found, relation.later) {
         any j in i + 1..sequence.entries.size { sequence.entries[j].grave == relation.later }
       }
     }
   } by {
-    prove if not is_on_circle(found.relations, relation.later) {
+    prove if not is_on_circle(found.relations, relation.later)
+        and not is_left_out(found, relation.later) {
       uncontradicted(found.relations).has(relation)
         and survey.implies(uncontradicted(found.relations), relation.earlier, relation.later)
         and can_join(found, relation.earlier, relation.later)

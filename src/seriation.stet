@@ -42,6 +42,8 @@ pub fn seriate(found: Survey, resampling: Resampling) -> Seriation {
 
 // The left-out graves' styles are only looked at afterward, to say why another grave is alone.
 fn place_without_left_out_finds(found: Survey, resampling: Resampling) -> Seriation {
+  claim rules.all_hold(found, result)
+
   var seriation = place_graves(found.without_left_out_finds(), resampling)
   lost = Set.of(
     found.graves
@@ -60,12 +62,14 @@ fn place_without_left_out_finds(found: Survey, resampling: Resampling) -> Seriat
 
 // The survey's left-out graves have to be empty.
 fn place_graves(found: Survey, resampling: Resampling) -> Seriation {
+  proved require rules.evidence(found) == found.graves
   claim rules.has_every_grave_once(found, result)
   claim rules.honors_relations(found, result)
   claim contradictions.blames_rightly(result.contradictions, found.relations)
   claim rules.joins_just_linked_graves(found, result)
   claim rules.places_all_it_can(found, result)
   claim rules.has_fair_support(found, result)
+  claim rules.lists_left_out_graves(found, result)
 
   sifted = contradictions.sift(found.graves.size, found.relations)
   is_left_out = found.graves.map(grave => found.leaves_out(grave))

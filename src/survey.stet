@@ -1,5 +1,6 @@
 // What the survey team recorded. Graves and styles are known by their positions in a Survey's
 // lists.
+import ./rules
 
 pub type Count = Int where it >= 1
 
@@ -28,6 +29,12 @@ pub fn Survey.leaves_out(self, grave: Grave) -> Bool { grave.find_count() < @min
 
 // The survey with each left-out grave emptied. It leaves out the same graves.
 pub fn Survey.without_left_out_finds(self) -> Survey {
+  claim result.graves == rules.evidence(self) and rules.evidence(result) == result.graves
+  claim result.relations == @relations
+  claim every grave: Int {
+    rules.is_left_out(result, grave) == rules.is_left_out(self, grave)
+  }
+
   graves = @graves.map(grave => if @leaves_out(grave) { Grave { name: grave.name } } else { grave })
   Survey { graves, styles: @styles, relations: @relations, min_finds: @min_finds }
 }
