@@ -94,9 +94,8 @@
   range reaches into it. The printed range stays as it is.
 - A phase is listed as barely supported if under a third of its graves are firm, counting those in
   offshoots and those with no finds.
-- The other graves are ordered as if a left-out grave were empty. Its relations still link and order them.
-- A circle through a left-out grave is still a contradiction, with exit code 1. That grave's own reason is
-  its few finds.
+- The other graves are ordered, and their sequences numbered, as if a left-out grave were there but empty.
+- A left-out grave that's on a circle is listed for its few finds. The exit code is still 1.
 - A grave that's linked to others, none of which can be placed, is "linked only to graves whose relations
   contradict each other" if they're all on circles. Otherwise it's "linked only to graves that are left
   out", with "or whose relations contradict each other" if some of them stay. A style that it shares with a

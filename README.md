@@ -97,6 +97,32 @@ read "Barely supported", which also lists each phase with under a third of its g
 - A style *marks* a phase that has at least two thirds of its finds that count, in two graves or more. Up
   to five are named, with the most finds in the phase first, and then in chart order.
 
+## Leaving out poor graves
+
+`--min-finds N` leaves out each grave with under N finds, counting all its styles, shared or not.
+
+    tmp/seriate demo/finds.csv demo/relations.csv --min-finds 4
+
+```
+Unplaced: 4 graves
+  KH-06    no finds, under the minimum of 4
+  KH-08    no finds, under the minimum of 4
+  KH-10    only 1 find, under the minimum of 4
+  Тамир-4  only 3 finds, under the minimum of 4
+```
+
+A left-out grave is in no sequence, chart or phase, and its finds play no part in linking, ordering,
+resampling or dividing the others. The report's first line still counts all that was read. Leaving graves
+out is no failure, even if none remain.
+
+**Its known relations still count,** as they wouldn't if you deleted its rows. KH-09 is earlier than KH-06,
+which is earlier than KH-05, so KH-09 stays before KH-05. They can also join two groups into one sequence,
+and a circle through a left-out grave is still a contradiction.
+
+A grave that stays may have no other to be placed with. It's then unplaced too, with a reason such as
+`shares styles only with graves that are left out`, or `linked only to graves that are left out` if it has
+relations to them.
+
 ## Offshoots
 
 One heirloom can tie a few foreign graves to a sequence. The strongest trend then runs from those graves
@@ -124,10 +150,10 @@ some that do belong: it did in 2% to 4% of simulated surveys of 30 graves with a
 
 ## Input
 
-    seriate FINDS [RELATIONS] [--resamples 500] [--seed 1] [--phases N]
+    seriate FINDS [RELATIONS] [--resamples 500] [--seed 1] [--phases N] [--min-finds N]
 
-`--resamples` takes 1 to 100000, and `--phases` 2 to 26. Both files are UTF-8 CSV with a header, separated
-by commas, semicolons or tabs.
+`--resamples` takes 1 to 100000, `--phases` 2 to 26, and `--min-finds` 1 to 1000. Both files are UTF-8 CSV
+with a header, separated by commas, semicolons or tabs.
 
 - FINDS has the columns `grave`, `style` and `count`. With only the first two, each row is one
   object. List an empty grave with no style, as in `KH-06,,`.
@@ -187,10 +213,13 @@ src/main.counts guides the optimizer and is worth about 3%. After a large change
 **Proved,** for any survey as it was read, of the result that the report is printed from
 (src/rules.stet):
 - Every grave is there exactly once, in a sequence or among the unplaced.
-- No sequence runs against a relation or a chain of them, apart from relations that run in a circle.
-- Two graves are in one sequence just if neither is on a circle, and a chain of shared styles or
-  uncontradicted relations links them. A grave is only unplaced if it's on a circle, or no other can
-  be placed with it.
+- No sequence runs against a relation or a chain of them, apart from relations that run in a circle. That
+  includes a chain through a left-out grave.
+- A grave with fewer finds than the minimum is in no sequence, and is among the unplaced for that reason.
+  No other grave is given that reason.
+- Two graves are in one sequence just if neither is left out or on a circle, and a chain of shared styles
+  or uncontradicted relations links them. A left-out grave's styles are no link. A grave is only unplaced
+  if it's left out, it's on a circle, or no other can be placed with it.
 - A gap is only `known` if relations lead across it. Neighbors with identical finds never get a
   percentage. A range has its grave's proposed position, and reaches across an `open` gap.
 - Each grave of a divided sequence is in exactly one phase, never an earlier one than a grave that
@@ -199,7 +228,8 @@ src/main.counts guides the optimizer and is worth about 3%. After a large change
 
 These hold with offshoots too, so setting one aside never loses a grave, splits a sequence or breaks a
 relation. It's also proved that the step which orders each resample keeps every grave once, and
-honors every relation that it's given.
+honors every relation that it's given, and that left-out graves are empty by the time that graves are
+linked, ordered and resampled.
 
 The proofs are about runs that finish. They don't rule out a panic, they take the claims of Stet's
 libraries as given, and they stop short of reading the files and printing the report.
@@ -229,5 +259,9 @@ libraries as given, and they stop short of reading the files and printing the re
   Generated reports are compared with a model that tries every set of cuts, and with the same report
   without phases. That also checks that phases change no order, range or percentage, and that neither the
   seed nor the number of resamples moves a cut. test/phases.sh finds 26 known periods in 4,000 graves.
+- That changing a left-out grave's styles changes nothing that's printed of a sequence's order, figures or
+  phases, and that with no relations, leaving it out is like deleting its rows. Both are checked on
+  generated surveys, and on 4,000 graves by test/min_finds.sh. Which reason a lone grave gets is compared
+  with a plain model.
 - That the number of cores doesn't change a report (test/cores.sh), and that the seed and the order
   of a file's rows don't change the sequences.
