@@ -242,8 +242,8 @@ libraries as given, and they stop short of reading the files and printing the re
   broken relation.
 
 **Only tested**
-- Reading the files and printing the report, including the list of what's barely supported. Reports
-  on generated surveys are read back and compared with a plain model.
+- Reading the options and files, and printing the report, including the list of what's barely supported.
+  Reports on generated surveys are read back and compared with a plain model.
 - That the order follows the styles. The SIMD products, the axis, the resampling, the fitting to
   relations, the tally and the chart are each compared with a plain version. test/regional.sh compares
   a report on 4,000 graves with the plain search's.
