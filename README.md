@@ -210,43 +210,48 @@ src/main.counts guides the optimizer and is worth about 3%. After a large change
 
 ## What's proved, and what isn't
 
-**Proved,** for any survey as it was read, of the result that the report is printed from
-(src/rules.stet):
-- Every grave is there exactly once, in a sequence or among the unplaced.
-- No sequence runs against a relation or a chain of them, apart from relations that run in a circle. That
-  includes a chain through a left-out grave.
+A *circle* is a set of relations that can't all be true, such as A before B and B before A.
+
+**Proved,** for any survey (src/rules.stet):
+- Every grave appears exactly once, in a sequence or among the unplaced.
+- No sequence runs against a relation or a chain of them, even a chain through a left-out grave. Only the
+  relations on a circle are excepted.
 - A grave with fewer finds than the minimum is in no sequence, and is among the unplaced for that reason.
   No other grave is given that reason.
-- Two graves are in one sequence just if neither is left out or on a circle, and a chain of shared styles
-  or uncontradicted relations links them. A left-out grave's styles are no link. A grave is only unplaced
-  if it's left out, it's on a circle, or no other can be placed with it.
-- A gap is only `known` if relations lead across it. Neighbors with identical finds never get a
-  percentage. A range has its grave's proposed position, and reaches across an `open` gap.
+- Two graves share a sequence only if a chain of shared styles or relations links them. A left-out grave's
+  styles are no link, and nor are the relations on a circle.
+- Linked graves always share a sequence, apart from those that are left out or on a circle. Any other grave
+  is only unplaced if it has none to be placed with.
+- A gap is only `known` if relations put the one grave before the next. Neighbors with identical finds never
+  get a percentage.
+- A grave's range includes its own position, and its neighbor's if the gap between them is `open`.
 - Each grave of a divided sequence is in exactly one phase, never an earlier one than a grave that
-  relations put before it, and no cut falls in an `open` gap.
+  relations put before it. No cut falls in an `open` gap.
 - A grave is only firm if its whole range is in its phase.
 
 These hold with offshoots too, so setting one aside never loses a grave, splits a sequence or breaks a
-relation. It's also proved that the step which orders each resample keeps every grave once, and
-honors every relation that it's given, and that left-out graves are empty by the time that graves are
-linked, ordered and resampled.
+relation. Two things are also proved of the steps along the way. Each resample's order has every grave once
+and honors the relations that it's given, and left-out graves lose their finds before anything is linked,
+ordered or resampled.
 
-The proofs are about runs that finish. They don't rule out a panic, they take the claims of Stet's
-libraries as given, and they stop short of reading the files and printing the report.
+**The proofs don't say that the order is right.** Any order that keeps the relations would meet them, even
+one that's upside down or ignores the styles. They start from the survey as it was read, and end at the result
+that the report is printed from. They don't rule out a crash, and they take the claims of Stet's libraries as
+given.
 
-**Checked on every run,** before anything is printed:
-- The circles come from a library's search, which isn't proved. Its answer has to pass a check, and
-  it's proved that every relation on a circle is then in the result as a contradiction, and no other.
-  The rules above rely on this check. That the search passes it is only tested.
+**Checked on every run.** If either check fails, the program stops with no report.
+- A library finds the circles, and its answer is checked. It's proved that if the check passes, every relation
+  on a circle is given as a contradiction, and no other is. The rules above rely on this check. That the
+  library's answer passes it is only tested.
 - A second check, which the rules above don't rely on, looks again for a lost or repeated grave and a
   broken relation.
 
 **Only tested**
 - Reading the options and files, and printing the report, including the list of what's barely supported.
   Reports on generated surveys are read back and compared with a plain model.
-- That the order follows the styles. The SIMD products, the axis, the resampling, the fitting to
-  relations, the tally and the chart are each compared with a plain version. test/regional.sh compares
-  a report on 4,000 graves with the plain search's.
+- That the order follows the styles, and which end comes first. The SIMD products, the axis, the resampling,
+  the fitting to relations, the tally and the chart are each compared with a plain version. test/regional.sh
+  compares a report on 4,000 graves with the plain search's.
 - The rest of what's said of offshoots. Finding one is compared with a plain count. Generated surveys
   check that it leaves the others' order alone, stays in a block at an end, is listed, and has its
   ranges and gaps.
