@@ -86,3 +86,71 @@ Gaps that README.md or NOTES.md names, some of which the owner has settled befor
   of the options.
 - 20,000 graves in one chain of relations, 10,000 separate sequences, and 499,500 relations on 1,000 graves.
   Each took 6 s or less.
+
+## 2027-01-08, of 83a6035
+
+A second look at the same code, where the first review didn't go. No new bug was found.
+
+### The bug above can also give a wrong order with no warning
+
+    grave,style,count        earlier,later
+    A,x,20                   A,B
+    A,y,20                   A,C
+    B,y,20
+    B,z,20
+    C,x,20
+    C,y,20
+
+**The right answer** is A, C, B, earliest first. A and C have identical finds, and that order keeps them
+together and honors both relations.
+
+**The program** prints A, B, C, with **B before C at 100%**, every range one position, and nothing listed as
+barely supported. It says "Direction unknown". Swap the names B and C, and the order is right, at 46%.
+
+### For the owner to decide
+
+Each was seen. The numbers go on from those above, and a *chain* is as it was there.
+
+Not in README.md or NOTES.md:
+
+11. **Should graves that nothing dates be able to make another firm?** Take a chain of 20 with A01 < A20, and a
+    grave X with 9 finds of a style of its own and A01 < X. With `--min-finds 3 --phases 2`, X's range is 3-20
+    and its phase is `1b (a-b)`. Add five empty graves that are each earlier than X, and in no other relation.
+    They're left out, but X becomes 11-21 and **firm in 1b**, though it could still follow A01 directly. Early
+    and late aren't treated alike: reverse every relation, and X is 1-16 and not firm, where the mirror is 1-11.
+12. **Should a direction that rests on one find be listed?** Add to a chain of 12 a grave P with one find of
+    A06's first style, and give just A06 < P, as when a later pit takes up a sherd from the grave that it cuts.
+    The report runs from A12 to A01, "Earliest first", at 94%, and doesn't doubt the direction. Of 3,940
+    simulated surveys with one to three true relations, 30 were upside down at 75% or more.
+13. **Should names that look the same be matched, or listed?** `KH-1`, the Cyrillic `КН-1`, and `KH-1` with an
+    invisible U+200E are three graves. `red pot` with one space, two spaces or a no-break space is three styles.
+    Nothing warns of it, and a team that types in two alphabets could split a grave or lose a link that way.
+
+Gaps that README.md or NOTES.md names:
+
+14. **One plain style in every grave makes a large survey about 30 to 45 times slower.** With 300 styles and 5
+    to 15 finds in a grave, 4,000 graves take 0.9 s and 10,000 take 3.6 s. Give each grave three sherds of one
+    more style, and they take 28 s and 163 s. Most real surveys may have such a style, and README.md's table of
+    times doesn't allow for it.
+15. **A relation with an offshoot gives no direction, even if the offshoot is the true end.** Add to a chain of
+    12 two graves O1 and O2 with 30 finds each of a new style, give O2 two of A01's first style, and say
+    A12 < O2. Styles and relation agree on A12, …, A01, O2, O1. The report has A01, …, A12, O1, O2, and says
+    that no known relation gives the direction.
+16. **Names choose the lead between clusters of one size.** Two chains of 6 with A01 < A06 and A01 < B03 are
+    "Earliest first" at 100%. Swap the letters A and B in the relations, and it's "Direction unknown".
+
+### What was tried, and held
+
+- The short cut for large clusters, against a build without it, on 35 surveys of 96 to 1,100 graves: lines,
+  grids, rings, forks, two regions, common styles and very uneven counts. Orders, directions and doubts were
+  the same, and no figure was off by more than one. One, three and four cores gave the same reports.
+- Rounding. Chains of 12 to 100 graves with up to 100,000 beads in a grave, or with a one-find tie between such
+  rich halves, kept their exact order. At a million a few neighbors swapped, all at under 50%. Chains of 1,023,
+  1,024, 1,025 and 3,000 graves with shuffled names were exact.
+- 6,000 surveys of up to three clean chains with true relations, each under three sets of names. Where the
+  direction was at 75% or more, no gap at 75% or more was the wrong way round.
+- A chain among 5 to 100 empty graves with up to 600 true relations. Its ranges held the true position 88% to
+  96% of the time. Where a relation runs against the styles, the ranges reach both ways.
+- Commas in a semicolon file's names, line numbers after blank lines and cells of two lines, Unicode line
+  breaks and Mongolian script in names, and signed counts. Bare CR line ends, Excel's `sep=;` line and half-quoted
+  cells are refused, with a line number.
