@@ -1043,3 +1043,63 @@ test "or if its relations lead only to graves that can't be placed" with scenari
     expect run.stdout.ends_with(expected)
   })
 }
+
+test "a relation between graves of one mix orders them, and doesn't hide the direction"
+    with scenarios {
+  expected = """
+    3 graves, 3 styles, 1,200 finds, 2 known relations
+
+    Sequence 1: 3 graves
+    Earliest first. Known relations favor this direction in 100% of resamples.
+
+    #  grave  range          next    1   2   3
+    1  A          1  |o  |  known  200 200   .
+    2  C          2  | o |   100%  200 200   .
+    3  B          3  |  o|           . 200 200
+
+    Styles in the chart
+      1  x
+      2  y
+      3  z
+
+    range  The positions that the grave takes in the middle 90% of resamples.
+    next   How often it stays before the next grave. 50% is a toss-up. "known" means
+           that relations order the two, and "open" that nothing does.
+
+    """
+
+  finds = """
+    grave,style,count
+    A,x,200;A,y,200;B,y,200;B,z,200;C,x,200;C,y,200
+    """
+  with_tool(() => {
+    expect run_on(finds, "A,B A,C", "") == CommandResult { stdout: expected }
+  })
+}
+
+test "nor do such relations outweigh one that gives it" with scenarios {
+  expected = """
+    7 graves, 4 styles, 2,000 finds, 3 known relations
+
+    Sequence 1: 7 graves
+    Earliest first. Known relations favor this direction in 100% of resamples.
+
+    #  grave  range              next    1   2   3   4
+    1  A          1  |o      |  known  200   .   .   .
+    2  B          2  | o     |   100%  200 200   .   .
+    3  C          3  |  o    |   100%    . 200 200   .
+    4  D          4  |   o   |   100%    .   . 200 200
+    5  T3         5  |    o  |  known    .   .   . 200
+    6  T1         6  |     o |  known    .   .   . 200
+    7  T2         7  |      o|           .   .   . 200
+
+    """
+
+  finds = """
+    grave,style,count
+    A,w,200;B,w,200;B,x,200;C,x,200;C,y,200;D,y,200;D,z,200;T1,z,200;T2,z,200;T3,z,200
+    """
+  with_tool(() => {
+    expect run_on(finds, "A,B T3,T1 T1,T2", "").stdout.starts_with(expected)
+  })
+}
