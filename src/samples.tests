@@ -160,3 +160,37 @@ pub fn with_odd_groups(seed: Int) -> Survey {
 
   found
 }
+
+// `periods` has the numbers of each period's graves, earliest period first.
+pub data Periods { survey: Survey, periods: List<List<Size>> }
+
+// Three to five periods in a clear order, each with one to four graves of one mix. A grave has
+// `fewest` to 200 finds of each style, and its name says nothing of its age. `others` is as in
+// `clear_with`, and their names have to sort before P.
+pub fn periods(edit rng: random.Rng, fewest: Int, clear_count: Int, others: Str) -> Periods {
+  var numbers = List.filled_by(20, number => number), words = "{others}", names = List<List<Text>>()
+  rng.shuffle(edit numbers)
+  for period in 0..rng.between(3, 5) {
+    names.push(numbers[4 * period..][..rng.between(1, 4)].map(number => "P{number}"))
+    for name in names[period] {
+      count = if rng.chance(0.5) { fewest } else { 200 }
+      words.add(" {name}:p{period}={count},p{period + 1}={count}")
+    }
+  }
+
+  found = clear_with(clear_count, words, helping: 40)
+  Periods { periods: names.map(own => own.map(name => number_of(found, name))), survey: found }
+}
+
+pub fn number_of(found: Survey, name: Str) -> Size {
+  found.graves.find_where(grave => grave.name == name) else panic("the survey has that grave")
+}
+
+// Adds the relation, unless it would close a circle.
+pub fn relate(edit found: Survey, earlier: Size, later: Size) {
+  leads = closure(found.graves.size, (a, b) => a == b or says_earlier(found.relations, a, b))
+  if leads[later][earlier] { return }
+  found.relations.push(Relation { earlier, later, line: found.relations.size + 2 })
+}
+
+pub fn one_of(graves: [Size], edit rng: random.Rng) -> Size { graves[rng.below(graves.size)] }

@@ -1,7 +1,7 @@
 import random
 import ./groups
 import ./input
-import ./samples { clear_with, sketch }
+import ./samples { clear_with, one_of, relate, sketch }
 import ./survey { Survey }
 import ./tally { Tally }
 
@@ -143,6 +143,75 @@ test "nor does it settle the direction of a second cluster" {
   sequence = weigh(sketch("{poor_twin} {lead} Z:", relations, helping: 1), count: 500)
   expect sequence.gaps[7..].count(gap => gap is :styles(_)) == 3
   expect sequence.gaps[7..].all(gap => if gap is :styles(kept) { 35 <= kept <= 65 } else { true })
+}
+
+// The style order of each cluster, turned as the largest group's sequence has it.
+fn style_orders(found: Survey) -> List<List<Size>> {
+  group = groups.split(found.graves, found.relations)[0]
+  proposal.propose(found.graves, group).clusters
+    .map(cluster => { cluster.chain.map(member => group.graves[member]) })
+}
+
+// The other relations pay no heed to styles, so the direction is often a close call or unknown.
+test "relations between graves of one mix change neither a direction nor its percentage" (
+  seed: u32,
+) {
+  var rng = random.new(seed)
+  drawn = samples.periods(edit rng, 1, 0, "D: E:")
+  var found = copy drawn.survey
+  period_of = List.filled_by(found.graves.size, g => drawn.periods.find_where(own => own.has(g)))
+  for _ in 0..each(0, 2, 6) {
+    (a, b) = (rng.below(period_of.size), rng.below(period_of.size))
+    if period_of[a] != period_of[b] { relate(edit found, a, b) }
+  }
+
+  (orders, direction) = (style_orders(found), weigh(found, count: 30).direction)
+  for own in drawn.periods {
+    for _ in 0..rng.below(5) {
+      (a, b) = (one_of(own, edit rng), one_of(own, edit rng))
+      relate(edit found, a, b)
+    }
+  }
+
+  sequence = weigh(found, count: 30)
+  expect style_orders(found) == orders
+  expect sequence.direction == direction or sequence.gaps.all(gap => gap is :known)
+}
+
+// One relation orders two neighboring periods. The rest are within a period: direct, through an
+// empty grave, or through a grave of a larger cluster.
+test "true relations never put clear periods out of order" (seed: u32, is_second: Bool) {
+  var rng = random.new(seed)
+  drawn = samples.periods(edit rng, 200, if is_second { 21 } else { 0 }, "A: B: C: D: E:")
+  var found = copy drawn.survey
+  first = rng.below(drawn.periods.size - 1)
+  (early, late) =
+    (one_of(drawn.periods[first], edit rng), one_of(drawn.periods[first + 1], edit rng))
+  relate(edit found, early, late)
+  if is_second {
+    for grave in 5..25 { relate(edit found, grave, grave + 1) }
+    relate(edit found, 5, early)
+  }
+
+  for period, own in drawn.periods {
+    var order = copy own
+    rng.shuffle(edit order)
+    for at in 1..order.size {
+      if at == 1 and rng.chance(0.7) {
+        between = if is_second and rng.chance(0.5) { 8 + 3 * period } else { period }
+        relate(edit found, order[0], between)
+        relate(edit found, between, order[1])
+      } else if rng.chance(0.7) {
+        relate(edit found, order[at - 1], order[at])
+      }
+    }
+  }
+
+  sequence = weigh(found, count: 20)
+  shown =
+    sequence.entries.filter_map(entry => drawn.periods.find_where(own => own.has(entry.grave)))
+  expect shown.is_sorted()
+  expect sequence.direction is :backed(100) | :by_relations
 }
 
 test "a relation between graves that all but tie barely supports a direction" {
