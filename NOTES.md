@@ -24,6 +24,7 @@
     resamples moves a cut.
 13. A grave with under `--min-finds` finds is never in a sequence, and is always listed among the unplaced.
 14. Changing which styles a left-out grave has never changes a sequence's order or figures.
+15. A relation between graves of one mix never turns their cluster.
 
 ## Other rules
 - Names match whatever their case, surrounding spaces or Unicode form. The first spelling is printed.
@@ -46,8 +47,11 @@
   order them.
 - Whatever the resamples found, a range reaches across an `open` gap. As far as its grave's relations
   allow, it also reaches every grave of the same mix that's in no relation.
-- Graves of one mix that are in relations trade places at random in each resample, so that a relation
-  between them doesn't turn their cluster.
+- A relation between graves of one mix orders the two. Their cluster's direction and its percentage are
+  just what they'd be without it, so a chain of relations stops there. It still counts in a chain between
+  two graves of another cluster.
+- Nor does it say which way a cluster runs if two graves of one mix are ordered through graves outside it.
+- Graves of one mix that are in relations with other graves trade places at random in each resample.
 - Where the styles run against a relation, its graves meet halfway, and their ranges reach both ways.
 - Clusters are fitted to the relations one at a time, largest first. One keeps its styles' order, one
   way round or the other, whenever the relations and the clusters before it allow that.

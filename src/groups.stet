@@ -71,6 +71,24 @@ pub fn Group.clusters_among(self, graves: [Grave], members: [Size]) -> List<List
   clusters_of(labels).map(cluster => cluster.map(at => members[at]))
 }
 
+// For each of the group's graves, its position if no relation between twins were known. Relations
+// decide the positions, and those settle whatever the finds leave to chance.
+pub fn Group.positions_without_twins(self, twin_of: [Size]) -> List<Size> {
+  members = List.filled_by(@graves.size, member => Size(member))
+  kept = @precedence.pairs.filter(((a, b)) => twin_of[a] != twin_of[b])
+  if kept.size == @precedence.pairs.size { return members }
+
+  by_name = members.sorted_by(member => @graves[member])
+  var positions = copy members
+  for position, member in by_name { positions[member] = position }
+  relations = kept.map(((a, b)) => Relation { earlier: positions[a], later: positions[b], line: 0 })
+  for position, at in contradictions.earliest_first(members.size, relations) {
+    positions[by_name[at]] = position
+  }
+
+  positions
+}
+
 // A chain in a group's precedence is a chain of the survey's relations.
 pub proof fn chains_are_real(group: Group, relations: [Relation], a: Size, b: Size) {
   require group.has_relations(relations), a < group.graves.size, b < group.graves.size

@@ -6,13 +6,15 @@ import ./timeline { Arrangement, Leaning }
 pub fn arrange(
   precedence: Precedence,
   chains: [List<Size>],
+  twin_of: [Size],
   holds_first: Bool,
   edit chance: Chance,
 ) -> Arrangement {
   var timeline = Timeline { times: List.filled(precedence.grave_count(), none) }
   var leanings = List<Leaning>()
   for number, chain in chains {
-    leanings.push(timeline.add_chain(precedence, chain, holds_first and number == 0, edit chance))
+    is_held = holds_first and number == 0
+    leanings.push(timeline.add_chain(precedence, chain, twin_of, is_held, edit chance))
   }
 
   times = timeline.complete(precedence, edit chance)
@@ -65,6 +67,7 @@ fn Timeline.add_chain(
   edit self,
   precedence: Precedence,
   chain: [Size],
+  twin_of: [Size],
   is_held: Bool,
   edit chance: Chance,
 ) -> Leaning {
@@ -82,14 +85,47 @@ fn Timeline.add_chain(
     meeting: chance.least_of(1),
   }
 
-  windows = windows_of(@times, precedence)
-  forward = fit(chain, layout, windows, precedence)
-  backward = fit(chain.reversed(), layout, windows, precedence)
+  telling = without_twins(precedence, chain, twin_of)
+  forward = fit(chain, twin_of, layout, @times, times => windows_among(times, telling))
+  backward = fit(chain.reversed(), twin_of, layout, @times, times => windows_among(times, telling))
   leaning = leaning_of(forward.strain, backward.strain)
   turns = not is_held and (leaning is :backward or (leaning is :neither and chance.flips()))
-  chosen = if turns { backward } else { forward }
+  way = if turns { chain.reversed() } else { copy chain }
+  chosen = fit(way, twin_of, layout, @times, times => windows_of(times, precedence))
   for grave in chain { @times[grave] = chosen.times[grave] }
   leaning
+}
+
+// Each pair of graves that relations lead between, with no step from one of the chain's graves to
+// its twin. Graves outside the chain aren't steps.
+fn without_twins(precedence: Precedence, chain: [Size], twin_of: [Size]) -> List<(Size, Size)> {
+  // For each grave, where each path to it began, and the last mix that it passed.
+  var paths = List<Set<(Size, Size?)>>(), pairs = List<(Size, Size)>()
+  for grave, others in precedence.earlier {
+    mix: Size? = if chain.has(grave) { twin_of[grave] } else { none }
+    var own = Set.of([(Size(grave), mix)])
+    for other in others {
+      for (start, last) in paths[other] {
+        if mix is not none and mix == last { continue }
+        own.add((start, mix else last))
+        pairs.push((start, grave))
+      }
+    }
+
+    paths.push(own)
+  }
+
+  pairs
+}
+
+fn windows_among(times: [Int?], pairs: [(Size, Size)]) -> Windows {
+  var opens = times.map(time => time else 0), closes = times.map(time => time else end_of_time)
+  for (earlier, later) in pairs {
+    opens[later] = max(opens[later], times[earlier] else 0)
+    closes[earlier] = min(closes[earlier], times[later] else end_of_time)
+  }
+
+  Windows { opens, closes }
 }
 
 fn leaning_of(forward_strain: F64, backward_strain: F64) -> Leaning {
@@ -99,12 +135,29 @@ fn leaning_of(forward_strain: F64, backward_strain: F64) -> Leaning {
 
 type Fit { times: List<Int?>, strain: F64 }
 
-fn fit(chain: [Size], layout: Layout, windows: Windows, precedence: Precedence) -> Fit {
+fn fit(
+  styled: [Size],
+  twin_of: [Size],
+  layout: Layout,
+  placed: [Int?],
+  windows_at: fn([Int?]) -> Windows,
+) -> Fit {
+  windows = windows_at(placed)
+  chain = List.filled_by(styled.size, at => {
+    own = styled.filter(grave => twin_of[grave] == twin_of[styled[at]])
+    in_turn = own.sorted_by(grave => {
+      has_to_wait = own.any(other => windows.closes[other] <= windows.opens[grave])
+      if has_to_wait { windows.opens[grave] } else { 0 }
+    })
+
+    in_turn[styled[..at].count(grave => own.has(grave))]
+  })
+
   wanted = wanted_times(chain, layout.fractions, windows)
-  var times: List<Int?> = List.filled(precedence.grave_count(), none), strain = 0.0
+  var times: List<Int?> = List.filled(placed.size, none), strain = 0.0
   for at, grave in chain { times[grave] = wanted[at] }
 
-  pulls = windows_of(times, precedence)
+  pulls = windows_at(times)
   for at, grave in chain {
     agreed = between(pulls.closes[grave], pulls.opens[grave], layout.meeting)
     time = agreed.clamp(windows.opens[grave], windows.closes[grave])

@@ -10,7 +10,7 @@ pub type Precedence {
 
   // The same relations as (earlier, later), in order of the later grave. Most graves have none, so
   // these are quicker to visit.
-  pairs: List<(Size, Size)>,
+  pub readonly pairs: List<(Size, Size)>,
 
   // For each grave, whether it's in any relation.
   pub readonly is_related: List<Bool>,

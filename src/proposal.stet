@@ -6,11 +6,11 @@ import ./chance { Chance }
 import ./groups { Group }
 import ./guided { Guide }
 import ./offshoots { Side }
-import ./precedence { Precedence }
 import ./splice { Splice }
 import ./survey { Grave }
 import ./timeline
 import ./trend { Trend }
+import ./twins
 
 // `members` gives the grave of each row of the table, and `chain` has them in style order, which
 // is the way that `trend` runs. `is_directed` says whether relations chose that way. A large
@@ -19,6 +19,7 @@ pub data Cluster {
   members: List<Size>,
   table: Table,
   chain: List<Size>,
+  twins: List<List<Size>>,
   trend: Trend,
   has_trend: Bool,
   is_directed: Bool = false,
@@ -33,8 +34,19 @@ fn Cluster.reverse(edit self) {
   @trend.reverse()
 }
 
+// A label for each of a group's graves, which it shares with just its twins in these clusters.
+pub fn twin_labels(grave_count: Size, clusters: [Cluster]) -> List<Size> {
+  twins.labels(grave_count, clusters.flat_map(cluster => cluster.twins))
+}
+
 // Clusters with a trend are fitted before the others, and larger ones before smaller.
-fn Cluster.priority(self) -> (Bool, Int, Int) { (not @has_trend, -@members.size, @members[0]) }
+fn sort_by_priority(group: Group, edit clusters: List<Cluster>) {
+  positions = group.positions_without_twins(twin_labels(group.graves.size, clusters))
+  clusters.sort_by(cluster => {
+    first = cluster.members.map(member => positions[member]).min() else panic("it has graves")
+    (not cluster.has_trend, -cluster.members.size, first)
+  })
+}
 
 pub data Offshoot { members: List<Size>, tie: Int }
 
@@ -64,16 +76,16 @@ pub fn propose(graves: [Grave], group: Group) -> Proposal {
   }
 
   if aside.is_empty() {
-    order = fit(group.precedence, [], edit clusters)
+    order = fit(group, [], edit clusters)
     return Proposal { order, clusters, offshoots: aside, offshoot_of }
   }
 
   // An offshoot hangs on a rest that includes those found after it, so they go back first.
-  var spliced = Splice(group, offshoot_of, fit_apart(group.precedence, edit clusters))
+  var spliced = Splice(group, offshoot_of, fit_apart(group, edit clusters))
   for number, offshoot in reverse aside {
     var own = group.clusters_among(graves, offshoot.members)
       .map(members => order_cluster(graves, group, members))
-    fitted = fit(group.precedence, [copy spliced.placed], edit own)
+    fitted = fit(group, [copy spliced.placed], edit own)
     spliced.add(graves, fitted.filter(member => offshoot_of[member] == number))
     clusters.append(own)
   }
@@ -110,13 +122,15 @@ fn without_offshoots(
 
 // Orders the whole group. The `settled` chains stand as they are, and the clusters are sorted and
 // turned as they're fitted around them.
-fn fit(precedence: Precedence, settled: [List<Size>], edit clusters: List<Cluster>) -> List<Size> {
-  claim precedence.is_honored_by(result)
+fn fit(group: Group, settled: [List<Size>], edit clusters: List<Cluster>) -> List<Size> {
+  claim group.precedence.is_honored_by(result)
 
-  clusters.sort_by(cluster => cluster.priority())
+  sort_by_priority(group, edit clusters)
   var chance = Chance.typical
   chains = settled + clusters.map(cluster => cluster.chain)
-  arranged = timeline.arrange(precedence, chains, holds_first: settled.size > 0, edit chance)
+  twin_of = twin_labels(group.graves.size, clusters)
+  arranged =
+    timeline.arrange(group.precedence, chains, twin_of, holds_first: settled.size > 0, edit chance)
   for at, edit cluster in clusters {
     leaning = arranged.leanings[settled.size + at]
     cluster.is_directed = leaning is not :neither
@@ -128,17 +142,17 @@ fn fit(precedence: Precedence, settled: [List<Size>], edit clusters: List<Cluste
 
 // Orders a group that has lost its offshoots' finds. The parts that nothing links any more are each
 // fitted alone, so that one can't move another's graves, and then follow one another.
-fn fit_apart(precedence: Precedence, edit clusters: List<Cluster>) -> List<Size> {
-  var sets = precedence.linked_sets(_ => true)
+fn fit_apart(group: Group, edit clusters: List<Cluster>) -> List<Size> {
+  var sets = group.precedence.linked_sets(_ => true)
   for cluster in clusters {
     for member in cluster.members { _ = sets.union(cluster.members[0], member) }
   }
 
-  labels = sets.labels(precedence.grave_count())
-  clusters.sort_by(cluster => cluster.priority())
+  labels = sets.labels(group.graves.size)
+  sort_by_priority(group, edit clusters)
   var parts = clusters.group_by(cluster => labels[cluster.members[0]]), order = List<Size>()
   for label, edit part in parts {
-    order.append(fit(precedence, [], edit part).filter(member => labels[member] == label))
+    order.append(fit(group, [], edit part).filter(member => labels[member] == label))
   }
 
   clusters = parts.values().flat_map(part => part)
@@ -149,7 +163,11 @@ fn fit_apart(precedence: Precedence, edit clusters: List<Cluster>) -> List<Size>
   order
 }
 
-fn order_cluster(graves: [Grave], group: Group, members: [Size]) -> Cluster {
+fn order_cluster(graves: [Grave], group: Group, listed: [Size]) -> Cluster {
+  // The order of the rows can decide a close call, so relations between twins mustn't change it.
+  sets = twins.sets_in(graves, group.graves, listed)
+  positions = group.positions_without_twins(twins.labels(group.graves.size, sets))
+  members = listed.sorted_by(member => positions[member])
   table = Table.of_cluster(members.map(member => graves[group.graves[member]]))
 
   // The seed is fixed, so that the user's seed changes only the resamples.
@@ -162,7 +180,7 @@ fn order_cluster(graves: [Grave], group: Group, members: [Size]) -> Cluster {
   has_trend = found.has_trend and members.size >= 3
   trend = Trend.of(table, found.scores)
   guide = Guide.of(table, found)
-  var cluster = Cluster { members, table, chain, trend, has_trend, guide }
+  var cluster = Cluster { members, table, chain, twins: sets, trend, has_trend, guide }
 
   // Unless a relation turns it, a chain starts at the end whose name sorts first.
   if ends.0 > ends.1 { cluster.reverse() }

@@ -4,6 +4,7 @@ import ./groups { Group }
 import ./precedence { Precedence, Room }
 import ./survey { Grave }
 import ./timeline
+import ./twins
 
 // `placed` has the graves whose order is settled. A newcomer's *slot* is how many of them come
 // before it. `offshoot_of` numbers the offshoot of each of the group's graves.
@@ -40,7 +41,9 @@ pub fn Splice.finish(edit self) -> List<Size> {
   claim @group.precedence.is_honored_by(result)
 
   var chance = Chance.typical
-  order = timeline.arrange(@group.precedence, [@placed], holds_first: true, edit chance).order
+  no_twins = twins.labels(@offshoot_of.size, [])
+  order =
+    timeline.arrange(@group.precedence, [@placed], no_twins, holds_first: true, edit chance).order
   var left = List<Size>(), slots = List<Int>()
   for position, grave in order {
     if @placed.get(position - left.size) == grave { continue }

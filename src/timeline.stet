@@ -4,6 +4,7 @@
 // style. Each fits around what's already there, so weaker evidence never reorders stronger.
 import ./chance { Chance }
 import ./precedence { Precedence }
+import ./twins
 
 // Which way round a style order fits the known relations better.
 pub type Leaning = forward | backward | neither
@@ -12,10 +13,11 @@ pub type Leaning = forward | backward | neither
 pub data Arrangement { order: List<Size>, leanings: List<Leaning> }
 
 // Each chain is a cluster's graves in style order. It's turned the way that the relations favor,
-// except for the first if `holds_first` is set.
+// except for the first if `holds_first` is set. `twin_of` gives twins one label.
 pub fn arrange(
   precedence: Precedence,
   chains: [List<Size>],
+  twin_of: [Size],
   holds_first: Bool,
   edit chance: Chance,
 ) -> Arrangement {
@@ -24,7 +26,8 @@ pub fn arrange(
   var timeline = Timeline { times: List.filled(precedence.grave_count(), unplaced) }
   var leanings = List<Leaning>()
   for number, chain in chains {
-    leanings.push(timeline.add_chain(precedence, chain, holds_first and number == 0, edit chance))
+    is_held = holds_first and number == 0
+    leanings.push(timeline.add_chain(precedence, chain, twin_of, is_held, edit chance))
   }
 
   times = timeline.complete(precedence, edit chance)
@@ -62,6 +65,17 @@ simd fn windows_of(times: [Int], precedence: Precedence) -> Windows {
     } else {
       time
     })),
+  }
+}
+
+// What `windows_of` gives if nothing is known of the order of the twins that have `labels`.
+fn windows_without_twins(times: [Int], precedence: Precedence, labels: List<Int>?) -> Windows {
+  mix_of = labels else return windows_of(times, precedence)
+  since_start = times.map(time => if time == unplaced { 0 } else { time })
+  until_end = times.map(time => if time == unplaced { 0 } else { end_of_time - time })
+  Windows {
+    opens: twins.raised(precedence, mix_of, since_start),
+    closes: twins.raised_backward(precedence, mix_of, until_end).map(left => end_of_time - left),
   }
 }
 
@@ -119,6 +133,7 @@ fn Timeline.add_chain(
   edit self,
   precedence: Precedence,
   chain: [Size],
+  twin_of: [Size],
   is_held: Bool,
   edit chance: Chance,
 ) -> Leaning {
@@ -131,25 +146,47 @@ fn Timeline.add_chain(
     meeting: chance.least_of(1),
   }
 
-  windows = windows_of(@times, precedence)
+  // The direction is judged without the order of twins, which only counts once it's chosen.
+  mix_of = twins.labels_if_related(chain, twin_of, precedence)
+  windows = windows_without_twins(@times, precedence, mix_of)
   turned = chain.reversed()
-  forward_wanted = wanted_times(chain, layout.fractions, windows, @placed_count == 0)
-
-  // On an empty timeline, it makes no difference which grave asks for each time.
-  backward_wanted = if @placed_count == 0 {
-    copy forward_wanted
-  } else {
-    wanted_times(turned, layout.fractions, windows, false)
-  }
-
-  forward = fit(chain, forward_wanted, layout.meeting, windows, precedence)
-  backward = fit(turned, backward_wanted, layout.meeting, windows, precedence)
+  forward = @fit(in_turn(chain, mix_of, windows), layout, windows, precedence, mix_of)
+  backward = @fit(in_turn(turned, mix_of, windows), layout, windows, precedence, mix_of)
   leaning = leaning_of(forward.strain, backward.strain)
   turns = not is_held and (leaning is :backward or (leaning is :neither and chance.flips()))
-  chosen = if turns { backward } else { forward }
+
+  var chosen = if turns { backward } else { forward }
+  if mix_of is not none {
+    strict = windows_of(@times, precedence)
+    way = in_turn(if turns { turned[..] } else { chain }, mix_of, strict)
+    chosen = @fit(way, layout, strict, precedence, none)
+  }
+
   for grave in chain { @times[grave] = chosen.times[grave] }
   @placed_count += chain.size
   leaning
+}
+
+// The chain, with each twin behind any of its twins whose window closes before its own opens.
+fn in_turn(chain: [Size], labels: List<Int>?, windows: Windows) -> List<Size> {
+  mix_of = labels else return copy chain
+  var first_closes = List.filled(mix_of.size, end_of_time), way = copy chain
+  for grave in chain {
+    first_closes[mix_of[grave]] = min(first_closes[mix_of[grave]], windows.closes[grave])
+  }
+
+  var waits = List.filled(mix_of.size, 0), has_waits = List.filled(mix_of.size, false)
+  for grave in chain {
+    if windows.opens[grave] < first_closes[mix_of[grave]] { continue }
+    (waits[grave], has_waits[mix_of[grave]]) = (windows.opens[grave], true)
+  }
+
+  places = List.filled_by(chain.size, at => Size(at)).filter(at => has_waits[mix_of[chain[at]]])
+  for _, own in places.group_by(at => mix_of[chain[at]]) {
+    for turn, at in own.sorted_by(at => waits[chain[at]]) { way[own[turn]] = chain[at] }
+  }
+
+  way
 }
 
 fn leaning_of(forward_strain: F64, backward_strain: F64) -> Leaning {
@@ -160,15 +197,15 @@ fn leaning_of(forward_strain: F64, backward_strain: F64) -> Leaning {
 // `strain` is how far in all the relations moved graves from where their styles wanted them.
 type Fit { times: List<Int>, strain: F64 }
 
-fn fit(
+fn Timeline.fit(
+  self,
   chain: [Size],
-  wanted: [Int],
-  meeting: F64,
+  layout: Layout,
   windows: Windows,
   precedence: Precedence,
+  mix_of: List<Int>?,
 ) -> Fit {
-  require wanted.size == chain.size
-
+  wanted = wanted_times(chain, layout.fractions, windows, @placed_count == 0)
   var times = List.filled(precedence.grave_count(), unplaced), strain = 0.0
 
   // A grave that's in no relation gets the time that it wants.
@@ -180,10 +217,10 @@ fn fit(
   }
 
   // A grave's pulls are both its own time, unless the styles run against one of its relations.
-  pulls = windows_of(times, precedence)
+  pulls = windows_without_twins(times, precedence, mix_of)
   for at in related[..related_count] {
     grave = chain[at]
-    agreed = between(pulls.closes[grave], pulls.opens[grave], meeting)
+    agreed = between(pulls.closes[grave], pulls.opens[grave], layout.meeting)
     time = agreed.clamp(windows.opens[grave], windows.closes[grave])
     times[grave] = time
     strain += F64((time - wanted[at]).abs())

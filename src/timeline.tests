@@ -8,16 +8,18 @@ fn relations(size: Size, pairs: [(Size, Size)]) -> Precedence {
   )
 }
 
+fn no_twins(precedence: Precedence) -> List<Size> { twins.labels(precedence.grave_count(), []) }
+
 fn typical(precedence: Precedence, chains: [List<Size>], holds_first: Bool = false) -> Arrangement {
   var chance = Chance.typical
-  arrange(precedence, chains, holds_first, edit chance)
+  arrange(precedence, chains, no_twins(precedence), holds_first, edit chance)
 }
 
 // The different orders that 300 draws give, sorted.
 fn drawn(precedence: Precedence, chains: [List<Size>]) -> List<List<Size>> {
   var chance = Chance.drawn(random.new(1)), orders = Set<List<Size>>()
   for _ in 0..300 {
-    orders.add(arrange(precedence, chains, true, edit chance).order)
+    orders.add(arrange(precedence, chains, no_twins(precedence), true, edit chance).order)
   }
 
   orders.keys().sorted()
@@ -98,7 +100,7 @@ test "styles only give way where relations and the larger clusters leave no choi
 
   precedence = relations(16, pairs)
   var chance = if each(false, true) { Chance.drawn(rng) } else { Chance.typical }
-  order = arrange(precedence, chains, holds_first: false, edit chance).order
+  order = arrange(precedence, chains, no_twins(precedence), holds_first: false, edit chance).order
   for at, chain in chains {
     expect keeps_order(order, chain.filter(grave => not precedence.is_related[grave]))
 
@@ -133,9 +135,14 @@ test "any group is arranged as the plain version does it" (
     copy chained[chained.size * at / chain_count..chained.size * (at + 1) / chain_count]
   })
 
+  // Twins needn't be neighbors, since a resample scatters them.
+  mix_count = each(size, 3)
+  sets = chains.flat_map(chain => { chain.group_by(grave => grave % mix_count).values() })
+
+  twin_of = twins.labels(size, sets)
   precedence = relations(size, pairs)
   var chance = if each(false, true) { Chance.drawn(rng) } else { Chance.typical }
   var plain_chance = copy chance
-  expect arrange(precedence, chains, holds_first, edit chance)
-    == plain_timeline.arrange(precedence, chains, holds_first, edit plain_chance)
+  expect arrange(precedence, chains, twin_of, holds_first, edit chance)
+    == plain_timeline.arrange(precedence, chains, twin_of, holds_first, edit plain_chance)
 }

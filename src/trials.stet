@@ -12,6 +12,7 @@ import ./similarity { Matrix }
 import ./tally { Tally }
 import ./timeline
 import ./trend
+import ./twins
 import ./abundance { Table }
 
 pub const most_trials = 100_000
@@ -64,8 +65,11 @@ type Setup {
   proposed: read Proposal,
   bootstraps: List<Bootstrap>,
 
-  // For each cluster, the sets of its rows that have one mix and are all in relations.
-  twins: List<List<List<Size>>>,
+  twin_of: List<Size>,
+
+  // For each cluster, the sets of its rows that have one mix and are all in relations, other than
+  // those between twins.
+  traders: List<List<List<Size>>>,
 
   // For each of the group's graves, its proposed position, or `shown_count` if it's unplaced.
   places: List<u32>,
@@ -102,11 +106,14 @@ pub fn run(
 
   var places = List.filled(proposed.order.size, u32(shown.size))
   for position, member in shown { places[member] = u32(position) }
+  twin_of = proposal.twin_labels(proposed.order.size, proposed.clusters)
+  is_related = twins.related_to_others(precedence, twin_of)
   var setup = Setup {
     precedence,
     proposed,
     bootstraps,
-    twins: proposed.clusters.map(cluster => related_twins(cluster.members, mix_of, precedence)),
+    twin_of,
+    traders: proposed.clusters.map(cluster => traders_among(cluster.members, mix_of, is_related)),
     places,
     shown_count: shown.size,
   }
@@ -169,13 +176,13 @@ fn Setup.run_one(self, edit scratch: Scratch, take rng: random.Rng) -> Trial {
 
     var chain = ranking.by_score(scores)
     if has_lead and at == 0 and correlation < 0.0 { chain.reverse() }
-    members = with_twins_shuffled(cluster.members, @twins[at], edit rng)
+    members = with_places_traded(cluster.members, @traders[at], edit rng)
     for edit grave in chain { grave = members[grave] }
     chains.push(chain)
   }
 
   var chance = Chance.drawn(rng)
-  arranged = timeline.arrange(@precedence, chains, holds_first: has_lead, edit chance)
+  arranged = timeline.arrange(@precedence, chains, @twin_of, holds_first: has_lead, edit chance)
 
   // The unplaced graves all write to one spare item.
   var positions = List.filled(@shown_count + 1, u32(0)), position: u32 = 0
@@ -188,18 +195,16 @@ fn Setup.run_one(self, edit scratch: Scratch, take rng: random.Rng) -> Trial {
   Trial { positions, backs_direction: arranged.leanings is [:forward, ..], follows }
 }
 
-fn related_twins(members: [Size], mix_of: [Size], precedence: Precedence) -> List<List<Size>> {
-  rows = List
-    .filled_by(members.size, row => Size(row))
-    .filter(row => precedence.is_related[members[row]])
-  rows.group_by(row => mix_of[members[row]]).values().filter(twins => twins.size > 1)
+fn traders_among(members: [Size], mix_of: [Size], is_related: [Bool]) -> List<List<Size>> {
+  rows = List.filled_by(members.size, row => Size(row)).filter(row => is_related[members[row]])
+  rows.group_by(row => mix_of[members[row]]).values().filter(set => set.size > 1)
 }
 
 // Resamples tend to put a poor grave on one side of a rich one with the same mix. Unless they trade
-// places at random, a relation between the two would seem to say which way their cluster runs.
-fn with_twins_shuffled(members: [Size], twins: [List<Size>], edit rng: random.Rng) -> List<Size> {
+// places at random, relations that put a third between them would seem to give a direction.
+fn with_places_traded(members: [Size], traders: [List<Size>], edit rng: random.Rng) -> List<Size> {
   var shuffled = copy members
-  for rows in twins {
+  for rows in traders {
     var graves = rows.map(row => members[row])
     rng.shuffle(edit graves)
     for at, row in rows { shuffled[row] = graves[at] }
