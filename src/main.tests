@@ -1093,6 +1093,19 @@ test "nor do such relations outweigh one that gives it" with scenarios {
     6  T1         6  |     o |  known    .   .   . 200
     7  T2         7  |      o|           .   .   . 200
 
+    Barely supported
+      1-7  only relations between close graves give the direction
+
+    Styles in the chart
+      1  w
+      2  x
+      3  y
+      4  z
+
+    range  The positions that the grave takes in the middle 90% of resamples.
+    next   How often it stays before the next grave. 50% is a toss-up. "known" means
+           that relations order the two, and "open" that nothing does.
+
     """
 
   finds = """
@@ -1100,6 +1113,104 @@ test "nor do such relations outweigh one that gives it" with scenarios {
     A,w,200;B,w,200;B,x,200;C,x,200;C,y,200;D,y,200;D,z,200;T1,z,200;T2,z,200;T3,z,200
     """
   with_tool(() => {
-    expect run_on(finds, "A,B T3,T1 T1,T2", "").stdout.starts_with(expected)
+    expect run_on(finds, "A,B T3,T1 T1,T2", "") == CommandResult { stdout: expected }
+  })
+}
+
+test "a direction is doubted unless it rests on graves a quarter of the cluster apart"
+    with scenarios {
+  expected = """
+    17 graves, 25 styles, 30,600 finds, 2 known relations
+
+    Sequence 1: 9 graves
+    Earliest first. Known relations favor this direction in 100% of resamples.
+
+    #  grave  range               next    1   2   3   4   5   6   7   8   9  10  11  12  13
+    1  A9         1  |o        |  100%  200 400 600 400 200   .   .   .   .   .   .   .   .
+    2  A8         2  | o       |  100%    . 200 400 600 400 200   .   .   .   .   .   .   .
+    3  A7         3  |  o      |  100%    .   . 200 400 600 400 200   .   .   .   .   .   .
+    4  A6         4  |   o     |  100%    .   .   . 200 400 600 400 200   .   .   .   .   .
+    5  A5         5  |    o    |  100%    .   .   .   . 200 400 600 400 200   .   .   .   .
+    6  A4         6  |     o   |  100%    .   .   .   .   . 200 400 600 400 200   .   .   .
+    7  A3         7  |      o  |  100%    .   .   .   .   .   . 200 400 600 400 200   .   .
+    8  A2         8  |       o |  100%    .   .   .   .   .   .   . 200 400 600 400 200   .
+    9  A1         9  |        o|          .   .   .   .   .   .   .   . 200 400 600 400 200
+
+    Barely supported
+      1-9  only relations between close graves give the direction
+
+    Styles in the chart
+      1   a13
+      2   a12
+      3   a11
+      4   a10
+      5   a9
+      6   a8
+      7   a7
+      8   a6
+      9   a5
+      10  a4
+      11  a3
+      12  a2
+      13  a1
+
+    Sequence 2: 8 graves
+    Earliest first. Known relations favor this direction in 100% of resamples.
+
+    #  grave  range              next    1   2   3   4   5   6   7   8   9  10  11  12
+    1  B1         1  |o       |  100%  200 400 600 400 200   .   .   .   .   .   .   .
+    2  B2         2  | o      |  100%    . 200 400 600 400 200   .   .   .   .   .   .
+    3  B3         3  |  o     |  100%    .   . 200 400 600 400 200   .   .   .   .   .
+    4  B4         4  |   o    |  100%    .   .   . 200 400 600 400 200   .   .   .   .
+    5  B5         5  |    o   |  100%    .   .   .   . 200 400 600 400 200   .   .   .
+    6  B6         6  |     o  |  100%    .   .   .   .   . 200 400 600 400 200   .   .
+    7  B7         7  |      o |  100%    .   .   .   .   .   . 200 400 600 400 200   .
+    8  B8         8  |       o|          .   .   .   .   .   .   . 200 400 600 400 200
+
+    Styles in the chart
+      1   b1
+      2   b2
+      3   b3
+      4   b4
+      5   b5
+      6   b6
+      7   b7
+      8   b8
+      9   b9
+      10  b10
+      11  b11
+      12  b12
+
+    range  The positions that the grave takes in the middle 90% of resamples.
+    next   How often it stays before the next grave. 50% is a toss-up. "known" means
+           that relations order the two, and "open" that nothing does.
+
+    Nothing links one sequence to another, so their numbers say nothing about age.
+
+    """
+
+  finds = """
+    grave,style,count
+    A1,a1,200;A1,a2,400;A1,a3,600;A1,a4,400;A1,a5,200;A2,a2,200;A2,a3,400;A2,a4,600;A2,a5,400
+    A2,a6,200;A3,a3,200;A3,a4,400;A3,a5,600;A3,a6,400;A3,a7,200;A4,a4,200;A4,a5,400;A4,a6,600
+    A4,a7,400;A4,a8,200;A5,a5,200;A5,a6,400;A5,a7,600;A5,a8,400;A5,a9,200;A6,a6,200;A6,a7,400
+    A6,a8,600;A6,a9,400;A6,a10,200;A7,a7,200;A7,a8,400;A7,a9,600;A7,a10,400;A7,a11,200;A8,a8,200
+    A8,a9,400;A8,a10,600;A8,a11,400;A8,a12,200;A9,a9,200;A9,a10,400;A9,a11,600;A9,a12,400
+    A9,a13,200;B1,b1,200;B1,b2,400;B1,b3,600;B1,b4,400;B1,b5,200;B2,b2,200;B2,b3,400;B2,b4,600
+    B2,b5,400;B2,b6,200;B3,b3,200;B3,b4,400;B3,b5,600;B3,b6,400;B3,b7,200;B4,b4,200;B4,b5,400
+    B4,b6,600;B4,b7,400;B4,b8,200;B5,b5,200;B5,b6,400;B5,b7,600;B5,b8,400;B5,b9,200;B6,b6,200
+    B6,b7,400;B6,b8,600;B6,b9,400;B6,b10,200;B7,b7,200;B7,b8,400;B7,b9,600;B7,b10,400;B7,b11,200
+    B8,b8,200;B8,b9,400;B8,b10,600;B8,b11,400;B8,b12,200
+    """
+  with_tool(() => {
+    expect run_on(finds, "A6,A4 B4,B6", "") == CommandResult { stdout: expected }
+  })
+}
+
+test "a pit with one sherd from the grave that it cuts doesn't give a sure direction"
+    with scenarios {
+  with_tool(() => {
+    report = run_on(samples.clear_rows(12) + "P,s6,1", "G06,P", "").stdout
+    expect report.contains("  1-13  only relations between close graves give the direction\n")
   })
 }
