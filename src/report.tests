@@ -226,13 +226,17 @@ test "and so it does with graves left out" (sample: Sample, is_consistent: Bool,
 type Row { grave: Int, first: Int, last: Int, next: Text }
 
 // A printed sequence, with its line on direction and the spans that are listed as barely supported.
-// `stretches` has those of them that bear on phases.
+// `stretches` has those of them that bear on phases. `doubts` leaves out the lines about relations,
+// which excuse no weak gap, and `listed` has every line, with single spaces.
 type Printed {
   heading: Text,
   rows: List<Row> = [],
   doubts: List<(Int, Int)> = [],
   stretches: List<(Int, Int)> = [],
+  listed: List<Text> = [],
 }
+
+const close_graves = "only relations between close graves give the direction"
 
 fn read_span(word: Str) -> (Int, Int) {
   ends = word.split('-').map(end => end.to_int() else panic("a span has numbers"))
@@ -246,6 +250,8 @@ fn printed_sequences(report: Str) -> List<Printed> {
     words = line.words().list()
     if line.starts_with("Sequence") { sequences.push(Printed { heading: lines[at + 1] }) }
     if is_in_doubts and line != "" {
+      sequences[sequences.size - 1].listed.push(words.join(" "))
+      if line.ends_with(close_graves) { continue }
       sequences[sequences.size - 1].doubts.push(read_span(words[0]))
       if ["under 100", "main trend", "another branch"].any(reason => line.contains(reason)) {
         sequences[sequences.size - 1].stretches.push(read_span(words[0]))
@@ -365,6 +371,71 @@ test "a heading says just what orders the graves below it" (
     } else if not heading.starts_with("In no order") {
       expect by_styles
     }
+  }
+}
+
+// Two clusters, either of which may lead, with empty graves, graves of one mix and perhaps an
+// offshoot. The relations pay no heed to styles, and some graves may be left out or on a circle.
+fn tangled_survey(seed: Int) -> Survey {
+  var rng = random.new(seed)
+  (clear_count, others) = if rng.chance(0.3) {
+    (12, "A: B: C:x=40,s6=1 D:x=40,y=40 E:y=40")
+  } else {
+    (rng.below(10), "A: B:")
+  }
+
+  var found = samples.periods(edit rng, 20, clear_count, others).survey
+  size = found.graves.size
+  for _ in 0..rng.between(1, 9) {
+    (earlier, later) = (rng.below(size), rng.below(size))
+    samples.relate(edit found, earlier, later)
+  }
+
+  for _ in 0..rng.below(3) {
+    grave = rng.below(size)
+    found.relations.push(Relation { earlier: grave, later: grave, line: found.relations.size + 2 })
+  }
+
+  if rng.chance(0.3) { found.min_finds = 50 }
+  for number, edit grave in found.graves { grave.name = "G{number}" }
+  found
+}
+
+// The style orders of the clusters in a grave's sequence. The first gives the direction.
+fn style_orders(found: Survey, grave: Int) -> List<List<Int>> {
+  graves = found.without_left_out_finds().graves
+  linked = groups.split(graves, samples.uncontradicted(found))
+  group = linked.first_where(each => each.graves.has(grave)) else panic("every grave has a group")
+  proposal.propose(graves, group).clusters
+    .filter(cluster => cluster.has_trend)
+    .map(cluster => cluster.chain.map(member => Int(group.graves[member])))
+}
+
+test "a direction is doubted just if no relations order two mixes a quarter of its cluster apart" (
+  seed: u32,
+) {
+  found = tangled_survey(seed)
+  sound = samples.uncontradicted(found)
+  earlier = samples.closure(found.graves.size, (a, b) => samples.says_earlier(sound, a, b))
+  graves = set_apart(found.without_left_out_finds())
+  for Printed { heading, rows, listed, .. } in printed_sequences(report_of(found, count: 4)) {
+    var is_doubted = heading.contains("%")
+    if is_doubted {
+      lead = style_orders(found, rows[0].grave)[0]
+      own = rows.map(row => row.grave).filter(grave => lead.has(grave))
+      for i, a in own {
+        for j, b in own {
+          is_far = F64(j - i) >= F64(own.size) / 4.0
+          if is_far and earlier[a][b] and not samples.have_same_mix(graves, graves[a], graves[b]) {
+            is_doubted = false
+          }
+        }
+      }
+    }
+
+    // It comes after the lines on too few resamples and on the other way round.
+    place = listed.count(line => line.contains("under 100") or line.ends_with("the other way"))
+    expect listed.find("1-{rows.size} {close_graves}") == if is_doubted { place } else { none }
   }
 }
 
