@@ -59,6 +59,8 @@
   Each resample puts it somewhere in that room at random.
 - A sequence's stated direction is that of its largest cluster that styles give an order to. It's
   unknown if relations only order graves of that cluster that have the same mix.
+- In judging whether only close graves give the direction, a chain of relations may run through any grave,
+  even an unplaced one or two of one mix. Only the relations on a circle don't count.
 - A sequence is marked as being in no order if nothing ranks any two of its own graves, whatever is
   known of the unplaced ones that link them.
 - A place where no more than one find is matched by style on the other side is listed as barely

@@ -174,6 +174,11 @@ fn barely_supported(number: Int, sequence: Sequence, phasing: Phasing) -> List<(
     doubts.push((span(0, sequence.gaps.size), "the styles could run the other way"))
   }
 
+  if sequence.rests_on_close_graves {
+    warning = "only relations between close graves give the direction"
+    doubts.push((span(0, sequence.gaps.size), warning))
+  }
+
   for unsteady in sequence.unsteady {
     doubts.push(
       (span(unsteady.first, unsteady.last), "resamples often find a different main trend")

@@ -7,6 +7,7 @@ import ./proposal { Proposal }
 import ./survey { Grave, Relation }
 import ./thin_links { Span }
 import ./trials { Outcome, Resampling }
+import ./twins { Highest }
 
 // A grave's plausible positions run from `first` to `last`. They count from 0, and always include
 // the position that's proposed.
@@ -32,6 +33,7 @@ pub data Sequence {
   rivaled: List<Span> = [],
   offshoots: List<Offshoot> = [],  // from the top down
   direction: Direction,
+  rests_on_close_graves: Bool = false,  // whether only their relations back the direction
   trial_count: Size,
 }
 
@@ -108,6 +110,7 @@ pub fn sequence_of(
 
   styled = styled_positions(proposed, order)
   shown = order.map(member => graves[group.graves[member]])
+  direction = direction_of(group, proposed, mix_of, order, weighed, tried)
   Sequence {
     entries,
     gaps: weighed,
@@ -115,7 +118,9 @@ pub fn sequence_of(
     unsteady: doubtful_spans(styled, weighed, cluster => is_unsteady(tried, cluster)),
     rivaled: doubtful_spans(styled, weighed, cluster => proposed.clusters[cluster].has_rival),
     offshoots: shown_offshoots(proposed, order),
-    direction: direction_of(group, proposed, mix_of, order, weighed, tried),
+    direction,
+    rests_on_close_graves: direction is :backed(_)
+      and relates_only_close_graves(group.precedence, mix_of, styled[0].map(at => order[at])),
     trial_count: tried.tally.trial_count,
   }
 }
@@ -202,6 +207,23 @@ fn orders_two_mixes(precedence: Precedence, mix_of: [Size], members: [Size]) -> 
     highest_so_far = precedence.raised(labels)
     members.any(member => highest_so_far[member] != labels[member])
   })
+}
+
+// Whether no chain of relations orders two of the graves of `lead` that have different mixes, and
+// are at least a quarter of their number apart. `lead` is in printed order.
+fn relates_only_close_graves(precedence: Precedence, mix_of: [Size], lead: [Size]) -> Bool {
+  // A grave's height is how far it is above the end.
+  var heights = List.filled(mix_of.size, Highest {})
+  for at, member in lead {
+    heights[member] = Highest { value: lead.size - at, mix: mix_of[member] }
+  }
+
+  for (earlier, later) in precedence.pairs { heights[later].merge(heights[earlier]) }
+
+  every at, member in lead {
+    distance = heights[member].apart_from(mix_of[member]) - (lead.size - at)
+    4 * distance < lead.size
+  }
 }
 
 fn tail_of(trial_count: Int) -> Int { Int(i128(trial_count) * tail_percent / 100) }
