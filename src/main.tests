@@ -1214,3 +1214,54 @@ test "a pit with one sherd from the grave that it cuts doesn't give a sure direc
     expect report.contains("  1-13  only relations between close graves give the direction\n")
   })
 }
+
+test "each relation that the styles disagree with is listed once" with scenarios {
+  expected = """
+    7 graves, 11 styles, 12,600 finds, 4 known relations
+
+    Sequence 1: 7 graves
+    Earliest first. Known relations favor this direction in 100% of resamples.
+
+    #  grave  range              next    1   2   3   4   5   6   7   8   9  10  11
+    1  G7         1  |o      |   100%  200 400 600 400 200   .   .   .   .   .   .
+    2  G5         2  | o     |  known    .   . 200 400 600 400 200   .   .   .   .
+    3  G6         3  |  o    |   100%    . 200 400 600 400 200   .   .   .   .   .
+    4  G4         4  |   o   |   100%    .   .   . 200 400 600 400 200   .   .   .
+    5  G2         5  |    o  |  known    .   .   .   .   . 200 400 600 400 200   .
+    6  G3         6  |     o |   100%    .   .   .   . 200 400 600 400 200   .   .
+    7  G1         7  |      o|           .   .   .   .   .   . 200 400 600 400 200
+
+    Barely supported
+      2-3  the styles would put G6 before G5
+      5-6  the styles would put G3 before G2
+
+    Styles in the chart
+      1   s11
+      2   s10
+      3   s9
+      4   s8
+      5   s7
+      6   s6
+      7   s5
+      8   s4
+      9   s3
+      10  s2
+      11  s1
+
+    range  The positions that the grave takes in the middle 90% of resamples.
+    next   How often it stays before the next grave. 50% is a toss-up. "known" means
+           that relations order the two, and "open" that nothing does.
+
+    """
+
+  finds = """
+    grave,style,count
+    G1,s1,200;G1,s2,400;G1,s3,600;G1,s4,400;G1,s5,200;G2,s2,200;G2,s3,400;G2,s4,600;G2,s5,400
+    G2,s6,200;G3,s3,200;G3,s4,400;G3,s5,600;G3,s6,400;G3,s7,200;G4,s4,200;G4,s5,400;G4,s6,600
+    G4,s7,400;G4,s8,200;G5,s5,200;G5,s6,400;G5,s7,600;G5,s8,400;G5,s9,200;G6,s6,200;G6,s7,400
+    G6,s8,600;G6,s9,400;G6,s10,200;G7,s7,200;G7,s8,400;G7,s9,600;G7,s10,400;G7,s11,200
+    """
+  with_tool(() => {
+    expect run_on(finds, "G2,G3 G5,G6 G7,G1 G2,G3", "") == CommandResult { stdout: expected }
+  })
+}
