@@ -237,6 +237,7 @@ type Printed {
 }
 
 const close_graves = "only relations between close graves give the direction"
+const against_styles = "the styles would put"
 
 fn read_span(word: Str) -> (Int, Int) {
   ends = word.split('-').map(end => end.to_int() else panic("a span has numbers"))
@@ -251,7 +252,7 @@ fn printed_sequences(report: Str) -> List<Printed> {
     if line.starts_with("Sequence") { sequences.push(Printed { heading: lines[at + 1] }) }
     if is_in_doubts and line != "" {
       sequences[sequences.size - 1].listed.push(words.join(" "))
-      if line.ends_with(close_graves) { continue }
+      if line.ends_with(close_graves) or line.contains(against_styles) { continue }
       sequences[sequences.size - 1].doubts.push(read_span(words[0]))
       if ["under 100", "main trend", "another branch"].any(reason => line.contains(reason)) {
         sequences[sequences.size - 1].stretches.push(read_span(words[0]))
@@ -437,6 +438,44 @@ test "a direction is doubted just if no relations order two mixes a quarter of i
     place = listed.count(line => line.contains("under 100") or line.ends_with("the other way"))
     expect listed.find("1-{rows.size} {close_graves}") == if is_doubted { place } else { none }
   }
+}
+
+test "the last lines are just the relations that a cluster's styles have the other way round" (
+  seed: u32,
+) {
+  found = tangled_survey(seed)
+  graves = set_apart(found.without_left_out_finds())
+  for Printed { rows, listed, .. } in printed_sequences(report_of(found, count: 1)) {
+    var expected = List<Text>()
+    orders = style_orders(found, rows[0].grave)
+    for i, a in rows.map(row => row.grave) {
+      for j, b in rows.map(row => row.grave) {
+        is_opposed = samples.says_earlier(found.relations, a, b)
+          and not samples.have_same_mix(graves, graves[a], graves[b])
+          and orders.any(order => order.filter(grave => grave == a or grave == b) == [b, a])
+        if is_opposed {
+          expected.push("{i + 1}-{j + 1} {against_styles} G{b} before G{a}")
+        }
+      }
+    }
+
+    expect listed.last_items(expected.size) == expected
+    expect listed.count(line => line.contains(against_styles)) == expected.size
+  }
+}
+
+// This goes by the true order, and not by the one that the program finds.
+test "a clear order is never bent by relations without a word" (seed: u32, relation_count: Few) {
+  var rng = random.new(seed), found = samples.clear_with(12, "", helping: 40)
+  for _ in 0..=relation_count {
+    (earlier, later) = (rng.below(12), rng.below(12))
+    samples.relate(edit found, earlier, later)
+  }
+
+  Printed { rows, listed, .. } = printed_sequences(report_of(found, count: 1))[0]
+  ages = rows.map(row => row.grave)
+  is_bent = not ages.is_sorted() and not ages.reversed().is_sorted()
+  expect listed.any(line => line.contains(against_styles)) == is_bent
 }
 
 test "graves that only an offshoot's finds tell apart are in no order" {
