@@ -61,6 +61,9 @@
   unknown if relations only order graves of that cluster that have the same mix.
 - In judging whether only close graves give the direction, a chain of relations may run through any grave,
   even an unplaced one or two of one mix. Only the relations on a circle don't count.
+- A relation that the styles have the other way round is listed in any cluster with a style order, even an
+  offshoot, and even if relations order the whole sequence. It needn't be a firm order: graves whose mixes
+  differ but tie on the axis count as the recorded finds happened to rank them.
 - A sequence is marked as being in no order if nothing ranks any two of its own graves, whatever is
   known of the unplaced ones that link them.
 - A place where no more than one find is matched by style on the other side is listed as barely

@@ -91,7 +91,7 @@ fn write_sequence<E>(
     :divided(division) => add("\n{phase_section(found, number, division.phases, finds)}")
   }
 
-  doubts = barely_supported(number, sequence, phasing)
+  doubts = barely_supported(number, sequence, phasing) + opposed_relations(found, sequence)
   if doubts.size > 0 { add("\nBarely supported\n{indented_pairs(doubts)}") }
   if finds.styles.size > 0 { add("\n{style_key(found, finds)}") }
 }
@@ -223,6 +223,14 @@ fn barely_supported(number: Int, sequence: Sequence, phasing: Phasing) -> List<(
   }
 
   doubts
+}
+
+fn opposed_relations(found: Survey, sequence: Sequence) -> List<(Text, Text)> {
+  sequence.opposed.map(relation => {
+    earlier = found.graves[sequence.entries[relation.first].grave].name
+    later = found.graves[sequence.entries[relation.last].grave].name
+    (span(relation.first, relation.last), "the styles would put {later} before {earlier}")
+  })
 }
 
 const piece_size = 64 * 1024

@@ -32,6 +32,7 @@ pub data Sequence {
   unsteady: List<Span> = [],
   rivaled: List<Span> = [],
   offshoots: List<Offshoot> = [],  // from the top down
+  opposed: List<Span> = [],        // the relations that the styles have the other way round
   direction: Direction,
   rests_on_close_graves: Bool = false,  // whether only their relations back the direction
   trial_count: Size,
@@ -118,6 +119,7 @@ pub fn sequence_of(
     unsteady: doubtful_spans(styled, weighed, cluster => is_unsteady(tried, cluster)),
     rivaled: doubtful_spans(styled, weighed, cluster => proposed.clusters[cluster].has_rival),
     offshoots: shown_offshoots(proposed, order),
+    opposed: opposed_relations(group.precedence, proposed, mix_of, order),
     direction,
     rests_on_close_graves: direction is :backed(_)
       and relates_only_close_graves(group.precedence, mix_of, styled[0].map(at => order[at])),
@@ -146,6 +148,37 @@ fn shown_offshoots(proposed: Proposal, order: [Size]) -> List<Offshoot> {
   }
 
   shown.values()
+}
+
+// The positions of each relation's graves, if their cluster's styles have them the other way round.
+// They're sorted, with no repeats.
+fn opposed_relations(
+  precedence: Precedence,
+  proposed: Proposal,
+  mix_of: [Size],
+  order: [Size],
+) -> List<Span> {
+  var position_of: List<Size?> = List.filled(proposed.order.size, none)
+  for position, member in order { position_of[member] = position }
+  var place_of: List<(Size, Size)?> = List.filled(proposed.order.size, none)
+  for number, cluster in proposed.clusters {
+    if not cluster.has_trend { continue }
+    for place, member in cluster.chain { place_of[member] = (number, place) }
+  }
+
+  var spans = List<Span>()
+  for (earlier, later) in precedence.pairs {
+    (some(first), some(last)) = (position_of[earlier], position_of[later]) else continue
+    (some((cluster, place)), some((later_cluster, later_place))) =
+      (place_of[earlier], place_of[later]) else continue
+    if cluster == later_cluster and later_place < place and mix_of[earlier] != mix_of[later] {
+      spans.push(Span { first, last })
+    }
+  }
+
+  spans.sort_by(span => (span.first, span.last))
+  spans.dedup()
+  spans
 }
 
 // A resample that finds another trend is still turned to agree with the proposal as best it can, so
