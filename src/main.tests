@@ -1265,3 +1265,67 @@ test "each relation that the styles disagree with is listed once" with scenarios
     expect run_on(finds, "G2,G3 G5,G6 G7,G1 G2,G3", "") == CommandResult { stdout: expected }
   })
 }
+
+test "graves that nothing dates don't make another firm" with scenarios {
+  expected = """
+    11 graves, 10 styles, 9,009 finds, 7 known relations
+
+    Sequence 1: 6 graves
+    Earliest first. Known relations favor this direction in 100% of resamples.
+
+    #  grave  phase     range            next    1   2   3   4   5   6   7 8   9  10
+    1  G1     1a            1  |o     |  100%  200 400 600 400 200   .   . .   .   .
+    2  G2     1a            2  | o    |  100%    . 200 400 600 400 200   . .   .   .
+    3  G3     1b          3-4  |  o-  |  100%    .   . 200 400 600 400 200 .   .   .
+    4  G4     1b          4-5  |   o- |  open    .   .   . 200 400 600 400 . 200   .
+    5  X      1b (a-b)    2-6  | ---o-|  open    .   .   .   .   .   .   . 9   .   .
+    6  G5     1b          5-6  |    -o|          .   .   .   . 200 400 600 . 400 200
+
+    Phases
+      1a  1-2  2 of 2 firm  marked by s3, s2
+      1b  3-6  3 of 4 firm  marked by s6, s5, s7, s8
+
+    Barely supported
+      4-6  neighbors could easily change places
+
+    Styles in the chart
+      1   s1
+      2   s2
+      3   s3
+      4   s4
+      5   s5
+      6   s6
+      7   s7
+      8   own
+      9   s8
+      10  s9
+
+    Unplaced: 5 graves
+      E1  no finds, under the minimum of 3
+      E2  no finds, under the minimum of 3
+      E3  no finds, under the minimum of 3
+      E4  no finds, under the minimum of 3
+      E5  no finds, under the minimum of 3
+
+    range  The positions that the grave takes in the middle 90% of resamples.
+    next   How often it stays before the next grave. 50% is a toss-up. "known" means
+           that relations order the two, and "open" that nothing does.
+    phase  The grave's phase, and in brackets those that it could be in.
+
+    """
+
+  finds = """
+    grave,style,count
+    G1,s1,200;G1,s2,400;G1,s3,600;G1,s4,400;G1,s5,200;G2,s2,200;G2,s3,400;G2,s4,600;G2,s5,400
+    G2,s6,200;G3,s3,200;G3,s4,400;G3,s5,600;G3,s6,400;G3,s7,200;G4,s4,200;G4,s5,400;G4,s6,600
+    G4,s7,400;G4,s8,200;G5,s5,200;G5,s6,400;G5,s7,600;G5,s8,400;G5,s9,200;X,own,9;E1,,;E2,,;E3,,
+    E4,,;E5,,
+    """
+  with_tool(() => {
+    expect run_on(
+      finds,
+      "G1,G5 G1,X E1,X E2,X E3,X E4,X E5,X",
+      "--min-finds 3 --phases 2 --resamples 5000",
+    ) == CommandResult { stdout: expected }
+  })
+}
