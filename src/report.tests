@@ -464,6 +464,41 @@ test "the last lines are just the relations that a cluster's styles have the oth
   }
 }
 
+// A grave could be anywhere between those that have to come before it and those that have to
+// follow.
+fn expect_full_ranges(found: Survey, seed: Int, count: Int) {
+  (sound, offshoot_of) =
+    (samples.uncontradicted(found), offshoot_numbers(found.without_left_out_finds()))
+  for Printed { rows, .. } in printed_sequences(report_of(found, seed, count)) {
+    styled = style_orders(found, rows[0].grave)
+      .filter(order => offshoot_of[order[0]] == 0)
+      .map(order => rows.map(row => row.grave).filter(grave => order.has(grave)))
+    earlier = samples.closure(found.graves.size, (a, b) => {
+      samples.says_earlier(sound, a, b)
+        or styled.any(order => order.filter(grave => grave == a or grave == b) == [a, b])
+    })
+
+    for row in rows {
+      if styled.any(order => order.has(row.grave)) { continue }
+      expect row.first <= 1 + rows.count(other => earlier[other.grave][row.grave])
+      expect row.last >= rows.size - rows.count(other => earlier[row.grave][other.grave])
+    }
+  }
+}
+
+test "a grave that styles don't place ranges as far as its relations allow" (seed: u32) {
+  expect_full_ranges(tangled_survey(seed), seed, each(1, 40))
+}
+
+test "and so it does among few styles and many relations" (
+  sample: Sample,
+  minimum: Few,
+  seed: Int,
+) {
+  found = survey_of(poor_sample(sample, each(3, 8)), each(false, true))
+  expect_full_ranges(Survey { ..found, min_finds: minimum }, seed, 1)
+}
+
 // This goes by the true order, and not by the one that the program finds.
 test "a clear order is never bent by relations without a word" (seed: u32, relation_count: Few) {
   var rng = random.new(seed), found = samples.clear_with(12, "", helping: 40)
