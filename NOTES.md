@@ -25,6 +25,7 @@
 13. A grave with under `--min-finds` finds is never in a sequence, and is always listed among the unplaced.
 14. Changing which styles a left-out grave has never changes a sequence's order or figures.
 15. A relation between graves of one mix never turns their cluster.
+16. A grave that styles don't place never has a narrower range than its relations allow.
 
 ## Other rules
 - Names match whatever their case, surrounding spaces or Unicode form. The first spelling is printed.
@@ -87,8 +88,10 @@
   If the other graves' order leaves no room for a block, each of its graves goes as near as it can.
 - A grave that only its relations to offshoots tie in is placed after they are, and outside their blocks
   if it can be. Any other grave stays where it would be if the offshoots' graves were empty.
-- An offshoot's ranges take the style order of the other printed clusters as given, but not its own.
-  Each resample puts it somewhere at random, so the other graves' ranges widen by up to its size.
+- Styles don't place a grave that shares none, that's in an offshoot, or whose cluster has just two graves
+  or one mix. Its range takes the printed order of each other cluster with a style order as given, unless
+  that's an offshoot.
+- Each resample puts an offshoot somewhere at random, so the other graves' ranges widen by up to its size.
 - An offshoot only gives a sequence its direction if no other cluster's styles have an order.
 - An offshoot's line spans those of its graves that are placed. If all are on a circle, they're listed
   just as unplaced.

@@ -90,14 +90,24 @@ pub fn Precedence.linked_sets(self, is_counted: fn(Size) -> Bool) -> UnionFind {
   sets
 }
 
-// How many of `others` are known to be earlier than `grave`, and how many later.
-pub fn Precedence.counts_around(self, grave: Size, others: [Size]) -> (Size, Size) {
-  marks = List.filled_by(@earlier.size, other => Int(other == grave))
-  (earlier, later) = (@lowered(marks.map(mark => -mark)), @raised(marks))
-  (
-    others.count(other => other != grave and earlier[other] != 0),
-    others.count(other => other != grave and later[other] != 0),
-  )
+// For each of `graves`, how many of the others are known to be earlier, and how many later. A pass
+// follows 64 of them, with a bit for each.
+pub simd fn Precedence.counts_around(self, graves: [Size]) -> List<(Int, Int)> {
+  // Each grave will count itself.
+  var counts = List.filled(graves.size, (-1, -1))
+  for batch in graves.chunks(64) {
+    var before = List.filled(@earlier.size, u64(0))
+    for bit, grave in batch { before[grave] = u64(1) << bit }
+    var after = copy before
+    for (other, grave) in @pairs { before[grave] |= before[other] }
+    for (other, grave) in reverse @pairs { after[other] |= after[grave] }
+    for at, grave in graves {
+      counts[at].0 += before[grave].count_ones()
+      counts[at].1 += after[grave].count_ones()
+    }
+  }
+
+  counts
 }
 
 // The positions that a grave could move to without passing one that it's known to precede or

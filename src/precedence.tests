@@ -1,3 +1,5 @@
+import random
+
 // Grave 0 is earlier than 1, which is earlier than 3. Nothing is known of 2.
 fn chain() -> Precedence { Precedence([[], [0], [], [1]]) }
 
@@ -38,7 +40,19 @@ test "a grave's room ends at its relations, even through a grave that's unplaced
 }
 
 test "the graves around one are counted along chains, even through a grave that isn't" {
-  expect chain().counts_around(1, [0, 1, 2, 3]) == (1, 1)
-  expect chain().counts_around(0, [0, 2, 3]) == (0, 1)
-  expect chain().counts_around(2, [0, 1, 2, 3]) == (0, 0)
+  expect chain().counts_around([0, 1, 2, 3]) == [(0, 2), (1, 1), (0, 0), (2, 0)]
+  expect chain().counts_around([3, 0, 2]) == [(1, 0), (0, 1), (0, 0)]
+}
+
+test "and so they are among more graves than one pass can follow" (seed: u32) {
+  var rng = random.new(seed), graves = List.filled_by(140, grave => Size(grave))
+  precedence = Precedence(graves.map(grave => graves[..grave].filter(_ => rng.chance(0.02))))
+  rng.shuffle(edit graves)
+  graves.truncate(rng.between(60, 140))
+  reached =
+    graves.map(grave => precedence.raised(List.filled_by(140, other => Int(other == grave))))
+  for at, (before, after) in precedence.counts_around(graves) {
+    expect before + 1 == reached.sum(marks => marks[graves[at]])
+    expect after + 1 == graves.sum(grave => reached[at][grave])
+  }
 }

@@ -100,7 +100,7 @@ pub fn sequence_of(
     groups.chains_are_real(group, relations, order[at], order[at + 1])
   }
 
-  reaches = offshoot_reaches(group.precedence, proposed, order)
+  reaches = unstyled_reaches(group.precedence, proposed, order)
   free = free_spans(group.precedence, mix_of, order, weighed, reaches)
   middles = tried.tally.bounds()
   entries = List.filled_by(order.size, position => {
@@ -261,10 +261,12 @@ fn relates_only_close_graves(precedence: Precedence, mix_of: [Size], lead: [Size
 
 fn tail_of(trial_count: Int) -> Int { Int(i128(trial_count) * tail_percent / 100) }
 
-// For each grave of `order` that's in an offshoot, the positions that relations allow it. Only the
-// other clusters' style orders are taken as given, so any other grave may move along with it.
-fn offshoot_reaches(precedence: Precedence, proposed: Proposal, order: [Size]) -> List<Span?> {
-  if proposed.offshoots.is_empty() { return List.filled(order.size, none) }
+// For each grave of `order` that styles don't place, the positions that relations allow it. Only
+// the style orders outside offshoots are taken as given, so any other grave may move along with it.
+fn unstyled_reaches(precedence: Precedence, proposed: Proposal, order: [Size]) -> List<Span?> {
+  styled = styled_positions(proposed, order)
+    .map(positions => positions.filter(at => proposed.offshoot_of[order[at]] is none))
+  if styled.sum(positions => positions.size) == order.size { return List.filled(order.size, none) }
 
   // Here graves are numbered by their place in the whole proposal.
   var place_of: List<Size> = List.filled(proposed.order.size, 0)
@@ -272,18 +274,15 @@ fn offshoot_reaches(precedence: Precedence, proposed: Proposal, order: [Size]) -
   var earlier =
     proposed.order.map(member => precedence.earlier[member].map(other => place_of[other]))
   shown = order.map(member => place_of[member])
-  for positions in styled_positions(proposed, order) {
-    for at in 1..positions.size {
-      if proposed.offshoot_of[order[positions[at]]] is not none { break }
-      earlier[shown[positions[at]]].push(shown[positions[at - 1]])
-    }
+  for positions in styled {
+    for at in 1..positions.size { earlier[shown[positions[at]]].push(shown[positions[at - 1]]) }
   }
 
-  given = Precedence(earlier)
-  order.map(member => proposed.offshoot_of[member].map(_ => {
-    (before, after) = given.counts_around(place_of[member], shown)
-    Span { first: before, last: order.size - 1 - after }
-  }))
+  var reaches: List<Span?> = Precedence(earlier)
+    .counts_around(shown)
+    .map(((before, after)) => some(Span { first: before, last: order.size - 1 - after }))
+  for at in styled.flat_map(positions => positions) { reaches[at] = none }
+  reaches
 }
 
 // For each grave of `order`, the positions that it could take as well as its own, whatever the
