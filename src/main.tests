@@ -1329,3 +1329,46 @@ test "graves that nothing dates don't make another firm" with scenarios {
     ) == CommandResult { stdout: expected }
   })
 }
+
+const stray_quote = "a cell seems to hold other rows, so a quote mark may be stray"
+
+test "ditto marks that would swallow a row are refused, in either file" with scenarios {
+  with_tool(() => {
+    write_file("dittos", "grave,style,count,note\nA,x,1,robbed\nB,x,2,\"\nC,x,3,\"\nD,x,1,\n")
+    expect run_command("dittos") == refusal("dittos: line 3: {stray_quote}")
+
+    write_file("clear", samples.clear_rows(4, 40))
+    write_file("relations", "earlier;later;note\nG01;G04;cut by it\nG01;G02;\"\nG02;G03;\"\n")
+    expect run_command("clear relations") == refusal("relations: line 3: {stray_quote}")
+  })
+}
+
+test "other notes of several lines are read" with scenarios {
+  expected = """
+    2 graves, 1 style, 3 finds, 0 known relations
+
+    Sequence 1: 2 graves
+    In no order: these graves are linked, but no finds or relations rank them.
+
+    #  grave  range        next  1
+    1  A        1-2  |o-|  open  1
+    2  B        1-2  |-o|        2
+
+    Barely supported
+      1-2  neighbors could easily change places
+
+    Styles in the chart
+      1  x
+
+    range  The positions that the grave takes in the middle 90% of resamples.
+    next   How often it stays before the next grave. 50% is a toss-up. "known" means
+           that relations order the two, and "open" that nothing does.
+
+    """
+
+  finds = "grave,style,count,note\nA,x,1,\"robbed, reused,\nthen sealed\"\nB,x,2,\"\"\"\"\n"
+  with_tool(() => {
+    write_file("notes", finds)
+    expect run_command("notes") == CommandResult { stdout: expected }
+  })
+}
