@@ -1,3 +1,5 @@
+import random
+
 fn listing(text: Str) -> Text {
   found = read_finds(text)
   found.graves
@@ -80,4 +82,44 @@ test "damaged finds are read or refused, with no panic" (position: u8, new_byte:
   if new_byte is some(byte) { bytes[at] = byte } else { bytes.truncate(at) }
   found = read_finds(bytes.utf8_lossy()) catch _ { return }
   expect found.graves.all(grave => grave.finds.all(find => find.style < found.styles.size))
+}
+
+// A header and five rows, with up to three quote marks strewn among the cells' edges. Its columns
+// come in any order, and up to two are empty notes. A # in a cell is the row's number.
+fn with_stray_quotes(columns: [(Str, Str)], seed: Int) -> Text {
+  var rng = random.new(seed)
+  var shuffled = columns + [("note", ""), ("more", "")].first_items(rng.below(3))
+  rng.shuffle(edit shuffled)
+  var rows: List<List<Text>> = [shuffled.map(((heading, _)) => "{heading}")]
+  for row in 0..5 {
+    rows.push(shuffled.map(((_, cell)) => cell.replace("#", "{row}")))
+  }
+
+  // Marks in one column are the likeliest to pass for good CSV.
+  usual = rng.below(shuffled.size)
+  for _ in 0..rng.between(1, 3) {
+    (row, at) =
+      (rng.below(rows.size), if rng.chance(0.7) { usual } else { rng.below(shuffled.size) })
+    rows[row][at] = if rng.chance(0.5) { "\"{rows[row][at]}" } else { "{rows[row][at]}\"" }
+  }
+
+  separator = [",", ";", "\t"][rng.below(3)]
+  rows.map(row => row.join(separator)).join(if rng.chance(0.5) { "\n" } else { "\r\n" })
+}
+
+test "stray quote marks never silently lose a row of finds" (seed: u32) {
+  for attempt in 0..50 {
+    text = with_stray_quotes([("grave", "G#"), ("style", "x"), ("count", "1")], Int(seed) + attempt)
+    found = read_finds(text) catch _ { continue }
+    expect found.graves.size == 5
+  }
+}
+
+test "nor a relation" (seed: u32) {
+  graves = read_finds("grave,style\nA,\nG0,\nG1,\nG2,\nG3,\nG4,\n").graves
+  for attempt in 0..50 {
+    text = with_stray_quotes([("earlier", "A"), ("later", "G#")], Int(seed) + attempt)
+    relations = read_relations(text, graves) catch _ { continue }
+    expect relations.size == 5
+  }
 }
