@@ -26,11 +26,14 @@
 14. Changing which styles a left-out grave has never changes a sequence's order or figures.
 15. A relation between graves of one mix never turns their cluster.
 16. A grave that styles don't place never has a narrower range than its relations allow.
+17. A stray quote mark never silently loses a row.
 
 ## Other rules
 - Names match whatever their case, surrounding spaces or Unicode form. The first spelling is printed.
 - Rows for the same grave and style add up. A count of 0 records the grave, and no find.
 - A style with a blank count is refused, and so is a finds file with extra columns but no `count`.
+- The header's cells are checked for stray quote marks too, and a file is checked for them before its names
+  and counts are.
 - A relation that names a grave which isn't in the finds is refused, as a likely typing mistake.
 - The graves on a circle of relations are left unplaced, the rest are ordered, and the exit code is 1.
   The program never guesses which relation is the mistake.

@@ -7,6 +7,7 @@ pub data Mistake { line: Size, problem: Problem }
 
 pub type Problem =
   | missing_column(Text)
+  | stray_quote
   | no_grave
   | no_style
   | bad_count(Text)
@@ -16,6 +17,7 @@ pub type Problem =
 pub fn Problem.message(self) -> Text {
   match self {
     :missing_column(name) => "the header has no column called \"{name}\""
+    :stray_quote => "a cell seems to hold other rows, so a quote mark may be stray"
     :no_grave => "a grave's name is missing"
     :no_style => "there's a count but no style"
     :bad_count(cell) => "expected a count of 0 or more, but got \"{cell}\""
@@ -48,9 +50,28 @@ fn Names.alphabetical(self) -> List<Size> {
 }
 
 fn open_table(text: Str) -> csv.Reader {
-  var reader = csv.named_reader(text, csv.guess_separator(text))
+  separator = csv.guess_separator(text)
+  if text.has('"') { refuse_swallowed_rows(text, separator) }
+  var reader = csv.named_reader(text, separator)
   reader.rename_columns(name => name.trim().lower_ascii())
   reader
+}
+
+// Two stray quote marks, such as ditto marks, make one cell of all that lies between them. This has
+// a reader of its own, to see the header and the rows of the wrong length too. It leaves bad CSV
+// for the other to report.
+fn refuse_swallowed_rows(text: Str, separator: csv.Separator) {
+  var reader = csv.reader(text, separator), header_size: Size? = none
+  while reader.next() catch _ { return } {
+    columns = header_size else reader.row.size
+    header_size = columns
+    for cell in reader.row {
+      has_break = cell.has('\n') or cell.has('\r')
+      if has_break and cell.bytes.count(byte => byte == separator) >= columns - 1 {
+        fail Mistake { line: reader.line, problem: :stray_quote }
+      }
+    }
+  }
 }
 
 fn column(reader: csv.Reader, name: Str) -> Size {

@@ -84,6 +84,16 @@ test "damaged finds are read or refused, with no panic" (position: u8, new_byte:
   expect found.graves.all(grave => grave.finds.all(find => find.style < found.styles.size))
 }
 
+test "a cell is refused just if it has a line break and a row's worth of separators" {
+  (header, refusal) = ("grave,style,count,note\n", Problem.stray_quote.message())
+  expect finds_mistake("{header}A,x,1,\"a,b,\nc\"\n") == "accepted"
+  expect finds_mistake("{header}A,x,1,\"a,b,c,d\"\n") == "accepted"
+  expect finds_mistake("{header}A,x,1,\"a;b;\nc;d\"\n") == "accepted"
+  expect finds_mistake("{header}A,x,1,\"a\nb\"\n\nB,x,1,\"a,b,\nc,d\"\n") == "5: {refusal}"
+  expect finds_mistake("grave,style,count,\"\nA,x,1,\"\nB,x,1,\n") == "1: {refusal}"
+  expect finds_mistake("{header}A,x,\"\nB,x,1,\"\n") == "2: {refusal}"
+}
+
 // A header and five rows, with up to three quote marks strewn among the cells' edges. Its columns
 // come in any order, and up to two are empty notes. A # in a cell is the row's number.
 fn with_stray_quotes(columns: [(Str, Str)], seed: Int) -> Text {
