@@ -4,7 +4,7 @@
 // style. Each fits around what's already there, so weaker evidence never reorders stronger.
 import ./chance { Chance }
 import ./precedence { Precedence }
-import ./twins
+import ./twins { Tangle }
 
 // Which way round a style order fits the known relations better.
 pub type Leaning = forward | backward | neither
@@ -68,14 +68,15 @@ simd fn windows_of(times: [Int], precedence: Precedence) -> Windows {
   }
 }
 
-// What `windows_of` gives if nothing is known of the order of the twins that have `labels`.
-fn windows_without_twins(times: [Int], precedence: Precedence, labels: List<Int>?) -> Windows {
-  mix_of = labels else return windows_of(times, precedence)
+// What `windows_of` gives if nothing is known of the order of a tangle's twins. It's only good for
+// that cluster's graves.
+simd fn windows_without_twins(times: [Int], precedence: Precedence, tangle: Tangle?) -> Windows {
+  cluster = tangle else return windows_of(times, precedence)
   since_start = times.map(time => if time == unplaced { 0 } else { time })
   until_end = times.map(time => if time == unplaced { 0 } else { end_of_time - time })
   Windows {
-    opens: twins.raised(precedence, mix_of, since_start),
-    closes: twins.raised_backward(precedence, mix_of, until_end).map(left => end_of_time - left),
+    opens: cluster.raised(precedence, since_start),
+    closes: cluster.raised_backward(precedence, until_end).map(left => end_of_time - left),
   }
 }
 
@@ -147,18 +148,18 @@ fn Timeline.add_chain(
   }
 
   // The direction is judged without the order of twins, which only counts once it's chosen.
-  mix_of = twins.labels_if_related(chain, twin_of, precedence)
-  windows = windows_without_twins(@times, precedence, mix_of)
+  tangle = Tangle.of(chain, twin_of, precedence)
+  windows = windows_without_twins(@times, precedence, tangle)
   turned = chain.reversed()
-  forward = @fit(in_turn(chain, mix_of, windows), layout, windows, precedence, mix_of)
-  backward = @fit(in_turn(turned, mix_of, windows), layout, windows, precedence, mix_of)
+  forward = @fit(in_turn(chain, tangle, windows), layout, windows, precedence, tangle)
+  backward = @fit(in_turn(turned, tangle, windows), layout, windows, precedence, tangle)
   leaning = leaning_of(forward.strain, backward.strain)
   turns = not is_held and (leaning is :backward or (leaning is :neither and chance.flips()))
 
   var chosen = if turns { backward } else { forward }
-  if mix_of is not none {
+  if tangle is not none {
     strict = windows_of(@times, precedence)
-    way = in_turn(if turns { turned[..] } else { chain }, mix_of, strict)
+    way = in_turn(if turns { turned[..] } else { chain }, tangle, strict)
     chosen = @fit(way, layout, strict, precedence, none)
   }
 
@@ -168,8 +169,8 @@ fn Timeline.add_chain(
 }
 
 // The chain, with each twin behind any of its twins whose window closes before its own opens.
-fn in_turn(chain: [Size], labels: List<Int>?, windows: Windows) -> List<Size> {
-  mix_of = labels else return copy chain
+fn in_turn(chain: [Size], tangle: Tangle?, windows: Windows) -> List<Size> {
+  some(Tangle { mix_of, .. }) = tangle else return copy chain
   var first_closes = List.filled(mix_of.size, end_of_time), way = copy chain
   for grave in chain {
     first_closes[mix_of[grave]] = min(first_closes[mix_of[grave]], windows.closes[grave])
@@ -203,7 +204,7 @@ fn Timeline.fit(
   layout: Layout,
   windows: Windows,
   precedence: Precedence,
-  mix_of: List<Int>?,
+  tangle: Tangle?,
 ) -> Fit {
   wanted = wanted_times(chain, layout.fractions, windows, @placed_count == 0)
   var times = List.filled(precedence.grave_count(), unplaced), strain = 0.0
@@ -217,7 +218,7 @@ fn Timeline.fit(
   }
 
   // A grave's pulls are both its own time, unless the styles run against one of its relations.
-  pulls = windows_without_twins(times, precedence, mix_of)
+  pulls = windows_without_twins(times, precedence, tangle)
   for at in related[..related_count] {
     grave = chain[at]
     agreed = between(pulls.closes[grave], pulls.opens[grave], layout.meeting)

@@ -36,44 +36,56 @@ pub fn related_to_others(precedence: Precedence, twin_of: [Size]) -> List<Bool> 
 }
 
 // The label of a grave that's outside the cluster in question.
-pub const outside = -1
+const outside = -1
 
-// Labels the graves of one cluster, if two of its twins are in relations.
-pub fn labels_if_related(members: [Size], twin_of: [Size], precedence: Precedence) -> List<Int>? {
+// A cluster in which relations may order twins. `mix_of` labels its graves, whose numbers run from
+// `first` to `last`.
+pub type Tangle { pub readonly mix_of: List<Int>, first: Size, last: Size }
+
+// It's none unless two of the cluster's twins are in relations.
+pub fn Tangle.of(members: [Size], twin_of: [Size], precedence: Precedence) -> Tangle? {
   related = members.filter(grave => precedence.is_related[grave])
   if Set.of(related.map(grave => twin_of[grave])).size == related.size { return none }
 
   var mix_of = List.filled(twin_of.size, outside)
   for grave in members { mix_of[grave] = twin_of[grave] }
-  mix_of
+  Tangle { mix_of, first: try members.min(), last: try members.max() }
 }
 
 // Like `Precedence.raised`, but no time passes from one twin to another, whether directly or
-// through graves that are outside their cluster. No time may be negative.
-pub fn raised(precedence: Precedence, mix_of: [Int], times: [Int]) -> List<Int> {
-  var found = starting(mix_of, times)
-  for (earlier, later) in precedence.pairs { pass_on(edit found, mix_of, earlier, later) }
-  found.map(highest => highest.value)
+// through graves outside the cluster. Times can't be negative, and just the cluster's are of use.
+pub fn Tangle.raised(self, precedence: Precedence, take times: List<Int>) -> List<Int> {
+  var found =
+    List.filled_by(@last + 1, grave => Highest { value: times[grave], mix: @mix_of[grave] })
+  end = precedence.pairs.partition_point(pair => pair.1 <= @last)
+  for (earlier, later) in precedence.pairs[..end] {
+    found[later].receive(found[earlier], @mix_of[later])
+  }
+
+  for grave in @first..=@last { times[grave] = found[grave].value }
+  times
 }
 
 // The same the other way, so each time is raised to those of the later graves.
-pub fn raised_backward(precedence: Precedence, mix_of: [Int], times: [Int]) -> List<Int> {
-  var found = starting(mix_of, times)
-  for (earlier, later) in reverse precedence.pairs { pass_on(edit found, mix_of, later, earlier) }
-  found.map(highest => highest.value)
-}
+pub fn Tangle.raised_backward(self, precedence: Precedence, take times: List<Int>) -> List<Int> {
+  var found = List.filled_by(times.size - @first, at => {
+    Highest { value: times[@first + at], mix: @mix_of[@first + at] }
+  })
 
-fn starting(mix_of: [Int], times: [Int]) -> List<Highest> {
-  List.filled_by(times.size, grave => Highest { value: times[grave], mix: mix_of[grave] })
-}
-
-inline fn pass_on(edit found: [Highest], mix_of: [Int], from: Size, to: Size) {
-  passed = found[from]
-  if mix_of[to] == outside {
-    found[to].merge(passed)
-  } else {
-    found[to].value = max(found[to].value, passed.apart_from(mix_of[to]))
+  start = precedence.pairs.partition_point(pair => pair.1 <= @first)
+  for (earlier, later) in reverse precedence.pairs[start..] {
+    if earlier < @first { continue }
+    found[earlier - @first].receive(found[later - @first], @mix_of[earlier])
   }
+
+  for grave in @first..=@last { times[grave] = found[grave - @first].value }
+  times
+}
+
+// A grave of the cluster passes on what it gets as its own.
+inline fn Highest.receive(edit self, passed: Highest, own_mix: Int) {
+  if passed.value <= @runner_up { return }
+  if own_mix == outside { @merge(passed) } else { @value = max(@value, passed.apart_from(own_mix)) }
 }
 
 // The highest of some values, the mix that it came from, and the highest from any other mix.
