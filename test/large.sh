@@ -58,3 +58,25 @@ code=0
 [ "$code" = 1 ]
 seq 3 200002 > expected
 awk '$1 == "line" { print $2 }' out | diff expected -
+
+# Of 20,000 graves that only relations place, each ranges from just after those that it has to follow
+# to just before those that have to follow it. Here grave g is earlier than 2g and 2g + 1.
+head -n 20002 empty.csv > fewer.csv
+seq 20000 | awk 'BEGIN { print "earlier,later" } { print "g" int($1 / 2) ",g" $1 }' > tree.csv
+"$PROGRAM" fewer.csv tree.csv --resamples 2 > out
+seq 0 20000 | awk '{
+  for (g = $1; g > 0; g = int(g / 2)) { above[$1]++; below[int(g / 2)]++ }
+} END {
+  for (g = 0; g <= 20000; g++) {
+    first = above[g] + 1
+    last = 20001 - below[g]
+    print "g" g, (first == last ? first : first "-" last)
+  }
+}' | sort > expected
+awk '$2 ~ /^g[0-9]+$/ { print $2, $3 }' out | sort | cmp expected -
+
+# In the long chain, one backward relation outweighs 99 short ones, and each of those is listed.
+seq 10 10 990 | awk 'BEGIN { print "earlier,later\ng1000,g1" } { print "g" $1 ",g" $1 + 1 }' > slip.csv
+"$PROGRAM" chain.csv slip.csv --resamples 1 > out
+seq 990 -10 10 | awk '{ print "g" $1 + 1, "g" $1 }' > expected
+awk '/the styles would put/ { print $6, $8 }' out | diff expected -
