@@ -1,11 +1,13 @@
 # Notes
 
 ## Open questions
-1. Should a left-out grave's relations still count? The ticket sets aside only its finds, and rules 2 and
-   3 need its relations. So they hold, and they also link: two groups that are each earlier than one
-   left-out grave share a sequence, though nothing orders one against the other.
-2. What should be said of a grave that stays, but whose relations lead to no grave that can be placed? The
-   ticket gives no reason for it. It's "linked only to graves that are left out" (see the last rules below).
+1. Should a range take the printed order of graves of one mix as given? An offshoot's does, and the ticket
+   asks the same for any grave that styles don't place. So if X is later than one of ten such graves, rule 16
+   only takes its range up to that grave's printed place, though the ten are in no real order.
+2. Should a relation between graves of one mix count for another cluster's direction? It does if it completes
+   a chain between two of that cluster's graves, since the chain has to be honored.
+3. Rule 17 asks more than the ticket's count of separators gives. Quote marks can still swallow a row that has
+   too few cells, which can't be told from a note of two lines. Such notes are read, as the ticket says.
 
 ## Rules that must always hold
 1. Every grave appears exactly once, either in a sequence or among the unplaced.
@@ -109,6 +111,8 @@
   range reaches into it. The printed range stays as it is.
 - A phase is listed as barely supported if under a third of its graves are firm, counting those in
   offshoots and those with no finds.
+- A left-out grave's relations count and link. Two groups that are each earlier than one left-out grave share
+  a sequence, though nothing orders one against the other.
 - The other graves are ordered, and their sequences numbered, as if a left-out grave were there but empty.
 - A left-out grave that's on a circle is listed for its few finds. The exit code is still 1.
 - A grave that's linked to others, none of which can be placed, is "linked only to graves whose relations

@@ -41,7 +41,11 @@ be placed are listed last, each with the reason. With under 100 resamples the fi
 and the report says so. It also says if the resamples often find some other main trend.
 
 Styles can't tell early from late. Unless a known relation does, the report says that the direction
-is unknown. The ranges always take the printed direction as given.
+is unknown. A relation between graves of one *mix*, which have their shared styles in the same
+proportions, only orders those two. The ranges always take the printed direction as given.
+
+A grave that styles don't place, such as an empty one, has a range that reaches as far as its relations
+allow, given the printed order of the graves that they do place.
 
 A percentage says how steady an order is, and isn't the chance that it's true. With few finds, take
 the figures loosely. These are from 100 simulated surveys of 30 graves for each row:
@@ -52,6 +56,32 @@ the figures loosely. These are from 100 simulated surveys of 30 graves for each 
 | 1 to 5 | 87% | 73% |
 | 1 to 10 | 92% | 78% |
 | 1 to 40 | 98% | 91% |
+
+## Doubts about relations
+
+Two kinds of line under "Barely supported" are about the known relations. Neither changes an order, a figure
+or a phase, so a grave can be firm in a sequence that's upside down.
+
+      1-9  only relations between close graves give the direction
+
+A later pit may hold a sherd from the grave that it cuts, and seem the older of the two. So where the heading
+gives a percentage, the printed graves of the cluster that gives the direction are counted by themselves. The
+line is left out only if relations, or a chain of them, order two that have different mixes and are at least
+a quarter of their number apart.
+- It's a rule of thumb. Many true relations between close graves still get the line, and one wrong relation
+  between distant graves removes it. With four graves or fewer, any two are far enough apart.
+- It goes by printed positions, which the relations have already moved. It says nothing of the direction of
+  a sequence's other clusters.
+
+      2-3  the styles would put G6 before G5
+
+Each relation between two printed graves of one cluster, with different mixes, is listed if the recorded finds'
+order has them the other way round. These lines come last.
+- The program can't know which relation is the slip. If a wrong one has turned the sequence, it's the right
+  ones that are listed, and if there are no others, nothing is.
+- A chain through other graves isn't listed as such, so one that runs through an empty or unplaced grave can
+  bend the order with no line. Nor is a relation between two clusters, or between an offshoot and the rest.
+- The line doesn't say how firm the styles' order is. Among poor graves, true relations get it too.
 
 ## Phases
 
@@ -159,6 +189,12 @@ with a header, separated by commas, semicolons or tabs.
   object. List an empty grave with no style, as in `KH-06,,`.
 - RELATIONS has the columns `earlier` and `later`, which name graves from FINDS.
 
+Two stray quote marks, such as ditto marks, make one cell of all the rows between them. So a cell in either
+file is refused if it has a line break and at least as many separators as lie between the header's columns.
+- A real note like that is refused too. Put it on one line, or take out some of its separators.
+- A note of several lines with fewer separators is read. So quote marks can still swallow a row that has too
+  few cells, or all the rows of a very short file if the first mark is in the header.
+
 The exit code is 1 if relations contradict each other. The report then lists them, leaves their graves
 unplaced and orders the rest. It's 2 for bad input or options, and 3 if output was lost.
 
@@ -200,7 +236,8 @@ Where the plain search runs, as it does if graves have only one to six finds, 4,
 20 s and 150 MB, and 10,000 take 3 minutes. Time also grows with the square of the number of clusters
 that relations join into one sequence: 800 take 4 s. Each offshoot costs another ordering of the rest, so
 48 of them on 4,000 graves take 7 s. Time and memory grow with the resamples too, and 100000 on 4,000
-graves take 2 minutes and 340 MB.
+graves take 2 minutes and 340 MB. Finding the ranges of graves that styles don't place grows with the square
+of a sequence's length, but takes under 0.1 s for 20,000 graves, and about 4 s for 200,000.
 
 Phases add 0.1 s on 4,000 graves with up to 15 styles each, 0.4 s with 100 each, and about a second with
 300 each. That grows with the square of the number of graves, and 10,000 with up to 15 take a second.
@@ -248,7 +285,12 @@ given.
 
 **Only tested**
 - Reading the options and files, and printing the report, including the list of what's barely supported.
-  Reports on generated surveys are read back and compared with a plain model.
+  Reports on generated surveys are read back and compared with a plain model. Generated files with stray quote
+  marks have to be refused, or read with every row.
+- That a relation between graves of one mix changes neither their cluster's direction nor its percentage.
+  Generated surveys are compared with and without such relations.
+- That a grave that styles don't place has the whole range that its relations allow, and both doubts about
+  relations. Generated reports are compared with a model that tries every pair of graves.
 - That the order follows the styles, and which end comes first. The SIMD products, the axis, the resampling,
   the fitting to relations, the tally and the chart are each compared with a plain version. test/regional.sh
   compares a report on 4,000 graves with the plain search's.
