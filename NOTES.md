@@ -1,14 +1,5 @@
 # Notes
 
-## Open questions
-1. Should a range take the printed order of graves of one mix as given? An offshoot's does, and the ticket
-   asks the same for any grave that styles don't place. So if X is later than one of ten such graves, rule 16
-   only takes its range up to that grave's printed place, though the ten are in no real order.
-2. Should a relation between graves of one mix count for another cluster's direction? It does if it completes
-   a chain between two of that cluster's graves, since the chain has to be honored.
-3. Rule 17 asks more than the ticket's count of separators gives. Quote marks can still swallow a row that has
-   too few cells, which can't be told from a note of two lines. Such notes are read, as the ticket says.
-
 ## Rules that must always hold
 1. Every grave appears exactly once, either in a sequence or among the unplaced.
 2. A grave that we know to be earlier than another is never printed after it.
@@ -26,9 +17,11 @@
     resamples moves a cut.
 13. A grave with under `--min-finds` finds is never in a sequence, and is always listed among the unplaced.
 14. Changing which styles a left-out grave has never changes a sequence's order or figures.
-15. A relation between graves of one mix never turns their cluster.
-16. A grave that styles don't place never has a narrower range than its relations allow.
-17. A stray quote mark never silently loses a row.
+15. A relation between graves of one mix never turns their cluster, except by way of another cluster: it
+    counts in a chain of relations between two of that one's graves.
+16. A grave that styles don't place never has a narrower range than its relations allow, given the printed
+    order within each cluster that styles do place. That includes the order of its graves of one mix.
+17. If the header is sound and every row has all its cells, a stray quote mark never silently loses a row.
 
 ## Other rules
 - Names match whatever their case, surrounding spaces or Unicode form. The first spelling is printed.

@@ -42,10 +42,12 @@ and the report says so. It also says if the resamples often find some other main
 
 Styles can't tell early from late. Unless a known relation does, the report says that the direction
 is unknown. A relation between graves of one *mix*, which have their shared styles in the same
-proportions, only orders those two. The ranges always take the printed direction as given.
+proportions, only orders those two. But if it completes a chain of relations between two graves of another
+cluster, it can turn that cluster, and its own may follow. The ranges always take the printed direction as given.
 
 A grave that styles don't place, such as an empty one, has a range that reaches as far as its relations
-allow, given the printed order of the graves that they do place.
+allow, given the printed order of the graves that they do place. That goes even for graves of one mix, which
+are in no real order, so the range can be too narrow for a grave that's related to one of them.
 
 A percentage says how steady an order is, and isn't the chance that it's true. With few finds, take
 the figures loosely. These are from 100 simulated surveys of 30 graves for each row:
