@@ -7,6 +7,25 @@ fn with_tool(scene: fn()) {
   scenarios.run(main, autostart: false, files: [("finds", finds)], scene)
 }
 
+// A semicolon also ends a row of `finds`, and a space one of `relations`.
+fn run_on(finds: Str, relations: Str = "", options: Str = "") -> CommandResult {
+  write_file("finds", finds.replace(";", "\n"))
+  write_file("relations", "earlier,later\n" + relations.replace(" ", "\n"))
+  run_command("finds relations {options}")
+}
+
+const legend = """
+  range  The positions that the grave takes in the middle 90% of resamples.
+  next   How often it stays before the next grave. 50% is a toss-up. "known" means
+         that relations order the two, and "open" that nothing does.
+  """
+
+const phase_legend =
+  legend + "\nphase  The grave's phase, and in brackets those that it could be in."
+
+const unlinked_note =
+  "Nothing links one sequence to another, so their numbers say nothing about age."
+
 fn refusal(message: Str) -> CommandResult {
   CommandResult { exit_code: 2, stderr: "seriate: {message}\n" }
 }
@@ -27,9 +46,7 @@ test "a survey is ordered and charted" with scenarios {
       1  pot
       2  bit
 
-    range  The positions that the grave takes in the middle 90% of resamples.
-    next   How often it stays before the next grave. 50% is a toss-up. "known" means
-           that relations order the two, and "open" that nothing does.
+    {legend}
 
     """
 
@@ -132,30 +149,35 @@ test "a mistyped number of resamples is refused" with scenarios {
 }
 
 // The options are read first, so a count that's accepted gets as far as the missing file.
+fn expect_limits(option: Str, least: Int, most: Int, drawn: i128) {
+  count = each(drawn, drawn % (2 * most), least - 1, least, most, most + 1, i128(1) << 63)
+  expect run_command("absent {option}={count}")
+    == if least <= count <= most {
+      refusal("absent: no such file or folder")
+    } else {
+      refusal("{option} must be {least} to {most} (see --help)")
+    }
+}
+
 test "only 1 to 100000 resamples are accepted" (drawn: i128) with scenarios {
-  count = each(drawn, drawn % 200_000, 0, 1, 100_000, 100_001, i128(1) << 63)
-  with_tool(() => {
-    expect run_command("absent --resamples={count}")
-      == if 1 <= count <= 100_000 {
-        refusal("absent: no such file or folder")
-      } else {
-        refusal("--resamples must be 1 to 100000 (see --help)")
-      }
-  })
+  with_tool(() => expect_limits("--resamples", 1, 100_000, drawn))
 }
 
-test "the help gives the limit on resamples" with scenarios {
-  with_tool(() => {
-    expect run_command("--help").stdout.contains("(1 to 100000)")
-  })
+test "only 2 to 26 phases are accepted" (drawn: i128) with scenarios {
+  with_tool(() => expect_limits("--phases", 2, 26, drawn))
 }
 
-// The report on a clear order with 200 to 600 finds of each style, and some odd graves. It stops
-// short of the key to the styles.
-fn odd_report(clear_count: Int, odd_rows: Str, relations: Str) -> Text {
-  write_file("odd", samples.clear_rows(clear_count, 40) + odd_rows.replace(" ", "\n"))
-  write_file("relations", "earlier,later\n" + relations.replace(" ", "\n"))
-  run = run_command("odd relations")
+test "only a minimum of 1 to 1000 finds is accepted" (drawn: i128) with scenarios {
+  with_tool(() => expect_limits("--min-finds", 1, 1000, drawn))
+}
+
+test "the help gives each option's limits" with scenarios {
+  limits = each("(1 to 100000)", "(2 to 26)", "(1 to 1000)")
+  with_tool(() => { expect run_command("--help").stdout.contains(limits) })
+}
+
+// The report of a run that succeeds, as far as the key to the styles.
+fn above_key(run: CommandResult) -> Text {
   expect run.exit_code == 0
   run.stdout.cut_text("\nStyles in the chart").0
 }
@@ -187,8 +209,9 @@ test "an offshoot is charted and listed with its sequence" with scenarios {
 
     """
 
+  finds = samples.clear_rows(10, 40) + "X,x,900;X,s6,1;Y,x,800;Y,s7,1"
   with_tool(() => {
-    expect odd_report(10, "X,x,900 X,s6,1 Y,x,800 Y,s7,1", "G01,G10 G10,X G10,Y") == expected
+    expect above_key(run_on(finds, "G01,G10 G10,X G10,Y")) == expected
   })
 }
 
@@ -217,12 +240,13 @@ test "a tie of 10 finds, on a fifth of the graves, is an offshoot's" with scenar
 
     """
 
+  finds = samples.clear_rows(8, 40) + "X,x,900;X,s6,5;Y,x,900;Y,s6,5"
   with_tool(() => {
-    expect odd_report(8, "X,x,900 X,s6,5 Y,x,900 Y,s6,5", "G01,G08 X,G01 Y,G01") == expected
+    expect above_key(run_on(finds, "G01,G08 X,G01 Y,G01")) == expected
   })
 }
 
-test "offshoots are listed last, from the top down" with scenarios {
+test "offshoots are listed after the weak gaps, from the top down" with scenarios {
   expected = """
     14 graves, 16 styles, 21,304 finds, 5 known relations
 
@@ -253,12 +277,9 @@ test "offshoots are listed last, from the top down" with scenarios {
 
     """
 
+  finds = samples.clear_rows(10, 40) + "V,v,900;V,s6,2;W,v,700;W,s6,1;X,x,900;X,s8,1;Y,x,800"
   with_tool(() => {
-    expect odd_report(
-      10,
-      "V,v,900 V,s6,2 W,v,700 W,s6,1 X,x,900 X,s8,1 Y,x,800",
-      "G01,G10 V,G01 W,G01 G10,X G10,Y",
-    ) == expected
+    expect above_key(run_on(finds, "G01,G10 V,G01 W,G01 G10,X G10,Y")) == expected
   })
 }
 
@@ -283,8 +304,9 @@ test "a tie of 11 finds isn't an offshoot's" with scenarios {
 
     """
 
+  finds = samples.clear_rows(8, 40) + "X,x,750;X,s11,5;Y,x,900;Y,s11,6"
   with_tool(() => {
-    expect odd_report(8, "X,x,750 X,s11,5 Y,x,900 Y,s11,6", "G01,G08 G08,X X,Y") == expected
+    expect above_key(run_on(finds, "G01,G08 G08,X X,Y")) == expected
   })
 }
 
@@ -308,8 +330,9 @@ test "nor are two graves of nine an offshoot" with scenarios {
 
     """
 
+  finds = samples.clear_rows(7, 40) + "X,x,900;X,s10,2;Y,x,900;Y,s10,2"
   with_tool(() => {
-    expect odd_report(7, "X,x,900 X,s10,2 Y,x,900 Y,s10,2", "G01,G07 G07,X X,Y") == expected
+    expect above_key(run_on(finds, "G01,G07 G07,X X,Y")) == expected
   })
 }
 
@@ -321,29 +344,6 @@ test "with no relations, an offshoot ranges over the whole sequence" with scenar
     expect report.contains(" 2  Y       1-14  |-o------------|  open ")
     expect report.contains("  1-2  an offshoot, tied to the rest by only 2 finds\n\n")
   })
-}
-
-test "only 2 to 26 phases are accepted" (drawn: i128) with scenarios {
-  count = each(drawn, drawn % 50, 1, 2, 26, 27, i128(1) << 63)
-  with_tool(() => {
-    expect run_command("absent --phases={count}")
-      == if 2 <= count <= 26 {
-        refusal("absent: no such file or folder")
-      } else {
-        refusal("--phases must be 2 to 26 (see --help)")
-      }
-  })
-}
-
-test "the help gives the limits on phases" with scenarios {
-  with_tool(() => { expect run_command("--help").stdout.contains("(2 to 26)") })
-}
-
-// A semicolon also ends a row of `finds`, and a space one of `relations`.
-fn run_on(finds: Str, relations: Str, options: Str) -> CommandResult {
-  write_file("finds", finds.replace(";", "\n"))
-  write_file("relations", "earlier,later\n" + relations.replace(" ", "\n"))
-  run_command("finds relations {options}")
 }
 
 test "a sequence is divided into phases" with scenarios {
@@ -378,10 +378,7 @@ test "a sequence is divided into phases" with scenarios {
       6  iron bit
       7  stirrup
 
-    range  The positions that the grave takes in the middle 90% of resamples.
-    next   How often it stays before the next grave. 50% is a toss-up. "known" means
-           that relations order the two, and "open" that nothing does.
-    phase  The grave's phase, and in brackets those that it could be in.
+    {phase_legend}
 
     """
 
@@ -429,10 +426,7 @@ test "equal sums go to the earlier cut, and phases are named though the directio
       8  s8
       9  s9
 
-    range  The positions that the grave takes in the middle 90% of resamples.
-    next   How often it stays before the next grave. 50% is a toss-up. "known" means
-           that relations order the two, and "open" that nothing does.
-    phase  The grave's phase, and in brackets those that it could be in.
+    {phase_legend}
 
     """
 
@@ -498,12 +492,9 @@ test "a sequence gets as many phases as it allows, which may be none" with scena
     Unplaced: 1 grave
       U  shares no style, and has no known relation
 
-    range  The positions that the grave takes in the middle 90% of resamples.
-    next   How often it stays before the next grave. 50% is a toss-up. "known" means
-           that relations order the two, and "open" that nothing does.
-    phase  The grave's phase, and in brackets those that it could be in.
+    {phase_legend}
 
-    Nothing links one sequence to another, so their numbers say nothing about age.
+    {unlinked_note}
 
     """
 
@@ -554,10 +545,7 @@ test "with too few resamples, every phase is barely supported" with scenarios {
       9   s9
       10  s10
 
-    range  The positions that the grave takes in the middle 90% of resamples.
-    next   How often it stays before the next grave. 50% is a toss-up. "known" means
-           that relations order the two, and "open" that nothing does.
-    phase  The grave's phase, and in brackets those that it could be in.
+    {phase_legend}
 
     """
 
@@ -616,10 +604,7 @@ test "an offshoot could be in any phase, and a third of the graves is enough to 
       14  s13
       15  s14
 
-    range  The positions that the grave takes in the middle 90% of resamples.
-    next   How often it stays before the next grave. 50% is a toss-up. "known" means
-           that relations order the two, and "open" that nothing does.
-    phase  The grave's phase, and in brackets those that it could be in.
+    {phase_legend}
 
     """
 
@@ -690,12 +675,9 @@ test "each sequence has its own phases, and only five of a phase's styles are na
       C1  its known relations contradict each other
       C2  its known relations contradict each other
 
-    range  The positions that the grave takes in the middle 90% of resamples.
-    next   How often it stays before the next grave. 50% is a toss-up. "known" means
-           that relations order the two, and "open" that nothing does.
-    phase  The grave's phase, and in brackets those that it could be in.
+    {phase_legend}
 
-    Nothing links one sequence to another, so their numbers say nothing about age.
+    {unlinked_note}
 
     """
 
@@ -711,22 +693,6 @@ test "each sequence has its own phases, and only five of a phase's styles are na
     run = run_on(finds, "A1,A4 B04,B01 C1,C2 C2,C1", "--phases 2")
     expect run.stdout == expected and run.exit_code == 1
   })
-}
-
-test "only a minimum of 1 to 1000 finds is accepted" (drawn: i128) with scenarios {
-  count = each(drawn, drawn % 2000, 0, 1, 1000, 1001, i128(1) << 63)
-  with_tool(() => {
-    expect run_command("absent --min-finds={count}")
-      == if 1 <= count <= 1000 {
-        refusal("absent: no such file or folder")
-      } else {
-        refusal("--min-finds must be 1 to 1000 (see --help)")
-      }
-  })
-}
-
-test "the help gives the limits on the minimum" with scenarios {
-  with_tool(() => { expect run_command("--help").stdout.contains("(1 to 1000)") })
 }
 
 test "graves with too few finds are listed, and not charted" with scenarios {
@@ -757,9 +723,7 @@ test "graves with too few finds are listed, and not charted" with scenarios {
       E   no finds, under the minimum of 3
       L1  only 2 finds, under the minimum of 3
 
-    range  The positions that the grave takes in the middle 90% of resamples.
-    next   How often it stays before the next grave. 50% is a toss-up. "known" means
-           that relations order the two, and "open" that nothing does.
+    {legend}
 
     """
 
@@ -800,9 +764,7 @@ test "all of a grave's rows count toward the minimum" with scenarios {
     Unplaced: 1 grave
       K5  only 999 finds, under the minimum of 1000
 
-    range  The positions that the grave takes in the middle 90% of resamples.
-    next   How often it stays before the next grave. 50% is a toss-up. "known" means
-           that relations order the two, and "open" that nothing does.
+    {legend}
 
     """
 
@@ -864,11 +826,9 @@ test "a left-out grave's finds link no sequences" with scenarios {
     Unplaced: 1 grave
       M  only 4 finds, under the minimum of 5
 
-    range  The positions that the grave takes in the middle 90% of resamples.
-    next   How often it stays before the next grave. 50% is a toss-up. "known" means
-           that relations order the two, and "open" that nothing does.
+    {legend}
 
-    Nothing links one sequence to another, so their numbers say nothing about age.
+    {unlinked_note}
 
     """
 
@@ -921,10 +881,7 @@ test "a left-out grave plays no part in phases" with scenarios {
       P1  only 2 finds, under the minimum of 3
       P2  only 2 finds, under the minimum of 3
 
-    range  The positions that the grave takes in the middle 90% of resamples.
-    next   How often it stays before the next grave. 50% is a toss-up. "known" means
-           that relations order the two, and "open" that nothing does.
-    phase  The grave's phase, and in brackets those that it could be in.
+    {phase_legend}
 
     """
 
@@ -1010,9 +967,7 @@ test "a grave is told apart if it shares styles only with left-out graves" with 
       R  shares no style, and has no known relation
       S  only 2 finds, under the minimum of 4
 
-    range  The positions that the grave takes in the middle 90% of resamples.
-    next   How often it stays before the next grave. 50% is a toss-up. "known" means
-           that relations order the two, and "open" that nothing does.
+    {legend}
 
     """
 
@@ -1062,9 +1017,7 @@ test "a relation between graves of one mix orders them, and doesn't hide the dir
       2  y
       3  z
 
-    range  The positions that the grave takes in the middle 90% of resamples.
-    next   How often it stays before the next grave. 50% is a toss-up. "known" means
-           that relations order the two, and "open" that nothing does.
+    {legend}
 
     """
 
@@ -1073,7 +1026,7 @@ test "a relation between graves of one mix orders them, and doesn't hide the dir
     A,x,200;A,y,200;B,y,200;B,z,200;C,x,200;C,y,200
     """
   with_tool(() => {
-    expect run_on(finds, "A,B A,C", "") == CommandResult { stdout: expected }
+    expect run_on(finds, "A,B A,C") == CommandResult { stdout: expected }
   })
 }
 
@@ -1102,9 +1055,7 @@ test "nor do such relations outweigh one that gives it" with scenarios {
       3  y
       4  z
 
-    range  The positions that the grave takes in the middle 90% of resamples.
-    next   How often it stays before the next grave. 50% is a toss-up. "known" means
-           that relations order the two, and "open" that nothing does.
+    {legend}
 
     """
 
@@ -1113,7 +1064,7 @@ test "nor do such relations outweigh one that gives it" with scenarios {
     A,w,200;B,w,200;B,x,200;C,x,200;C,y,200;D,y,200;D,z,200;T1,z,200;T2,z,200;T3,z,200
     """
   with_tool(() => {
-    expect run_on(finds, "A,B T3,T1 T1,T2", "") == CommandResult { stdout: expected }
+    expect run_on(finds, "A,B T3,T1 T1,T2") == CommandResult { stdout: expected }
   })
 }
 
@@ -1181,11 +1132,9 @@ test "a direction is doubted unless it rests on graves a quarter of the cluster 
       11  b11
       12  b12
 
-    range  The positions that the grave takes in the middle 90% of resamples.
-    next   How often it stays before the next grave. 50% is a toss-up. "known" means
-           that relations order the two, and "open" that nothing does.
+    {legend}
 
-    Nothing links one sequence to another, so their numbers say nothing about age.
+    {unlinked_note}
 
     """
 
@@ -1203,14 +1152,14 @@ test "a direction is doubted unless it rests on graves a quarter of the cluster 
     B8,b8,200;B8,b9,400;B8,b10,600;B8,b11,400;B8,b12,200
     """
   with_tool(() => {
-    expect run_on(finds, "A6,A4 B4,B6", "") == CommandResult { stdout: expected }
+    expect run_on(finds, "A6,A4 B4,B6") == CommandResult { stdout: expected }
   })
 }
 
 test "a pit with one sherd from the grave that it cuts doesn't give a sure direction"
     with scenarios {
   with_tool(() => {
-    report = run_on(samples.clear_rows(12) + "P,s6,1", "G06,P", "").stdout
+    report = run_on(samples.clear_rows(12) + "P,s6,1", "G06,P").stdout
     expect report.contains("  1-13  only relations between close graves give the direction\n")
   })
 }
@@ -1248,9 +1197,7 @@ test "each relation that the styles disagree with is listed once" with scenarios
       10  s2
       11  s1
 
-    range  The positions that the grave takes in the middle 90% of resamples.
-    next   How often it stays before the next grave. 50% is a toss-up. "known" means
-           that relations order the two, and "open" that nothing does.
+    {legend}
 
     """
 
@@ -1262,7 +1209,7 @@ test "each relation that the styles disagree with is listed once" with scenarios
     G6,s8,600;G6,s9,400;G6,s10,200;G7,s7,200;G7,s8,400;G7,s9,600;G7,s10,400;G7,s11,200
     """
   with_tool(() => {
-    expect run_on(finds, "G2,G3 G5,G6 G7,G1 G2,G3", "") == CommandResult { stdout: expected }
+    expect run_on(finds, "G2,G3 G5,G6 G7,G1 G2,G3") == CommandResult { stdout: expected }
   })
 }
 
@@ -1307,10 +1254,7 @@ test "graves that nothing dates don't make another firm" with scenarios {
       E4  no finds, under the minimum of 3
       E5  no finds, under the minimum of 3
 
-    range  The positions that the grave takes in the middle 90% of resamples.
-    next   How often it stays before the next grave. 50% is a toss-up. "known" means
-           that relations order the two, and "open" that nothing does.
-    phase  The grave's phase, and in brackets those that it could be in.
+    {phase_legend}
 
     """
 
@@ -1360,9 +1304,7 @@ test "other notes of several lines are read" with scenarios {
     Styles in the chart
       1  x
 
-    range  The positions that the grave takes in the middle 90% of resamples.
-    next   How often it stays before the next grave. 50% is a toss-up. "known" means
-           that relations order the two, and "open" that nothing does.
+    {legend}
 
     """
 
