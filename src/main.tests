@@ -681,14 +681,13 @@ test "each sequence has its own phases, and only five of a phase's styles are na
 
     """
 
-  finds = """
+  first = """
     grave,style,count
     A1,a1,300;A1,a2,300;A1,a3,300;A1,a4,300;A1,a5,300;A1,a6,300;A1,a7,300;A2,a1,150;A2,a2,200
     A2,a3,250;A2,a4,300;A2,a5,350;A2,a6,400;A2,a7,450;A2,m,400;A3,m,800;A3,n,400;A4,m,200
-    A4,n,900;B01,b1,200;B01,b2,400;B01,b3,600;B01,b4,400;B01,b5,200;B02,b2,200;B02,b3,400
-    B02,b4,600;B02,b5,400;B02,b6,200;B03,b3,200;B03,b4,400;B03,b5,600;B03,b6,400;B03,b7,200
-    B04,b4,200;B04,b5,400;B04,b6,600;B04,b7,400;B04,b8,200;C1,,;C2,,
+    A4,n,900
     """
+  finds = "{first};" + samples.chain_rows(4, 40, "B01", "b") + "C1,,;C2,,"
   with_tool(() => {
     run = run_on(finds, "A1,A4 B04,B01 C1,C2 C2,C1", "--phases 2")
     expect run.stdout == expected and run.exit_code == 1
@@ -727,12 +726,7 @@ test "graves with too few finds are listed, and not charted" with scenarios {
 
     """
 
-  finds = """
-    grave,style,count
-    K1,s1,200;K1,s2,400;K1,s3,600;K1,s4,400;K1,s5,200;K2,s2,200;K2,s3,400;K2,s4,600;K2,s5,400
-    K2,s6,200;K3,s3,200;K3,s4,400;K3,s5,600;K3,s6,400;K3,s7,200;K4,s4,200;K4,s5,400;K4,s6,600
-    K4,s7,400;K4,s8,200;A9,s8,1;L1,s1,1;L1,bead,1;E,,
-    """
+  finds = samples.clear_rows(4, 40, "K1") + "A9,s8,1;L1,s1,1;L1,bead,1;E,,"
   with_tool(() => {
     expect run_on(finds, "K1,K4", "--min-finds 3") == CommandResult { stdout: expected }
   })
@@ -768,12 +762,8 @@ test "all of a grave's rows count toward the minimum" with scenarios {
 
     """
 
-  finds = """
-    grave,style,count
-    K1,s1,200;K1,s2,400;K1,s3,600;K1,s4,400;K1,s5,200;K2,s2,200;K2,s3,400;K2,s4,600;K2,s5,400
-    K2,s6,200;K3,s3,200;K3,s4,400;K3,s5,600;K3,s6,400;K3,s7,200;K4,s5,100;K4,s6,300;K4,s7,250
-    K4,gold foil,50;K5,s6,99;K5,s7,900;K4,s7,300
-    """
+  finds = samples.clear_rows(3, 40, "K1")
+    + "K4,s5,100;K4,s6,300;K4,s7,250;K4,gold foil,50;K5,s6,99;K5,s7,900;K4,s7,300"
   with_tool(() => {
     expect run_on(finds, "K1,K3", "--min-finds 1000") == CommandResult { stdout: expected }
   })
@@ -832,15 +822,8 @@ test "a left-out grave's finds link no sequences" with scenarios {
 
     """
 
-  finds = """
-    grave,style,count
-    A1,a1,200;A1,a2,400;A1,a3,600;A1,a4,400;A1,a5,200;A2,a2,200;A2,a3,400;A2,a4,600;A2,a5,400
-    A2,a6,200;A3,a3,200;A3,a4,400;A3,a5,600;A3,a6,400;A3,a7,200;A4,a4,200;A4,a5,400;A4,a6,600
-    A4,a7,400;A4,a8,200;A5,a5,200;A5,a6,400;A5,a7,600;A5,a8,400;A5,a9,200;B1,b1,200;B1,b2,400
-    B1,b3,600;B1,b4,400;B1,b5,200;B2,b2,200;B2,b3,400;B2,b4,600;B2,b5,400;B2,b6,200;B3,b3,200
-    B3,b4,400;B3,b5,600;B3,b6,400;B3,b7,200;B4,b4,200;B4,b5,400;B4,b6,600;B4,b7,400;B4,b8,200
-    M,a9,2;M,b1,2
-    """
+  finds =
+    samples.clear_rows(5, 40, "A1", "a") + samples.chain_rows(4, 40, "B1", "b") + "M,a9,2;M,b1,2"
   with_tool(() => {
     expect run_on(finds, "A1,A5 B1,B4", "--min-finds 5") == CommandResult { stdout: expected }
   })
@@ -885,13 +868,7 @@ test "a left-out grave plays no part in phases" with scenarios {
 
     """
 
-  finds = """
-    grave,style,count
-    K1,s1,200;K1,s2,400;K1,s3,600;K1,s4,400;K1,s5,200;K2,s2,200;K2,s3,400;K2,s4,600;K2,s5,400
-    K2,s6,200;K3,s3,200;K3,s4,400;K3,s5,600;K3,s6,400;K3,s7,200;K4,s4,200;K4,s5,400;K4,s6,600
-    K4,s7,400;K4,s8,200;K5,s5,200;K5,s6,400;K5,s7,600;K5,s8,400;K5,s9,200;K6,s6,200;K6,s7,400
-    K6,s8,600;K6,s9,400;K6,s10,200;P1,s1,1;P1,s10,1;P2,s1,2
-    """
+  finds = samples.clear_rows(6, 40, "K1") + "P1,s1,1;P1,s10,1;P2,s1,2"
   with_tool(() => {
     expect run_on(finds, "K1,K6", "--min-finds 3 --phases 2") == CommandResult { stdout: expected }
   })
@@ -908,10 +885,7 @@ test "leaving out every grave is no failure" with scenarios {
 
     """
 
-  finds = """
-    grave,style,count
-    A,pot,1;A,bit,2;B,pot,1;C,,
-    """
+  finds = "grave,style,count;A,pot,1;A,bit,2;B,pot,1;C,,"
   with_tool(() => {
     expect run_on(finds, "", "--min-finds 10") == CommandResult { stdout: expected }
   })
@@ -971,12 +945,7 @@ test "a grave is told apart if it shares styles only with left-out graves" with 
 
     """
 
-  finds = """
-    grave,style,count
-    K1,s1,200;K1,s2,400;K1,s3,600;K1,s4,400;K1,s5,200;K2,s2,200;K2,s3,400;K2,s4,600;K2,s5,400
-    K2,s6,200;K2,bead,3;K3,s3,200;K3,s4,400;K3,s5,600;K3,s6,400;K3,s7,200;K4,s4,200;K4,s5,400
-    K4,s6,600;K4,s7,400;K4,s8,200;P,bead,1;P,cup,1;Q,cup,7;R,toggle,4;S,awl,2
-    """
+  finds = samples.clear_rows(4, 40, "K1") + "K2,bead,3;P,bead,1;P,cup,1;Q,cup,7;R,toggle,4;S,awl,2"
   with_tool(() => {
     expect run_on(finds, "K1,K4", "--min-finds 4") == CommandResult { stdout: expected }
   })
@@ -1021,10 +990,7 @@ test "a relation between graves of one mix orders them, and doesn't hide the dir
 
     """
 
-  finds = """
-    grave,style,count
-    A,x,200;A,y,200;B,y,200;B,z,200;C,x,200;C,y,200
-    """
+  finds = "grave,style,count;A,x,200;A,y,200;B,y,200;B,z,200;C,x,200;C,y,200"
   with_tool(() => {
     expect run_on(finds, "A,B A,C") == CommandResult { stdout: expected }
   })
@@ -1138,19 +1104,7 @@ test "a direction is doubted unless it rests on graves a quarter of the cluster 
 
     """
 
-  finds = """
-    grave,style,count
-    A1,a1,200;A1,a2,400;A1,a3,600;A1,a4,400;A1,a5,200;A2,a2,200;A2,a3,400;A2,a4,600;A2,a5,400
-    A2,a6,200;A3,a3,200;A3,a4,400;A3,a5,600;A3,a6,400;A3,a7,200;A4,a4,200;A4,a5,400;A4,a6,600
-    A4,a7,400;A4,a8,200;A5,a5,200;A5,a6,400;A5,a7,600;A5,a8,400;A5,a9,200;A6,a6,200;A6,a7,400
-    A6,a8,600;A6,a9,400;A6,a10,200;A7,a7,200;A7,a8,400;A7,a9,600;A7,a10,400;A7,a11,200;A8,a8,200
-    A8,a9,400;A8,a10,600;A8,a11,400;A8,a12,200;A9,a9,200;A9,a10,400;A9,a11,600;A9,a12,400
-    A9,a13,200;B1,b1,200;B1,b2,400;B1,b3,600;B1,b4,400;B1,b5,200;B2,b2,200;B2,b3,400;B2,b4,600
-    B2,b5,400;B2,b6,200;B3,b3,200;B3,b4,400;B3,b5,600;B3,b6,400;B3,b7,200;B4,b4,200;B4,b5,400
-    B4,b6,600;B4,b7,400;B4,b8,200;B5,b5,200;B5,b6,400;B5,b7,600;B5,b8,400;B5,b9,200;B6,b6,200
-    B6,b7,400;B6,b8,600;B6,b9,400;B6,b10,200;B7,b7,200;B7,b8,400;B7,b9,600;B7,b10,400;B7,b11,200
-    B8,b8,200;B8,b9,400;B8,b10,600;B8,b11,400;B8,b12,200
-    """
+  finds = samples.clear_rows(9, 40, "A1", "a") + samples.chain_rows(8, 40, "B1", "b")
   with_tool(() => {
     expect run_on(finds, "A6,A4 B4,B6") == CommandResult { stdout: expected }
   })
@@ -1201,13 +1155,7 @@ test "each relation that the styles disagree with is listed once" with scenarios
 
     """
 
-  finds = """
-    grave,style,count
-    G1,s1,200;G1,s2,400;G1,s3,600;G1,s4,400;G1,s5,200;G2,s2,200;G2,s3,400;G2,s4,600;G2,s5,400
-    G2,s6,200;G3,s3,200;G3,s4,400;G3,s5,600;G3,s6,400;G3,s7,200;G4,s4,200;G4,s5,400;G4,s6,600
-    G4,s7,400;G4,s8,200;G5,s5,200;G5,s6,400;G5,s7,600;G5,s8,400;G5,s9,200;G6,s6,200;G6,s7,400
-    G6,s8,600;G6,s9,400;G6,s10,200;G7,s7,200;G7,s8,400;G7,s9,600;G7,s10,400;G7,s11,200
-    """
+  finds = samples.clear_rows(7, 40, "G1")
   with_tool(() => {
     expect run_on(finds, "G2,G3 G5,G6 G7,G1 G2,G3") == CommandResult { stdout: expected }
   })
@@ -1258,13 +1206,7 @@ test "graves that nothing dates don't make another firm" with scenarios {
 
     """
 
-  finds = """
-    grave,style,count
-    G1,s1,200;G1,s2,400;G1,s3,600;G1,s4,400;G1,s5,200;G2,s2,200;G2,s3,400;G2,s4,600;G2,s5,400
-    G2,s6,200;G3,s3,200;G3,s4,400;G3,s5,600;G3,s6,400;G3,s7,200;G4,s4,200;G4,s5,400;G4,s6,600
-    G4,s7,400;G4,s8,200;G5,s5,200;G5,s6,400;G5,s7,600;G5,s8,400;G5,s9,200;X,own,9;E1,,;E2,,;E3,,
-    E4,,;E5,,
-    """
+  finds = samples.clear_rows(5, 40, "G1") + "X,own,9;E1,,;E2,,;E3,,;E4,,;E5,,"
   with_tool(() => {
     expect run_on(
       finds,

@@ -104,17 +104,28 @@ pub fn regional(graves: Int, styles: Int, span: Int, most_finds: Int, seed: Int)
   input.read_finds(rows)
 }
 
-// The header and rows of a clear order. Grave k has 5, 10, 15, 10 and 5 helpings of the styles from
-// sk on.
-pub fn clear_rows(grave_count: Int, helping: Int = 1) -> Text {
-  var rows = "grave,style,count\n"
+// The rows of a clear order. Grave k has 5, 10, 15, 10 and 5 helpings of the styles from number k
+// on. The graves are named on from `first`, which is a letter and then 1 or 01.
+pub fn chain_rows(grave_count: Int, helping: Int, first: Str, style: Str) -> Text {
+  var rows = ""
   for grave in 1..=grave_count {
+    name = "{first[..1]}{grave.zero_pad(first.size - 1)}"
     for step, count in [5, 10, 15, 10, 5] {
-      rows.add("G{grave.zero_pad(2)},s{grave + step},{count * helping}\n")
+      rows.add("{name},{style}{grave + step},{count * helping}\n")
     }
   }
 
   rows
+}
+
+// A finds file that has such a chain.
+pub fn clear_rows(
+  grave_count: Int,
+  helping: Int = 1,
+  first: Str = "G01",
+  style: Str = "s",
+) -> Text {
+  "grave,style,count\n" + chain_rows(grave_count, helping, first, style)
 }
 
 // A clear order with more graves beside it. "X:x=40,s6=1 E:" gives X those finds, and E none.
