@@ -1,6 +1,6 @@
 // Runs the command on odd files and options.
 import server/scenarios { CommandResult, run_command, write_file }
-import ./main { legend, refusal, with_tool }
+import ./main { legend, refusal, run_on, with_tool }
 import ./samples
 
 test "bad input is refused with its file and line" with scenarios {
@@ -15,6 +15,56 @@ test "bad input is refused with its file and line" with scenarios {
 
     write_file("relations", "earlier,later\nA,\n")
     expect run_command("finds relations") == refusal("relations: line 2: a grave's name is missing")
+  })
+}
+
+test "so is a relation with an unknown grave, and a wide file with no counts" with scenarios {
+  with_tool(() => {
+    unknown = `grave "K9" isn't in the finds file (if it's empty, list it there with no style)`
+    expect run_on(samples.clear_rows(3, 40, "K1"), "K1,K3 K2,K9")
+      == refusal("relations: line 3: {unknown}")
+
+    write_file("wide", "grave,style,quantity\nA,pot,3\nB,pot,5\n")
+    expect run_command("wide") == refusal(`wide: line 1: the header has no column called "count"`)
+  })
+}
+
+test "a spreadsheet's export is read, whatever its separators, columns and capitals"
+    with scenarios {
+  expected = """
+    3 graves, 2 styles, 800 finds, 1 known relation
+
+    Sequence 1: 3 graves
+    Earliest first. Known relations favor this direction in 100% of resamples.
+
+    #  grave    range         next    1   2
+    1  Алтай-3      1  |o  |  100%  200   .
+    2  Алтай-2      2  | o |  100%  200 200
+    3  Алтай-1      3  |  o|          . 200
+
+    Styles in the chart
+      1  pot; grey
+      2  Дөрөө
+
+    {legend}
+
+    """
+
+  finds = """
+    \u{feff}Count;Note; Style;GRAVE
+    200;;Дөрөө;Алтай-1
+    100;worn;ДӨРӨӨ;Алтай-2
+    ;;;
+    100;; дөрөө ;алтай-2
+    200;;"pot; grey";Алтай-2
+    200;;"pot; grey";Алтай-3
+    0;;awl;Алтай-3
+
+    """
+  with_tool(() => {
+    write_file("export", finds.replace("\n", "\r\n"))
+    write_file("relations", "later\tearlier\nАЛТАЙ-1\tАлтай-3\n")
+    expect run_command("export relations") == CommandResult { stdout: expected }
   })
 }
 

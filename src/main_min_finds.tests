@@ -276,3 +276,67 @@ test "or if its relations lead only to graves that can't be placed" with scenari
     expect run.stdout.ends_with(expected)
   })
 }
+
+test "each of three lone graves is given its own reason" with scenarios {
+  expected = """
+    7 graves, 4 styles, 11 finds, 5 known relations
+
+    Contradiction: these relations run in a circle
+      line 5  D is earlier than D
+
+    Contradiction: these relations run in a circle
+      line 6  F is earlier than F
+
+    Unplaced: 7 graves
+      A  linked only to graves that are left out
+      B  linked only to graves that are left out or whose relations contradict each other
+      C  linked only to graves whose relations contradict each other
+      D  its known relations contradict each other
+      F  its known relations contradict each other
+      L  only 1 find, under the minimum of 2
+      M  no finds, under the minimum of 2
+
+    """
+
+  finds = "grave,style,count;A,a,2;B,b,2;C,d,2;D,d,2;F,f,2;L,a,1;M,,"
+  with_tool(() => {
+    run = run_on(finds, "A,L B,M M,F D,D F,F", "--min-finds 2")
+    expect run.stdout == expected and run.exit_code == 1
+  })
+}
+
+test "a chain of relations through a left-out grave gives the direction" with scenarios {
+  expected = """
+    5 graves, 8 styles, 7,201 finds, 2 known relations
+
+    Sequence 1: 4 graves
+    Earliest first. Known relations favor this direction in 100% of resamples.
+
+    #  grave  range          next    1   2   3   4   5   6   7   8
+    1  K4         1  |o   |  100%  200 400 600 400 200   .   .   .
+    2  K3         2  | o  |  100%    . 200 400 600 400 200   .   .
+    3  K2         3  |  o |  100%    .   . 200 400 600 400 200   .
+    4  K1         4  |   o|          .   .   . 200 400 600 400 200
+
+    Styles in the chart
+      1  s8
+      2  s7
+      3  s6
+      4  s5
+      5  s4
+      6  s3
+      7  s2
+      8  s1
+
+    Unplaced: 1 grave
+      L  only 1 find, under the minimum of 2
+
+    {legend}
+
+    """
+
+  finds = samples.clear_rows(4, 40, "K1") + "L,s4,1"
+  with_tool(() => {
+    expect run_on(finds, "K4,L L,K1", "--min-finds 2") == CommandResult { stdout: expected }
+  })
+}

@@ -3,6 +3,38 @@ import server/scenarios { CommandResult, run_command, write_file }
 import ./main { legend, phase_legend, run_on, unlinked_note, with_tool }
 import ./samples
 
+test "relations alone make a sequence" with scenarios {
+  expected = """
+    5 graves, 1 style, 2 finds, 3 known relations
+
+    Sequence 1: 4 graves
+    Earliest first, by known relations alone.
+
+    #  grave  range           next  1
+    1  C          1  |o   |  known  .
+    2  A          2  | o  |  known  .
+    3  B        3-4  |  o-|   open  2
+    4  D        3-4  |  -o|         .
+
+    Barely supported
+      3-4  neighbors could easily change places
+
+    Styles in the chart
+      1  comb
+
+    Unplaced: 1 grave
+      E  no finds, and no known relation
+
+    {legend}
+
+    """
+
+  finds = "grave,style,count;A,,;B,comb,2;C,,;D,,;E,,"
+  with_tool(() => {
+    expect run_on(finds, "C,A A,B A,D") == CommandResult { stdout: expected }
+  })
+}
+
 test "a contradiction is reported, with exit code 1" with scenarios {
   stdout = """
     3 graves, 2 styles, 120 finds, 3 known relations
