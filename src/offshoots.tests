@@ -1,5 +1,5 @@
 import random
-import ./samples { sketch }
+import ./samples { count_in, sketch }
 import ./survey { Count, Find }
 
 // The graves are taken in the order of their names.
@@ -42,21 +42,17 @@ test "between equal shares, the side with fewer graves is taken" {
     == Side { first: 9, end: 10, tie: 2, finds: 12 }
 }
 
-fn count_of(graves: [Grave], style: Int) -> i128 {
-  graves.flat_map(grave => grave.finds).filter(find => find.style == style).sum(find => find.count)
-}
-
-// The ticket's rule, with every side of every place counted afresh.
+// The rule for an offshoot that README.md gives, with every side of every place counted afresh.
 fn plain_offshoots(graves: [Grave], style_count: Size) -> List<Side> {
   shared = List
     .filled_by(style_count, style => style)
-    .filter(style => graves.count(grave => count_of([grave], style) > 0) > 1)
+    .filter(style => graves.count(grave => count_in([grave], style) > 0) > 1)
   var sides = List<Side>()
   for place in 1..graves.size {
     counts =
-      shared.map(style => (count_of(graves[..place], style), count_of(graves[place..], style)))
-    tie = Int(counts.sum(count => min(count.0, count.1)))
-    (above, below) = (Int(counts.sum(count => count.0)), Int(counts.sum(count => count.1)))
+      shared.map(style => (count_in(graves[..place], style), count_in(graves[place..], style)))
+    tie = counts.sum(count => min(count.0, count.1))
+    (above, below) = (counts.sum(count => count.0), counts.sum(count => count.1))
     if above <= below { sides.push(Side { first: 0, end: place, tie, finds: above }) }
     if below <= above {
       sides.push(Side { first: place, end: graves.size, tie, finds: below })

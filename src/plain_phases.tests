@@ -1,9 +1,6 @@
 // A slow, plain model of phases, written from the rules in README.md.
+import ./samples { count_in }
 import ./survey { Grave }
-
-fn count_in(graves: [Grave], style: Int) -> Int {
-  graves.sum(grave => grave.finds.sum(find => if find.style == style { find.count } else { 0 }))
-}
 
 fn holder_count(graves: [Grave], style: Int) -> Int {
   graves.count(grave => grave.finds.any(find => find.style == style))

@@ -155,8 +155,7 @@ fn expect_order_as_if_emptied(found: Survey) {
 test "an offshoot is only parted, or kept from an end, by relations" (seed: u32) {
   found = consistent_survey(seed)
   (order, aside) = main_order(found)
-  earlier =
-    samples.closure(found.graves.size, (a, b) => samples.says_earlier(found.relations, a, b))
+  earlier = samples.stated_order(found)
   standing = standing_without(found, aside.flat_map(graves => graves))
   for own in aside {
     // Relations between two offshoots can leave room for only one of them to be a block.

@@ -1,9 +1,8 @@
 import random
 import ./cuts { PhaseCount }
-import ./groups
 import ./input
 import ./plain_phases
-import ./proposal
+import ./findings { offshoot_numbers, set_apart, style_orders }
 import ./samples { Sample }
 import ./survey { Grave }
 import ./thin_links { Span }
@@ -147,8 +146,8 @@ fn expect_rules_kept(found: Survey) {
     expect report.contains("line {relation.line} ") == not sound.has(relation)
   }
 
-  implied = samples.closure(size, (a, b) => samples.says_earlier(found.relations, a, b))
-  earlier = samples.closure(size, (a, b) => samples.says_earlier(sound, a, b))
+  implied = samples.stated_order(found)
+  earlier = samples.known_order(found)
   stays = List.filled_by(size, grave => too_few(found, grave) is none)
   linked = samples.closure(size, (a, b) => {
     (stays[a] and stays[b] and samples.share_style(found.graves[a], found.graves[b]))
@@ -270,29 +269,6 @@ fn printed_sequences(report: Str) -> List<Printed> {
   sequences
 }
 
-// For each of the survey's graves, its offshoot counting from 1, or 0 if it's in none.
-fn offshoot_numbers(found: Survey) -> List<Int> {
-  var numbers = List.filled(found.graves.size, 0), count = 0
-  for group in groups.split(found.graves, samples.uncontradicted(found)) {
-    for offshoot in proposal.propose(found.graves, group).offshoots {
-      count += 1
-      for member in offshoot.members { numbers[group.graves[member]] = count }
-    }
-  }
-
-  numbers
-}
-
-// The graves as they're ordered, where an offshoot shares no style with any grave outside it.
-fn set_apart(found: Survey) -> List<Grave> {
-  var graves = copy found.graves
-  for grave, number in offshoot_numbers(found) {
-    for edit find in graves[grave].finds { find.style += number * found.styles.size }
-  }
-
-  graves
-}
-
 type Few = Int where 0 <= it <= 5
 
 // Small counts and few relations make for many graves that nothing tells apart.
@@ -308,9 +284,8 @@ test "the printed report shows no order as firmer than it is" (
     Sample { finds, relations: sample.relations.first_items(relation_count) },
     is_consistent,
   )
-  sound = samples.uncontradicted(found)
-  earlier = samples.closure(9, (a, b) => samples.says_earlier(sound, a, b))
-  is_free = List.filled_by(9, a => sound.all(r => r.earlier != a and r.later != a))
+  earlier = samples.known_order(found)
+  is_free = List.filled_by(9, a => not earlier[a].has(true) and not earlier.any(row => row[a]))
   (graves, offshoot_of) = (set_apart(found), offshoot_numbers(found))
   alike = List.filled_by(9, a => List.filled_by(9, b => {
     offshoot_of[a] == offshoot_of[b] and samples.have_same_mix(graves, graves[a], graves[b])
@@ -353,8 +328,7 @@ test "a heading says just what orders the graves below it" (
   relations =
     sample.relations.first_items(relation_count) + disputed[..].map(grave => (grave, grave))
   found = Sample { finds, relations }.survey()
-  sound = samples.uncontradicted(found)
-  earlier = samples.closure(9, (a, b) => samples.says_earlier(sound, a, b))
+  earlier = samples.known_order(found)
   graves = set_apart(found)
   linked = samples.closure(9, (a, b) => samples.share_style(graves[a], graves[b]))
   for Printed { heading, rows, .. } in printed_sequences(report_of(found, count: 1)) {
@@ -402,22 +376,11 @@ fn tangled_survey(seed: Int) -> Survey {
   found
 }
 
-// The style orders of the clusters in a grave's sequence. The first gives the direction.
-fn style_orders(found: Survey, grave: Int) -> List<List<Int>> {
-  graves = found.without_left_out_finds().graves
-  linked = groups.split(graves, samples.uncontradicted(found))
-  group = linked.first_where(each => each.graves.has(grave)) else panic("every grave has a group")
-  proposal.propose(graves, group).clusters
-    .filter(cluster => cluster.has_trend)
-    .map(cluster => cluster.chain.map(member => Int(group.graves[member])))
-}
-
 test "a direction is doubted just if no relations order two mixes a quarter of its cluster apart" (
   seed: u32,
 ) {
   found = tangled_survey(seed)
-  sound = samples.uncontradicted(found)
-  earlier = samples.closure(found.graves.size, (a, b) => samples.says_earlier(sound, a, b))
+  earlier = samples.known_order(found)
   graves = set_apart(found.without_left_out_finds())
   for Printed { heading, rows, listed, .. } in printed_sequences(report_of(found, count: 4)) {
     var is_doubted = heading.contains("%")
@@ -667,8 +630,7 @@ test "a relation to an unplaced grave doesn't narrow an offshoot's range" {
 test "an offshoot is always listed, and only relations make its place look firm" (seed: u32) {
   var found = samples.with_odd_groups(seed)
   for number, edit grave in found.graves { grave.name = "G{number}" }
-  sound = samples.uncontradicted(found)
-  earlier = samples.closure(found.graves.size, (a, b) => samples.says_earlier(sound, a, b))
+  earlier = samples.known_order(found)
   offshoot_of = offshoot_numbers(found)
   Printed { rows, doubts, .. } = printed_sequences(report_of(found, count: 1))[0]
 

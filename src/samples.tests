@@ -64,29 +64,38 @@ pub fn share_style(a: Grave, b: Grave) -> Bool {
   a.finds.any(find => b.finds.any(other => other.style == find.style))
 }
 
-// Whether two of the graves have the same proportions of the styles that more than one grave has.
-pub fn have_same_mix(graves: [Grave], a: Grave, b: Grave) -> Bool {
-  styles = (a.finds + b.finds)
-    .map(find => find.style)
-    .filter(style => graves.count(grave => count_in(grave, style) > 0) > 1)
-  styles.all(s => {
-    (count_in(a, s) > 0) == (count_in(b, s) > 0)
-      and styles.all(t => count_in(a, s) * count_in(b, t) == count_in(b, s) * count_in(a, t))
-  })
+// How many finds the graves have in a style.
+pub fn count_in(graves: [Grave], style: Int) -> Int {
+  graves.sum(grave => grave.finds.sum(find => if find.style == style { find.count } else { 0 }))
 }
 
-fn count_in(grave: Grave, style: Int) -> i128 {
-  grave.finds.first_where(find => find.style == style)?.count else 0
+// Whether two of the graves have the same proportions of the styles that more than one grave has.
+pub fn have_same_mix(graves: [Grave], a: Grave, b: Grave) -> Bool {
+  counts = (a.finds + b.finds)
+    .map(find => find.style)
+    .filter(style => graves.count(grave => grave.finds.any(find => find.style == style)) > 1)
+    .map(style => (i128(count_in([a], style)), i128(count_in([b], style))))
+  counts.all(s => (s.0 > 0) == (s.1 > 0) and counts.all(t => s.0 * t.1 == s.1 * t.0))
 }
 
 pub fn says_earlier(relations: [Relation], a: Int, b: Int) -> Bool {
   relations.any(relation => relation.earlier == a and relation.later == b)
 }
 
+// `result[a][b]` says whether a chain of the survey's relations leads from a to b.
+pub fn stated_order(found: Survey) -> List<List<Bool>> {
+  closure(found.graves.size, (a, b) => says_earlier(found.relations, a, b))
+}
+
 // The relations whose opposite doesn't follow from the others.
 pub fn uncontradicted(found: Survey) -> List<Relation> {
-  implied = closure(found.graves.size, (a, b) => says_earlier(found.relations, a, b))
+  implied = stated_order(found)
   found.relations.filter(relation => not implied[relation.later][relation.earlier])
+}
+
+// What `stated_order` gives for just those.
+pub fn known_order(found: Survey) -> List<List<Bool>> {
+  stated_order(Survey { ..found, relations: uncontradicted(found) })
 }
 
 // Graves that are numbered at random, each with up to `most_finds` objects from the `span` styles
@@ -199,8 +208,7 @@ pub fn number_of(found: Survey, name: Str) -> Size {
 
 // Adds the relation, unless it would close a circle.
 pub fn relate(edit found: Survey, earlier: Size, later: Size) {
-  leads = closure(found.graves.size, (a, b) => a == b or says_earlier(found.relations, a, b))
-  if leads[later][earlier] { return }
+  if earlier == later or stated_order(found)[later][earlier] { return }
   found.relations.push(Relation { earlier, later, line: found.relations.size + 2 })
 }
 

@@ -1,6 +1,7 @@
 import random
 import ./groups
 import ./input
+import ./findings { style_orders }
 import ./samples { clear_with, one_of, relate, sketch }
 import ./survey { Survey }
 import ./tally { Tally }
@@ -145,13 +146,6 @@ test "nor does it settle the direction of a second cluster" {
   expect sequence.gaps[7..].all(gap => if gap is :styles(kept) { 35 <= kept <= 65 } else { true })
 }
 
-// The style order of each cluster, turned as the largest group's sequence has it.
-fn style_orders(found: Survey) -> List<List<Size>> {
-  group = groups.split(found.graves, found.relations)[0]
-  proposal.propose(found.graves, group).clusters
-    .map(cluster => { cluster.chain.map(member => group.graves[member]) })
-}
-
 // The other relations pay no heed to styles, so the direction is often a close call or unknown.
 test "relations between graves of one mix change neither a direction nor its percentage" (
   seed: u32,
@@ -165,7 +159,8 @@ test "relations between graves of one mix change neither a direction nor its per
     if period_of[a] != period_of[b] { relate(edit found, a, b) }
   }
 
-  (orders, direction) = (style_orders(found), weigh(found, count: 30).direction)
+  [order] = style_orders(found, drawn.periods[0][0]) else panic("the periods are one cluster")
+  direction = weigh(found, count: 30).direction
   for own in drawn.periods {
     for _ in 0..rng.below(5) {
       (a, b) = (one_of(own, edit rng), one_of(own, edit rng))
@@ -174,7 +169,7 @@ test "relations between graves of one mix change neither a direction nor its per
   }
 
   sequence = weigh(found, count: 30)
-  expect style_orders(found) == orders
+  expect style_orders(found, order[0]) == [order]
   expect sequence.direction == direction or sequence.gaps.all(gap => gap is :known)
 }
 
