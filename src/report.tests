@@ -3,6 +3,9 @@ import ./cuts { PhaseCount }
 import ./input
 import ./plain_phases
 import ./findings { offshoot_numbers, set_apart, style_orders }
+import ./printed {
+  Doubt, Place, Printed, Report, against_styles, close_graves, read_back, report_of,
+}
 import ./samples { Sample }
 import ./survey { Grave }
 import ./thin_links { Span }
@@ -70,14 +73,6 @@ test "a long sequence's bars are scaled down" {
     == "|                    -o--|"
 }
 
-fn report_of(found: Survey, seed: Int = 1, count: Int = 20, wanted: PhaseCount? = none) -> Text {
-  var report = List<u8>()
-  outcome = seriation.seriate(found, Resampling { count, seed })
-  phasings = phases.divide_all(found.graves, outcome.sequences, wanted)
-  write(found, outcome, phasings, piece => report.extend(piece))
-  report.into_text() else panic("the report is text")
-}
-
 test "a report only says earliest first if relations say so" {
   (relations, heading) = each(("", "Direction unknown"), ("A<C", "Earliest first. Known"))
   expect report_of(samples.sketch("A:a B:ab C:b", relations)).lines()[3].starts_with(heading)
@@ -102,24 +97,6 @@ test "a report of two sequences says that they aren't in order" {
   expect not report_of(samples.sketch("A:a B:a X:x")).contains(warning)
 }
 
-// A grave's line in a report. An unplaced grave has no sequence.
-type Line { grave: Int, sequence: Int? }
-
-// Reads a Sample's report back, as a person would.
-fn grave_lines(report: Str) -> List<Line> {
-  var lines = List<Line>(), sequence = 0
-  for text in report.lines() {
-    [first, second, ..] = text.words().list() else continue
-    if first == "Sequence" { sequence += 1 }
-    if grave_number(first) is some(grave) { lines.push(Line { grave, sequence: none }) }
-    if grave_number(second) is some(grave) { lines.push(Line { grave, sequence }) }
-  }
-
-  lines
-}
-
-fn grave_number(word: Str) -> Int? { (try word.strip_prefix("G")).to_int() }
-
 // `is_consistent` turns every relation one way, since most generated sets of them have a circle.
 fn survey_of(sample: Sample, is_consistent: Bool) -> Survey {
   one_way =
@@ -137,9 +114,9 @@ fn too_few(found: Survey, grave: Int) -> Int? {
 
 fn expect_rules_kept(found: Survey) {
   report = report_of(found)
-  lines = grave_lines(report)
+  places = read_back(report).places()
   size = found.graves.size
-  expect lines.map(line => line.grave).sorted() == List.filled_by(size, grave => grave)
+  expect places.map(place => place.grave).sorted() == List.filled_by(size, grave => grave)
 
   sound = samples.uncontradicted(found)
   for relation in found.relations {
@@ -155,8 +132,8 @@ fn expect_rules_kept(found: Survey) {
       or earlier[b][a]
   })
 
-  for at, below in lines {
-    for above in lines[..at] {
+  for at, below in places {
+    for above in places[..at] {
       (a, b) = (above.grave, below.grave)
       are_together = above.sequence is not none and above.sequence == below.sequence
       expect are_together
@@ -165,7 +142,7 @@ fn expect_rules_kept(found: Survey) {
     }
   }
 
-  for Line { grave, sequence } in lines {
+  for Place { grave, sequence } in places {
     if sequence is not none { continue }
     others =
       List.filled_by(size, other => other).filter(other => other != grave and linked[grave][other])
@@ -221,54 +198,6 @@ test "and so it does with graves left out" (sample: Sample, is_consistent: Bool,
   expect_rules_kept(Survey { ..found, min_finds: 1 + minimum })
 }
 
-// A row of a printed sequence. Positions count from 1, and the last row's `next` is of no use.
-type Row { grave: Int, first: Int, last: Int, next: Text }
-
-// A printed sequence, with its line on direction and the spans that are listed as barely supported.
-// `stretches` has those of them that bear on phases. `doubts` leaves out the lines about relations,
-// which excuse no weak gap, and `listed` has every line, with single spaces.
-type Printed {
-  heading: Text,
-  rows: List<Row> = [],
-  doubts: List<(Int, Int)> = [],
-  stretches: List<(Int, Int)> = [],
-  listed: List<Text> = [],
-}
-
-const close_graves = "only relations between close graves give the direction"
-const against_styles = "the styles would put"
-
-fn read_span(word: Str) -> (Int, Int) {
-  ends = word.split('-').map(end => end.to_int() else panic("a span has numbers"))
-  (ends[0], ends[ends.size - 1])
-}
-
-fn printed_sequences(report: Str) -> List<Printed> {
-  var sequences = List<Printed>(), is_in_doubts = false
-  lines = report.lines()
-  for at, line in lines {
-    words = line.words().list()
-    if line.starts_with("Sequence") { sequences.push(Printed { heading: lines[at + 1] }) }
-    if is_in_doubts and line != "" {
-      sequences[sequences.size - 1].listed.push(words.join(" "))
-      if line.ends_with(close_graves) or line.contains(against_styles) { continue }
-      sequences[sequences.size - 1].doubts.push(read_span(words[0]))
-      if ["under 100", "main trend", "another branch"].any(reason => line.contains(reason)) {
-        sequences[sequences.size - 1].stretches.push(read_span(words[0]))
-      }
-    }
-
-    is_in_doubts = line == "Barely supported" or (is_in_doubts and line != "")
-    if line.split('|').list() is [_, _, rest] and grave_number(words[1]) is some(grave) {
-      (first, last) = read_span(words[2])
-      next = rest.words().first() else ""
-      sequences[sequences.size - 1].rows.push(Row { grave, first, last, next })
-    }
-  }
-
-  sequences
-}
-
 type Few = Int where 0 <= it <= 5
 
 // Small counts and few relations make for many graves that nothing tells apart.
@@ -292,7 +221,8 @@ test "the printed report shows no order as firmer than it is" (
   }))
 
   count = each(1, 100)
-  for Printed { rows, doubts, .. } in printed_sequences(report_of(found, seed, count)) {
+  for sequence in read_back(report_of(found, seed, count)).sequences {
+    rows = sequence.rows
     for at, row in rows {
       // A range has no position that relations rule out. It has each free twin's, if the grave
       // could move there with no relation broken.
@@ -312,9 +242,7 @@ test "the printed report shows no order as firmer than it is" (
       if alike[row.grave][below.grave] { expect row.next == "open" }
 
       percent = row.next.trim_suffix("%").to_int() else 0
-      if percent < 75 or count < 100 {
-        expect doubts.any(((first, last)) => first <= at + 1 and at + 2 <= last)
-      }
+      if percent < 75 or count < 100 { expect sequence.doubts_gap(at) }
     }
   }
 }
@@ -331,7 +259,7 @@ test "a heading says just what orders the graves below it" (
   earlier = samples.known_order(found)
   graves = set_apart(found)
   linked = samples.closure(9, (a, b) => samples.share_style(graves[a], graves[b]))
-  for Printed { heading, rows, .. } in printed_sequences(report_of(found, count: 1)) {
+  for Printed { heading, rows, .. } in read_back(report_of(found, count: 1)).sequences {
     pairs = rows.flat_map(a => rows.map(b => (a.grave, b.grave)))
     by_relations = pairs.any(((a, b)) => earlier[a][b])
     by_styles = pairs.any(((a, b)) => {
@@ -382,7 +310,7 @@ test "a direction is doubted just if no relations order two mixes a quarter of i
   found = tangled_survey(seed)
   earlier = samples.known_order(found)
   graves = set_apart(found.without_left_out_finds())
-  for Printed { heading, rows, listed, .. } in printed_sequences(report_of(found, count: 4)) {
+  for Printed { heading, rows, doubts } in read_back(report_of(found, count: 4)).sequences {
     var is_doubted = heading.contains("%")
     if is_doubted {
       lead = style_orders(found, rows[0].grave)[0]
@@ -398,8 +326,11 @@ test "a direction is doubted just if no relations order two mixes a quarter of i
     }
 
     // It comes after the lines on too few resamples and on the other way round.
-    place = listed.count(line => line.contains("under 100") or line.ends_with("the other way"))
-    expect listed.find("1-{rows.size} {close_graves}") == if is_doubted { place } else { none }
+    place = doubts.count(
+      doubt => doubt.text.contains("under 100") or doubt.text.ends_with("the other way")
+    )
+    expected = Doubt { first: 1, last: rows.size, text: close_graves }
+    expect doubts.find(expected) == if is_doubted { place } else { none }
   }
 }
 
@@ -408,8 +339,8 @@ test "the last lines are just the relations that a cluster's styles have the oth
 ) {
   found = tangled_survey(seed)
   graves = set_apart(found.without_left_out_finds())
-  for Printed { rows, listed, .. } in printed_sequences(report_of(found, count: 1)) {
-    var expected = List<Text>()
+  for Printed { rows, doubts, .. } in read_back(report_of(found, count: 1)).sequences {
+    var expected = List<Doubt>()
     orders = style_orders(found, rows[0].grave)
     for i, a in rows.map(row => row.grave) {
       for j, b in rows.map(row => row.grave) {
@@ -417,13 +348,17 @@ test "the last lines are just the relations that a cluster's styles have the oth
           and not samples.have_same_mix(graves, graves[a], graves[b])
           and orders.any(order => order.filter(grave => grave == a or grave == b) == [b, a])
         if is_opposed {
-          expected.push("{i + 1}-{j + 1} {against_styles} G{b} before G{a}")
+          expected.push(Doubt {
+            first: i + 1,
+            last: j + 1,
+            text: "{against_styles} G{b} before G{a}",
+          })
         }
       }
     }
 
-    expect listed.last_items(expected.size) == expected
-    expect listed.count(line => line.contains(against_styles)) == expected.size
+    expect doubts.last_items(expected.size) == expected
+    expect doubts.count(doubt => doubt.text.contains(against_styles)) == expected.size
   }
 }
 
@@ -432,7 +367,7 @@ test "the last lines are just the relations that a cluster's styles have the oth
 fn expect_full_ranges(found: Survey, seed: Int, count: Int) {
   (sound, offshoot_of) =
     (samples.uncontradicted(found), offshoot_numbers(found.without_left_out_finds()))
-  for Printed { rows, .. } in printed_sequences(report_of(found, seed, count)) {
+  for Printed { rows, .. } in read_back(report_of(found, seed, count)).sequences {
     styled = style_orders(found, rows[0].grave)
       .filter(order => offshoot_of[order[0]] == 0)
       .map(order => rows.map(row => row.grave).filter(grave => order.has(grave)))
@@ -470,10 +405,10 @@ test "a clear order is never bent by relations without a word" (seed: u32, relat
     samples.relate(edit found, earlier, later)
   }
 
-  Printed { rows, listed, .. } = printed_sequences(report_of(found, count: 1))[0]
+  Printed { rows, doubts, .. } = read_back(report_of(found, count: 1)).sequences[0]
   ages = rows.map(row => row.grave)
   is_bent = not ages.is_sorted() and not ages.reversed().is_sorted()
-  expect listed.any(line => line.contains(against_styles)) == is_bent
+  expect doubts.any(doubt => doubt.text.contains(against_styles)) == is_bent
 }
 
 test "graves that only an offshoot's finds tell apart are in no order" {
@@ -533,16 +468,16 @@ test "no branch is firmly ordered where any other could take its place" (
 
   var found = input.read_finds(finds)
   found.relations = input.read_relations(relations, found.graves)
-  Printed { rows, doubts, .. } = printed_sequences(report_of(found, count: 300))[0]
-  for at, row in rows[..rows.size - 1] {
+  sequence = read_back(report_of(found, count: 300)).sequences[0]
+  for at, row in sequence.rows[..sequence.rows.size - 1] {
     if row.grave >= 100 or row.next == "known" { continue }
-    expect doubts.any(((first, last)) => first <= at + 1 and at + 2 <= last)
+    expect sequence.doubts_gap(at)
   }
 }
 
 test "the seed doesn't change the sequences" (sample: Sample, seed: Int) {
   found = sample.survey()
-  expect grave_lines(report_of(found, seed)) == grave_lines(report_of(found))
+  expect read_back(report_of(found, seed)).places() == read_back(report_of(found)).places()
 }
 
 test "the order of the files' rows changes only the line numbers" (sample: Sample) {
@@ -632,7 +567,7 @@ test "an offshoot is always listed, and only relations make its place look firm"
   for number, edit grave in found.graves { grave.name = "G{number}" }
   earlier = samples.known_order(found)
   offshoot_of = offshoot_numbers(found)
-  Printed { rows, doubts, .. } = printed_sequences(report_of(found, count: 1))[0]
+  Printed { rows, doubts, .. } = read_back(report_of(found, count: 1)).sequences[0]
 
   var spans = List<(Int, Int)>()
   for number in 1..=(offshoot_of.max() else 0) {
@@ -655,43 +590,35 @@ test "an offshoot is always listed, and only relations make its place look firm"
     }
   }
 
-  expect doubts.last_items(spans.size) == spans.sorted()
+  listed = doubts.filter(doubt => not doubt.is_about_relations()).last_items(spans.size)
+  expect listed.map(doubt => (doubt.first, doubt.last)) == spans.sorted()
 }
 
-// What phases add to a report: each grave's cell, and whole lines. `rest` has the other lines.
-// Spaces are single in all of them.
-type PhaseParts { cells: List<Text> = [], lines: List<Text> = [], rest: List<Text> = [] }
+// What phases add to a report: each grave's cell, and whole lines.
+type PhaseParts { cells: List<Text> = [], lines: List<Text> = [] }
 
-fn phase_parts(report: Str) -> PhaseParts {
-  var parts = PhaseParts {}, has_column = false
-  for line in report.lines() {
-    var words = line.words().map(word => "{word}")
-    if words.is_empty() { continue }
-    if words[0] == "#" { has_column = words[2] == "phase" }
-    if has_column and words[0] == "#" { _ = words.remove(2) }
-    if has_column and line.contains("|") {
-      end = if words[3].starts_with("(") { 4 } else { 3 }
-      parts.cells.push(words[2..end].join(" "))
-      words.remove_range(2, end)
-    }
+fn is_about_phases(line: Str) -> Bool {
+  line.lower_ascii().contains("phase") or line.contains(" firm ")
+}
 
-    text = words.join(" ")
-    is_added = text.lower_ascii().contains("phase") or text.contains(" firm ")
-    if is_added { parts.lines.push(text) } else { parts.rest.push(text) }
-  }
+// A phase's warning may be the only line under "Barely supported", so that heading is left out too.
+fn other_lines(report: Report) -> List<Text> {
+  report.lines.filter(line => not is_about_phases(line) and line != "Barely supported")
+}
 
-  parts
+fn widens_phases(doubt: Doubt) -> Bool {
+  ["under 100", "main trend", "another branch"].any(reason => doubt.text.contains(reason))
 }
 
 // Adds the cells and lines that a sequence should gain, going by how it's printed without phases.
 fn add_plain_phases(
   found: Survey,
   number: Int,
-  printed: Printed,
+  sequence: Printed,
   wanted: Int,
   edit parts: PhaseParts,
 ) {
-  (rows, offshoot_of) = (printed.rows, offshoot_numbers(found))
+  (rows, offshoot_of) = (sequence.rows, offshoot_numbers(found))
   counted = plain_phases.with_shared_styles(rows.map(row => {
     if offshoot_of[row.grave] > 0 { Grave { name: "" } } else { found.graves[row.grave] }
   }))
@@ -705,8 +632,9 @@ fn add_plain_phases(
   edges = [Size(0)] + starts + [rows.size]
   letters = List.filled_by(rows.size, at => Char('a' + u8(starts.count(start => start <= at))))
   cells = List.filled_by(rows.size, at => {
-    spans = printed.stretches.filter(((first, last)) => first <= at + 1 <= last)
-      + [(rows[at].first, rows[at].last)]
+    stretches =
+      sequence.doubts.filter(doubt => widens_phases(doubt) and doubt.first <= at + 1 <= doubt.last)
+    spans = stretches.map(doubt => (doubt.first, doubt.last)) + [(rows[at].first, rows[at].last)]
     reached = spans.flat_map(((first, last)) => copy letters[first - 1..last]).sorted()
     if reached.all(other => other == letters[at]) { return "{number}{letters[at]}" }
     "{number}{letters[at]} ({reached[0]}-{reached[reached.size - 1]})"
@@ -733,23 +661,21 @@ fn add_plain_phases(
 // The model's cuts go by no range or percentage, so they're the same for any seed or count.
 fn expect_plain_phases(take found: Survey, seed: Int, count: Int, wanted: PhaseCount) {
   for number, edit grave in found.graves { grave.name = "G{number}" }
-  without = report_of(found, seed, count)
+  without = read_back(report_of(found, seed, count))
   var expected = PhaseParts {}
-  for at, printed in printed_sequences(without) {
-    add_plain_phases(found, at + 1, printed, wanted, edit expected)
+  for at, sequence in without.sequences {
+    add_plain_phases(found, at + 1, sequence, wanted, edit expected)
   }
 
   if expected.cells.size > 0 {
     expected.lines.push("phase The grave's phase, and in brackets those that it could be in.")
   }
 
-  parts = phase_parts(report_of(found, seed, count, wanted))
-  expect parts.cells == expected.cells
-  expect parts.lines == expected.lines
-
-  // A phase's warning may be the only line under that heading.
-  expect parts.rest.filter(line => line != "Barely supported")
-    == phase_parts(without).rest.filter(line => line != "Barely supported")
+  divided = read_back(report_of(found, seed, count, wanted))
+  expect divided.sequences.flat_map(sequence => sequence.rows.filter_map(row => row.phase))
+    == expected.cells
+  expect divided.lines.filter(line => is_about_phases(line)) == expected.lines
+  expect other_lines(divided) == other_lines(without)
 }
 
 test "phases are the plain model's, and change nothing else in a report" (
