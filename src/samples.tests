@@ -1,4 +1,4 @@
-// Small surveys for the other tests, and a plain model of what their relations imply.
+// Surveys for the other tests, and plain models of what their finds and relations imply.
 import random
 import ./input
 import ./survey { Grave, Relation, Survey }
@@ -19,6 +19,30 @@ pub fn Sample.survey(self) -> Survey {
   for (grave, style, count) in @finds { finds.add("G{grave},s{style},{count}\n") }
   for (earlier, later) in @relations { relations.add("G{earlier},G{later}\n") }
   read_survey(finds, relations)
+}
+
+// `is_consistent` turns every relation one way, since most generated sets of them have a circle.
+pub fn survey_of(sample: Sample, is_consistent: Bool) -> Survey {
+  one_way =
+    sample.relations.filter(((a, b)) => a != b).map(((a, b)) => if a > b { (a, b) } else { (b, a) })
+  relations = if is_consistent { one_way } else { sample.relations }
+  Sample { ..sample, relations }.survey()
+}
+
+// Small counts put many graves near a small minimum, and few relations leave some of them alone.
+pub fn poor_sample(sample: Sample, relation_count: Size) -> Sample {
+  Sample {
+    finds: sample.finds.map(((grave, style, count)) => (grave, style, 1 + count % 3)),
+    relations: sample.relations.first_items(relation_count),
+  }
+}
+
+pub type Few = Int where 0 <= it <= 5
+
+// The survey with each grave named by its number, as a Sample's are.
+pub fn numbered(take found: Survey) -> Survey {
+  for number, edit grave in found.graves { grave.name = "G{number}" }
+  found
 }
 
 // In `finds`, "A:xxy B:" gives grave A two helpings of style x and one of y, and leaves B empty. In
@@ -76,6 +100,13 @@ pub fn have_same_mix(graves: [Grave], a: Grave, b: Grave) -> Bool {
     .filter(style => graves.count(grave => grave.finds.any(find => find.style == style)) > 1)
     .map(style => (i128(count_in([a], style)), i128(count_in([b], style))))
   counts.all(s => (s.0 > 0) == (s.1 > 0) and counts.all(t => s.0 * t.1 == s.1 * t.0))
+}
+
+// How many objects the grave has, if that's too few for it to stay.
+pub fn too_few(found: Survey, grave: Int) -> Int? {
+  var total = 0
+  for find in found.graves[grave].finds { total += find.count }
+  if total >= found.min_finds { none } else { total }
 }
 
 pub fn says_earlier(relations: [Relation], a: Int, b: Int) -> Bool {
@@ -200,6 +231,32 @@ pub fn periods(edit rng: random.Rng, fewest: Int, clear_count: Int, others: Str)
 
   found = clear_with(clear_count, words, helping: 40)
   Periods { periods: names.map(own => own.map(name => number_of(found, name))), survey: found }
+}
+
+// Two clusters, either of which may lead, with empty graves, graves of one mix and perhaps an
+// offshoot. The relations pay no heed to styles, and some graves may be left out or on a circle.
+pub fn tangled_survey(seed: Int) -> Survey {
+  var rng = random.new(seed)
+  (clear_count, others) = if rng.chance(0.3) {
+    (12, "A: B: C:x=40,s6=1 D:x=40,y=40 E:y=40")
+  } else {
+    (rng.below(10), "A: B:")
+  }
+
+  var found = periods(edit rng, 20, clear_count, others).survey
+  size = found.graves.size
+  for _ in 0..rng.between(1, 9) {
+    (earlier, later) = (rng.below(size), rng.below(size))
+    relate(edit found, earlier, later)
+  }
+
+  for _ in 0..rng.below(3) {
+    grave = rng.below(size)
+    found.relations.push(Relation { earlier: grave, later: grave, line: found.relations.size + 2 })
+  }
+
+  if rng.chance(0.3) { found.min_finds = 50 }
+  numbered(found)
 }
 
 pub fn number_of(found: Survey, name: Str) -> Size {
