@@ -2,21 +2,19 @@
 import ./cuts { PhaseCount }
 import ./gaps { Gap }
 import ./rules
+import ./spans { Span }
 import ./support { Entry, Sequence }
 import ./survey { Grave }
-import ./thin_links { Span }
 
 // A grave is printed in `phase`, and could be in any from `first` to `last`. They count from 0.
 pub data Standing { phase: Size, first: Size, last: Size }
 
 pub fn Standing.is_firm(self) -> Bool { @first == @last }
 
-// `first` and `last` are positions. `marks` has its number of finds in each style that marks it.
-pub data Phase { first: Size, last: Size, firm_count: Size, marks: Map<Size, Int> }
+// `marks` has its number of finds in each style that marks it.
+pub data Phase { span: Span, firm_count: Size, marks: Map<Size, Int> }
 
-pub fn Phase.size(self) -> Int { @last - @first + 1 }
-
-pub fn Phase.has_few_firm(self) -> Bool { 3 * @firm_count < @size() }
+pub fn Phase.has_few_firm(self) -> Bool { 3 * @firm_count < @span.size() }
 
 // It has a standing for each of its sequence's entries.
 pub data Division { phases: List<Phase>, standings: List<Standing> }
@@ -29,7 +27,7 @@ pub spec fn Division.is_partition_of(self, sequence: Sequence) -> Bool {
   @standings.size == sequence.entries.size and every at, standing in @standings {
     standing.phase < @phases.size
       and (every number, phase in @phases {
-        (phase.first <= at <= phase.last) == (number == standing.phase)
+        (phase.span.first <= at <= phase.span.last) == (number == standing.phase)
       })
       and (every above in 0..at { @standings[above].phase <= standing.phase })
       and if at > 0 and sequence.gaps.get(at - 1) == Gap.open {
@@ -42,7 +40,7 @@ pub spec fn Division.is_partition_of(self, sequence: Sequence) -> Bool {
 pub spec fn Division.is_fair_to(self, sequence: Sequence) -> Bool {
   @standings.size == sequence.entries.size and every at, entry in sequence.entries {
     every position, other in @standings {
-      if @standings[at].is_firm() and entry.first <= position <= entry.last {
+      if @standings[at].is_firm() and entry.range.first <= position <= entry.range.last {
         other.phase == @standings[at].phase
       }
     }
@@ -74,7 +72,7 @@ fn divide(graves: [Grave], sequence: Sequence, wanted: PhaseCount) -> Phasing {
 
   stretches = doubted_stretches(sequence)
   standings = List.filled_by(sequence.entries.size, position => {
-    range = widened_range(sequence.entries[position], position, stretches)
+    range = widened_range(sequence.entries[position].range, position, stretches)
     Standing {
       phase: phase_at(starts, position),
       first: phase_at(starts, range.first),
@@ -87,8 +85,7 @@ fn divide(graves: [Grave], sequence: Sequence, wanted: PhaseCount) -> Phasing {
     first = if number == 0 { 0 } else { starts[number - 1] }
     end = if number == starts.size { standings.size } else { starts[number] }
     Phase {
-      first,
-      last: end - 1,
+      span: Span { first, last: end - 1 },
       firm_count: standings[first..end].count(standing => standing.is_firm()),
       marks: marks_of(counted[first..end], totals),
     }
@@ -107,21 +104,19 @@ fn phase_at(starts: [Size], position: Size) -> Size {
 
 // The stretches where the resamples' ranges can't be trusted.
 fn doubted_stretches(sequence: Sequence) -> List<Span> {
-  if sequence.has_too_few_trials() { return [Span { first: 0, last: sequence.gaps.size }] }
+  if sequence.has_too_few_trials() { return [Span.whole(sequence.entries.size)] }
   sequence.unsteady + sequence.rivaled
 }
 
-fn widened_range(entry: Entry, position: Size, stretches: [Span]) -> Span {
-  claim result.first <= entry.first and entry.last <= result.last
+fn widened_range(range: Span, position: Size, stretches: [Span]) -> Span {
+  claim result.first <= range.first and range.last <= result.last
 
-  var range = Span { first: entry.first, last: entry.last }
+  var widened = range
   for stretch in stretches {
-    if stretch.first <= position <= stretch.last {
-      range = Span { first: min(range.first, stretch.first), last: max(range.last, stretch.last) }
-    }
+    if stretch.has(position) { widened = widened.joined(stretch) }
   }
 
-  range
+  widened
 }
 
 // The sequence's graves, with just the finds that *count*: those outside offshoots, in styles that

@@ -4,7 +4,10 @@ import ./survey { Survey }
 // The survey's graves in the order of their names, each firmly in its place.
 fn firm_sequence(found: Survey) -> Sequence {
   Sequence {
-    entries: List.filled_by(found.graves.size, at => Entry { grave: at, first: at, last: at }),
+    entries: List.filled_by(found.graves.size, at => Entry {
+      grave: at,
+      range: Span { first: at, last: at },
+    }),
     gaps: List.filled(found.graves.size - 1, Gap.styles(100)),
     thin: [],
     direction: :unknown,
@@ -26,9 +29,9 @@ fn reaches(change: fn(edit Sequence)) -> Text {
 
 test "a grave could be in any phase that its range reaches" {
   expect reaches((edit sequence) => {
-    sequence.entries[0].last = 1
-    sequence.entries[1].last = 2
-    sequence.entries[3] = Entry { grave: 3, first: 1, last: 4 }
+    sequence.entries[0].range.last = 1
+    sequence.entries[1].range.last = 2
+    sequence.entries[3] = Entry { grave: 3, range: Span { first: 1, last: 4 } }
   }) == "00 01 11 02 22 22"
 }
 
@@ -36,7 +39,7 @@ test "a doubted stretch widens the ranges of just its own graves" {
   stretch = Span { first: 3, last: 4 }
   is_unsteady = each(true, false)
   expect reaches((edit sequence) => {
-    sequence.entries[2].last = 3
+    sequence.entries[2].range.last = 3
     if is_unsteady { sequence.unsteady.push(stretch) } else { sequence.rivaled.push(stretch) }
   }) == "00 00 11 12 12 22"
 }
@@ -50,8 +53,8 @@ test "too few resamples leave no grave firm, unless relations order them all" {
 }
 
 test "a phase has few firm graves if under a third are" {
-  expect not Phase { first: 3, last: 8, firm_count: 2, marks: Map() }.has_few_firm()
-  expect Phase { first: 3, last: 9, firm_count: 2, marks: Map() }.has_few_firm()
+  expect not Phase { span: Span { first: 3, last: 8 }, firm_count: 2, marks: Map() }.has_few_firm()
+  expect Phase { span: Span { first: 3, last: 9 }, firm_count: 2, marks: Map() }.has_few_firm()
 }
 
 // Each of two phases' positions, and its finds in each style that marks it.
@@ -66,7 +69,7 @@ fn halves(finds: Str, offshoot: Str = "", helping: Int = 1) -> Text {
   division.phases
     .map(phase => {
       marks = phase.marks.map((style, count) => " {found.styles[style]}={count}").join("")
-      "{phase.first}-{phase.last}{marks}"
+      "{phase.span.first}-{phase.span.last}{marks}"
     })
     .join(", ")
 }

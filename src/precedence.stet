@@ -1,6 +1,7 @@
 // The known relations within one group of graves, and a sort that always honors them.
 import graph { UnionFind }
 import ./ranking
+import ./spans { Span }
 import ./survey
 
 // `earlier[g]` lists the graves that a relation puts before grave g. They all have lower numbers,
@@ -110,24 +111,21 @@ pub simd fn Precedence.counts_around(self, graves: [Size]) -> List<(Int, Int)> {
   counts
 }
 
-// The positions that a grave could move to without passing one that it's known to precede or
-// follow.
-pub data Room { first: Int, last: Int }
-
-// The room of each grave of `order`, which honors the relations and may leave graves out.
-pub fn Precedence.rooms(self, order: [Size]) -> List<Room> {
+// For each grave of `order`, the positions that it could move to without passing one that it's
+// known to precede or follow. The order honors the relations, and may leave graves out.
+pub fn Precedence.rooms(self, order: [Size]) -> List<Span> {
   var latest = List.filled(@earlier.size, -1)
   var earliest: List<Int> = List.filled(@earlier.size, order.size)
   for position, grave in order { (latest[grave], earliest[grave]) = (position, position) }
   (latest, earliest) = (@raised(latest), @lowered(earliest))
 
-  var rooms = List.filled(@earlier.size, Room { first: 0, last: order.size - 1 })
+  var firsts = List.filled(@earlier.size, 0), lasts = List.filled(@earlier.size, order.size - 1)
   for (other, grave) in @pairs {
-    rooms[grave].first = max(rooms[grave].first, latest[other] + 1)
-    rooms[other].last = min(rooms[other].last, earliest[grave] - 1)
+    firsts[grave] = max(firsts[grave], latest[other] + 1)
+    lasts[other] = min(lasts[other], earliest[grave] - 1)
   }
 
-  order.map(grave => rooms[grave])
+  order.map(grave => Span { first: firsts[grave], last: lasts[grave] })
 }
 
 // Whether `order` has every grave exactly once, and after all that are known to be earlier.

@@ -5,7 +5,8 @@ import ./chart { Chart }
 import ./gaps { Gap }
 import ./phases { Phase, Phasing, Standing }
 import ./seriation { Seriation, Unplaced }
-import ./support { Direction, Entry, Sequence }
+import ./spans { Span }
+import ./support { Direction, Sequence }
 import ./survey { Relation, Survey }
 
 // Passes the report to `add` in pieces, since a large chart runs to megabytes. `phasings` has
@@ -139,8 +140,8 @@ fn phase_section(found: Survey, number: Int, listed: [Phase], finds: Chart) -> T
     rows.push([
       "",
       phase_name(number, at),
-      span(phase.first, phase.last),
-      "{phase.firm_count} of {phase.size()} firm",
+      span_text(phase.span),
+      "{phase.firm_count} of {phase.span.size()} firm",
       marks_text(found, phase, finds),
     ])
   }
@@ -167,59 +168,53 @@ fn barely_supported(number: Int, sequence: Sequence, phasing: Phasing) -> List<(
   var doubts = List<(Text, Text)>()
   if sequence.has_too_few_trials() {
     warning = "with under {gaps.fewest_trials} resamples, the ranges and percentages may be chance"
-    doubts.push((span(0, sequence.gaps.size), warning))
+    doubts.push((span_text(Span.whole(sequence.gaps.size + 1)), warning))
   }
 
   if sequence.direction is :backed(percent) and percent < gaps.firm_percent {
-    doubts.push((span(0, sequence.gaps.size), "the styles could run the other way"))
+    doubts.push(
+      (span_text(Span.whole(sequence.gaps.size + 1)), "the styles could run the other way")
+    )
   }
 
   if sequence.rests_on_close_graves {
     warning = "only relations between close graves give the direction"
-    doubts.push((span(0, sequence.gaps.size), warning))
+    doubts.push((span_text(Span.whole(sequence.gaps.size + 1)), warning))
   }
 
   for unsteady in sequence.unsteady {
-    doubts.push(
-      (span(unsteady.first, unsteady.last), "resamples often find a different main trend")
-    )
+    doubts.push((span_text(unsteady), "resamples often find a different main trend"))
   }
 
   for rivaled in sequence.rivaled {
-    doubts.push(
-      (span(rivaled.first, rivaled.last), "another branch could as well have been set aside")
-    )
+    doubts.push((span_text(rivaled), "another branch could as well have been set aside"))
   }
 
   var first = 0
   for run in sequence.gaps.chunks_by(gap => gap.is_weak()) {
     last = first + run.size
     if run[0].is_weak() {
-      doubts.push((span(first, last), "neighbors could easily change places"))
+      doubts.push((span_text(Span { first, last }), "neighbors could easily change places"))
     }
 
     first = last
   }
 
   for thin in sequence.thin {
-    doubts.push(
-      (span(thin.first, thin.last), "no more than one find ties the graves above to those below")
-    )
+    doubts.push((span_text(thin), "no more than one find ties the graves above to those below"))
   }
 
   if phasing is :divided(division) {
     for at, phase in division.phases {
       if not phase.has_few_firm() { continue }
       warning = "phase {phase_name(number, at)} has few firm graves"
-      doubts.push((span(phase.first, phase.last), warning))
+      doubts.push((span_text(phase.span), warning))
     }
   }
 
   for offshoot in sequence.offshoots {
     finds = offshoot.tie.with_noun("find", "finds")
-    doubts.push(
-      (span(offshoot.first, offshoot.last), "an offshoot, tied to the rest by only {finds}")
-    )
+    doubts.push((span_text(offshoot.span), "an offshoot, tied to the rest by only {finds}"))
   }
 
   doubts
@@ -229,7 +224,7 @@ fn opposed_relations(found: Survey, sequence: Sequence) -> List<(Text, Text)> {
   sequence.opposed.map(relation => {
     earlier = found.graves[sequence.entries[relation.first].grave].name
     later = found.graves[sequence.entries[relation.last].grave].name
-    (span(relation.first, relation.last), "the styles would put {later} before {earlier}")
+    (span_text(relation), "the styles would put {later} before {earlier}")
   })
 }
 
@@ -271,8 +266,8 @@ fn sequence_table(found: Survey, sequence: Sequence, phase_cells: [Text], last_c
     rows.push([
       "{position + 1}",
       found.graves[entry.grave].name,
-      span(entry.first, entry.last),
-      range_bar(entry, position, sequence.entries.size),
+      span_text(entry.range),
+      range_bar(entry.range, position, sequence.entries.size),
       sequence.gaps.get(position).map(gap => gap_text(gap)) else "",
       last_cell,
     ])
@@ -288,18 +283,19 @@ fn sequence_table(found: Survey, sequence: Sequence, phase_cells: [Text], last_c
 }
 
 // Positions are printed counting from 1.
-fn span(first: Size, last: Size) -> Text {
+fn span_text(span: Span) -> Text {
+  Span { first, last } = span
   if first == last { "{first + 1}" } else { "{first + 1}-{last + 1}" }
 }
 
 const widest_bar = 24
 
 // Draws a range, as in `| --o-  |`. In a long sequence, one character stands for several positions.
-fn range_bar(entry: Entry, position: Size, grave_count: Size) -> Text {
+fn range_bar(range: Span, position: Size, grave_count: Size) -> Text {
   width = min(grave_count, widest_bar)
-  first = entry.first * width / grave_count
+  first = range.first * width / grave_count
   mark = position * width / grave_count
-  last = entry.last * width / grave_count
+  last = range.last * width / grave_count
   bar = " ".repeat(first) + "-".repeat(mark - first) + "o" + "-".repeat(last - mark)
   "|{bar.pad_end(width)}|"
 }

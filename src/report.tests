@@ -1,7 +1,6 @@
 // Tests of how a report is laid out. The report_*.tests files check what it says, a subject each.
 import ./printed { report_of }
 import ./samples { Sample }
-import ./thin_links { Span }
 import ./trials { Resampling }
 
 test "runs of weak gaps, thin gaps and a weak direction are listed" {
@@ -40,14 +39,13 @@ test "phases with few firm graves are listed after all but the offshoots" {
     entries: [],
     gaps: List.filled(8, Gap.styles(100)),
     thin: [Span { first: 7, last: 8 }],
-    offshoots: [support.Offshoot { first: 0, last: 0, tie: 1 }],
+    offshoots: [support.ShownOffshoot { span: Span { first: 0, last: 0 }, tie: 1 }],
     direction: :unknown,
     trial_count: 100,
   }
 
   listed = [(0, 1, 0), (2, 4, 1), (5, 8, 1)].map(((first, last, firm)) => Phase {
-    first: Size(first),
-    last: Size(last),
+    span: Span { first: Size(first), last: Size(last) },
     firm_count: Size(firm),
     marks: Map(),
   })
@@ -62,8 +60,7 @@ test "phases with few firm graves are listed after all but the offshoots" {
 }
 
 test "a long sequence's bars are scaled down" {
-  expect range_bar(Entry { grave: 0, first: 200, last: 239 }, 215, 240)
-    == "|                    -o--|"
+  expect range_bar(Span { first: 200, last: 239 }, 215, 240) == "|                    -o--|"
 }
 
 test "a report of two sequences says that they aren't in order" {
@@ -99,8 +96,8 @@ fn plain_table(found: Survey, sequence: Sequence, styles: [Size]) -> Text {
     rows.push([
       "{position + 1}",
       found.graves[entry.grave].name,
-      span(entry.first, entry.last),
-      range_bar(entry, position, sequence.entries.size),
+      span_text(entry.range),
+      range_bar(entry.range, position, sequence.entries.size),
       sequence.gaps.get(position).map(gap => gap_text(gap)) else "",
       chart[position + 1],
     ])

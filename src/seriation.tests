@@ -1,4 +1,5 @@
 import ./samples { Sample, sketch }
+import ./spans { Span }
 import ./support { Entry }
 
 const few_trials = Resampling { count: 5, seed: 1 }
@@ -91,7 +92,7 @@ test "a grave that's alone is told what it's linked to" {
 }
 
 fn bare_sequence(graves: [Size]) -> Sequence {
-  entries = graves.map(grave => Entry { grave, first: 0, last: 0 })
+  entries = graves.map(grave => Entry { grave, range: Span.whole(1) })
   Sequence { entries, gaps: [], thin: [], direction: :unknown, trial_count: 1 }
 }
 

@@ -1,7 +1,6 @@
 // Puts a group's offshoots back among its other graves, whose order never changes.
 import ./chance { Chance }
 import ./groups { Group }
-import ./precedence { Precedence, Room }
 import ./survey { Grave }
 import ./timeline
 import ./twins
@@ -9,6 +8,10 @@ import ./twins
 // `placed` has the graves whose order is settled. A newcomer's *slot* is how many of them come
 // before it. `offshoot_of` numbers the offshoot of each of the group's graves.
 pub type Splice { group: read Group, offshoot_of: [Size?], pub readonly placed: List<Size> }
+
+// The slots from `first` to `last`. They lie between positions, and there are none if `last` is
+// lower.
+type Slots { first: Int, last: Int }
 
 // Settles `order`, apart from the offshoots and any grave that only they tie to a cluster.
 pub fn Splice.new(group: Group, offshoot_of: [Size?], order: [Size]) -> Splice {
@@ -22,17 +25,22 @@ pub fn Splice.new(group: Group, offshoot_of: [Size?], order: [Size]) -> Splice {
 // each grave goes as near as it can. `own` is its order, which has to fit the graves that are
 // placed.
 pub fn Splice.add(edit self, graves: [Grave], own: [Size]) {
-  var rooms = @rooms(own)
-  for at in 1..rooms.size { rooms[at].first = max(rooms[at].first, rooms[at - 1].first) }
-  for at in reverse 1..rooms.size { rooms[at - 1].last = min(rooms[at - 1].last, rooms[at].last) }
+  var allowed = @open_slots(own)
+  for at in 1..allowed.size {
+    allowed[at].first = max(allowed[at].first, allowed[at - 1].first)
+  }
 
-  block = Room { first: rooms[rooms.size - 1].first, last: rooms[0].last }
-  if block.first <= block.last { rooms = rooms.map(_ => block) }
+  for at in reverse 1..allowed.size {
+    allowed[at - 1].last = min(allowed[at - 1].last, allowed[at].last)
+  }
+
+  block = Slots { first: allowed[allowed.size - 1].first, last: allowed[0].last }
+  if block.first <= block.last { allowed = allowed.map(_ => block) }
 
   is_top = @is_nearer_top(graves, own)
   @insert(
     own,
-    rooms.map(room => @clear_of_blocks(if is_top { room.first } else { room.last }, room)),
+    allowed.map(slots => @clear_of_blocks(if is_top { slots.first } else { slots.last }, slots)),
   )
 }
 
@@ -51,8 +59,8 @@ pub fn Splice.finish(edit self) -> List<Size> {
     left.push(grave)
   }
 
-  rooms = @rooms(left)
-  @insert(left, List.filled_by(left.size, at => @clear_of_blocks(slots[at], rooms[at])))
+  allowed = @open_slots(left)
+  @insert(left, List.filled_by(left.size, at => @clear_of_blocks(slots[at], allowed[at])))
 
   // The slots honor the relations already. This sort is what's proved to.
   var times = List.filled(order.size, 0)
@@ -80,20 +88,20 @@ fn Splice.is_nearer_top(self, graves: [Grave], own: [Size]) -> Bool {
 }
 
 // The slots that relations leave open to each newcomer.
-fn Splice.rooms(self, newcomers: [Size]) -> List<Room> {
+fn Splice.open_slots(self, newcomers: [Size]) -> List<Slots> {
   var firsts = List.filled(@offshoot_of.size, 0)
   var lasts: List<Int> = List.filled(@offshoot_of.size, @placed.size)
   for position, grave in @placed { (firsts[grave], lasts[grave]) = (position + 1, position) }
   (firsts, lasts) = (@group.precedence.raised(firsts), @group.precedence.lowered(lasts))
-  newcomers.map(grave => Room { first: firsts[grave], last: lasts[grave] })
+  newcomers.map(grave => Slots { first: firsts[grave], last: lasts[grave] })
 }
 
-// Moves a slot that would part an offshoot to just below or above it, if `room` allows.
-fn Splice.clear_of_blocks(self, slot: Int, room: Room) -> Int {
+// Moves a slot that would part an offshoot to just below or above it, if that's allowed.
+fn Splice.clear_of_blocks(self, slot: Int, allowed: Slots) -> Int {
   var above = slot, below = slot
   while @parts_block(above) { above -= 1 }
   while @parts_block(below) { below += 1 }
-  if below <= room.last { below } else if above >= room.first { above } else { slot }
+  if below <= allowed.last { below } else if above >= allowed.first { above } else { slot }
 }
 
 fn Splice.parts_block(self, slot: Int) -> Bool {

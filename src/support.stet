@@ -4,14 +4,14 @@ import ./groups { Group }
 import ./mixes
 import ./precedence { Precedence }
 import ./proposal { Proposal }
+import ./spans { Span }
 import ./survey { Grave, Relation }
-import ./thin_links { Span }
+import ./thin_links
 import ./trials { Outcome, Resampling }
 import ./twins { Highest }
 
-// A grave's plausible positions run from `first` to `last`. They count from 0, and always include
-// the position that's proposed.
-pub data Entry { grave: Size, first: Size, last: Size, is_in_offshoot: Bool = false }
+// `range` is the grave's plausible positions, which always include the one that's proposed.
+pub data Entry { grave: Size, range: Span, is_in_offshoot: Bool = false }
 
 // How it's known which end of a sequence is the earlier. Styles alone never say.
 pub type Direction =
@@ -20,8 +20,8 @@ pub type Direction =
   | unknown          // The styles give an order, which may be upside down.
   | no_order         // The graves are linked, but nothing orders them.
 
-// An offshoot's first and last position, and how many finds tie it to the rest of its cluster.
-pub data Offshoot { first: Size, last: Size, tie: Int }
+// Where an offshoot is printed, and how many finds tie it to the rest of its cluster.
+pub data ShownOffshoot { span: Span, tie: Int }
 
 // `gaps[i]` lies between entries i and i + 1. `unsteady` spans each cluster whose resamples often
 // find some other trend, and `rivaled` each that has a branch just like one of its offshoots.
@@ -31,8 +31,8 @@ pub data Sequence {
   thin: List<Span>,
   unsteady: List<Span> = [],
   rivaled: List<Span> = [],
-  offshoots: List<Offshoot> = [],  // from the top down
-  opposed: List<Span> = [],        // the relations that the styles have the other way round
+  offshoots: List<ShownOffshoot> = [],  // from the top down
+  opposed: List<Span> = [],             // the relations that the styles have the other way round
   direction: Direction,
   rests_on_close_graves: Bool = false,  // whether only their relations back the direction
   trial_count: Size,
@@ -51,9 +51,11 @@ pub spec fn Sequence.graves(self) -> [Size] { @entries.map(entry => entry.grave)
 // Whether each grave's range has its position, and its neighbor's if the gap between them is open.
 pub spec fn Sequence.has_fair_ranges(self) -> Bool {
   @gaps.size == @entries.size - 1
-    and (every at, entry in @entries { entry.first <= at <= entry.last })
+    and (every at, entry in @entries { entry.range.first <= at <= entry.range.last })
     and every at, gap in @gaps {
-      if gap is :open { @entries[at].last > at and @entries[at + 1].first <= at }
+      if gap is :open {
+        @entries[at].range.last > at and @entries[at + 1].range.first <= at
+      }
     }
 }
 
@@ -104,9 +106,9 @@ pub fn sequence_of(
   free = free_spans(group.precedence, mix_of, order, weighed, reaches)
   middles = tried.tally.bounds()
   entries = List.filled_by(order.size, position => {
-    (first, last) = plausible_range(middles[position], free[position])
+    range = middles[position].joined(free[position])
     is_in_offshoot = proposed.offshoot_of[order[position]] is not none
-    Entry { grave: group.graves[order[position]], first, last, is_in_offshoot }
+    Entry { grave: group.graves[order[position]], range, is_in_offshoot }
   })
 
   styled = styled_positions(proposed, order)
@@ -139,12 +141,15 @@ fn styled_positions(proposed: Proposal, order: [Size]) -> List<List<Size>> {
 }
 
 // The offshoots that have a grave in `order`.
-fn shown_offshoots(proposed: Proposal, order: [Size]) -> List<Offshoot> {
-  var shown = Map<Size, Offshoot>()
+fn shown_offshoots(proposed: Proposal, order: [Size]) -> List<ShownOffshoot> {
+  var shown = Map<Size, ShownOffshoot>()
   for at, member in order {
     number = proposed.offshoot_of[member] else continue
     tie = proposed.offshoots[number].tie
-    shown.get_or_insert(number, Offshoot { first: at, last: at, tie }).last = at
+    shown.get_or_insert(number, ShownOffshoot {
+      span: Span { first: at, last: at },
+      tie,
+    }).span.last = at
   }
 
   shown.values()
@@ -319,11 +324,4 @@ fn free_spans(
       last: max(max(last, reach.last), min(lasts[mix], room.last)),
     }
   })
-}
-
-// `middle` is the first and last of a grave's positions in all but the outermost trials.
-fn plausible_range(middle: (Size, Size), free: Span) -> (Size, Size) {
-  claim result.0 <= free.first and free.last <= result.1
-
-  (min(middle.0, free.first), max(middle.1, free.last))
 }

@@ -13,7 +13,7 @@ fn weigh(found: Survey, count: Int = 200) -> Sequence {
 }
 
 fn ranges(found: Survey, count: Int = 200) -> List<(Size, Size)> {
-  weigh(found, count).entries.map(entry => (entry.first, entry.last))
+  weigh(found, count).entries.map(entry => (entry.range.first, entry.range.last))
 }
 
 test "a range holds the middle 90%, and the proposed position" {
@@ -23,12 +23,12 @@ test "a range holds the middle 90%, and the proposed position" {
   }
 
   middle = tally.bounds()[0]
-  expect plausible_range(middle, Span { first: 50, last: 50 }) == (5, 94)
-  expect plausible_range(middle, Span { first: 2, last: 2 }) == (2, 94)
+  expect middle.joined(Span { first: 50, last: 50 }) == Span { first: 5, last: 94 }
+  expect middle.joined(Span { first: 2, last: 2 }) == Span { first: 2, last: 94 }
 
   var single = Tally(5, tail_of(1))
   single.add([0, 1, 2, 4, 3])
-  expect plausible_range(single.bounds()[4], Span { first: 4, last: 4 }) == (3, 4)
+  expect single.bounds()[4].joined(Span { first: 4, last: 4 }) == Span { first: 3, last: 4 }
 }
 
 expect tail_of(Int.max_value()) == Int.max_value() / 20
@@ -40,7 +40,7 @@ test "plenty of finds pin each grave down" {
 test "a crowd of identical graves doesn't cast doubt on the others" {
   crowd = List.filled_by(80, number => "A{number}:a").join(" ")
   sequence = weigh(sketch("{crowd} B:ab C:bc D:c", "B<D"))
-  expect sequence.entries[80..].map(entry => (entry.first, entry.last))
+  expect sequence.entries[80..].map(entry => (entry.range.first, entry.range.last))
     == [(80, 80), (81, 81), (82, 82)]
   expect sequence.direction == :backed(100)
 }
@@ -72,7 +72,7 @@ test "clear periods are told apart, however many graves each has" (
   // Graves are numbered by name, so a period's graves have the same numbers as its positions.
   period_of = found.graves.map(grave => grave.name.bytes[0])
   for entry in sequence.entries {
-    expect period_of[entry.first] == period_of[entry.grave] == period_of[entry.last]
+    expect period_of[entry.range.first] == period_of[entry.grave] == period_of[entry.range.last]
   }
 }
 
@@ -90,7 +90,7 @@ test "a relation to an empty grave doesn't pin a rich grave among its poor twins
   poor = List.filled_by(9, number => "A{number}:ab").join(" ")
   found = sketch("{poor} R:{"ab".repeat(40)} Z:", "R<Z", helping: 1)
   rich = weigh(found).entries.first_where(entry => found.graves[entry.grave].name == "R")
-  expect rich?.first == 0
+  expect rich?.range.first == 0
 }
 
 test "styles can't order two graves" {
@@ -289,7 +289,7 @@ test "a larger cluster with no trend doesn't give the direction" {
 fn other_ranges(others: Str, relations: Str = "") -> List<(Size, Size)> {
   sequence = weigh(clear_with(12, others, relations, helping: 40), count: each(1, 200))
   entries = sequence.entries.filter(entry => entry.grave >= 12).sorted_by(entry => entry.grave)
-  entries.map(entry => (entry.first, entry.last))
+  entries.map(entry => (entry.range.first, entry.range.last))
 }
 
 const odd_pair = "X:x=40,s6=1 Y:x=40,s7=1"
@@ -338,8 +338,8 @@ test "about nine ranges in ten hold the grave's true position" {
     entries = weigh(simulated_survey(most_finds, seed), count: 60).entries
     var truth = entries.map(entry => entry.grave).sorted()
     if entries[0].grave > entries[entries.size - 1].grave { truth.reverse() }
-    held += entries.count(entry => truth[entry.first..entry.last + 1].has(entry.grave))
-    widths += entries.sum(entry => entry.last - entry.first + 1)
+    held += entries.count(entry => truth[entry.range.first..entry.range.last + 1].has(entry.grave))
+    widths += entries.sum(entry => entry.range.size())
     total += entries.size
   }
 

@@ -1,4 +1,5 @@
 // Where the trials put each grave. Graves are known here by their proposed positions.
+import ./spans { Span }
 import ./wide { lanes }
 
 // One trial's positions for as many graves as there are lanes.
@@ -53,14 +54,16 @@ fn Tally.drop_middles(edit self) {
 }
 
 // Each grave's first and last position, leaving out the tail at each end.
-pub fn Tally.bounds(self) -> List<(Size, Size)> {
+pub fn Tally.bounds(self) -> List<Span> {
   require @tail < @trial_count
 
-  var bounds = List<(Size, Size)>()
+  var bounds = List<Span>()
   for shelf in @shelves {
     var rows = copy shelf[..@used]
     sort_lanes(edit rows)
-    for k in 0..lanes { bounds.push((rows[@tail][k], rows[@used - 1 - @tail][k])) }
+    for k in 0..lanes {
+      bounds.push(Span { first: rows[@tail][k], last: rows[@used - 1 - @tail][k] })
+    }
   }
 
   bounds.truncate(@grave_count)

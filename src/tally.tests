@@ -11,7 +11,7 @@ fn expect_plain_tally(grave_count: Size, trial_count: Size, tail: Size, seed: In
 
   bounds = tally.bounds()
   expect bounds.size == grave_count and tally.trial_count == trial_count
-  for grave, (first, last) in bounds {
+  for grave, Span { first, last } in bounds {
     sorted = trials.map(trial => trial[grave]).sorted()
     expect first == sorted[tail] and last == sorted[trial_count - 1 - tail]
   }

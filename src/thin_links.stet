@@ -1,10 +1,8 @@
 // Finds where a sequence hangs on one object, which may be an heirloom or have been misread.
 // Resampling can't show that, since it never takes a find away.
 import ./gaps { Gap }
+import ./spans { Span }
 import ./survey { Grave }
-
-// From one position in a sequence to a later one.
-pub data Span { first: Size, last: Size }
 
 // The stretches of a cluster where no more than one find ties its earlier graves to its later ones.
 // `positions` says, in rising order, where its graves are in `sequence`. Other graves may lie

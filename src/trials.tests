@@ -3,10 +3,11 @@ import ./input
 import ./mixes
 import ./proposal
 import ./samples
+import ./spans { Span }
 import ./survey { Survey }
 
 // The bounds and the neighbors' counts for a survey's largest group.
-fn tallied(found: Survey, is_guided: Bool) -> (List<(Size, Size)>, List<Size>) {
+fn tallied(found: Survey, is_guided: Bool) -> (List<Span>, List<Size>) {
   group = groups.split(found.graves, [])[0]
   var proposed = proposal.propose(found.graves, group)
   if not is_guided { proposed.clusters[0].guide = none }
