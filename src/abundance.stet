@@ -1,4 +1,5 @@
 // A sparse table of how much of each style each grave holds.
+import ./sharing { Sharing }
 import ./survey { Grave }
 
 // An amount is a count of finds or, in a resample, their weight. It's always above 0.
@@ -16,17 +17,13 @@ pub type Table {
 
 pub fn Table.new() -> Table { Table {} }
 
-// The table of one cluster. It leaves out a style that only one grave has, which says nothing of
-// order, and would push that grave out to an end.
+// The table of one cluster's shared styles. Any other would push its grave out to an end.
 pub fn Table.of_cluster(graves: [Grave]) -> Table {
-  var holders = Map<Size, Int>(), columns = Map<Size, Size>(), table = Table()
-  for grave in graves {
-    for find in grave.finds { holders.increment(find.style) }
-  }
-
+  sharing = Sharing.among(graves)
+  var columns = Map<Size, Size>(), table = Table()
   for grave in graves {
     for find in grave.finds {
-      if holders.get(find.style) == 1 { continue }
+      if not sharing.is_shared(find) { continue }
       table.add(columns.get_or_insert(find.style, table.style_count), F64(find.count))
     }
 

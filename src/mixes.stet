@@ -3,6 +3,7 @@
 //
 // Resampling can't be left to show this. A few resamples may all agree by chance, and an extra
 // object moves a poor grave further than a rich one, so even many can favor one order.
+import ./sharing { Sharing }
 import ./survey { Count, Find, Grave }
 
 // For each of `members`, the position of the first of them that has the same mix. `offshoot_of` has
@@ -18,19 +19,19 @@ pub fn labels(graves: [Grave], members: [Size], offshoot_of: [Size?]) -> List<Si
     }
   }
 
-  var holders = Map<(Size?, Size), Int>()
+  var sharings = Map<Size?, Sharing>()
   for at, member in members {
-    for find in graves[member].finds { holders.increment((offshoot_of[at], find.style)) }
+    sharings.get_or_insert(offshoot_of[at], Sharing()).add(graves[member])
   }
 
   var firsts = Map<Mix, Size>(), found = List<Size>()
   for at, member in members {
     invariant found.size == at
     invariant every i in 0..at {
-      firsts.get(mix_of(graves[members[i]].finds, offshoot_of[i], holders)) == found[i]
+      firsts.get(mix_of(graves[members[i]].finds, offshoot_of[i], sharings)) == found[i]
     }
 
-    found.push(firsts.get_or_insert(mix_of(graves[member].finds, offshoot_of[at], holders), at))
+    found.push(firsts.get_or_insert(mix_of(graves[member].finds, offshoot_of[at], sharings), at))
   }
 
   found
@@ -39,8 +40,9 @@ pub fn labels(graves: [Grave], members: [Size], offshoot_of: [Size?]) -> List<Si
 // A grave's offshoot, and its finds of shared styles in lowest terms.
 type Mix = (Size?, List<Find>)
 
-fn mix_of(finds: [Find], offshoot: Size?, holders: Map<(Size?, Size), Int>) -> Mix {
-  var mix = finds.filter(find => holders.get((offshoot, find.style)) != 1), divisor = 0
+fn mix_of(finds: [Find], offshoot: Size?, sharings: Map<Size?, Sharing>) -> Mix {
+  sharing = sharings.get(offshoot) else panic("every grave was added to one")
+  var mix = finds.filter(find => sharing.is_shared(find)), divisor = 0
   for find in mix { divisor = divisor.gcd(find.count) }
   for edit find in mix { find.count = Count(find.count / divisor) }
   (offshoot, mix)

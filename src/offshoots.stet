@@ -1,5 +1,6 @@
 // Finds an *offshoot*: a few graves at one end of a cluster that hang on the rest by a few finds.
 // The strongest trend then runs from those graves to the rest, and folds the rest's own order.
+import ./sharing { Sharing }
 import ./survey { Grave }
 import ./thin_links
 
@@ -59,14 +60,8 @@ fn sides_of(graves: [Grave]) -> List<(Side, Side)> {
   sides
 }
 
-// How many finds each grave has in styles that another has too.
+// How many finds each grave has in shared styles.
 fn shared_counts(graves: [Grave]) -> List<Int> {
-  var holders = Map<Size, Int>()
-  for grave in graves {
-    for find in grave.finds { holders.increment(find.style) }
-  }
-
-  graves.map(grave => {
-    grave.finds.sum(find => if holders.get(find.style) == 1 { 0 } else { find.count })
-  })
+  sharing = Sharing.among(graves)
+  graves.map(grave => grave.finds.sum(find => if sharing.is_shared(find) { find.count } else { 0 }))
 }

@@ -2,6 +2,7 @@
 import ./cuts { PhaseCount }
 import ./gaps { Gap }
 import ./rules
+import ./sharing { Sharing }
 import ./spans { Span }
 import ./support { Entry, Sequence }
 import ./survey { Grave }
@@ -120,7 +121,7 @@ fn widened_range(range: Span, position: Size, stretches: [Span]) -> Span {
 }
 
 // The sequence's graves, with just the finds that *count*: those outside offshoots, in styles that
-// two graves have there.
+// are shared there.
 fn counted_finds(graves: [Grave], sequence: Sequence) -> List<Grave> {
   var counted = sequence.entries.map(entry => {
     if entry.is_in_offshoot {
@@ -130,11 +131,8 @@ fn counted_finds(graves: [Grave], sequence: Sequence) -> List<Grave> {
     }
   })
 
-  held = holdings(counted)
-  for edit grave in counted {
-    grave.finds.retain(find => held.get(find.style)?.graves != 1)
-  }
-
+  sharing = Sharing.among(counted)
+  for edit grave in counted { grave.finds.retain(find => sharing.is_shared(find)) }
   counted
 }
 
