@@ -1,6 +1,7 @@
 // Weighs a proposed sequence against its trials, to say how well the evidence supports each part.
 import ./gaps { Gap, Percent }
 import ./groups { Group }
+import ./labeled_max { LabeledMax }
 import ./mixes
 import ./precedence { Precedence }
 import ./proposal { Proposal }
@@ -8,7 +9,6 @@ import ./spans { Span }
 import ./survey { Grave, Relation }
 import ./thin_links
 import ./trials { Outcome, Resampling }
-import ./twins { Highest }
 
 // `range` is the grave's plausible positions, which always include the one that's proposed.
 pub data Entry { grave: Size, range: Span, is_in_offshoot: Bool = false }
@@ -251,9 +251,9 @@ fn orders_two_mixes(precedence: Precedence, mix_of: [Size], members: [Size]) -> 
 // are at least a quarter of their number apart. `lead` is in printed order.
 fn relates_only_close_graves(precedence: Precedence, mix_of: [Size], lead: [Size]) -> Bool {
   // A grave's height is how far it is above the end.
-  var heights = List.filled(mix_of.size, Highest {})
+  var heights = List.filled(mix_of.size, LabeledMax {})
   for at, member in lead {
-    heights[member] = Highest { value: lead.size - at, mix: mix_of[member] }
+    heights[member] = LabeledMax { value: lead.size - at, label: mix_of[member] }
   }
 
   for (earlier, later) in precedence.pairs { heights[later].merge(heights[earlier]) }

@@ -1,5 +1,6 @@
 // *Twins* are graves of one mix, in a cluster that has other mixes too. A style order has them side
 // by side in no real order, so nothing that orders them may say which way round the cluster runs.
+import ./labeled_max { LabeledMax, no_label }
 import ./mixes
 import ./precedence { Precedence }
 import ./survey { Grave }
@@ -35,9 +36,6 @@ pub fn related_to_others(precedence: Precedence, twin_of: [Size]) -> List<Bool> 
   is_related
 }
 
-// The label of a grave that's outside the cluster in question.
-const outside = -1
-
 // A cluster in which relations may order twins. `mix_of` labels its graves, whose numbers run from
 // `first` to `last`.
 pub type Tangle { pub readonly mix_of: List<Int>, first: Size, last: Size }
@@ -47,7 +45,7 @@ pub fn Tangle.of(members: [Size], twin_of: [Size], precedence: Precedence) -> Ta
   related = members.filter(grave => precedence.is_related[grave])
   if Set.of(related.map(grave => twin_of[grave])).size == related.size { return none }
 
-  var mix_of = List.filled(twin_of.size, outside)
+  var mix_of = List.filled(twin_of.size, no_label)
   for grave in members { mix_of[grave] = twin_of[grave] }
   Tangle { mix_of, first: try members.min(), last: try members.max() }
 }
@@ -56,10 +54,10 @@ pub fn Tangle.of(members: [Size], twin_of: [Size], precedence: Precedence) -> Ta
 // through graves outside the cluster. Times can't be negative, and just the cluster's are of use.
 pub fn Tangle.raised(self, precedence: Precedence, take times: List<Int>) -> List<Int> {
   var found =
-    List.filled_by(@last + 1, grave => Highest { value: times[grave], mix: @mix_of[grave] })
+    List.filled_by(@last + 1, grave => LabeledMax { value: times[grave], label: @mix_of[grave] })
   end = precedence.pairs.partition_point(pair => pair.1 <= @last)
   for (earlier, later) in precedence.pairs[..end] {
-    found[later].receive(found[earlier], @mix_of[later])
+    receive(edit found[later], found[earlier], @mix_of[later])
   }
 
   for grave in @first..=@last { times[grave] = found[grave].value }
@@ -69,13 +67,13 @@ pub fn Tangle.raised(self, precedence: Precedence, take times: List<Int>) -> Lis
 // The same the other way, so each time is raised to those of the later graves.
 pub fn Tangle.raised_backward(self, precedence: Precedence, take times: List<Int>) -> List<Int> {
   var found = List.filled_by(times.size - @first, at => {
-    Highest { value: times[@first + at], mix: @mix_of[@first + at] }
+    LabeledMax { value: times[@first + at], label: @mix_of[@first + at] }
   })
 
   start = precedence.pairs.partition_point(pair => pair.1 <= @first)
   for (earlier, later) in reverse precedence.pairs[start..] {
     if earlier < @first { continue }
-    found[earlier - @first].receive(found[later - @first], @mix_of[earlier])
+    receive(edit found[earlier - @first], found[later - @first], @mix_of[earlier])
   }
 
   for grave in @first..=@last { times[grave] = found[grave - @first].value }
@@ -83,20 +81,11 @@ pub fn Tangle.raised_backward(self, precedence: Precedence, take times: List<Int
 }
 
 // A grave of the cluster passes on what it gets as its own.
-inline fn Highest.receive(edit self, passed: Highest, own_mix: Int) {
-  if passed.value <= @runner_up { return }
-  if own_mix == outside { @merge(passed) } else { @value = max(@value, passed.apart_from(own_mix)) }
-}
-
-// The highest of some values, the mix that it came from, and the highest from any other mix.
-pub data Highest { value: Int = 0, mix: Int = outside, runner_up: Int = 0 }
-
-pub fn Highest.apart_from(self, mix: Int) -> Int {
-  if mix == @mix { @runner_up } else { @value }
-}
-
-pub fn Highest.merge(edit self, other: Highest) {
-  mix = if other.value > @value { other.mix } else { @mix }
-  runner_up = max(@apart_from(mix), other.apart_from(mix))
-  self = Highest { value: max(@value, other.value), mix, runner_up }
+inline fn receive(edit own: LabeledMax, passed: LabeledMax, label: Int) {
+  if passed.value <= own.runner_up { return }
+  if label == no_label {
+    own.merge(passed)
+  } else {
+    own.value = max(own.value, passed.apart_from(label))
+  }
 }
