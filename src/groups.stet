@@ -5,6 +5,7 @@ import ./contradictions
 import ./precedence { Precedence }
 import ./ranking
 import ./survey { Find, Grave, Relation, says_earlier }
+import ./twins { Twins }
 
 // `precedence` and `clusters` know a grave by its position in `graves`, which holds its number in
 // the survey. The clusters are largest first. A grave that shares no style is in none of them.
@@ -73,9 +74,9 @@ pub fn Group.clusters_among(self, graves: [Grave], members: [Size]) -> List<List
 
 // For each of the group's graves, its position if no relation between twins were known. Relations
 // decide the positions, and those settle whatever the finds leave to chance.
-pub fn Group.positions_without_twins(self, twin_of: [Size]) -> List<Size> {
+pub fn Group.positions_without_twins(self, twins: Twins) -> List<Size> {
   members = List.filled_by(@graves.size, member => Size(member))
-  kept = @precedence.pairs.filter(((a, b)) => twin_of[a] != twin_of[b])
+  kept = @precedence.pairs.filter(((a, b)) => not twins.are_twins(a, b))
   if kept.size == @precedence.pairs.size { return members }
 
   by_name = members.sorted_by(member => @graves[member])

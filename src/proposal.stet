@@ -5,21 +5,22 @@ import ./axis
 import ./chance { Chance }
 import ./groups { Group }
 import ./guided { Guide }
+import ./mixes
 import ./offshoots { Side }
 import ./splice { Splice }
 import ./survey { Grave }
 import ./timeline
 import ./trend { Trend }
-import ./twins
+import ./twins { Twins }
 
-// `members` gives the grave of each row of the table, and `chain` has them in style order, which
-// is the way that `trend` runs. `is_directed` says whether relations chose that way. A large
-// cluster has a `guide` for its resamples.
+// `members` gives the grave of each row of the table, and `mix_of` labels its mix. `chain` has the
+// members in style order, which is the way that `trend` runs. `is_directed` says whether relations
+// chose that way. A large cluster has a `guide` for its resamples.
 pub data Cluster {
   members: List<Size>,
+  mix_of: List<Size>,
   table: Table,
   chain: List<Size>,
-  twins: List<List<Size>>,
   trend: Trend,
   has_trend: Bool,
   is_directed: Bool = false,
@@ -34,14 +35,16 @@ fn Cluster.reverse(edit self) {
   @trend.reverse()
 }
 
-// A label for each of a group's graves, which it shares with just its twins in these clusters.
-pub fn twin_labels(grave_count: Size, clusters: [Cluster]) -> List<Size> {
-  twins.labels(grave_count, clusters.flat_map(cluster => cluster.twins))
+// The twins in these clusters of a group.
+pub fn twins_in(grave_count: Size, clusters: [Cluster]) -> Twins {
+  var twins = Twins(grave_count)
+  for cluster in clusters { twins.add_cluster(cluster.members, cluster.mix_of) }
+  twins
 }
 
 // Clusters with a trend are fitted before the others, and larger ones before smaller.
 fn sort_by_priority(group: Group, edit clusters: List<Cluster>) {
-  positions = group.positions_without_twins(twin_labels(group.graves.size, clusters))
+  positions = group.positions_without_twins(twins_in(group.graves.size, clusters))
   clusters.sort_by(cluster => {
     first = cluster.members.map(member => positions[member]).min() else panic("it has graves")
     (not cluster.has_trend, -cluster.members.size, first)
@@ -128,9 +131,9 @@ fn fit(group: Group, settled: [List<Size>], edit clusters: List<Cluster>) -> Lis
   sort_by_priority(group, edit clusters)
   var chance = Chance.typical
   chains = settled + clusters.map(cluster => cluster.chain)
-  twin_of = twin_labels(group.graves.size, clusters)
+  twins = twins_in(group.graves.size, clusters)
   arranged =
-    timeline.arrange(group.precedence, chains, twin_of, holds_first: settled.size > 0, edit chance)
+    timeline.arrange(group.precedence, chains, twins, holds_first: settled.size > 0, edit chance)
   for at, edit cluster in clusters {
     leaning = arranged.leanings[settled.size + at]
     cluster.is_directed = leaning is not :neither
@@ -165,9 +168,12 @@ fn fit_apart(group: Group, edit clusters: List<Cluster>) -> List<Size> {
 
 fn order_cluster(graves: [Grave], group: Group, listed: [Size]) -> Cluster {
   // The order of the rows can decide a close call, so relations between twins mustn't change it.
-  sets = twins.sets_in(graves, group.graves, listed)
-  positions = group.positions_without_twins(twins.labels(group.graves.size, sets))
-  members = listed.sorted_by(member => positions[member])
+  listed_mixes = mixes.in_cluster(graves, group.graves, listed)
+  var twins = Twins(group.graves.size)
+  twins.add_cluster(listed, listed_mixes)
+  positions = group.positions_without_twins(twins)
+  rows = List.filled_by(listed.size, at => at).sorted_by(at => positions[listed[at]])
+  (members, mix_of) = (rows.map(at => listed[at]), rows.map(at => listed_mixes[at]))
   table = Table.of_cluster(members.map(member => graves[group.graves[member]]))
 
   // The seed is fixed, so that the user's seed changes only the resamples.
@@ -180,7 +186,7 @@ fn order_cluster(graves: [Grave], group: Group, listed: [Size]) -> Cluster {
   has_trend = found.has_trend and members.size >= 3
   trend = Trend.of(table, found.scores)
   guide = Guide.of(table, found)
-  var cluster = Cluster { members, table, chain, twins: sets, trend, has_trend, guide }
+  var cluster = Cluster { members, mix_of, table, chain, trend, has_trend, guide }
 
   // Unless a relation turns it, a chain starts at the end whose name sorts first.
   if ends.0 > ends.1 { cluster.reverse() }

@@ -3,7 +3,7 @@ import ./chance { Chance }
 import ./groups { Group }
 import ./survey { Grave }
 import ./timeline
-import ./twins
+import ./twins { Twins }
 
 // `placed` has the graves whose order is settled. A newcomer's *slot* is how many of them come
 // before it. `offshoot_of` numbers the offshoot of each of the group's graves.
@@ -49,7 +49,7 @@ pub fn Splice.finish(edit self) -> List<Size> {
   claim @group.precedence.is_honored_by(result)
 
   var chance = Chance.typical
-  no_twins = twins.labels(@offshoot_of.size, [])
+  no_twins = Twins(@offshoot_of.size)
   order =
     timeline.arrange(@group.precedence, [@placed], no_twins, holds_first: true, edit chance).order
   var left = List<Size>(), slots = List<Int>()

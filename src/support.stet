@@ -89,7 +89,7 @@ pub fn sequence_of(
   order = group.without(proposed.order, is_unplaced)
   mix_of = mixes.labels(graves, group.graves, proposed.offshoot_of)
   tail = tail_of(resampling.count)
-  tried = trials.run(group.precedence, proposed, mix_of, order, tail, resampling)
+  tried = trials.run(group.precedence, proposed, order, tail, resampling)
 
   weighed = gaps.weigh(group, proposed, mix_of, order, tried.tally)
   prove every relations: [Relation] {

@@ -4,7 +4,7 @@
 // style. Each fits around what's already there, so weaker evidence never reorders stronger.
 import ./chance { Chance }
 import ./precedence { Precedence }
-import ./twins { Tangle }
+import ./twins { RelatedTwins, Twins }
 
 // Which way round a style order fits the known relations better.
 pub type Leaning = forward | backward | neither
@@ -13,11 +13,11 @@ pub type Leaning = forward | backward | neither
 pub data Arrangement { order: List<Size>, leanings: List<Leaning> }
 
 // Each chain is a cluster's graves in style order. It's turned the way that the relations favor,
-// except for the first if `holds_first` is set. `twin_of` gives twins one label.
+// except for the first if `holds_first` is set.
 pub fn arrange(
   precedence: Precedence,
   chains: [List<Size>],
-  twin_of: [Size],
+  twins: Twins,
   holds_first: Bool,
   edit chance: Chance,
 ) -> Arrangement {
@@ -27,7 +27,7 @@ pub fn arrange(
   var leanings = List<Leaning>()
   for number, chain in chains {
     is_held = holds_first and number == 0
-    leanings.push(timeline.add_chain(precedence, chain, twin_of, is_held, edit chance))
+    leanings.push(timeline.add_chain(precedence, chain, twins, is_held, edit chance))
   }
 
   times = timeline.complete(precedence, edit chance)
@@ -68,10 +68,14 @@ simd fn windows_of(times: [Int], precedence: Precedence) -> Windows {
   }
 }
 
-// What `windows_of` gives if nothing is known of the order of a tangle's twins. It's only good for
+// What `windows_of` gives if nothing is known of the order of a cluster's twins. It's only good for
 // that cluster's graves.
-simd fn windows_without_twins(times: [Int], precedence: Precedence, tangle: Tangle?) -> Windows {
-  cluster = tangle else return windows_of(times, precedence)
+simd fn windows_without_twins(
+  times: [Int],
+  precedence: Precedence,
+  related_twins: RelatedTwins?,
+) -> Windows {
+  cluster = related_twins else return windows_of(times, precedence)
   since_start = times.map(time => if time == unplaced { 0 } else { time })
   until_end = times.map(time => if time == unplaced { 0 } else { end_of_time - time })
   Windows {
@@ -134,7 +138,7 @@ fn Timeline.add_chain(
   edit self,
   precedence: Precedence,
   chain: [Size],
-  twin_of: [Size],
+  twins: Twins,
   is_held: Bool,
   edit chance: Chance,
 ) -> Leaning {
@@ -148,18 +152,19 @@ fn Timeline.add_chain(
   }
 
   // The direction is judged without the order of twins, which only counts once it's chosen.
-  tangle = Tangle.of(chain, twin_of, precedence)
-  windows = windows_without_twins(@times, precedence, tangle)
+  related_twins = twins.related_in(chain, precedence)
+  windows = windows_without_twins(@times, precedence, related_twins)
   turned = chain.reversed()
-  forward = @fit(in_turn(chain, tangle, windows), layout, windows, precedence, tangle)
-  backward = @fit(in_turn(turned, tangle, windows), layout, windows, precedence, tangle)
+  forward = @fit(in_turn(chain, related_twins, windows), layout, windows, precedence, related_twins)
+  backward =
+    @fit(in_turn(turned, related_twins, windows), layout, windows, precedence, related_twins)
   leaning = leaning_of(forward.strain, backward.strain)
   turns = not is_held and (leaning is :backward or (leaning is :neither and chance.flips()))
 
   var chosen = if turns { backward } else { forward }
-  if tangle is not none {
+  if related_twins is not none {
     strict = windows_of(@times, precedence)
-    way = in_turn(if turns { turned[..] } else { chain }, tangle, strict)
+    way = in_turn(if turns { turned[..] } else { chain }, related_twins, strict)
     chosen = @fit(way, layout, strict, precedence, none)
   }
 
@@ -169,21 +174,21 @@ fn Timeline.add_chain(
 }
 
 // The chain, with each twin behind any of its twins whose window closes before its own opens.
-fn in_turn(chain: [Size], tangle: Tangle?, windows: Windows) -> List<Size> {
-  some(Tangle { mix_of, .. }) = tangle else return copy chain
-  var first_closes = List.filled(mix_of.size, end_of_time), way = copy chain
+fn in_turn(chain: [Size], related_twins: RelatedTwins?, windows: Windows) -> List<Size> {
+  some(RelatedTwins { labels, .. }) = related_twins else return copy chain
+  var first_closes = List.filled(labels.size, end_of_time), way = copy chain
   for grave in chain {
-    first_closes[mix_of[grave]] = min(first_closes[mix_of[grave]], windows.closes[grave])
+    first_closes[labels[grave]] = min(first_closes[labels[grave]], windows.closes[grave])
   }
 
-  var waits = List.filled(mix_of.size, 0), has_waits = List.filled(mix_of.size, false)
+  var waits = List.filled(labels.size, 0), has_waits = List.filled(labels.size, false)
   for grave in chain {
-    if windows.opens[grave] < first_closes[mix_of[grave]] { continue }
-    (waits[grave], has_waits[mix_of[grave]]) = (windows.opens[grave], true)
+    if windows.opens[grave] < first_closes[labels[grave]] { continue }
+    (waits[grave], has_waits[labels[grave]]) = (windows.opens[grave], true)
   }
 
-  places = List.filled_by(chain.size, at => Size(at)).filter(at => has_waits[mix_of[chain[at]]])
-  for _, own in places.group_by(at => mix_of[chain[at]]) {
+  places = List.filled_by(chain.size, at => Size(at)).filter(at => has_waits[labels[chain[at]]])
+  for _, own in places.group_by(at => labels[chain[at]]) {
     for turn, at in own.sorted_by(at => waits[chain[at]]) { way[own[turn]] = chain[at] }
   }
 
@@ -204,7 +209,7 @@ fn Timeline.fit(
   layout: Layout,
   windows: Windows,
   precedence: Precedence,
-  tangle: Tangle?,
+  related_twins: RelatedTwins?,
 ) -> Fit {
   wanted = wanted_times(chain, layout.fractions, windows, @placed_count == 0)
   var times = List.filled(precedence.grave_count(), unplaced), strain = 0.0
@@ -218,7 +223,7 @@ fn Timeline.fit(
   }
 
   // A grave's pulls are both its own time, unless the styles run against one of its relations.
-  pulls = windows_without_twins(times, precedence, tangle)
+  pulls = windows_without_twins(times, precedence, related_twins)
   for at in related[..related_count] {
     grave = chain[at]
     agreed = between(pulls.closes[grave], pulls.opens[grave], layout.meeting)

@@ -8,7 +8,7 @@ fn relations(size: Size, pairs: [(Size, Size)]) -> Precedence {
   )
 }
 
-fn no_twins(precedence: Precedence) -> List<Size> { twins.labels(precedence.grave_count(), []) }
+fn no_twins(precedence: Precedence) -> Twins { Twins(precedence.grave_count()) }
 
 fn typical(precedence: Precedence, chains: [List<Size>], holds_first: Bool = false) -> Arrangement {
   var chance = Chance.typical
@@ -137,12 +137,14 @@ test "any group is arranged as the plain version does it" (
 
   // Twins needn't be neighbors, since a resample scatters them.
   mix_count = each(size, 3)
-  sets = chains.flat_map(chain => { chain.group_by(grave => grave % mix_count).values() })
+  var twins = Twins(size)
+  for set in chains.flat_map(chain => chain.group_by(grave => grave % mix_count).values()) {
+    for grave in set { twins.labels[grave] = set[0] }
+  }
 
-  twin_of = twins.labels(size, sets)
   precedence = relations(size, pairs)
   var chance = if each(false, true) { Chance.drawn(rng) } else { Chance.typical }
   var plain_chance = copy chance
-  expect arrange(precedence, chains, twin_of, holds_first, edit chance)
-    == plain_timeline.arrange(precedence, chains, twin_of, holds_first, edit plain_chance)
+  expect arrange(precedence, chains, twins, holds_first, edit chance)
+    == plain_timeline.arrange(precedence, chains, twins.labels, holds_first, edit plain_chance)
 }

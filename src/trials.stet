@@ -1,19 +1,19 @@
 // Orders a group again and again from resampled finds, on all cores.
 import parallel
 import random
+import ./abundance { Table }
 import ./axis
 import ./bootstrap { Bootstrap }
 import ./chance { Chance }
 import ./guided { Guide, Search }
 import ./precedence { Precedence }
-import ./proposal { Proposal }
+import ./proposal { Cluster, Proposal }
 import ./ranking
 import ./similarity { Matrix }
 import ./tally { Tally }
 import ./timeline
 import ./trend
-import ./twins
-import ./abundance { Table }
+import ./twins { Twins }
 
 pub const most_trials = 100_000
 
@@ -64,12 +64,8 @@ type Setup {
   precedence: read Precedence,
   proposed: read Proposal,
   bootstraps: List<Bootstrap>,
-
-  twin_of: List<Size>,
-
-  // For each cluster, the sets of its rows that have one mix and are all in relations, other than
-  // those between twins.
-  traders: List<List<List<Size>>>,
+  twins: Twins,
+  traders: List<Traders>,  // for each cluster
 
   // For each of the group's graves, its proposed position, or `shown_count` if it's unplaced.
   places: List<u32>,
@@ -90,13 +86,11 @@ const most_trials_in_job = 16
 // timing can't change a report.
 const pilot_trials = 8
 
-// `shown` is the proposed order, less any graves that are unplaced. `tail` is
-// how many trials the tally's bounds are to leave out at each end. `mix_of` labels each grave's
-// mix.
+// `shown` is the proposed order, less any graves that are unplaced. `tail` is how many trials the
+// tally's bounds are to leave out at each end.
 pub fn run(
   precedence: Precedence,
   proposed: Proposal,
-  mix_of: [Size],
   shown: [Size],
   tail: Int,
   resampling: Resampling,
@@ -106,14 +100,14 @@ pub fn run(
 
   var places = List.filled(proposed.order.size, u32(shown.size))
   for position, member in shown { places[member] = u32(position) }
-  twin_of = proposal.twin_labels(proposed.order.size, proposed.clusters)
-  is_related = twins.related_to_others(precedence, twin_of)
+  twins = proposal.twins_in(proposed.order.size, proposed.clusters)
+  is_related = twins.related_to_others(precedence)
   var setup = Setup {
     precedence,
     proposed,
     bootstraps,
-    twin_of,
-    traders: proposed.clusters.map(cluster => traders_among(cluster.members, mix_of, is_related)),
+    twins,
+    traders: proposed.clusters.map(cluster => Traders.of(cluster, is_related)),
     places,
     shown_count: shown.size,
   }
@@ -176,13 +170,13 @@ fn Setup.run_one(self, edit scratch: Scratch, take rng: random.Rng) -> Trial {
 
     var chain = ranking.by_score(scores)
     if has_lead and at == 0 and correlation < 0.0 { chain.reverse() }
-    members = with_places_traded(cluster.members, @traders[at], edit rng)
+    members = @traders[at].shuffled(cluster.members, edit rng)
     for edit grave in chain { grave = members[grave] }
     chains.push(chain)
   }
 
   var chance = Chance.drawn(rng)
-  arranged = timeline.arrange(@precedence, chains, @twin_of, holds_first: has_lead, edit chance)
+  arranged = timeline.arrange(@precedence, chains, @twins, holds_first: has_lead, edit chance)
 
   // The unplaced graves all write to one spare item.
   var positions = List.filled(@shown_count + 1, u32(0)), position: u32 = 0
@@ -195,16 +189,24 @@ fn Setup.run_one(self, edit scratch: Scratch, take rng: random.Rng) -> Trial {
   Trial { positions, backs_direction: arranged.leanings is [:forward, ..], follows }
 }
 
-fn traders_among(members: [Size], mix_of: [Size], is_related: [Bool]) -> List<List<Size>> {
-  rows = List.filled_by(members.size, row => Size(row)).filter(row => is_related[members[row]])
-  rows.group_by(row => mix_of[members[row]]).values().filter(set => set.size > 1)
+// Resamples tend to put a poor grave on one side of a rich one with the same mix, so relations that
+// put a third between them would seem to give a direction. Such graves are *traders*, and change
+// places at random. Each set has a cluster's rows for one mix.
+type Traders { sets: List<List<Size>> }
+
+// Unlike twins, traders may be a cluster's only mix, and each has to be in a relation. `is_related`
+// leaves out the relations between twins, so that adding one changes no draw.
+fn Traders.of(cluster: Cluster, is_related: [Bool]) -> Traders {
+  rows = List
+    .filled_by(cluster.members.size, row => Size(row))
+    .filter(row => is_related[cluster.members[row]])
+  Traders { sets: rows.group_by(row => cluster.mix_of[row]).values().filter(set => set.size > 1) }
 }
 
-// Resamples tend to put a poor grave on one side of a rich one with the same mix. Unless they trade
-// places at random, relations that put a third between them would seem to give a direction.
-fn with_places_traded(members: [Size], traders: [List<Size>], edit rng: random.Rng) -> List<Size> {
+// The grave that takes each row's place in one resample.
+fn Traders.shuffled(self, members: [Size], edit rng: random.Rng) -> List<Size> {
   var shuffled = copy members
-  for rows in traders {
+  for rows in @sets {
     var graves = rows.map(row => members[row])
     rng.shuffle(edit graves)
     for at, row in rows { shuffled[row] = graves[at] }

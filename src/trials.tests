@@ -1,6 +1,5 @@
 import ./groups
 import ./input
-import ./mixes
 import ./proposal
 import ./samples
 import ./spans { Span }
@@ -11,9 +10,7 @@ fn tallied(found: Survey, is_guided: Bool) -> (List<Span>, List<Size>) {
   group = groups.split(found.graves, [])[0]
   var proposed = proposal.propose(found.graves, group)
   if not is_guided { proposed.clusters[0].guide = none }
-  mix_of = mixes.labels(found.graves, group.graves, proposed.offshoot_of)
-  outcome =
-    run(group.precedence, proposed, mix_of, proposed.order, 0, Resampling { count: 12, seed: 1 })
+  outcome = run(group.precedence, proposed, proposed.order, 0, Resampling { count: 12, seed: 1 })
   (outcome.tally.bounds(), outcome.tally.kept)
 }
 
