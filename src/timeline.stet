@@ -68,19 +68,18 @@ simd fn windows_of(times: [Int], precedence: Precedence) -> Windows {
   }
 }
 
-// What `windows_of` gives if nothing is known of the order of a cluster's twins. It's only good for
-// that cluster's graves.
+// What `windows_of` gives if nothing is known of the order of these twins. It's only good for their
+// cluster's graves.
 simd fn windows_without_twins(
   times: [Int],
   precedence: Precedence,
-  related_twins: RelatedTwins?,
+  twins: RelatedTwins,
 ) -> Windows {
-  cluster = related_twins else return windows_of(times, precedence)
   since_start = times.map(time => if time == unplaced { 0 } else { time })
   until_end = times.map(time => if time == unplaced { 0 } else { end_of_time - time })
   Windows {
-    opens: cluster.raised(precedence, since_start),
-    closes: cluster.raised_backward(precedence, until_end).map(left => end_of_time - left),
+    opens: twins.raised(precedence, since_start),
+    closes: twins.raised_backward(precedence, until_end).map(left => end_of_time - left),
   }
 }
 
@@ -134,6 +133,23 @@ fn Timeline.spread(edit self, placed: [Placed], margin: F64, edit chance: Chance
 // would like to be. Where a relation makes two graves meet, `meeting` says where between them.
 type Layout { fractions: List<F64>, meeting: F64 }
 
+// Spreads the placed graves out around a new chain, which may be wholly before or after them, or
+// overlap any part of them.
+fn Timeline.make_room(
+  edit self,
+  precedence: Precedence,
+  size: Size,
+  edit chance: Chance,
+) -> Layout {
+  placed = @untied(precedence, edit chance)
+  @spread(placed, 1.0 / 3.0, edit chance)
+  ends = chance.rising(2)
+  Layout {
+    fractions: chance.rising(size).map(part => ends[0] + part * (ends[1] - ends[0])),
+    meeting: chance.least_of(1),
+  }
+}
+
 fn Timeline.add_chain(
   edit self,
   precedence: Precedence,
@@ -142,40 +158,60 @@ fn Timeline.add_chain(
   is_held: Bool,
   edit chance: Chance,
 ) -> Leaning {
-  // A cluster may be wholly before or after the others, or overlap any part of them.
-  placed = @untied(precedence, edit chance)
-  @spread(placed, 1.0 / 3.0, edit chance)
-  span = chance.rising(2)
-  layout = Layout {
-    fractions: chance.rising(chain.size).map(part => span[0] + part * (span[1] - span[0])),
-    meeting: chance.least_of(1),
-  }
-
-  // The direction is judged without the order of twins, which only counts once it's chosen.
-  related_twins = twins.related_in(chain, precedence)
-  windows = windows_without_twins(@times, precedence, related_twins)
-  turned = chain.reversed()
-  forward = @fit(in_turn(chain, related_twins, windows), layout, windows, precedence, related_twins)
-  backward =
-    @fit(in_turn(turned, related_twins, windows), layout, windows, precedence, related_twins)
-  leaning = leaning_of(forward.strain, backward.strain)
-  turns = not is_held and (leaning is :backward or (leaning is :neither and chance.flips()))
-
-  var chosen = if turns { backward } else { forward }
-  if related_twins is not none {
-    strict = windows_of(@times, precedence)
-    way = in_turn(if turns { turned[..] } else { chain }, related_twins, strict)
-    chosen = @fit(way, layout, strict, precedence, none)
-  }
-
-  for grave in chain { @times[grave] = chosen.times[grave] }
+  layout = @make_room(precedence, chain.size, edit chance)
+  fitter = Fitter { timeline: self, precedence, layout, twins: twins.related_in(chain, precedence) }
+  choice = fitter.choose_way(chain, is_held, edit chance)
+  leaning = choice.leaning
+  times = fitter.settle(chain, choice)
+  for grave in chain { @times[grave] = times[grave] }
   @placed_count += chain.size
   leaning
 }
 
-// The chain, with each twin behind any of its twins whose window closes before its own opens.
-fn in_turn(chain: [Size], related_twins: RelatedTwins?, windows: Windows) -> List<Size> {
-  some(RelatedTwins { labels, .. }) = related_twins else return copy chain
+// Fits one chain to the timeline in two steps. The first chooses its way round, which the order of
+// its twins mustn't sway. The second settles its times, which have to keep every relation.
+type Fitter {
+  timeline: read Timeline,
+  precedence: read Precedence,
+  layout: Layout,
+  twins: RelatedTwins?,
+}
+
+// Which relations a step goes by.
+type Heeded = all | not_between_twins
+
+// Whether a chain is to be turned, and the times that it was judged by.
+type Choice { leaning: Leaning, turns: Bool, times: List<Int> }
+
+fn Fitter.choose_way(self, chain: [Size], is_held: Bool, edit chance: Chance) -> Choice {
+  windows = @windows(@timeline.times, :not_between_twins)
+  forward = @fit(chain, windows, :not_between_twins)
+  backward = @fit(chain.reversed(), windows, :not_between_twins)
+  leaning = leaning_of(forward.strain, backward.strain)
+  turns = not is_held and (leaning is :backward or (leaning is :neither and chance.flips()))
+  Choice { leaning, turns, times: if turns { backward.times } else { forward.times } }
+}
+
+fn Fitter.settle(self, chain: [Size], take choice: Choice) -> List<Int> {
+  // With no twins in relations, the choice has heeded them all already.
+  if @twins is none { return choice.times }
+
+  way = if choice.turns { chain.reversed() } else { copy chain }
+  @fit(way, @windows(@timeline.times, :all), :all).times
+}
+
+fn Fitter.windows(self, times: [Int], heeded: Heeded) -> Windows {
+  if heeded is :not_between_twins and @twins is some(twins) {
+    return windows_without_twins(times, @precedence, twins)
+  }
+
+  windows_of(times, @precedence)
+}
+
+// Styles leave twins in no real order, so they swap places to suit the graves that are placed. Each
+// goes behind any of its twins whose window closes before its own opens.
+fn with_twins_reordered(chain: [Size], twins: RelatedTwins, windows: Windows) -> List<Size> {
+  labels = twins.labels
   var first_closes = List.filled(labels.size, end_of_time), way = copy chain
   for grave in chain {
     first_closes[labels[grave]] = min(first_closes[labels[grave]], windows.closes[grave])
@@ -203,30 +239,24 @@ fn leaning_of(forward_strain: F64, backward_strain: F64) -> Leaning {
 // `strain` is how far in all the relations moved graves from where their styles wanted them.
 type Fit { times: List<Int>, strain: F64 }
 
-fn Timeline.fit(
-  self,
-  chain: [Size],
-  layout: Layout,
-  windows: Windows,
-  precedence: Precedence,
-  related_twins: RelatedTwins?,
-) -> Fit {
-  wanted = wanted_times(chain, layout.fractions, windows, @placed_count == 0)
-  var times = List.filled(precedence.grave_count(), unplaced), strain = 0.0
+fn Fitter.fit(self, way: [Size], windows: Windows, heeded: Heeded) -> Fit {
+  chain = if @twins is some(twins) { with_twins_reordered(way, twins, windows) } else { copy way }
+  wanted = wanted_times(chain, @layout.fractions, windows, @timeline.placed_count == 0)
+  var times = List.filled(@precedence.grave_count(), unplaced), strain = 0.0
 
   // A grave that's in no relation gets the time that it wants.
   var related = List.filled(chain.size, 0), related_count = 0
   for at, grave in chain {
     times[grave] = wanted[at]
     related[related_count] = at
-    related_count += Int(precedence.is_related[grave])
+    related_count += Int(@precedence.is_related[grave])
   }
 
   // A grave's pulls are both its own time, unless the styles run against one of its relations.
-  pulls = windows_without_twins(times, precedence, related_twins)
+  pulls = @windows(times, heeded)
   for at in related[..related_count] {
     grave = chain[at]
-    agreed = between(pulls.closes[grave], pulls.opens[grave], layout.meeting)
+    agreed = between(pulls.closes[grave], pulls.opens[grave], @layout.meeting)
     time = agreed.clamp(windows.opens[grave], windows.closes[grave])
     times[grave] = time
     strain += F64((time - wanted[at]).abs())
