@@ -2,11 +2,13 @@
 // which keeps control characters away from the terminal.
 import unicode
 import ./chart { Chart }
+import ./directions { Direction }
 import ./gaps { Gap }
 import ./phases { Phase, Phasing, Standing }
+import ./ranges
 import ./seriation { Seriation, Unplaced }
 import ./spans { Span }
-import ./support { Direction, Sequence }
+import ./support { Sequence }
 import ./survey { Relation, Survey }
 
 // Passes the report to `add` in pieces, since a large chart runs to megabytes. `phasings` has
@@ -27,7 +29,7 @@ pub fn write<E>(found: Survey, outcome: Seriation, phasings: [Phasing], add: fn(
 
 fn legend(sequence_count: Size, has_phases: Bool) -> Text {
   var text = """
-    range  The positions that the grave takes in the middle {100 - 2 * support.tail_percent}% of resamples.
+    range  The positions that the grave takes in the middle {100 - 2 * ranges.tail_percent}% of resamples.
     next   How often it stays before the next grave. 50% is a toss-up. "known" means
            that relations order the two, and "open" that nothing does.
 

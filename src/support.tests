@@ -4,7 +4,6 @@ import ./input
 import ./findings { style_orders }
 import ./samples { clear_with, one_of, relate, sketch }
 import ./survey { Survey }
-import ./tally { Tally }
 
 // The sequence of the survey's largest group.
 fn weigh(found: Survey, count: Int = 200) -> Sequence {
@@ -12,29 +11,12 @@ fn weigh(found: Survey, count: Int = 200) -> Sequence {
   sequence_of(found.graves, group, found.graves.map(_ => false), Resampling { count, seed: 1 })
 }
 
-fn ranges(found: Survey, count: Int = 200) -> List<(Size, Size)> {
+fn ranges_of(found: Survey, count: Int = 200) -> List<(Size, Size)> {
   weigh(found, count).entries.map(entry => (entry.range.first, entry.range.last))
 }
 
-test "a range holds the middle 90%, and the proposed position" {
-  var tally = Tally(100, tail_of(100))
-  for trial in 0..100 {
-    tally.add(List.filled_by(100, grave => u32((grave + 99 - trial) % 100)))
-  }
-
-  middle = tally.bounds()[0]
-  expect middle.joined(Span { first: 50, last: 50 }) == Span { first: 5, last: 94 }
-  expect middle.joined(Span { first: 2, last: 2 }) == Span { first: 2, last: 94 }
-
-  var single = Tally(5, tail_of(1))
-  single.add([0, 1, 2, 4, 3])
-  expect single.bounds()[4].joined(Span { first: 4, last: 4 }) == Span { first: 3, last: 4 }
-}
-
-expect tail_of(Int.max_value()) == Int.max_value() / 20
-
 test "plenty of finds pin each grave down" {
-  expect ranges(sketch("A:a B:ab C:bc D:c")) == [(0, 0), (1, 1), (2, 2), (3, 3)]
+  expect ranges_of(sketch("A:a B:ab C:bc D:c")) == [(0, 0), (1, 1), (2, 2), (3, 3)]
 }
 
 test "a crowd of identical graves doesn't cast doubt on the others" {
@@ -78,12 +60,12 @@ test "clear periods are told apart, however many graves each has" (
 
 test "graves with the same finds share a range, however few the resamples" {
   count = each(1, 2, 200)
-  expect ranges(sketch("A:a B:ab C:ab D:b"), count) == [(0, 0), (1, 2), (1, 2), (3, 3)]
-  expect ranges(sketch("A:a B:a C:a"), count) == [(0, 2), (0, 2), (0, 2)]
+  expect ranges_of(sketch("A:a B:ab C:ab D:b"), count) == [(0, 0), (1, 2), (1, 2), (3, 3)]
+  expect ranges_of(sketch("A:a B:a C:a"), count) == [(0, 2), (0, 2), (0, 2)]
 }
 
 test "but not where a relation orders them" {
-  expect ranges(sketch("A:a B:a C:a", "A<B B<C"), each(1, 200)) == [(0, 0), (1, 1), (2, 2)]
+  expect ranges_of(sketch("A:a B:a C:a", "A<B B<C"), each(1, 200)) == [(0, 0), (1, 1), (2, 2)]
 }
 
 test "a relation to an empty grave doesn't pin a rich grave among its poor twins" {
@@ -94,15 +76,15 @@ test "a relation to an empty grave doesn't pin a rich grave among its poor twins
 }
 
 test "styles can't order two graves" {
-  expect ranges(sketch("A:aab B:abb"), each(1, 2, 200)) == [(0, 1), (0, 1)]
+  expect ranges_of(sketch("A:aab B:abb"), each(1, 2, 200)) == [(0, 1), (0, 1)]
 }
 
 test "a range reaches across an open gap" {
-  expect ranges(sketch("A: B: C:", "A<B A<C"), each(1, 2, 200)) == [(0, 0), (1, 2), (1, 2)]
+  expect ranges_of(sketch("A: B: C:", "A<B A<C"), each(1, 2, 200)) == [(0, 0), (1, 2), (1, 2)]
 }
 
 test "an empty grave ranges as far as its relations allow" {
-  expect ranges(sketch("A:a B:ab C:bc D:c E:", "A<E E<D"))
+  expect ranges_of(sketch("A:a B:ab C:bc D:c E:", "A<E E<D"))
     == [(0, 0), (1, 2), (1, 3), (2, 3), (4, 4)]
 }
 
@@ -278,6 +260,14 @@ test "only relations give a direction" {
 test "a trend is found however the graves are numbered" {
   found = sketch("A:c B:a C:ac D:acc E:c", each("", "E<A C<A"), helping: 1)
   expect proposal.propose(found.graves, groups.split(found.graves, found.relations)[0]).has_lead()
+}
+
+// The twelve have one mix, so their printed order is chance, and it's all that would turn X, Y and
+// Z.
+test "an offshoot that leads gets no direction from relations to graves in no order" {
+  same = List.filled_by(12, number => "A{number}:a=500").join(" ")
+  found = clear_with(0, "{same} X:a=1,x=200 Y:x=200,y=200 Z:y=200", "X<A7 A2<Z")
+  expect weigh(found).direction == :unknown
 }
 
 test "a larger cluster with no trend doesn't give the direction" {
