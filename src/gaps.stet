@@ -2,6 +2,7 @@
 import ./groups { Group }
 import ./precedence { Precedence }
 import ./proposal { Proposal }
+import ./spans { Span }
 import ./tally { Tally }
 
 pub type Percent = Int where 0 <= it <= 100
@@ -27,6 +28,11 @@ pub fn Gap.is_weak(self) -> Bool {
 }
 
 expect Gap.styles(74).is_weak() and not Gap.styles(75).is_weak()
+
+// Whether relations order all the graves of the span.
+pub fn are_all_known(weighed: [Gap], span: Span) -> Bool {
+  weighed[span.first..span.last].all(gap => gap is :known)
+}
 
 // The gap after each grave of `order` but the last. `mix_of` labels each grave's mix of styles.
 pub fn weigh(

@@ -71,7 +71,7 @@ fn divide(graves: [Grave], sequence: Sequence, wanted: PhaseCount) -> Phasing {
   starts = cuts.choose(counted, sequence.gaps, wanted)
   if starts.is_empty() { return :undivided }
 
-  stretches = doubted_stretches(sequence)
+  stretches = sequence.doubts.filter(doubt => doubt.widens_phases()).map(doubt => doubt.span)
   standings = List.filled_by(sequence.entries.size, position => {
     range = widened_range(sequence.entries[position].range, position, stretches)
     Standing {
@@ -101,12 +101,6 @@ fn phase_at(starts: [Size], position: Size) -> Size {
   claim result == starts.size or position < starts[result]
 
   starts.find_where(start => start > position) else starts.size
-}
-
-// The stretches where the resamples' ranges can't be trusted.
-fn doubted_stretches(sequence: Sequence) -> List<Span> {
-  if sequence.has_too_few_trials() { return [Span.whole(sequence.entries.size)] }
-  sequence.unsteady + sequence.rivaled
 }
 
 fn widened_range(range: Span, position: Size, stretches: [Span]) -> Span {

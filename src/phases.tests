@@ -1,3 +1,4 @@
+import ./doubts { Doubt, Kind }
 import ./samples
 import ./survey { Survey }
 
@@ -9,9 +10,7 @@ fn firm_sequence(found: Survey) -> Sequence {
       range: Span { first: at, last: at },
     }),
     gaps: List.filled(found.graves.size - 1, Gap.styles(100)),
-    thin: [],
     direction: :unknown,
-    trial_count: 100,
   }
 }
 
@@ -37,19 +36,19 @@ test "a grave could be in any phase that its range reaches" {
 
 test "a doubted stretch widens the ranges of just its own graves" {
   stretch = Span { first: 3, last: 4 }
-  is_unsteady = each(true, false)
+  kind = each(Kind.other_trend, Kind.rival_branch)
   expect reaches((edit sequence) => {
     sequence.entries[2].range.last = 3
-    if is_unsteady { sequence.unsteady.push(stretch) } else { sequence.rivaled.push(stretch) }
+    sequence.doubts.push(Doubt { kind, span: stretch })
   }) == "00 00 11 12 12 22"
 }
 
 test "too few resamples leave no grave firm, unless relations order them all" {
-  expect reaches((edit sequence) => { sequence.trial_count = 99 }) == "02 02 02 02 02 02"
+  (gap, expected) = each((Gap.styles(100), "02 02 02 02 02 02"), (Gap.known, "00 00 11 11 22 22"))
   expect reaches((edit sequence) => {
-    sequence.trial_count = 99
-    sequence.gaps.fill(:known)
-  }) == "00 00 11 11 22 22"
+    sequence.gaps.fill(gap)
+    sequence.doubts = doubts.about_figures(sequence.gaps, :unknown, 99)
+  }) == expected
 }
 
 test "a phase has few firm graves if under a third are" {

@@ -3,6 +3,7 @@
 import unicode
 import ./chart { Chart }
 import ./directions { Direction }
+import ./doubts { Doubt }
 import ./gaps { Gap }
 import ./phases { Phase, Phasing, Standing }
 import ./ranges
@@ -94,8 +95,8 @@ fn write_sequence<E>(
     :divided(division) => add("\n{phase_section(found, number, division.phases, finds)}")
   }
 
-  doubts = barely_supported(number, sequence, phasing) + opposed_relations(found, sequence)
-  if doubts.size > 0 { add("\nBarely supported\n{indented_pairs(doubts)}") }
+  rows = barely_supported(found, number, sequence, phasing)
+  if rows.size > 0 { add("\nBarely supported\n{indented_pairs(rows)}") }
   if finds.styles.size > 0 { add("\n{style_key(found, finds)}") }
 }
 
@@ -165,69 +166,35 @@ fn marks_text(found: Survey, phase: Phase, finds: Chart) -> Text {
   "marked by {names}{more}"
 }
 
-// Each doubtful span of positions, with what's wrong there.
-fn barely_supported(number: Int, sequence: Sequence, phasing: Phasing) -> List<(Text, Text)> {
-  var doubts = List<(Text, Text)>()
-  if sequence.has_too_few_trials() {
-    warning = "with under {gaps.fewest_trials} resamples, the ranges and percentages may be chance"
-    doubts.push((span_text(Span.whole(sequence.gaps.size + 1)), warning))
-  }
-
-  if sequence.direction is :backed(percent) and percent < gaps.firm_percent {
-    doubts.push(
-      (span_text(Span.whole(sequence.gaps.size + 1)), "the styles could run the other way")
-    )
-  }
-
-  if sequence.rests_on_close_graves {
-    warning = "only relations between close graves give the direction"
-    doubts.push((span_text(Span.whole(sequence.gaps.size + 1)), warning))
-  }
-
-  for unsteady in sequence.unsteady {
-    doubts.push((span_text(unsteady), "resamples often find a different main trend"))
-  }
-
-  for rivaled in sequence.rivaled {
-    doubts.push((span_text(rivaled), "another branch could as well have been set aside"))
-  }
-
-  var first = 0
-  for run in sequence.gaps.chunks_by(gap => gap.is_weak()) {
-    last = first + run.size
-    if run[0].is_weak() {
-      doubts.push((span_text(Span { first, last }), "neighbors could easily change places"))
-    }
-
-    first = last
-  }
-
-  for thin in sequence.thin {
-    doubts.push((span_text(thin), "no more than one find ties the graves above to those below"))
-  }
-
-  if phasing is :divided(division) {
-    for at, phase in division.phases {
-      if not phase.has_few_firm() { continue }
-      warning = "phase {phase_name(number, at)} has few firm graves"
-      doubts.push((span_text(phase.span), warning))
-    }
-  }
-
-  for offshoot in sequence.offshoots {
-    finds = offshoot.tie.with_noun("find", "finds")
-    doubts.push((span_text(offshoot.span), "an offshoot, tied to the rest by only {finds}"))
-  }
-
-  doubts
+// Each doubt's positions, with what's wrong there.
+fn barely_supported(
+  found: Survey,
+  number: Int,
+  sequence: Sequence,
+  phasing: Phasing,
+) -> List<(Text, Text)> {
+  listed = doubts.listed(sequence.doubts, phasing)
+  listed.map(doubt => (span_text(doubt.span), doubt_text(found, number, sequence, doubt)))
 }
 
-fn opposed_relations(found: Survey, sequence: Sequence) -> List<(Text, Text)> {
-  sequence.opposed.map(relation => {
-    earlier = found.graves[sequence.entries[relation.first].grave].name
-    later = found.graves[sequence.entries[relation.last].grave].name
-    (span_text(relation), "the styles would put {later} before {earlier}")
-  })
+fn doubt_text(found: Survey, number: Int, sequence: Sequence, doubt: Doubt) -> Text {
+  match doubt.kind {
+    :few_trials =>
+      "with under {gaps.fewest_trials} resamples, the ranges and percentages may be chance"
+    :weak_direction => "the styles could run the other way"
+    :close_graves => "only relations between close graves give the direction"
+    :other_trend => "resamples often find a different main trend"
+    :rival_branch => "another branch could as well have been set aside"
+    :weak_gaps => "neighbors could easily change places"
+    :thin_link => "no more than one find ties the graves above to those below"
+    :few_firm(phase) => "phase {phase_name(number, phase)} has few firm graves"
+    :offshoot(tie) => "an offshoot, tied to the rest by only {tie.with_noun("find", "finds")}"
+    :opposed_relation => {
+      earlier = found.graves[sequence.entries[doubt.span.first].grave].name
+      later = found.graves[sequence.entries[doubt.span.last].grave].name
+      "the styles would put {later} before {earlier}"
+    }
+  }
 }
 
 const piece_size = 64 * 1024

@@ -3,11 +3,20 @@ import ./printed { report_of }
 import ./samples { Sample }
 import ./trials { Resampling }
 
+fn doubt(kind: doubts.Kind, first: Size, last: Size) -> Doubt {
+  Doubt { kind, span: Span { first, last } }
+}
+
+// The lines under "Barely supported" for sequence 2, whose graves are A to I.
+fn lines_for(found: [Doubt], phasing: Phasing = :not_asked) -> List<(Text, Text)> {
+  entries = List.filled_by(9, grave => support.Entry { grave, range: Span.whole(9) })
+  sequence = Sequence { entries, gaps: [], direction: :unknown, doubts: found }
+  barely_supported(samples.sketch("A: B: C: D: E: F: G: H: I:"), 2, sequence, phasing)
+}
+
 test "runs of weak gaps, thin gaps and a weak direction are listed" {
   weighed: List<Gap> = [:open, :styles(60), :known, :styles(99), :styles(99), :open]
-  thin: List<Span> = [Span { first: 3, last: 4 }]
-  sequence = Sequence { entries: [], gaps: weighed, thin, direction: :backed(74), trial_count: 100 }
-  expect barely_supported(1, sequence, :not_asked) == [
+  expect lines_for([doubt(:thin_link, 3, 4)] + doubts.about_figures(weighed, :backed(74), 100)) == [
     ("1-7", "the styles could run the other way"),
     ("1-3", "neighbors could easily change places"),
     ("6-7", "neighbors could easily change places"),
@@ -16,33 +25,25 @@ test "runs of weak gaps, thin gaps and a weak direction are listed" {
 }
 
 test "too few resamples put a whole sequence in doubt, unless relations order all of it" {
-  firm = Sequence {
-    entries: [],
-    gaps: [:known, :styles(100)],
-    thin: [],
-    direction: :backed(75),
-    trial_count: 100,
-  }
-
-  expect barely_supported(1, firm, :not_asked) == []
-  expect barely_supported(1, Sequence { ..firm, trial_count: 99 }, :not_asked)
+  firm: List<Gap> = [:known, :styles(100)]
+  expect doubts.about_figures(firm, :backed(75), 100) == []
+  expect lines_for(doubts.about_figures(firm, :backed(75), 99))
     == [("1-3", "with under 100 resamples, the ranges and percentages may be chance")]
-  expect barely_supported(
-    1,
-    Sequence { ..firm, gaps: [:known, :known], trial_count: 1 },
-    :not_asked,
-  ) == []
+  expect doubts.about_figures([:known, :known], :backed(75), 1) == []
 }
 
-test "phases with few firm graves are listed after all but the offshoots" {
-  sequence = Sequence {
-    entries: [],
-    gaps: List.filled(8, Gap.styles(100)),
-    thin: [Span { first: 7, last: 8 }],
-    offshoots: [support.ShownOffshoot { span: Span { first: 0, last: 0 }, tie: 1 }],
-    direction: :unknown,
-    trial_count: 100,
-  }
+test "every kind of doubt has its place in the list, and so do phases with few firm graves" {
+  found = [
+    doubt(:opposed_relation, 1, 2),
+    doubt(:offshoot(1), 0, 0),
+    doubt(:thin_link, 7, 8),
+    doubt(:weak_gaps, 3, 4),
+    doubt(:rival_branch, 1, 8),
+    doubt(:other_trend, 1, 8),
+    doubt(:close_graves, 0, 8),
+    doubt(:weak_direction, 0, 8),
+    doubt(:few_trials, 0, 8),
+  ]
 
   listed = [(0, 1, 0), (2, 4, 1), (5, 8, 1)].map(((first, last, firm)) => Phase {
     span: Span { first: Size(first), last: Size(last) },
@@ -50,13 +51,19 @@ test "phases with few firm graves are listed after all but the offshoots" {
     marks: Map(),
   })
 
-  expect barely_supported(2, sequence, :divided(phases.Division { phases: listed, standings: [] }))
-    == [
-      ("8-9", "no more than one find ties the graves above to those below"),
-      ("1-2", "phase 2a has few firm graves"),
-      ("6-9", "phase 2c has few firm graves"),
-      ("1", "an offshoot, tied to the rest by only 1 find"),
-    ]
+  expect lines_for(found, :divided(phases.Division { phases: listed, standings: [] })) == [
+    ("1-9", "with under 100 resamples, the ranges and percentages may be chance"),
+    ("1-9", "the styles could run the other way"),
+    ("1-9", "only relations between close graves give the direction"),
+    ("2-9", "resamples often find a different main trend"),
+    ("2-9", "another branch could as well have been set aside"),
+    ("4-5", "neighbors could easily change places"),
+    ("8-9", "no more than one find ties the graves above to those below"),
+    ("1-2", "phase 2a has few firm graves"),
+    ("6-9", "phase 2c has few firm graves"),
+    ("1", "an offshoot, tied to the rest by only 1 find"),
+    ("2-3", "the styles would put C before B"),
+  ]
 }
 
 test "a long sequence's bars are scaled down" {

@@ -93,7 +93,7 @@ test "a grave that's alone is told what it's linked to" {
 
 fn bare_sequence(graves: [Size]) -> Sequence {
   entries = graves.map(grave => Entry { grave, range: Span.whole(1) })
-  Sequence { entries, gaps: [], thin: [], direction: :unknown, trial_count: 1 }
+  Sequence { entries, gaps: [], direction: :unknown }
 }
 
 fn by_hand(sequences: [List<Size>], unplaced: [Size]) -> Seriation {

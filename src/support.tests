@@ -212,36 +212,42 @@ test "styles don't order neighbors from different clusters" {
   expect sequence.gaps.has(:open)
 }
 
+fn doubted(found: Survey, kind: doubts.Kind) -> List<Span> {
+  weigh(found).doubts.filter(doubt => doubt.kind == kind).map(doubt => doubt.span)
+}
+
 // One object of C's is all that ties A, B and C to D and E.
 const halves = "A:aaaa B:aaaabbbb C:bbbbx D:xxxxcccc E:cccc"
 
 test "a link is thin if it hangs on one object, and not if it has two or a relation" {
-  expect weigh(sketch(halves, helping: 1)).thin == [Span { first: 2, last: 3 }]
-  expect weigh(sketch("{halves} C:x", helping: 1)).thin == []
-  expect weigh(sketch(halves, "C<D", helping: 1)).thin == []
-  expect weigh(sketch("A:a B:ab C:bc D:c", helping: 1)).thin == [Span { first: 0, last: 3 }]
+  expect doubted(sketch(halves, helping: 1), :thin_link) == [Span { first: 2, last: 3 }]
+  expect doubted(sketch("{halves} C:x", helping: 1), :thin_link) == []
+  expect doubted(sketch(halves, "C<D", helping: 1), :thin_link) == []
+  expect doubted(sketch("A:a B:ab C:bc D:c", helping: 1), :thin_link)
+    == [Span { first: 0, last: 3 }]
 }
 
 test "graves in no order have no link to be thin" {
-  expect weigh(sketch("A:a B:a C:a", helping: 1)).thin == []
+  expect doubted(sketch("A:a B:a C:a", helping: 1), :thin_link) == []
 }
 
 test "another cluster's finds don't hide a thin link" {
-  sequence = weigh(sketch("{halves} Y:zzzz Z:zzzz", "Y<A E<Z", helping: 1))
-  expect sequence.thin == [Span { first: 3, last: 4 }]
+  found = sketch("{halves} Y:zzzz Z:zzzz", "Y<A E<Z", helping: 1)
+  expect doubted(found, :thin_link) == [Span { first: 3, last: 4 }]
 }
 
 test "an empty grave between the halves doesn't hide a thin link" {
-  expect weigh(sketch("{halves} Z:", "B<Z Z<E", helping: 1)).thin == [Span { first: 2, last: 4 }]
+  expect doubted(sketch("{halves} Z:", "B<Z Z<E", helping: 1), :thin_link)
+    == [Span { first: 2, last: 4 }]
 }
 
 test "only a cluster with no single trend is unsteady, unless relations order all of it" {
   star = "W:w X:x Y:y Z:wxy"
-  expect weigh(sketch(star)).unsteady == [Span { first: 0, last: 3 }]
-  expect weigh(sketch(star, "W<X X<Z Z<Y")).unsteady == []
-  expect weigh(sketch("A:a B:a C:a D:ab E:b")).unsteady == []
-  expect weigh(sketch("A:ab B:ab C:ab")).unsteady == []
-  expect weigh(sketch("A:a B:ab C:bc D:cd E:d {star}", "A<E E<W E<X E<Y E<Z")).unsteady
+  expect doubted(sketch(star), :other_trend) == [Span { first: 0, last: 3 }]
+  expect doubted(sketch(star, "W<X X<Z Z<Y"), :other_trend) == []
+  expect doubted(sketch("A:a B:a C:a D:ab E:b"), :other_trend) == []
+  expect doubted(sketch("A:ab B:ab C:ab"), :other_trend) == []
+  expect doubted(sketch("A:a B:ab C:bc D:cd E:d {star}", "A<E E<W E<X E<Y E<Z"), :other_trend)
     == [Span { first: 5, last: 8 }]
 }
 

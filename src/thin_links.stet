@@ -12,7 +12,7 @@ pub fn thin_spans(sequence: [Grave], weighed: [Gap], positions: [Size]) -> List<
   var spans = List<Span>()
   for at in 1..positions.size {
     (first, last) = (positions[at - 1], positions[at])
-    if ties[at - 1] > 1 or weighed[first..last].all(gap => gap is :known) { continue }
+    if ties[at - 1] > 1 or gaps.are_all_known(weighed, Span { first, last }) { continue }
     if spans.last()?.last == first {
       spans[spans.size - 1].last = last
     } else {
