@@ -36,7 +36,9 @@ pub simd fn Chance.rising(edit self, count: Size) -> List<F64> {
   fractions
 }
 
-// Makes the draws that `rising` would, where its answer isn't needed.
+// Makes the draws that `rising` would, where its answer isn't needed. Without them every later draw
+// would differ, so the short cut would change a seed's figures, and no longer match the plain model
+// in plain_timeline.tests. It's the logarithms that are worth saving.
 pub fn Chance.skip(edit self, count: Size) {
   if edit self is :drawn(shared_rng) {
     var rng = shared_rng

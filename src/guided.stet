@@ -185,7 +185,7 @@ fn Search.eigenvector(self, guide: Guide, squares: Axes) -> List<F64>? {
     tolerance = axis.tolerance(estimate.value)
     goal = max(if round < 2 { tolerance * last_gain } else { tolerance / 2.0 }, error / round_gain)
     products += @descend(guide, corrector, goal, guide.most_products - products, edit estimate)
-    add(edit estimate.vector, corrector.correction(estimate.residual), 1.0)
+    add_scaled_in_vectors(edit estimate.vector, corrector.correction(estimate.residual), 1.0)
 
     error = estimate.measure(@weights, first)
     if error <= axis.tolerance(estimate.value) { return estimate.vector }
@@ -323,6 +323,8 @@ simd fn Corrector.correction(self, residual: [F64]) -> List<F64> {
   correction
 }
 
-simd fn add(edit total: [F64], vector: [F64], factor: F64) {
+// `add_scaled` is inlined, so it only gets vector and fused instructions inside a `simd fn`. This
+// is one, for a caller that isn't.
+simd fn add_scaled_in_vectors(edit total: [F64], vector: [F64], factor: F64) {
   add_scaled(edit total, vector, factor)
 }
