@@ -35,3 +35,17 @@ for cores in 2 3 4 7; do
   report "$cores" > out
   cmp expected out
 done
+
+# Nor do two runs differ, however the threads share out the usual number of resamples.
+awk 'BEGIN {
+  print "grave,style"
+  state = 1
+  for (i = 1; i <= 250; i++) {
+    for (find = 0; find < 8; find++) {
+      state = state * 16807 % 2147483647
+      printf "g%d,s%d\n", i, i / 50 + state % 13
+    }
+  }
+}' > noisy.csv
+"$PROGRAM" noisy.csv > out
+"$PROGRAM" noisy.csv | cmp out -
